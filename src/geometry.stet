@@ -1,0 +1,106 @@
+// Points and straight segments on the seabed. Everything is in whole centimetres, so that whether
+// two things touch never depends on rounding.
+
+pub const metre = 100
+
+// 10,000 km. That has room for UTM coordinates, and keeps a cross product within an Int.
+pub const max_distance = 1_000_000_000
+
+pub type Coordinate = Int where -max_distance <= it <= max_distance
+pub type Distance = Int where 1 <= it <= max_distance
+
+pub data Point { east: Coordinate, north: Coordinate }
+pub data Segment { from: Point, to: Point }
+
+// Returns none for a point that's off the chart.
+pub fn Point.of(east: Int, north: Int) -> Point? {
+  Point { east: try Coordinate.of(east), north: try Coordinate.of(north) }
+}
+
+// The distance is rounded up, so that a route is never longer than it's said to be.
+pub fn distance(a: Point, b: Point) -> Size {
+  spec squared = (a.east - b.east) * (a.east - b.east) + (a.north - b.north) * (a.north - b.north)
+  claim result * result >= squared
+  claim result == 0 or (result - 1) * (result - 1) < squared
+
+  square = dot(a, b, b)
+  root = square.isqrt()
+  if root * root == square { root } else { root + 1 }
+}
+
+// The dot product of the vectors from `origin` to a and to b.
+fn dot(origin: Point, a: Point, b: Point) -> Int {
+  (a.east - origin.east) * (b.east - origin.east)
+    + (a.north - origin.north) * (b.north - origin.north)
+}
+
+// Positive if the point is to the left of the segment's line, negative to the right and 0 on it.
+fn Segment.side(self, point: Point) -> Int {
+  (@to.east - @from.east) * (point.north - @from.north)
+    - (@to.north - @from.north) * (point.east - @from.east)
+}
+
+// The smallest upright rectangle around something.
+pub data Bounds { west: Coordinate, east: Coordinate, south: Coordinate, north: Coordinate }
+
+pub fn Segment.bounds(self) -> Bounds {
+  Bounds {
+    west: min(@from.east, @to.east),
+    east: max(@from.east, @to.east),
+    south: min(@from.north, @to.north),
+    north: max(@from.north, @to.north),
+  }
+}
+
+pub fn Bounds.overlaps(self, other: Bounds) -> Bool {
+  @west <= other.east and other.west <= @east and @south <= other.north and other.south <= @north
+}
+
+// Whether the other segment reaches this one's line.
+fn Segment.is_straddled_by(self, other: Segment) -> Bool {
+  start = @side(other.from)
+  end = @side(other.to)
+  not (start > 0 and end > 0) and not (start < 0 and end < 0)
+}
+
+// Whether the segments have any point in common, even just an end.
+pub fn Segment.touches(self, other: Segment) -> Bool {
+  @bounds().overlaps(other.bounds()) and @is_straddled_by(other) and other.is_straddled_by(self)
+}
+
+// No contact is missed: if the point that's p/whole of the way along s is also q/whole of the way
+// along t, then s touches t.
+pub proof fn shared_point_is_found(s: Segment, t: Segment, p: Int, q: Int, whole: Int) {
+  require whole > 0, 0 <= p <= whole, 0 <= q <= whole
+  require s.from.east * (whole - p) + s.to.east * p == t.from.east * (whole - q) + t.to.east * q
+  require s.from.north * (whole - p) + s.to.north * p == t.from.north * (whole - q) + t.to.north * q
+  claim s.touches(t)
+
+  prove s.side(t.from) * (whole - q) + s.side(t.to) * q == 0
+  prove t.side(s.from) * (whole - p) + t.side(s.to) * p == 0
+  prove s.is_straddled_by(t)
+  prove t.is_straddled_by(s)
+
+  ranges_overlap(s.from.east, s.to.east, t.from.east, t.to.east, p, q, whole)
+  ranges_overlap(s.from.north, s.to.north, t.from.north, t.to.north, p, q, whole)
+}
+
+// The same, along one axis.
+proof fn ranges_overlap(a: Int, b: Int, c: Int, d: Int, p: Int, q: Int, whole: Int) {
+  require whole > 0, 0 <= p <= whole, 0 <= q <= whole
+  require a * (whole - p) + b * p == c * (whole - q) + d * q
+  claim min(a, b) <= max(c, d) and min(c, d) <= max(a, b)
+
+  prove min(a, b) * whole <= a * (whole - p) + b * p <= max(a, b) * whole
+  prove min(c, d) * whole <= c * (whole - q) + d * q <= max(c, d) * whole
+}
+
+// Whether any of the segment is less than `radius` from `centre`.
+pub fn Segment.enters_circle(self, centre: Point, radius: Distance) -> Bool {
+  if dot(@from, @to, centre) <= 0 { return dot(centre, @from, @from) < radius * radius }
+  if dot(@to, @from, centre) <= 0 { return dot(centre, @to, @to) < radius * radius }
+
+  // `side` is the distance from the line, multiplied by the segment's length.
+  offset = i128(@side(centre))
+  offset * offset < i128(radius * radius) * dot(@from, @to, @to)
+}

@@ -1,0 +1,56 @@
+fn segment(a: Coordinate, b: Coordinate, c: Coordinate, d: Coordinate) -> Segment {
+  Segment { from: Point { east: a, north: b }, to: Point { east: c, north: d } }
+}
+
+// Every segment on a grid of 4 by 4 points, including those with no length.
+fn small_segments() -> List<Segment> {
+  List.filled_by(256, n => segment(n % 4, n / 4 % 4, n / 16 % 4, n / 64))
+}
+
+// Looks for a shared point by walking along s in equal steps. On that grid, segments can only begin
+// to meet at a fraction of s whose denominator is at most 18.
+fn share_a_point(s: Segment, t: Segment) -> Bool {
+  for steps in 1..=18 {
+    for step in 0..=steps {
+      x = s.from.east * (steps - step) + s.to.east * step
+      y = s.from.north * (steps - step) + s.to.north * step
+      (ax, ay) = (t.from.east * steps - x, t.from.north * steps - y)
+      (bx, by) = (t.to.east * steps - x, t.to.north * steps - y)
+      if ax * by == ay * bx and ax * bx + ay * by <= 0 { return true }
+    }
+  }
+
+  false
+}
+
+test "segments touch just when they share a point" {
+  segments = small_segments()
+  for s in segments {
+    for t in segments { expect s.touches(t) == share_a_point(s, t) }
+  }
+}
+
+test "a distance is rounded up" {
+  origin = Point { east: 0, north: 0 }
+  expect distance(origin, origin) == 0
+  expect distance(origin, Point { east: 3, north: -4 }) == 5
+  expect distance(origin, Point { east: 1, north: 1 }) == 2
+}
+
+test "a segment may graze a circle without entering it" {
+  centre = Point { east: 0, north: 0 }
+  expect not segment(-9, 5, 9, 5).enters_circle(centre, 5)
+  expect segment(-9, 4, 9, 4).enters_circle(centre, 5)
+  expect not segment(3, 4, 30, 40).enters_circle(centre, 5)
+  expect not segment(30, 40, 3, 4).enters_circle(centre, 5)
+  expect segment(30, 40, 3, 3).enters_circle(centre, 5)
+  expect segment(1, 1, 1, 1).enters_circle(centre, 5)
+}
+
+test "the corners of the chart don't overflow" {
+  far = max_distance
+  diagonal = segment(-far, -far, far, far)
+  expect distance(diagonal.from, diagonal.to) == 2_828_427_125
+  expect diagonal.touches(segment(-far, far, far, -far))
+  expect not diagonal.enters_circle(Point { east: far, north: -far }, far)
+}
