@@ -1,17 +1,27 @@
 // One fixed-length cable, and the route that it takes from its box to its anchor.
 import ./geometry { Distance, Point, Segment, distance }
+import ./loops { Loops, Sway, max_loops, max_sway }
 
-// What the engineer has chosen for a route. The bends divide it into straight *legs*.
-pub data Course { pub bends: List<Point> = [] }
+// What the engineer has chosen for a route. The bends divide it into straight *legs*, and each leg
+// has an entry in `loops`.
+pub data Course { bends: List<Point> = [], loops: List<Loops> = [Loops {}] }
+  where loops.size == bends.size + 1, "needs one more entry in loops than in bends"
 
 // The ends of the legs, in order.
 pub fn Course.corners(self, box: Point, anchor: Point) -> List<Point> { [box] + @bends + [anchor] }
 
-// Adds a bend to the leg that it lengthens least, and returns its position among the bends.
+// Adds a bend to the leg that it lengthens least, and returns its position among the bends. The two
+// new legs share that leg's loops.
 pub fn Course.add_bend(edit self, box: Point, anchor: Point, at: Point) -> Size {
   leg = segments(@corners(box, anchor)).find_min_by(each => detour(each, at))
     else panic("a course has a leg")
-  @bends.insert(leg, at)
+  Loops { count, side } = @loops[leg]
+  halves = [Loops { count: count - count / 2, side }, Loops { count: count / 2, side }]
+  self = Course {
+    bends: @bends[..leg] + [at] + @bends[leg..],
+    loops: @loops[..leg] + halves + @loops[leg + 1..],
+  }
+
   leg
 }
 
@@ -19,10 +29,37 @@ fn detour(leg: Segment, via: Point) -> Int {
   distance(leg.from, via) + distance(via, leg.to) - distance(leg.from, leg.to)
 }
 
+// The joined leg gets the loops of both, on the side of the one that had more.
 pub fn Course.remove_bend(edit self, bend: Size) {
   require bend < @bends.size
 
-  @bends.remove(bend)
+  (first, second) = (@loops[bend], @loops[bend + 1])
+  joined = Loops {
+    count: min(first.count + second.count, max_loops),
+    side: if second.count > first.count { second.side } else { first.side },
+  }
+
+  self = Course {
+    bends: @bends[..bend] + @bends[bend + 1..],
+    loops: @loops[..bend] + [joined] + @loops[bend + 2..],
+  }
+}
+
+// Returns the route with its loops at this sway, or none if they'd go off the chart.
+fn Course.route(self, box: Point, anchor: Point, sway: Sway) -> List<Point>? {
+  claim if result is some(route) { runs_between(route, box, anchor) }
+
+  var middle = List<Point>()
+  for i, leg in segments(@corners(box, anchor)) {
+    if i > 0 { middle.push(leg.from) }
+    middle.append(try @loops[i].points(leg, sway))
+  }
+
+  [box] + middle + [anchor]
+}
+
+spec fn runs_between(route: [Point], box: Point, anchor: Point) -> Bool {
+  route.size >= 2 and route[0] == box and route[route.size - 1] == anchor
 }
 
 pub fn segments(points: [Point]) -> List<Segment> {
@@ -63,15 +100,30 @@ pub type Cable {
 
 pub data TooShort { needed: Size }
 
+// The loops grow until they've used up the spare length, or are as wide as they can be.
 pub fn Cable.lay(box: Point, anchor: Point, length: Distance, take course: Course) -> Cable {
   claim succeeds == (length_of([box] + course.bends + [anchor]) <= length)
   claim if succeeds { result.length == length and result.course == course }
   claim if succeeds { result.start() == box and result.end() == anchor }
 
-  corners = course.corners(box, anchor)
-  needed = measure(corners)
+  var best = course.corners(box, anchor)
+  needed = measure(best)
   if needed > length { fail TooShort { needed } }
-  Cable { length, course, route: Frozen.of(corners) }
+
+  // A binary search for the greatest sway that fits.
+  var fits = 0, too_wide = max_sway + 1
+  while too_wide - fits > 1 {
+    invariant runs_between(best, box, anchor) and length_of(best) <= length
+
+    sway = (fits + too_wide) / 2
+    if course.route(box, anchor, sway) is some(route) and measure(route) <= length {
+      (best, fits) = (route, sway)
+    } else {
+      too_wide = sway
+    }
+  }
+
+  Cable { length, course, route: Frozen.of(best) }
 }
 
 pub fn Cable.start(self) -> Point { @route.value[0] }

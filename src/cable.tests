@@ -8,7 +8,7 @@ test "a cable can be pulled taut, and no further" {
 }
 
 test "a bend uses up length" {
-  course = Course { bends: [at(30, 0)] }
+  course = Course { bends: [at(30, 0)], loops: [Loops {}, Loops {}] }
   cable = Cable.lay(at(0, 0), at(30, 40), 7500, course)
   expect cable.route.value == [at(0, 0), at(30, 0), at(30, 40)] and cable.spare() == 500
   expect Cable.lay(at(0, 0), at(30, 40), 6000, course) fails TooShort { needed: 7000 }
@@ -23,4 +23,34 @@ test "a new bend goes in the leg that it's beside" {
 
   course.remove_bend(1)
   expect course.bends == [at(10, 15), at(80, 15)]
+}
+
+test "adding a bend shares out the leg's loops, and removing it joins them again" {
+  before = Course { loops: [Loops { count: 3, side: :right }] }
+  var course = copy before
+  _ = course.add_bend(at(0, 0), at(100, 0), at(50, 20))
+  expect course.loops.map(each => each.count) == [2, 1]
+  course.remove_bend(0)
+  expect course == before
+}
+
+type Spare = Int where 0 <= it <= 10_000
+type FewLoops = Int where 1 <= it <= 8
+
+test "loops use up the spare length" (spare: Spare, count: FewLoops) {
+  course = Course { bends: [at(0, 20)], loops: [Loops {}, Loops { count }] }
+  cable = Cable.lay(at(0, 0), at(60, 100), 12_000 + spare, course)
+  expect cable.spare() < geometry.metre
+  expect cable.route.value[1] == at(0, 20)
+}
+
+test "what the widest loops can't use is left spare" {
+  cable = Cable.lay(at(0, 0), at(100, 0), 50_000, Course { loops: [Loops { count: 2 }] })
+  expect 22_000 < cable.spare() < 24_000
+}
+
+test "loops stop at the edge of the chart" {
+  course = Course { loops: [Loops { count: 1 }] }
+  cable = Cable.lay(at(0, 9_999_990), at(100, 9_999_990), 20_000, course)
+  expect cable.route.value.map(point => point.north).max() == geometry.max_distance
 }
