@@ -1,0 +1,163 @@
+// The plan: junction boxes, anchors, their cables and the order in which those are laid.
+import ./cable { Cable, Course }
+import ./geometry { Distance, Point }
+
+pub type Number = Int where it >= 1
+pub type Year = Int where 1000 <= it <= 9999
+
+pub data BoxId { number: Number }
+pub data AnchorId { number: Number }
+
+pub BoxId is Shown {
+  fn text(self) -> Text { "J{@number}" }
+}
+
+pub AnchorId is Shown {
+  fn text(self) -> Text { "A{@number}" }
+}
+
+// `radius` is that of its landing area. Its sockets are numbered from 1.
+pub data JunctionBox { at: Point, radius: Distance, sockets: Number }
+
+pub data Plug { box: BoxId, socket: Number }
+pub data Link { plug: Plug, cable: Cable }
+
+// An anchor has at most one cable, which goes by the anchor's name and is laid on its voyage.
+pub data Anchor { id: AnchorId, at: Point, radius: Distance, year: Year, link: Link? = none }
+
+// `anchors` is in laying order, and an anchor's position in it is called its *turn*.
+pub type Plan { pub readonly boxes: Map<BoxId, JunctionBox>, pub readonly anchors: List<Anchor> }
+  // **No socket takes two cables.**
+  claim every i in 0..@anchors.size {
+    every j in 0..i { can_coexist(@anchors[i], @anchors[j]) }
+  }
+
+  // An earlier voyage's cables are all laid before a later one's.
+  claim every i in 0..@anchors.size {
+    every j in 0..i { @anchors[j].year <= @anchors[i].year }
+  }
+
+  claim every anchor in @anchors { is_connected_properly(anchor, @boxes) }
+
+spec fn can_coexist(a: Anchor, b: Anchor) -> Bool {
+  a.id != b.id
+    and not (a.link is some(first) and b.link is some(second) and first.plug == second.plug)
+}
+
+// A cable is in a socket that exists, and its route runs from that box to its anchor.
+spec fn is_connected_properly(anchor: Anchor, boxes: Map<BoxId, JunctionBox>) -> Bool {
+  link = anchor.link else return true
+  box = boxes.get(link.plug.box) else return false
+  link.plug.socket <= box.sockets and link.cable.start() == box.at and link.cable.end() == anchor.at
+}
+
+pub type Refusal =
+  | too_short(AnchorId, length: Distance, needed: Size)
+  | socket_taken(Plug, holder: AnchorId)
+  | no_such_socket(Plug)
+  | no_such_box(BoxId)
+  | anchor_exists(AnchorId)
+
+pub fn Plan.new() -> Plan { Plan { boxes: Map(), anchors: [] } }
+
+pub fn Plan.turn_of(self, id: AnchorId) -> Size? {
+  claim if result is some(turn) { turn < @anchors.size and @anchors[turn].id == id }
+
+  @anchors.find_where(anchor => anchor.id == id)
+}
+
+pub fn Anchor.is_plugged_into(self, plug: Plug) -> Bool {
+  @link is some(link) and link.plug == plug
+}
+
+// Returns the turn of the cable that's in this socket.
+pub fn Plan.holder_of(self, plug: Plug) -> Size? {
+  @anchors.find_where(anchor => anchor.is_plugged_into(plug))
+}
+
+fn lay(anchor: AnchorId, from: Point, to: Point, length: Distance, take course: Course) -> Cable {
+  Cable.lay(from, to, length, course) catch e { fail Refusal.too_short(anchor, length, e.needed) }
+}
+
+// Adds a box or changes one. Its cables follow it if it moves.
+pub fn Plan.set_box(edit self, id: BoxId, box: JunctionBox) {
+  claim if fails { identical(self, old self) } else { @boxes.get(id) == box }
+
+  var anchors = List<Anchor>()
+  for turn, anchor in @anchors {
+    invariant anchors.size == turn
+    invariant every i in 0..turn { is_relaid(@anchors[i], anchors[i], id, box) }
+
+    anchors.push(anchor.following(id, box))
+  }
+
+  @boxes[id] = box
+  @anchors = anchors
+}
+
+// Returns the anchor as it has to be once that box has changed.
+fn Anchor.following(self, id: BoxId, box: JunctionBox) -> Anchor {
+  claim if succeeds { is_relaid(self, result, id, box) }
+
+  Link { plug, cable } = @link else return self
+  if plug.box != id { return self }
+  if plug.socket > box.sockets { fail Refusal.socket_taken(plug, @id) }
+  Anchor { ..self, link: Link { plug, cable: lay(@id, box.at, @at, cable.length, cable.course) } }
+}
+
+spec fn is_relaid(before: Anchor, after: Anchor, id: BoxId, box: JunctionBox) -> Bool {
+  if before.link is some(was) and was.plug.box == id {
+    after == Anchor { ..before, link: after.link }
+      and after.link is some(link)
+      and link.plug == was.plug
+      and link.plug.socket <= box.sockets
+      and link.cable.start() == box.at
+      and link.cable.end() == after.at
+  } else {
+    after == before
+  }
+}
+
+// Adds an anchor with no cable as the last of its voyage, and returns its turn.
+pub fn Plan.add_anchor(edit self, id: AnchorId, at: Point, radius: Distance, year: Year) -> Size {
+  claim if fails { identical(self, old self) }
+  claim if succeeds {
+    result < @anchors.size and @anchors[result] == Anchor { id, at, radius, year }
+  }
+
+  if @turn_of(id) is not none { fail Refusal.anchor_exists(id) }
+  turn = end_of_voyage(@anchors, year)
+  @anchors.insert(turn, Anchor { id, at, radius, year })
+  turn
+}
+
+fn end_of_voyage(anchors: [Anchor], year: Year) -> Size {
+  anchors.find_where(anchor => anchor.year > year) else anchors.size
+}
+
+// Gives the anchor this cable, in place of any that it has.
+pub fn Plan.connect(edit self, turn: Size, plug: Plug, length: Distance, take course: Course) {
+  require turn < @anchors.size
+
+  // It's refused only if the socket is missing or taken, or the cable is too short.
+  claim succeeds
+    == ((old @boxes).get(plug.box) is some(box)
+      and plug.socket <= box.sockets
+      and (every i in 0..@anchors.size { i == turn or not (old @anchors)[i].is_plugged_into(plug) })
+      and cable.length_of([box.at] + course.bends + [(old @anchors)[turn].at]) <= length)
+
+  claim @anchors.size == old @anchors.size
+  claim if fails { identical(self, old self) }
+  claim if succeeds {
+    @anchors[turn].link is some(link) and link.plug == plug and link.cable.length == length
+  }
+
+  box = @boxes.get(plug.box) else fail Refusal.no_such_box(plug.box)
+  if plug.socket > box.sockets { fail Refusal.no_such_socket(plug) }
+  if @holder_of(plug) is some(holder) and holder != turn {
+    fail Refusal.socket_taken(plug, @anchors[holder].id)
+  }
+
+  anchor = @anchors[turn]
+  @anchors[turn].link = Link { plug, cable: lay(anchor.id, box.at, anchor.at, length, course) }
+}

@@ -1,0 +1,31 @@
+// Helpers that build plans for the tests. Their distances are in metres.
+import ./cable { Course }
+import ./geometry { Point, metre }
+import ./loops { Loops }
+import ./plan { AnchorId, BoxId, JunctionBox, Number, Plan, Plug, Year }
+
+pub fn at(east: Int, north: Int) -> Point { Point { east: east * metre, north: north * metre } }
+
+pub fn plug(box: Number, socket: Number) -> Plug { Plug { box: BoxId { number: box }, socket } }
+
+pub fn box_at(point: Point, sockets: Number = 12) -> JunctionBox {
+  JunctionBox { at: point, radius: 10 * metre, sockets }
+}
+
+// The boxes are numbered from 1.
+pub fn with_boxes(points: [Point]) -> Plan {
+  var built = Plan.new()
+  for i, point in points { built.set_box(BoxId { number: i + 1 }, box_at(point)) }
+  built
+}
+
+// Adds an anchor with the next number, and returns its turn.
+pub fn add_anchor(edit built: Plan, point: Point, year: Year = 2027) -> Size {
+  built.add_anchor(AnchorId { number: built.anchors.size + 1 }, point, 10 * metre, year)
+}
+
+pub fn through(bends: [Point]) -> Course {
+  Course { bends: copy bends, loops: List.filled(bends.size + 1, Loops {}) }
+}
+
+pub fn names(built: Plan) -> Text { built.anchors.map(anchor => "{anchor.id}").join(" ") }
