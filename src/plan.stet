@@ -57,6 +57,9 @@ pub type Refusal =
   | no_such_socket(Plug)
   | no_such_box(BoxId)
   | anchor_exists(AnchorId)
+  | box_in_use(BoxId)
+  | first_of_voyage(AnchorId)
+  | last_of_voyage(AnchorId)
 
 pub fn Plan.new() -> Plan { Plan { boxes: Map(), anchors: [] } }
 
@@ -160,4 +163,105 @@ pub fn Plan.connect(edit self, turn: Size, plug: Plug, length: Distance, take co
 
   anchor = @anchors[turn]
   @anchors[turn].link = Link { plug, cable: lay(anchor.id, box.at, anchor.at, length, course) }
+}
+
+pub fn Plan.disconnect(edit self, turn: Size) {
+  require turn < @anchors.size
+
+  @anchors[turn].link = none
+}
+
+// Its cable follows it, keeping its bends.
+pub fn Plan.move_anchor(edit self, turn: Size, to: Point) {
+  require turn < @anchors.size
+
+  claim @anchors.size == old @anchors.size
+  claim if fails { identical(self, old self) } else { @anchors[turn].at == to }
+
+  var moved = Anchor { ..@anchors[turn], at: to }
+  if @anchors[turn].link is some(Link { plug, cable }) {
+    moved.link = Link { plug, cable: lay(moved.id, cable.start(), to, cable.length, cable.course) }
+  }
+
+  @anchors[turn] = moved
+}
+
+pub fn Plan.set_landing_radius(edit self, turn: Size, radius: Distance) {
+  require turn < @anchors.size
+
+  @anchors[turn].radius = radius
+}
+
+// An anchor that changes voyage becomes the last of its new one.
+pub fn Plan.set_year(edit self, turn: Size, year: Year) {
+  require turn < @anchors.size
+
+  if @anchors[turn].year == year { return }
+  anchor = Anchor { ..@anchors.remove(turn), year }
+  @anchors.insert(end_of_voyage(@anchors, year), anchor)
+}
+
+// Swaps an anchor with the next one of its voyage.
+pub fn Plan.lay_later(edit self, turn: Size) {
+  require turn < @anchors.size
+
+  claim if fails { identical(self, old self) }
+
+  if @anchors.get(turn + 1)?.year != @anchors[turn].year {
+    fail Refusal.last_of_voyage(@anchors[turn].id)
+  }
+
+  @anchors.swap(turn, turn + 1)
+}
+
+// Swaps an anchor with the one before it on its voyage.
+pub fn Plan.lay_earlier(edit self, turn: Size) {
+  require turn < @anchors.size
+
+  claim if fails { identical(self, old self) }
+
+  if @anchors.get(turn - 1)?.year != @anchors[turn].year {
+    fail Refusal.first_of_voyage(@anchors[turn].id)
+  }
+
+  @anchors.swap(turn - 1, turn)
+}
+
+// Its cable goes with it.
+pub fn Plan.remove_anchor(edit self, turn: Size) {
+  require turn < @anchors.size
+
+  @anchors.remove(turn)
+}
+
+pub fn Plan.remove_box(edit self, id: BoxId) {
+  claim if fails { identical(self, old self) }
+
+  if @anchors.any(anchor => anchor.link?.plug.box == id) { fail Refusal.box_in_use(id) }
+  @boxes.retain((other, _) => other != id)
+}
+
+pub fn Plan.unused_box_id(self) -> BoxId {
+  BoxId { number: lowest_unused(Set.of(@boxes.map((id, _) => id.number))) }
+}
+
+pub fn Plan.unused_anchor_id(self) -> AnchorId {
+  AnchorId { number: lowest_unused(Set.of(@anchors.map(anchor => anchor.id.number))) }
+}
+
+pub fn Plan.used_sockets(self, id: BoxId) -> Set<Number> {
+  plugs = @anchors.filter_map(anchor => anchor.link?.plug)
+  Set.of(plugs.filter(plug => plug.box == id).map(plug => plug.socket))
+}
+
+// Returns the lowest free socket of a box, or none if it's full or there's no such box.
+pub fn Plan.free_plug(self, id: BoxId) -> Plug? {
+  socket = lowest_unused(@used_sockets(id))
+  if socket <= (try @boxes.get(id)).sockets { Plug { box: id, socket } } else { none }
+}
+
+fn lowest_unused(used: Set<Number>) -> Number {
+  var number: Number = 1
+  while used.has(number) { number += 1 }
+  number
 }

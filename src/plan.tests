@@ -53,3 +53,49 @@ test "a new anchor is the last of its voyage" {
   expect names(built) == "A2 A4 A3 A1"
   expect built.add_anchor(a1, at(0, 0), 1, 2030) fails :anchor_exists(_)
 }
+
+test "an anchor moves as far as its cable reaches" {
+  var built = two_anchors()
+  built.move_anchor(0, at(0, -60))
+  expect built.anchors[0].link?.cable.end() == at(0, -60)
+  expect built.move_anchor(0, at(0, -61)) fails :too_short(_, 6000, 6100)
+
+  built.disconnect(0)
+  built.move_anchor(0, at(0, -61))
+}
+
+test "anchors change voyage, and change places only within one" {
+  var built = Plan.new()
+  for year in [2027, 2027, 2028] { _ = add_anchor(edit built, at(0, 0), year) }
+  built.set_year(0, 2027)
+  expect names(built) == "A1 A2 A3"
+  built.set_year(0, 2028)
+  expect names(built) == "A2 A3 A1"
+  built.lay_earlier(2)
+  expect names(built) == "A2 A1 A3"
+  built.lay_later(1)
+  expect names(built) == "A2 A3 A1"
+
+  expect built.lay_earlier(each(0, 1)) fails :first_of_voyage(_)
+  expect built.lay_later(each(0, 2)) fails :last_of_voyage(_)
+}
+
+test "a box can be removed once it has no cables" {
+  var built = two_anchors()
+  expect built.remove_box(j1) fails :box_in_use(_)
+  built.remove_anchor(0)
+  built.remove_box(j1)
+  expect built.boxes.is_empty() and names(built) == "A2"
+}
+
+test "the lowest free numbers and sockets are used first" {
+  var built = two_anchors()
+  expect "{built.unused_box_id()} {built.unused_anchor_id()}" == "J2 A3"
+  built.connect(0, plug(1, 1), 6000, Course {})
+  expect built.free_plug(j1) == plug(1, 2)
+  built.set_box(j1, box_at(at(0, 0), sockets: 1))
+  expect built.free_plug(j1) is none
+
+  built.remove_anchor(0)
+  expect built.unused_anchor_id() == a1
+}
