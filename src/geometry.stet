@@ -52,6 +52,34 @@ pub fn Segment.bounds(self) -> Bounds {
   }
 }
 
+pub fn Bounds.has(self, point: Point) -> Bool {
+  @west <= point.east <= @east and @south <= point.north <= @north
+}
+
+// Returns none if there are no points.
+pub fn Bounds.around(points: [Point]) -> Bounds? {
+  claim if result is some(bounds) {
+    points.all(point => bounds.has(point))
+  } else {
+    points.is_empty()
+  }
+
+  first = try points.first()
+  var bounds = Segment { from: first, to: first }.bounds()
+  for i, point in points {
+    invariant every j in 0..i { bounds.has(points[j]) }
+
+    bounds = Bounds {
+      west: min(bounds.west, point.east),
+      east: max(bounds.east, point.east),
+      south: min(bounds.south, point.north),
+      north: max(bounds.north, point.north),
+    }
+  }
+
+  bounds
+}
+
 pub fn Bounds.overlaps(self, other: Bounds) -> Bool {
   @west <= other.east and other.west <= @east and @south <= other.north and other.south <= @north
 }
@@ -66,6 +94,27 @@ fn Segment.is_straddled_by(self, other: Segment) -> Bool {
 // Whether the segments have any point in common, even just an end.
 pub fn Segment.touches(self, other: Segment) -> Bool {
   @bounds().overlaps(other.bounds()) and @is_straddled_by(other) and other.is_straddled_by(self)
+}
+
+// Whether the segments start at the same point, and have no other in common.
+pub fn Segment.forks_from(self, other: Segment) -> Bool {
+  @from == other.from and not (@side(other.to) == 0 and dot(@from, @to, other.to) > 0)
+}
+
+// Returns where two segments that touch do so, to within a centimetre. If they run along each
+// other, it's one end of that stretch.
+pub fn Segment.contact_with(self, other: Segment) -> Point {
+  start = i128(other.side(@from))
+  whole = start - other.side(@to)
+  if whole == 0 {
+    if other.bounds().has(@to) { return @to }
+    return if @bounds().has(other.to) { other.to } else { @from }
+  }
+
+  Point {
+    east: @from.east + Int(start * (@to.east - @from.east) / whole),
+    north: @from.north + Int(start * (@to.north - @from.north) / whole),
+  }
 }
 
 // No contact is missed: if the point that's p/whole of the way along s is also q/whole of the way

@@ -54,3 +54,24 @@ test "the corners of the chart don't overflow" {
   expect diagonal.touches(segment(-far, far, far, -far))
   expect not diagonal.enters_circle(Point { east: far, north: -far }, far)
 }
+
+test "a contact is on both segments" {
+  segments = small_segments().map(s => {
+    segment(s.from.east * 1000, s.from.north * 1000, s.to.east * 1000, s.to.north * 1000)
+  })
+
+  for s in segments {
+    for t in segments.filter(other => s.touches(other)) {
+      contact = s.contact_with(t)
+      expect s.enters_circle(contact, 2) and t.enters_circle(contact, 2)
+    }
+  }
+}
+
+test "segments fork unless they set off the same way" {
+  expect segment(0, 0, 4, 0).forks_from(segment(0, 0, 4, 1))
+  expect segment(0, 0, 4, 0).forks_from(segment(0, 0, -4, 0))
+  expect segment(0, 0, 4, 0).forks_from(segment(0, 0, 0, 0))
+  expect not segment(0, 0, 4, 0).forks_from(segment(0, 0, 2, 0))
+  expect not segment(0, 0, 4, 0).forks_from(segment(2, 0, 2, 2))
+}

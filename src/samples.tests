@@ -29,3 +29,10 @@ pub fn through(bends: [Point]) -> Course {
 }
 
 pub fn names(built: Plan) -> Text { built.anchors.map(anchor => "{anchor.id}").join(" ") }
+
+// Adds an anchor at the last point, on a cable of 10 km from a box through the others.
+pub fn add_cabled(edit built: Plan, box: Number, points: [Point], year: Year = 2027) {
+  turn = add_anchor(edit built, points[points.size - 1], year)
+  free = built.free_plug(BoxId { number: box }) else panic("that box is full")
+  built.connect(turn, free, 10_000 * metre, through(points[..points.size - 1]))
+}

@@ -1,0 +1,123 @@
+// Which cables lie on which. Cables are known here by their turn in the laying order.
+import ./geometry { Bounds, Point, Segment }
+import ./plan { Anchor, Plan }
+
+// A place where a cable lies on the one whose turn is `lower`.
+pub data Crossing { lower: Size, at: Point }
+
+// `beneath` has an entry for each turn, with the crossings at which that cable is on top.
+pub type Pile { pub readonly beneath: List<List<Crossing>> }
+  // **The cable laid later is on top.**
+  claim every upper in 0..@beneath.size {
+    every crossing in @beneath[upper] { crossing.lower < upper }
+  }
+
+pub fn Pile.lies_on(self, upper: Size, lower: Size) -> Bool {
+  @beneath.get(upper) is some(crossings) and crossings.any(crossing => crossing.lower == lower)
+}
+
+// Whether step i of one route meets step j of another. Cables that only leave the same box don't.
+fn steps_meet(a: [Point], i: Size, b: [Point], j: Size) -> Bool {
+  require 1 <= i < a.size, 1 <= j < b.size
+
+  first = Segment { from: a[i - 1], to: a[i] }
+  second = Segment { from: b[j - 1], to: b[j] }
+  first.touches(second) and not (first.from == a[0] == b[0] and first.forks_from(second))
+}
+
+spec fn routes_meet(a: [Point], b: [Point]) -> Bool {
+  any i in 1..a.size {
+    any j in 1..b.size { steps_meet(a, i, b, j) }
+  }
+}
+
+pub spec fn cables_meet(a: Anchor, b: Anchor) -> Bool {
+  a.link is some(first)
+    and b.link is some(second)
+    and routes_meet(first.cable.route.value, second.cable.route.value)
+}
+
+// Returns the places where route a meets route b, all of which is within `bounds`.
+fn contacts(a: [Point], b: [Point], bounds: Bounds) -> List<Point> {
+  proved require every point in b { bounds.has(point) }
+  claim result.is_empty() == not routes_meet(a, b)
+
+  var found = List<Point>()
+  for i in 1..a.size {
+    invariant found.is_empty() == every done in 1..i {
+      every j in 1..b.size { not steps_meet(a, done, b, j) }
+    }
+
+    step = Segment { from: a[i - 1], to: a[i] }
+    if not step.bounds().overlaps(bounds) { continue }
+    spec was_empty = found.is_empty()
+    for j in 1..b.size {
+      invariant found.is_empty()
+        == (was_empty and every done in 1..j { not steps_meet(a, i, b, done) })
+
+      // A contact at the end of one step is also at the start of the next.
+      if steps_meet(a, i, b, j) {
+        found.push_unique(step.contact_with(Segment { from: b[j - 1], to: b[j] }))
+      }
+    }
+  }
+
+  found
+}
+
+// A cable's route and the rectangle around it, which rules out most pairs quickly.
+type Footprint { route: Frozen<List<Point>>, bounds: Bounds }
+  claim every point in @route.value { @bounds.has(point) }
+
+fn footprint(anchor: Anchor) -> Footprint? {
+  claim (result is none) == (anchor.link is none)
+  claim if result is some(made) and anchor.link is some(link) { made.route == link.cable.route }
+
+  route = (try anchor.link).cable.route
+  Footprint { route, bounds: try Bounds.around(route.value) }
+}
+
+pub fn Pile.of(plan: Plan) -> Pile {
+  // Every crossing is found, and nothing else is.
+  claim result.beneath.size == plan.anchors.size
+  claim every upper in 0..plan.anchors.size {
+    every lower in 0..upper {
+      result.lies_on(upper, lower) == cables_meet(plan.anchors[upper], plan.anchors[lower])
+    }
+  }
+
+  footprints = plan.anchors.map(footprint)
+  Pile { beneath: List.filled_by(footprints.size, upper => crossings_beneath(footprints, upper)) }
+}
+
+spec fn footprints_meet(a: Footprint?, b: Footprint?) -> Bool {
+  a is some(first) and b is some(second) and routes_meet(first.route.value, second.route.value)
+}
+
+fn crossings_beneath(footprints: [Footprint?], upper: Size) -> List<Crossing> {
+  require upper < footprints.size
+
+  claim every crossing in result { crossing.lower < upper }
+  claim every lower in 0..upper {
+    result.any(crossing => crossing.lower == lower)
+      == footprints_meet(footprints[upper], footprints[lower])
+  }
+
+  var found = List<Crossing>()
+  for lower in 0..upper {
+    invariant every crossing in found { crossing.lower < lower }
+    invariant every done in 0..lower {
+      found.any(crossing => crossing.lower == done)
+        == footprints_meet(footprints[upper], footprints[done])
+    }
+
+    if footprints[upper] is some(top)
+        and footprints[lower] is some(bottom)
+        and top.bounds.overlaps(bottom.bounds) {
+      places = contacts(top.route.value, bottom.route.value, bottom.bounds)
+      found.append(places.map(at => Crossing { lower, at }))
+    }
+  }
+
+  found
+}

@@ -1,0 +1,55 @@
+import ./cable
+import ./loops
+import ./samples { add_anchor, add_cabled, at, with_boxes }
+
+fn crossings(built: Plan) -> List<Text> {
+  var found = List<Text>()
+  for upper, beneath in Pile.of(built).beneath {
+    for Crossing { lower, at: place } in beneath {
+      names = "{built.anchors[upper].id} on {built.anchors[lower].id}"
+      found.push("{names} at {place.east / 100},{place.north / 100}")
+    }
+  }
+
+  found
+}
+
+test "the later voyage is on top, and then the later turn" {
+  var built = with_boxes([at(0, 0), at(100, 0)])
+  add_cabled(edit built, 1, [at(100, 100)], 2028)
+  add_cabled(edit built, 2, [at(0, 100)], 2027)
+  expect crossings(built) == ["A1 on A2 at 50,50"]
+  built.set_year(0, 2028)
+  expect crossings(built) == ["A2 on A1 at 50,50"]
+  built.lay_later(0)
+  expect crossings(built) == ["A1 on A2 at 50,50"]
+}
+
+test "cables that leave one box cross only if they meet again or run together" {
+  var built = with_boxes([at(0, 0)])
+  add_cabled(edit built, 1, [at(100, 0)])
+  add_cabled(edit built, 1, [at(0, 0), at(-100, 0)])
+  add_cabled(edit built, 1, [at(100, 1)])
+  _ = add_anchor(edit built, at(50, 0))
+  expect crossings(built).is_empty()
+
+  add_cabled(edit built, 1, [at(-40, 0)])
+  add_cabled(edit built, 1, [at(-70, 30), at(-70, -30)])
+  expect crossings(built) == ["A5 on A2 at -40,0", "A6 on A2 at -70,0"]
+}
+
+test "each place is listed once, even at a bend" {
+  var built = with_boxes([at(0, 0), at(20, -50)])
+  add_cabled(edit built, 1, [at(20, 0), at(100, 0)])
+  add_cabled(edit built, 2, [at(20, 0), at(20, 50), at(60, 50), at(60, -50)])
+  expect crossings(built) == ["A2 on A1 at 20,0", "A2 on A1 at 60,0"]
+}
+
+test "a loop can make a crossing" {
+  var built = with_boxes([at(0, 0), at(0, 20)])
+  add_cabled(edit built, 2, [at(100, 20)])
+  add_cabled(edit built, 1, [at(100, 0)])
+  expect crossings(built).is_empty()
+  built.connect(1, samples.plug(1, 1), 15_000, cable.Course { loops: [loops.Loops { count: 1 }] })
+  expect crossings(built).size == 2
+}
