@@ -121,3 +121,54 @@ fn crossings_beneath(footprints: [Footprint?], upper: Size) -> List<Crossing> {
 
   found
 }
+
+// Whether one cable pins another down, directly or through others.
+pub spec fn Pile.pins(self, upper: Size, lower: Size) -> Bool {
+  decreases upper
+
+  @lies_on(upper, lower)
+    or any between in 0..upper { @lies_on(upper, between) and @pins(between, lower) }
+}
+
+// Returns the cables that have to be lifted before this one, in the order to lift them.
+pub fn Pile.recovery_list(self, turn: Size) -> List<Size> {
+  require turn < @beneath.size
+
+  // **It has every cable that pins this one down,** and no other, uppermost first.
+  claim every other in result { turn < other < @beneath.size }
+  claim every other in 0..@beneath.size { result.has(other) == @pins(other, turn) }
+  claim every i in 0..result.size {
+    every j in 0..i { result[j] > result[i] }
+  }
+
+  // Nobody pulls on a cable while another is still lying on it.
+  claim every upper in 0..@beneath.size {
+    every i in 0..result.size {
+      if @lies_on(upper, result[i]) { result[..i].has(upper) }
+    }
+  }
+
+  claim every upper in 0..@beneath.size {
+    if @lies_on(upper, turn) { result.has(upper) }
+  }
+
+  // A cable lies only on earlier ones, so one pass in laying order settles them all.
+  var is_pinning = List.filled(@beneath.size, false)
+  for upper, crossings in @beneath {
+    invariant is_pinning.size == @beneath.size
+    invariant every done in 0..upper { is_pinning[done] == @pins(done, turn) }
+    invariant every other in 0..is_pinning.size {
+      if is_pinning[other] { turn < other }
+    }
+
+    is_pinning[upper] =
+      crossings.any(crossing => crossing.lower == turn or is_pinning[crossing.lower])
+  }
+
+  var list = List<Size>()
+  for other in reverse 0..is_pinning.size {
+    if is_pinning[other] { list.push(other) }
+  }
+
+  list
+}
