@@ -31,7 +31,7 @@ spec fn routes_meet(a: [Point], b: [Point]) -> Bool {
   }
 }
 
-pub spec fn cables_meet(a: Anchor, b: Anchor) -> Bool {
+spec fn cables_meet(a: Anchor, b: Anchor) -> Bool {
   a.link is some(first)
     and b.link is some(second)
     and routes_meet(first.cable.route.value, second.cable.route.value)
@@ -77,14 +77,17 @@ fn footprint(anchor: Anchor) -> Footprint? {
   Footprint { route, bounds: try Bounds.around(route.value) }
 }
 
-pub fn Pile.of(plan: Plan) -> Pile {
-  // Every crossing is found, and nothing else is.
-  claim result.beneath.size == plan.anchors.size
-  claim every upper in 0..plan.anchors.size {
+// Every crossing in the plan is here, and nothing else is.
+pub spec fn Pile.describes(self, plan: Plan) -> Bool {
+  @beneath.size == plan.anchors.size and every upper in 0..plan.anchors.size {
     every lower in 0..upper {
-      result.lies_on(upper, lower) == cables_meet(plan.anchors[upper], plan.anchors[lower])
+      @lies_on(upper, lower) == cables_meet(plan.anchors[upper], plan.anchors[lower])
     }
   }
+}
+
+pub fn Pile.of(plan: Plan) -> Pile {
+  claim result.describes(plan)
 
   footprints = plan.anchors.map(footprint)
   Pile { beneath: List.filled_by(footprints.size, upper => crossings_beneath(footprints, upper)) }

@@ -1,0 +1,115 @@
+// A plan with all that follows from it: its crossings, and what the engineer still has to put
+// right.
+import ./cable { segments }
+import ./geometry { Bounds, Point, Segment, distance, metre }
+import ./metres
+import ./pile { Pile }
+import ./plan { Anchor, Link, Plan }
+import ./sites { Site, SiteId }
+
+// Less than this can simply lie slack.
+pub const max_slack = 1 * metre
+
+pub type Fault =
+  | no_cable
+  | spare_length(Size)
+  | enters_landing_area(SiteId)
+  | crosses_itself
+  | landing_areas_overlap(SiteId)
+
+pub Fault is Shown {
+  fn text(self) -> Text {
+    match self {
+      :no_cable => "has no cable"
+      :spare_length(spare) => "has {metres.text(spare)} m to lay in loops"
+      :enters_landing_area(other) => "runs through {other}'s landing area"
+      :crosses_itself => "crosses itself"
+      :landing_areas_overlap(other) => "overlaps {other}'s landing area"
+    }
+  }
+}
+
+// `at` is where to look.
+pub data Problem { site: SiteId, fault: Fault, at: Point }
+
+pub type Survey {
+  pub readonly plan: Plan,
+  pub readonly pile: Pile,
+  pub readonly problems: List<Problem>,
+}
+  // The crossings are always those of this plan.
+  claim @pile.describes(@plan)
+
+pub fn Survey.of(take plan: Plan) -> Survey {
+  claim identical(result.plan, plan)
+
+  areas = sites.all(plan)
+  problems = plan.anchors.flat_map(anchor => cable_problems(anchor, areas)) + overlaps(areas)
+  pile = Pile.of(plan)
+  Survey { plan, pile, problems }
+}
+
+pub fn Survey.faults_of(self, site: SiteId) -> List<Fault> {
+  @problems.filter(problem => problem.site == site).map(problem => problem.fault)
+}
+
+fn cable_problems(anchor: Anchor, areas: [Site]) -> List<Problem> {
+  site = SiteId.anchor(anchor.id)
+  Link { plug, cable } = anchor.link else return [Problem { site, fault: :no_cable, at: anchor.at }]
+  bounds = Bounds.around(cable.route.value) else panic("a route has two ends")
+  steps = segments(cable.route.value)
+
+  var problems = List<Problem>()
+  for area in areas {
+    if area.id == site or area.id == :box(plug.box) or not area.bounds().overlaps(bounds) {
+      continue
+    }
+
+    if steps.any(step => step.enters_circle(area.at, area.radius)) {
+      problems.push(Problem { site, fault: :enters_landing_area(area.id), at: area.at })
+    }
+  }
+
+  if self_crossing(steps) is some(at) {
+    problems.push(Problem { site, fault: :crosses_itself, at })
+  }
+
+  spare = cable.spare()
+  if spare > max_slack {
+    problems.push(Problem { site, fault: :spare_length(spare), at: anchor.at })
+  }
+
+  problems
+}
+
+// Returns the first place where a route comes back onto itself.
+fn self_crossing(all_steps: [Segment]) -> Point? {
+  steps = all_steps.filter(step => step.from != step.to)
+  for i in 1..steps.size {
+    step = steps[i]
+    if not step.forks_from(Segment { from: step.from, to: steps[i - 1].from }) { return step.from }
+    if steps[..i - 1].first_where(earlier => step.touches(earlier)) is some(earlier) {
+      return step.contact_with(earlier)
+    }
+  }
+
+  none
+}
+
+fn overlaps(areas: [Site]) -> List<Problem> {
+  var problems = List<Problem>()
+  for i, area in areas {
+    for other in areas[..i] {
+      if area.bounds().overlaps(other.bounds())
+          and distance(area.at, other.at) < area.radius + other.radius {
+        problems.push(Problem {
+          site: area.id,
+          fault: :landing_areas_overlap(other.id),
+          at: area.at,
+        })
+      }
+    }
+  }
+
+  problems
+}
