@@ -1,5 +1,6 @@
 // Points and straight segments on the seabed. Everything is in whole centimetres, so that whether
 // two things touch never depends on rounding.
+import json { Json }
 
 pub const metre = 100
 
@@ -10,6 +11,12 @@ pub type Coordinate = Int where -max_distance <= it <= max_distance
 pub type Distance = Int where 1 <= it <= max_distance
 
 pub data Point { east: Coordinate, north: Coordinate }
+
+pub Point is Json {
+  east as "east_cm"
+  north as "north_cm"
+}
+
 pub data Segment { from: Point, to: Point }
 
 // Returns none for a point that's off the chart.

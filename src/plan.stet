@@ -1,6 +1,7 @@
 // The plan: junction boxes, anchors, their cables and the order in which those are laid.
 import ./cable { Cable, Course }
 import ./geometry { Distance, Point }
+import ./metres
 
 pub type Number = Int where it >= 1
 pub type Year = Int where 1000 <= it <= 9999
@@ -56,10 +57,29 @@ pub type Refusal =
   | socket_taken(Plug, holder: AnchorId)
   | no_such_socket(Plug)
   | no_such_box(BoxId)
+  | box_exists(BoxId)
   | anchor_exists(AnchorId)
   | box_in_use(BoxId)
   | first_of_voyage(AnchorId)
   | last_of_voyage(AnchorId)
+
+pub Refusal is Shown {
+  fn text(self) -> Text {
+    match self {
+      :too_short(id, length, needed) => {
+        "{id}'s cable is {metres.text(length)} m long, and that route takes {metres.text(needed)} m"
+      }
+      :socket_taken(plug, holder) => "{holder}'s cable is in socket {plug.socket} of {plug.box}"
+      :no_such_socket(plug) => "{plug.box} has no socket {plug.socket}"
+      :no_such_box(id) => "there's no box {id}"
+      :box_exists(id) => "there's already a box {id}"
+      :anchor_exists(id) => "there's already an anchor {id}"
+      :box_in_use(id) => "{id} still has cables plugged into it"
+      :first_of_voyage(id) => "{id} is already the first of its voyage"
+      :last_of_voyage(id) => "{id} is already the last of its voyage"
+    }
+  }
+}
 
 pub fn Plan.new() -> Plan { Plan { boxes: Map(), anchors: [] } }
 
@@ -82,7 +102,14 @@ fn lay(anchor: AnchorId, from: Point, to: Point, length: Distance, take course: 
   Cable.lay(from, to, length, course) catch e { fail Refusal.too_short(anchor, length, e.needed) }
 }
 
-// Adds a box or changes one. Its cables follow it if it moves.
+pub fn Plan.add_box(edit self, id: BoxId, box: JunctionBox) {
+  claim if fails { identical(self, old self) }
+
+  if @boxes.has(id) { fail Refusal.box_exists(id) }
+  @boxes[id] = box
+}
+
+// A box's cables follow it if it moves.
 pub fn Plan.set_box(edit self, id: BoxId, box: JunctionBox) {
   claim if fails { identical(self, old self) } else { @boxes.get(id) == box }
 

@@ -15,7 +15,7 @@ pub fn box_at(point: Point, sockets: Number = 12) -> JunctionBox {
 // The boxes are numbered from 1.
 pub fn with_boxes(points: [Point]) -> Plan {
   var built = Plan.new()
-  for i, point in points { built.set_box(BoxId { number: i + 1 }, box_at(point)) }
+  for i, point in points { built.add_box(BoxId { number: i + 1 }, box_at(point)) }
   built
 }
 
