@@ -89,6 +89,13 @@ pub fn Plan.turn_of(self, id: AnchorId) -> Size? {
   @anchors.find_where(anchor => anchor.id == id)
 }
 
+// Returns 1 for the first anchor of its voyage, and so on.
+pub fn Plan.place_in_voyage(self, turn: Size) -> Size {
+  require turn < @anchors.size
+
+  @anchors[..turn].count(anchor => anchor.year == @anchors[turn].year) + 1
+}
+
 pub fn Anchor.is_plugged_into(self, plug: Plug) -> Bool {
   @link is some(link) and link.plug == plug
 }

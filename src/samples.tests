@@ -36,3 +36,21 @@ pub fn add_cabled(edit built: Plan, box: Number, points: [Point], year: Year = 2
   free = built.free_plug(BoxId { number: box }) else panic("that box is full")
   built.connect(turn, free, 10_000 * metre, through(points[..points.size - 1]))
 }
+
+// A3 lies on A1, and A1 lies on A2. A4 has no cable.
+pub fn chain() -> Plan {
+  var built = with_boxes([at(0, 0), at(40, -40), at(70, -40)])
+  for (point, year) in [
+    (at(100, 0), 2028),
+    (at(40, 40), 2027),
+    (at(70, 40), 2028),
+    (at(0, 60), 2029),
+  ] {
+    _ = add_anchor(edit built, point, year)
+  }
+
+  built.connect(0, plug(2, 1), 80 * metre, Course {})
+  built.connect(1, plug(1, 5), 100 * metre, Course {})
+  built.connect(2, plug(3, 1), 120 * metre, through([at(85, -20), at(85, 20)]))
+  built
+}

@@ -1,0 +1,81 @@
+// The tables that go to sea, as CSV. Each has its cables in laying order.
+import csv
+import ./geometry { Point, distance }
+import ./metres
+import ./pile { Crossing }
+import ./survey { Survey }
+
+fn table_with(header: [Text]) -> csv.Writer {
+  var out = csv.Writer.for_programs(',', line_ending: :lf)
+  out.write_row(header)
+  out
+}
+
+fn position(point: Point) -> List<Text> { [metres.text(point.east), metres.text(point.north)] }
+
+// Every point of every route, from the box to the anchor. The crew may see only this table, so a
+// cable's problems are on its first row. An anchor with no cable has one row.
+pub fn waypoints(survey: Survey) -> Text {
+  var out = table_with([
+    "voyage", "order", "cable", "box", "socket", "waypoint", "kind", "east_m", "north_m",
+    "paid_out_m", "problems",
+  ])
+
+  for turn, anchor in survey.plan.anchors {
+    voyage: List<Text> = ["{anchor.year}", "{survey.plan.place_in_voyage(turn)}", "{anchor.id}"]
+    problems = survey.faults_of(:anchor(anchor.id)).map(fault => "{fault}").join("; ")
+    link = anchor.link else {
+      out.write_row(voyage + ["", "", "1", "anchor"] + position(anchor.at) + ["", problems])
+      continue
+    }
+
+    route = link.cable.route.value
+    var paid_out = 0
+    for i, point in route {
+      if i > 0 { paid_out += distance(route[i - 1], point) }
+      kind = match i {
+        0 => "box"
+        _ if i == route.size - 1 => "anchor"
+        _ if link.cable.course.bends.has(point) => "bend"
+        else => "loop"
+      }
+
+      out.write_row(
+        voyage
+          + ["{link.plug.box}", "{link.plug.socket}", "{i + 1}", kind]
+          + position(point)
+          + [metres.text(paid_out), if i == 0 { problems } else { "" }]
+      )
+    }
+  }
+
+  out.take_text()
+}
+
+pub fn crossings(survey: Survey) -> Text {
+  anchors = survey.plan.anchors
+  var out =
+    table_with(["on_top", "on_top_voyage", "beneath", "beneath_voyage", "east_m", "north_m"])
+  for turn, beneath in survey.pile.beneath {
+    for Crossing { lower, at } in beneath {
+      (top, bottom) = (anchors[turn], anchors[lower])
+      cables: List<Text> = ["{top.id}", "{top.year}", "{bottom.id}", "{bottom.year}"]
+      out.write_row(cables + position(at))
+    }
+  }
+
+  out.take_text()
+}
+
+// `lift_first` is the cable's recovery list, uppermost first.
+pub fn recovery(survey: Survey) -> Text {
+  anchors = survey.plan.anchors
+  var out = table_with(["cable", "voyage", "lifts", "lift_first"])
+  for turn, anchor in anchors {
+    if anchor.link is none { continue }
+    names = survey.pile.recovery_list(turn).map(upper => "{anchors[upper].id}")
+    out.write_row(["{anchor.id}", "{anchor.year}", "{names.size}", names.join(" ")])
+  }
+
+  out.take_text()
+}
