@@ -1,0 +1,86 @@
+// What the screen says about the selected site, and about the place under the cursor.
+import extra/term_ui as ui
+import extra/tui { Style }
+import ./app { App }
+import ./chart { pinning_style, problem_style, voyage_style }
+import ./geometry { Point }
+import ./metres
+import ./plan { BoxId, Plan, Plug }
+import ./survey { Survey }
+
+const heading_style = Style { bold: true }
+
+pub fn position(point: Point) -> Text {
+  "E {metres.text(point.east)}  N {metres.text(point.north)}"
+}
+
+// Says what's under the cursor.
+pub fn at_cursor(app: App) -> Text {
+  anchors = app.survey.plan.anchors
+  var found = List<Text>()
+  if app.site_under_cursor() is some(site) { found.push("{site.id}") }
+  for upper, beneath in app.survey.pile.beneath {
+    for crossing in beneath.filter(each => app.viewport.is_under_cursor(each.at)) {
+      found.push_unique("{anchors[upper].id} lies on {anchors[crossing.lower].id}")
+    }
+  }
+
+  found.join(", ")
+}
+
+pub fn show(app: App) {
+  site = app.selected_site() else return ui.text("Press Tab, or Enter on a site, to select it.")
+  survey = app.survey.value
+  ui.text(position(site.at))
+  ui.text("Landing radius {metres.text(site.radius)} m")
+  match site.id {
+    :box(id) => show_box(survey.plan, id)
+    :anchor(id) => show_anchor(survey, survey.plan.turn_of(id) else panic("it was just found"))
+  }
+}
+
+fn show_box(plan: Plan, id: BoxId) {
+  sockets = (plan.boxes.get(id) else panic("it was just found")).sockets
+  used = plan.used_sockets(id).keys().sorted()
+  ui.label("")
+  ui.text("{used.size} of {sockets} sockets in use", heading_style)
+  for socket in used {
+    anchor = plan.anchors[plan.holder_of(Plug { box: id, socket }) else panic("it's in use")]
+    ui.text("{"{socket}".pad_start(3)}  {anchor.id} ({anchor.year})", voyage_style(anchor.year))
+  }
+}
+
+fn show_anchor(survey: Survey, turn: Size) {
+  anchor = survey.plan.anchors[turn]
+  ui.text(
+    "Voyage {anchor.year}, laid no. {survey.plan.place_in_voyage(turn)}",
+    voyage_style(anchor.year),
+  )
+  if anchor.link is some(link) {
+    ui.text("Socket {link.plug.socket} of {link.plug.box}")
+    ui.text("{metres.text(link.cable.length)} m, {metres.text(link.cable.spare())} m spare")
+  }
+
+  for fault in survey.faults_of(:anchor(anchor.id)) { ui.text("! {fault}", problem_style) }
+  if anchor.link is none { return }
+
+  ui.label("")
+  list = survey.pile.recovery_list(turn)
+  ui.text(
+    if list.is_empty() { "Can be lifted straight out" } else { "To recover it, first lift" },
+    heading_style,
+  )
+  for i, upper in list {
+    other = survey.plan.anchors[upper]
+    how = if survey.pile.lies_on(upper, turn) { "directly" } else { "indirectly" }
+    ui.text("{"{i + 1}".pad_start(2)}. {other.id} ({other.year}) {how}", pinning_style)
+  }
+
+  var beneath =
+    survey.pile.beneath[turn].map(crossing => "{survey.plan.anchors[crossing.lower].id}")
+  beneath.dedup()
+  if not beneath.is_empty() {
+    ui.label("")
+    ui.text("Lies on {beneath.join(", ")}")
+  }
+}
