@@ -1,22 +1,72 @@
 // The state of the interface, and moving around in it. This module knows nothing about keys or
 // files.
 import ./geometry { Bounds, Point, distance }
-import ./plan { Plan }
+import ./plan { Plan, Refusal, Year }
 import ./sites { Site, SiteId }
 import ./survey { Survey }
 import ./viewport { Viewport }
 
+// A message that lasts until the next key.
+pub data Notice { text: Text, is_warning: Bool }
+
 pub data App {
+  this_year: Year,
   // The state is copied for each key, so the plan is frozen.
   survey: Frozen<Survey>,
+  past: List<Frozen<Survey>> = [],
+  undone: List<Frozen<Survey>> = [],
+  // This goes up whenever the plan changes.
+  revision: Size = 0,
   viewport: Viewport = Viewport.new(),
   // A site stays selected when the cursor leaves it, so that its cable can be worked on.
   selected: SiteId? = none,
+  notice: Notice? = none,
 }
 
-pub fn App.new(take plan: Plan) -> App { App { survey: Frozen.of(Survey.of(plan)) } }
+pub fn App.new(take plan: Plan, this_year: Year) -> App {
+  App { this_year, survey: Frozen.of(Survey.of(plan)) }
+}
+
+pub fn App.tell(edit self, text: Str) { @notice = Notice { text, is_warning: false } }
+pub fn App.warn(edit self, text: Str) { @notice = Notice { text, is_warning: true } }
+
+// Makes one change that can be undone. It may have several parts.
+pub fn App.change(edit self, change: fn(edit Plan) fails Refusal) {
+  // **A refused edit changes nothing.**
+  claim if fails { identical(self, old self) }
+
+  var plan = copy @survey.plan
+  change(edit plan)
+  if plan == @survey.plan { return }
+  @past.push(@survey)
+  @undone.clear()
+  @show_version(Frozen.of(Survey.of(plan)))
+}
+
+pub fn App.undo(edit self) {
+  earlier = @past.pop() else return @warn("there's nothing to undo")
+  @undone.push(@survey)
+  @show_version(earlier)
+}
+
+pub fn App.redo(edit self) {
+  later = @undone.pop() else return @warn("there's nothing to redo")
+  @past.push(@survey)
+  @show_version(later)
+}
+
+fn App.show_version(edit self, take survey: Frozen<Survey>) {
+  @survey = survey
+  @revision += 1
+  if @selected_site() is none { @selected = none }
+}
 
 pub fn App.selected_site(self) -> Site? { sites.find(@survey.plan, try @selected) }
+
+// Returns none unless an anchor is selected.
+pub fn App.selected_turn(self) -> Size? {
+  if @selected is some(:anchor(id)) { @survey.plan.turn_of(id) } else { none }
+}
 
 // The plan is fitted to the first size that the chart is given.
 pub fn App.resize(edit self, columns: Size, rows: Size) {

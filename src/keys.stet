@@ -2,6 +2,7 @@
 import extra/term_ui as ui
 import extra/tui { Key }
 import ./app { App }
+import ./edits
 
 const directions: [(Key, Int, Int); 4] = [
   (:left, -1, 0),
@@ -13,6 +14,12 @@ const directions: [(Key, Int, Int); 4] = [
 const long_step = 5
 
 pub fn handle(edit app: App) {
+  navigate(edit app)
+  change_plan(edit app) catch e { app.warn("{e}") }
+  if is_typed('q') { ui.quit() }
+}
+
+fn navigate(edit app: App) {
   for (key, east, north) in directions {
     if ui.is_pressed(key) { app.step(east, north) }
     if ui.is_pressed(key, mods: :shift) { app.step(east * long_step, north * long_step) }
@@ -26,7 +33,18 @@ pub fn handle(edit app: App) {
   if ui.is_pressed(:tab, mods: :shift) { app.select_next(-1) }
   if ui.is_pressed(:enter) { app.select_under_cursor() }
   if ui.is_pressed(:escape) { app.selected = none }
-  if is_typed('q') { ui.quit() }
+}
+
+fn change_plan(edit app: App) {
+  if is_typed('j') { edits.add_box(edit app) }
+  if is_typed('a') { edits.add_anchor(edit app) }
+  if is_typed('d') { edits.remove_site(edit app) }
+  if is_typed('[') { edits.shift_year(edit app, -1) }
+  if is_typed(']') { edits.shift_year(edit app, 1) }
+  if is_typed('<') { edits.lay_earlier(edit app) }
+  if is_typed('>') { edits.lay_later(edit app) }
+  if is_typed('u') { app.undo() }
+  if is_typed('U') { app.redo() }
 }
 
 fn is_typed(char: Char) -> Bool { ui.is_pressed(:char(char)) }

@@ -6,9 +6,10 @@ import io
 import screen_io { ScreenIo }
 import system
 import terminal
+import time
 import extra/term_ui as ui
 import ./app { App }
-import ./plan { Plan }
+import ./plan { Plan, Year }
 import ./saved
 import ./view
 
@@ -49,7 +50,8 @@ fn run_on_screen(edit app: App) -> ui.Ending {
 }
 
 fn run(folder: Path) -> ui.Ending {
-  var app = App.new(load(folder))
+  year = Year.of(time.date(Clock.now()).year) else fail Failure { message: "the clock is wrong" }
+  var app = App.new(load(folder), year)
   run_on_screen(edit app) catch e { fail Failure { message: "can't use the terminal: {e}" } }
 }
 

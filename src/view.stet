@@ -12,6 +12,11 @@ const side_width = 30
 
 // This runs again after every key or timer.
 pub fn show(edit app: App) {
+  ui.intercept_keys(_ => {
+    app.notice = none
+    false
+  })
+
   summary(app.survey.value)
   ui.row(height: :fill, () => {
     ui.panel("Seabed, {metres.text(app.viewport.scale())} m to a column", width: :fill, () => {
@@ -26,9 +31,21 @@ pub fn show(edit app: App) {
     ui.panel(selection_title(app), width: :fixed(side_width), () => details.show(app))
   })
 
-  ui.label("{details.position(app.viewport.cursor)}  {details.at_cursor(app)}")
+  status_line(app)
   keys.handle(edit app)
 }
+
+fn status_line(app: App) {
+  notice = app.notice
+    else return ui.label("{details.position(app.viewport.cursor)}  {details.at_cursor(app)}")
+  ui.label(
+    sentence(notice.text),
+    style: if notice.is_warning { chart.problem_style } else { Style {} },
+  )
+}
+
+// Messages begin with an ASCII letter.
+fn sentence(message: Str) -> Text { "{message[..1].upper_ascii()}{message[1..]}." }
 
 fn selection_title(app: App) -> Text {
   match app.selected {

@@ -1,6 +1,6 @@
 // A Session runs the view with no terminal.
 import ./plan { Plan }
-import ./samples { at, chain }
+import ./samples { at, chain, names }
 
 const up = "\x1b[A"
 const down = "\x1b[B"
@@ -13,7 +13,7 @@ const escape = "\x1b"
 type Desk { app: App, session: ui.Session }
 
 fn Desk.new(take plan: Plan) -> Desk {
-  var desk = Desk { app: App.new(plan), session: ui.Session.new((80, 24)) }
+  var desk = Desk { app: App.new(plan, 2027), session: ui.Session.new((80, 24)) }
   _ = desk.screen()
   desk
 }
@@ -67,6 +67,44 @@ test "the status line says which cable is on top, and Enter selects" {
 }
 
 test "a screen of any size can be drawn" (columns: u8, rows: u8) {
-  var desk = Desk { app: App.new(chain()), session: ui.Session.new((Int(columns), Int(rows))) }
+  var desk = Desk {
+    app: App.new(chain(), 2027),
+    session: ui.Session.new((Int(columns), Int(rows))),
+  }
+
   _ = desk.press("\t0")
+}
+
+test "sites are placed at the cursor, and a new anchor joins the selected one's voyage" {
+  var desk = Desk.new(Plan.new())
+  expect desk.press("j").contains("Junction box J1")
+  expect desk.press("{far_right}a").contains("Voyage 2027, laid no. 1")
+  expect desk.press("]{far_right}a").contains("Voyage 2028, laid no. 2")
+  expect desk.app.survey.plan.anchors.map(anchor => anchor.at) == [at(25, 0), at(50, 0)]
+}
+
+test "changing the laying order changes which cable is on top" {
+  var desk = Desk.new(chain())
+  expect desk.press("\t\t\t\t\t>").contains("Lies on A2, A3")
+  expect desk.press(">").contains("A1 is already the last of its voyage.")
+  expect desk.press("<").contains("1. A3 (2028) directly")
+  expect desk.press("[[").contains("2. A2 (2027) directly")
+}
+
+test "a refusal is shown until the next key" {
+  var desk = Desk.new(chain())
+  expect desk.press("]").contains("Select an anchor first")
+  expect desk.press("\td").contains("J1 still has cables plugged into it.")
+  expect not desk.press(up).contains("still has") and desk.app.past.is_empty()
+}
+
+test "changes are undone and redone, until another is made" {
+  var desk = Desk.new(chain())
+  expect desk.press("{back_tab}d").contains("Removed A4") and desk.app.selected is none
+  _ = desk.press("{back_tab}d")
+  expect names(desk.app.survey.plan) == "A2 A1"
+  expect desk.press("uuu").contains("nothing to undo") and desk.app.survey.plan == chain()
+  _ = desk.press("U")
+  expect names(desk.app.survey.plan) == "A2 A1 A3"
+  expect desk.press("jU").contains("nothing to redo")
 }
