@@ -21,6 +21,8 @@ pub data App {
   // A site stays selected when the cursor leaves it, so that its cable can be worked on.
   selected: SiteId? = none,
   notice: Notice? = none,
+  // Why the last save failed, until one succeeds.
+  save_error: Text? = none,
 }
 
 pub fn App.new(take plan: Plan, this_year: Year) -> App {

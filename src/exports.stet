@@ -41,7 +41,7 @@ pub fn waypoints(survey: Survey) -> Text {
       }
 
       out.write_row(
-        voyage
+        voyage[..]
           + ["{link.plug.box}", "{link.plug.socket}", "{i + 1}", kind]
           + position(point)
           + [metres.text(paid_out), if i == 0 { problems } else { "" }]

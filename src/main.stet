@@ -1,6 +1,6 @@
 // seabed FOLDER
 //
-// Plans the anchors and cables of a deep-sea telescope. The plan is in FOLDER/plan.json.
+// Plans the anchors and cables of a deep-sea telescope. The plan is saved in FOLDER as it changes.
 import cli
 import io
 import screen_io { ScreenIo }
@@ -9,7 +9,8 @@ import terminal
 import time
 import extra/term_ui as ui
 import ./app { App }
-import ./plan { Plan, Year }
+import ./folder
+import ./plan { Year }
 import ./saved
 import ./view
 
@@ -21,26 +22,47 @@ Options is cli.Cli { folder as "FOLDER" }
 
 // How long the program has to finish after a signal such as SIGTERM.
 const time_to_stop = 5s
+const save_interval = 250ms
 
 type Failure { message: Text }
 
-fn load(folder: Path) -> Plan {
-  bytes = io.read("{folder}/plan.json") catch e {
-    if e.reason is :missing { return Plan.new() }
-    fail Failure { message: "can't read the plan: {e}" }
-  }
+// `saved_revision` is that of the plan in the file.
+type State { app: App, saved_revision: Size }
 
-  saved.decode(bytes) catch e {
-    fail Failure { message: "plan.json isn't a valid plan: {e}" }
+fn State.is_saved(self) -> Bool { @saved_revision == @app.revision }
+
+fn State.save(edit self, path: Path) {
+  if @is_saved() { return }
+  folder.save(path, @app.survey.plan)
+  @saved_revision = @app.revision
+  @app.save_error = none
+}
+
+fn export(edit app: App, path: Path) {
+  folder.export(path, app.survey.value) catch e { return app.warn("the export is incomplete: {e}") }
+  problems = app.survey.problems.size
+  if problems == 0 {
+    app.tell("exported waypoints.csv, crossings.csv and recovery.csv")
+  } else {
+    app.warn("exported, but the plan still has {problems.with_noun("problem", "problems")}")
+  }
+}
+
+// Work goes on after a save fails, and the save is tried again.
+fn show(edit state: State, path: Path) {
+  view.show(edit state.app)
+  if ui.is_pressed(:char('w')) { export(edit state.app, path) }
+  if not state.is_saved() and ui.every("save", save_interval) {
+    state.save(path) catch e { state.app.save_error = "{e}" }
   }
 }
 
 // Takes over the terminal, runs the view until it ends, and then puts the terminal back.
-fn run_on_screen(edit app: App) -> ui.Ending {
+fn run_on_screen(edit state: State, path: Path) -> ui.Ending {
   options = ui.Options { uses_mouse: false, uses_alt: false }
   (ending, received) = terminal.full_screen(time_to_stop, screen => with ScreenIo = screen.io() {
-    ui.run(edit app, options, (edit draft, edit provider) => with ui.View = edit provider {
-      view.show(edit draft)
+    ui.run(edit state, options, (edit draft, edit provider) => with ui.View = edit provider {
+      show(edit draft, path)
     })
   })
 
@@ -49,10 +71,25 @@ fn run_on_screen(edit app: App) -> ui.Ending {
   ending
 }
 
-fn run(folder: Path) -> ui.Ending {
+fn run(path: Path) -> ui.Ending {
   year = Year.of(time.date(Clock.now()).year) else fail Failure { message: "the clock is wrong" }
-  var app = App.new(load(folder), year)
-  run_on_screen(edit app) catch e { fail Failure { message: "can't use the terminal: {e}" } }
+  (_lock, loaded) = folder.open(path) catch e { fail Failure { message: "{e}" } }
+  app = App.new(loaded, year)
+  var state = State { saved_revision: app.revision, app }
+  ending = run_on_screen(edit state, path) catch e {
+    save_at_exit(edit state, path)
+    fail Failure { message: "can't use the terminal: {e}" }
+  }
+
+  save_at_exit(edit state, path)
+  ending
+}
+
+fn save_at_exit(edit state: State, path: Path) {
+  state.save(path) catch e {
+    Console.print(saved.encode(state.app.survey.plan))
+    fail Failure { message: "can't save the plan, so it's printed above: {e}" }
+  }
 }
 
 fn main() -> u8 {

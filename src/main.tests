@@ -1,45 +1,108 @@
-// These tests run the real main on a fake terminal. Time is simulated, so waiting takes no time.
-import sockets { FakeSignals }
-import system { FakeDisk, FakeEnv, FakeLog, FakeStdin, FakeStdout }
-import unix { FakeTerminal }
+// These tests run the real main on a simulated machine, where waiting takes no time.
+import server/scenarios {
+  HostProcess, becomes_true, power_loss, read_file, run_command, set_disk_fault, start_command,
+  wait, write_file,
+}
+import extra/tui
 
-with Env = FakeEnv { vars: Map(), arguments: ["site"] },
-  Fs, Disk, FileInfo, FileControl = FakeDisk.new(),
-  Log = FakeLog.new(),
-  Signals = FakeSignals.new(),
-  Stdin = FakeStdin { input: [], stays_open: true },
-  Stdout, Console = FakeStdout.new(),
-  Terminal = FakeTerminal.new()
+with scenarios
 
-test "q quits, and the terminal is put back" {
-  // If the q were lost, the program would rightly keep running.
-  run_as_written()
-  Stdin.after(2s, "q")
-  expect main() == 0 and Terminal.mode is :normal
-  expect Stdout.out.contains("Nothing selected")
+fn scene(steps: fn()) { scenarios.run(main, autostart: false, steps) }
+
+fn shows(program: HostProcess, text: Str) -> Bool {
+  becomes_true(2s, () => {
+    var pane = tui.Pane.new(80, 24, 0)
+    _ = pane.push(program.terminal_output().bytes)
+    pane.frame(0).text().contains(text)
+  })
 }
 
-test "Ctrl-C isn't a success" {
-  run_as_written()
-  Stdin.after(1s, "\x03")
-  expect main() == 130
+fn start_with(anchors: Str) -> HostProcess {
+  program = start_command("site", has_terminal: true)
+  expect shows(program, anchors)
+  program
 }
 
-test "the terminal is put back after SIGTERM" {
-  run_as_written()  // If the signal were lost, the program would rightly keep running.
-  Signals.after(1s, :term)
-  _ = main()
-  expect Terminal.mode is :normal and Signals.exit_signal == :term
+test "however it ends, the last change is saved and the terminal is put back" {
+  ending = each(0..3)
+  scene(() => {
+    program = start_with("0 anchors,")
+    program.type_text("ja")
+    wait(10ms)
+    match ending {
+      0 => program.type_text("q")
+      1 => program.type_text("\x03")
+      else => program.signal(:term)
+    }
+
+    expect program.wait_for_exit(1s) == [0, 130, 143][ending]
+    expect program.terminal_output().contains("\x1b[?1049l")
+    _ = start_with("1 anchor,")
+  })
 }
 
 test "it says so if there's no terminal" {
-  Terminal.attached = false
-  expect main() == 1 and Log.lines.any(line => line.contains("can't use the terminal"))
+  scene(() => {
+    outcome = run_command("site")
+    expect outcome.exit_code == 1 and outcome.stderr.contains("can't use the terminal")
+  })
 }
 
 test "a file that isn't a plan is left alone" {
-  run_as_written()
-  Fs.files["site/plan.json"] = copy "shopping list".bytes
-  expect main() == 1 and Fs.files["site/plan.json"] == "shopping list"
-  expect Log.lines.any(line => line.contains("plan.json isn't a valid plan"))
+  contents = each("shopping list", "", "\{}")
+  scene(() => {
+    write_file("site/plan.json", contents)
+    program = start_with("plan.json isn't a valid plan")
+    expect program.wait_for_exit(1s) == 1 and read_file("site/plan.json") == contents
+  })
+}
+
+test "w exports three tables, and says if there are problems" {
+  scene(() => {
+    program = start_with("0 anchors,")
+    program.type_text("w")
+    expect shows(program, "Exported waypoints.csv, crossings.csv and recovery.csv.")
+    program.type_text("aw")
+    expect shows(program, "Exported, but the plan still has 1 problem.")
+    expect read_file("site/waypoints.csv") is some(rows) and rows.contains(",A1,,,1,anchor,0,0,,")
+    expect read_file("site/crossings.csv") is some(rows) and rows.starts_with("on_top,")
+    expect read_file("site/recovery.csv") is some(rows) and rows.starts_with("cable,")
+  })
+}
+
+test "a second copy can't open the same plan" {
+  scene(() => {
+    first = start_with("0 anchors,")
+    first.type_text("a")
+    expect start_with("open in another window").wait_for_exit(1s) == 1
+
+    first.type_text("aq")
+    expect first.wait_for_exit(1s) == 0
+    _ = start_with("2 anchors,")
+  })
+}
+
+test "a save is tried again after the disk fails, and outlasts a power cut" {
+  scene(() => {
+    program = start_with("0 anchors,")
+    set_disk_fault(:full)
+    program.type_text("aaw")
+    expect shows(program, "Not saved") and shows(program, "The export is incomplete")
+
+    set_disk_fault(:ok)
+    wait(1s)
+    expect not shows(program, "Not saved")
+    power_loss()
+    _ = start_with("2 anchors,")
+  })
+}
+
+test "a plan that can't be saved is printed at the end" {
+  scene(() => {
+    program = start_with("0 anchors,")
+    set_disk_fault(:full)
+    program.type_text("aq")
+    expect program.wait_for_exit(1s) == 1
+    expect program.terminal_output().contains(`"landing_radius_cm": 1000`)
+  })
 }

@@ -31,6 +31,7 @@ pub fn show(edit app: App) {
     ui.panel(selection_title(app), width: :fixed(side_width), () => details.show(app))
   })
 
+  if app.save_error is some(reason) { ui.label("Not saved: {reason}", style: chart.problem_style) }
   status_line(app)
   keys.handle(edit app)
 }

@@ -1,0 +1,42 @@
+// The folder that holds a plan and its exports. No other module uses files.
+import io
+import ./exports
+import ./plan { Plan }
+import ./saved
+import ./survey { Survey }
+
+pub type OpenError = in_use | unreadable(Text) | invalid(Text)
+
+pub OpenError is Shown {
+  fn text(self) -> Text {
+    match self {
+      :in_use => "that plan is open in another window"
+      :unreadable(reason) => "can't open the plan: {reason}"
+      :invalid(reason) => "plan.json isn't a valid plan: {reason}"
+    }
+  }
+}
+
+// Creates the folder if it's missing. Two copies of the program would overwrite each other's work,
+// so hold the lock for as long as the plan may be saved.
+pub fn open(folder: Path) -> (io.Lock, Plan) {
+  io.make_folders(folder) catch e { fail OpenError.unreadable("{e}") }
+  lock = io.lock("{folder}/", 0s) catch e {
+    fail if e.reason is :busy { OpenError.in_use } else { OpenError.unreadable("{e}") }
+  }
+
+  bytes = io.read("{folder}/plan.json") catch e {
+    if e.reason is :missing { return (lock, Plan.new()) }
+    fail OpenError.unreadable("{e}")
+  }
+
+  (lock, saved.decode(bytes) catch e { fail OpenError.invalid("{e}") })
+}
+
+pub fn save(folder: Path, plan: Plan) { io.save("{folder}/plan.json", saved.encode(plan)) }
+
+pub fn export(folder: Path, survey: Survey) {
+  io.save("{folder}/waypoints.csv", exports.waypoints(survey))
+  io.save("{folder}/crossings.csv", exports.crossings(survey))
+  io.save("{folder}/recovery.csv", exports.recovery(survey))
+}
