@@ -1,13 +1,21 @@
 // The state of the interface, and moving around in it. This module knows nothing about keys or
 // files.
 import ./geometry { Bounds, Point, distance }
-import ./plan { Plan, Refusal, Year }
+import ./plan { BoxId, Plan, Refusal, Year }
 import ./sites { Site, SiteId }
 import ./survey { Survey }
 import ./viewport { Viewport }
 
 // A message that lasts until the next key.
 pub data Notice { text: Text, is_warning: Bool }
+
+// What a form is for. The plan can't change while one is open, so an anchor is known by its turn.
+pub type Purpose = go_to | box(BoxId) | anchor(turn: Size) | cable(turn: Size)
+
+// `typed` has room for the longest form.
+pub data Form { purpose: Purpose, typed: [Text; 4] = ["", "", "", ""] }
+
+pub type Mode = browsing | filling_in(Form)
 
 pub data App {
   this_year: Year,
@@ -20,6 +28,7 @@ pub data App {
   viewport: Viewport = Viewport.new(),
   // A site stays selected when the cursor leaves it, so that its cable can be worked on.
   selected: SiteId? = none,
+  mode: Mode = :browsing,
   notice: Notice? = none,
   // Why the last save failed, until one succeeds.
   save_error: Text? = none,

@@ -3,6 +3,7 @@
 import ./app { App }
 import ./geometry { metre }
 import ./plan { Anchor, JunctionBox, Year }
+import ./sites { SiteId }
 
 // A command can't be used as things stand, and `text` says why.
 pub data Mistake { text: Text }
@@ -13,6 +14,10 @@ pub Mistake is Shown {
 
 const first_radius = 10 * metre
 const first_sockets = 12
+
+pub fn selected_site(app: App) -> SiteId {
+  app.selected else fail Mistake { text: "select a site first, with Tab or Enter" }
+}
 
 pub fn selected_turn(app: App) -> Size {
   app.selected_turn() else fail Mistake { text: "select an anchor first, with Tab or Enter" }
@@ -42,7 +47,7 @@ pub fn add_anchor(edit app: App) {
 }
 
 pub fn remove_site(edit app: App) {
-  site = app.selected else fail Mistake { text: "select a site first, with Tab or Enter" }
+  site = selected_site(app)
   match site {
     :box(id) => app.change((edit plan) => plan.remove_box(id))
     :anchor(_) => {
@@ -52,6 +57,11 @@ pub fn remove_site(edit app: App) {
   }
 
   app.tell("removed {site}. Press u to undo that")
+}
+
+pub fn remove_cable(edit app: App) {
+  turn = selected_turn(app)
+  app.change((edit plan) => plan.disconnect(turn))
 }
 
 pub fn shift_year(edit app: App, years: Int) {

@@ -3,6 +3,7 @@ import extra/term_ui as ui
 import extra/tui { Key }
 import ./app { App }
 import ./edits
+import ./forms
 
 const directions: [(Key, Int, Int); 4] = [
   (:left, -1, 0),
@@ -28,6 +29,7 @@ fn navigate(edit app: App) {
   if is_typed('+') or is_typed('=') { app.viewport.zoom_out(-1) }
   if is_typed('-') { app.viewport.zoom_out(1) }
   if is_typed('0') { app.show_all() }
+  if is_typed('g') { forms.open(edit app, :go_to) }
 
   if ui.is_pressed(:tab) { app.select_next(1) }
   if ui.is_pressed(:tab, mods: :shift) { app.select_next(-1) }
@@ -38,6 +40,9 @@ fn navigate(edit app: App) {
 fn change_plan(edit app: App) {
   if is_typed('j') { edits.add_box(edit app) }
   if is_typed('a') { edits.add_anchor(edit app) }
+  if is_typed('e') { forms.open_for_site(edit app) }
+  if is_typed('c') { forms.open(edit app, :cable(edits.selected_turn(app))) }
+  if is_typed('C') { edits.remove_cable(edit app) }
   if is_typed('d') { edits.remove_site(edit app) }
   if is_typed('[') { edits.shift_year(edit app, -1) }
   if is_typed(']') { edits.shift_year(edit app, 1) }

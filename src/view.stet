@@ -4,6 +4,7 @@ import extra/tui { Run, Style }
 import ./app { App }
 import ./chart
 import ./details
+import ./dialogs
 import ./keys
 import ./metres
 import ./survey { Survey }
@@ -33,7 +34,10 @@ pub fn show(edit app: App) {
 
   if app.save_error is some(reason) { ui.label("Not saved: {reason}", style: chart.problem_style) }
   status_line(app)
-  keys.handle(edit app)
+  match app.mode {
+    :browsing => keys.handle(edit app)
+    :filling_in(form) => dialogs.show_form(edit app, form)
+  }
 }
 
 fn status_line(app: App) {
