@@ -15,7 +15,11 @@ pub type Purpose = go_to | box(BoxId) | anchor(turn: Size) | cable(turn: Size)
 // `typed` has room for the longest form.
 pub data Form { purpose: Purpose, typed: [Text; 4] = ["", "", "", ""] }
 
-pub type Mode = browsing | filling_in(Form)
+// What moves with the cursor.
+pub type Grip = box(BoxId) | anchor(turn: Size) | bend(turn: Size, bend: Size)
+pub data Move { grip: Grip, from: Point, before: Frozen<Survey> }
+
+pub type Mode = browsing | filling_in(Form) | moving(Move)
 
 pub data App {
   this_year: Year,
@@ -46,12 +50,24 @@ pub fn App.change(edit self, change: fn(edit Plan) fails Refusal) {
   // **A refused edit changes nothing.**
   claim if fails { identical(self, old self) }
 
+  before = copy @survey
+  @preview(change)
+  @record_change_from(before)
+}
+
+// Changes the plan, without yet giving undo a step to go back to.
+pub fn App.preview(edit self, change: fn(edit Plan) fails Refusal) {
+  claim if fails { identical(self, old self) }
+
   var plan = copy @survey.plan
   change(edit plan)
-  if plan == @survey.plan { return }
-  @past.push(@survey)
+  if plan != @survey.plan { @show_version(Frozen.of(Survey.of(plan))) }
+}
+
+pub fn App.record_change_from(edit self, take before: Frozen<Survey>) {
+  if before.plan == @survey.plan { return }
+  @past.push(before)
   @undone.clear()
-  @show_version(Frozen.of(Survey.of(plan)))
 }
 
 pub fn App.undo(edit self) {
@@ -66,7 +82,7 @@ pub fn App.redo(edit self) {
   @show_version(later)
 }
 
-fn App.show_version(edit self, take survey: Frozen<Survey>) {
+pub fn App.show_version(edit self, take survey: Frozen<Survey>) {
   @survey = survey
   @revision += 1
   if @selected_site() is none { @selected = none }
@@ -90,10 +106,6 @@ pub fn App.show_all(edit self) {
   routes = @survey.plan.anchors.filter_map(anchor => anchor.link?.cable.route.value)
   points = sites.all(@survey.plan).map(site => site.at) + routes.flat_map(route => route)
   if Bounds.around(points) is some(bounds) { @viewport.fit(bounds) }
-}
-
-pub fn App.step(edit self, east: Int, north: Int) {
-  if @viewport.step(east, north) is some(point) { @viewport.move_to(point) }
 }
 
 pub fn App.select(edit self, id: SiteId) {

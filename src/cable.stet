@@ -10,11 +10,16 @@ pub data Course { bends: List<Point> = [], loops: List<Loops> = [Loops {}] }
 // The ends of the legs, in order.
 pub fn Course.corners(self, box: Point, anchor: Point) -> List<Point> { [box] + @bends + [anchor] }
 
-// Adds a bend to the leg that it lengthens least, and returns its position among the bends. The two
-// new legs share that leg's loops.
-pub fn Course.add_bend(edit self, box: Point, anchor: Point, at: Point) -> Size {
-  leg = segments(@corners(box, anchor)).find_min_by(each => detour(each, at))
+// Returns the leg that would be lengthened least by going through the point.
+pub fn Course.leg_beside(self, box: Point, anchor: Point, point: Point) -> Size {
+  segments(@corners(box, anchor)).find_min_by(leg => detour(leg, point))
     else panic("a course has a leg")
+}
+
+// Adds a bend to the leg that's beside it, and returns its position among the bends. The two new
+// legs share that leg's loops.
+pub fn Course.add_bend(edit self, box: Point, anchor: Point, at: Point) -> Size {
+  leg = @leg_beside(box, anchor, at)
   Loops { count, side } = @loops[leg]
   halves = [Loops { count: count - count / 2, side }, Loops { count: count / 2, side }]
   self = Course {
@@ -128,6 +133,7 @@ pub fn Cable.lay(box: Point, anchor: Point, length: Distance, take course: Cours
 
 pub fn Cable.start(self) -> Point { @route.value[0] }
 pub fn Cable.end(self) -> Point { @route.value[@route.size - 1] }
+pub fn Cable.corners(self) -> List<Point> { @course.corners(@start(), @end()) }
 
 // The length that the route leaves unused.
 pub fn Cable.spare(self) -> Size { @length - measure(@route.value) }

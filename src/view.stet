@@ -36,6 +36,7 @@ pub fn show(edit app: App) {
   status_line(app)
   match app.mode {
     :browsing => keys.handle(edit app)
+    :moving(move) => keys.handle_move(edit app, move)
     :filling_in(form) => dialogs.show_form(edit app, form)
   }
 }

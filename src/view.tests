@@ -1,4 +1,5 @@
 // A Session runs the view with no terminal.
+import ./geometry { Point }
 import ./plan { Plan }
 import ./samples { at, chain, names }
 
@@ -159,4 +160,59 @@ test "an anchor's form is one change, or none" {
   screen = desk.press("{escape}e\t39\t5\t2030\r")
   expect screen.contains("Landing radius 5 m") and screen.contains("Voyage 2030")
   expect desk.press("u").contains("Voyage 2027") and desk.app.survey.plan == chain()
+}
+
+// A1 is selected. It's 100 m east of J1, on a straight cable of 120 m.
+fn one_cable() -> Desk {
+  var desk = Desk.new(Plan.new())
+  _ = desk.press("jg100\rac\t\t120\r")
+  desk
+}
+
+fn Desk.bends(self) -> List<Point> { @app.survey.plan.anchors[0].link?.cable.course.bends else [] }
+
+test "a cable is bent around a landing area, and loops use up the rest" {
+  var desk = one_cable()
+  expect desk.press("g50\ra{back_tab}").contains("! runs through A2's")
+  screen = desk.press("g50\t-20\rb")
+  expect not screen.contains("runs through") and screen.contains("! has 12.28 m to lay")
+
+  expect desk.press("{right}llf").contains("Leg 2 of 2 has 2 loops, on the right.")
+  expect desk.app.survey.faults_of(desk.app.selected else panic("A1")).is_empty()
+  expect desk.press("lll").contains("There's no room")
+  expect desk.press("LLLLL").contains("This leg has no loops.")
+}
+
+test "a bend is refused if the cable can't reach it" {
+  var desk = one_cable()
+  expect desk.press("b").contains("Move the cursor")
+  expect desk.press("g50\t34\rb")
+    .contains("A1's cable is 120 m long, and that route takes 120.94 m.")
+  expect desk.bends().is_empty()
+}
+
+test "n goes round the bends, and x removes one" {
+  var desk = one_cable()
+  expect desk.press("n").contains("has no bends")
+  expect desk.press("g70\t10\rbg30\rb{up}x").contains("Put the cursor on a bend")
+  expect desk.press("n").contains("E 30  N 10") and desk.press("n").contains("E 70  N 10")
+  _ = desk.press("nx")
+  expect desk.bends() == [at(70, 10)]
+}
+
+test "a bend is dragged until the cable is taut, as one change" {
+  var desk = one_cable()
+  expect desk.press("g50\t10\rbm{up}{up}{up}").contains("that route takes 128.08 m")
+  _ = desk.press("\r")
+  expect desk.bends() == [at(50, 30)] and desk.app.viewport.cursor == at(50, 30)
+  _ = desk.press("u")
+  expect desk.bends() == [at(50, 10)]
+}
+
+test "a site is dragged with its cable, and Esc puts it back" {
+  var desk = one_cable()
+  before = copy desk.app.survey.plan
+  expect desk.press("{up}m{right}{right}").contains("120 m, 10 m spare")
+  expect desk.press(escape).contains("120 m, 20 m spare") and desk.app.survey.plan == before
+  expect desk.press("\tm{left}m\t").contains("120 m, 15 m spare")
 }
