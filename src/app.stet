@@ -19,7 +19,14 @@ pub data Form { purpose: Purpose, typed: [Text; 4] = ["", "", "", ""] }
 pub type Grip = box(BoxId) | anchor(turn: Size) | bend(turn: Size, bend: Size)
 pub data Move { grip: Grip, from: Point, before: Frozen<Survey> }
 
-pub type Mode = browsing | filling_in(Form) | moving(Move)
+pub type Mode =
+  | browsing
+  | filling_in(Form)
+  | moving(Move)
+  | listing_voyages
+  | listing_problems(row: Size)
+  | reading_details
+  | reading_help
 
 pub data App {
   this_year: Year,

@@ -28,14 +28,30 @@ pub fn at_cursor(app: App) -> Text {
   found.join(", ")
 }
 
+pub fn title(app: App) -> Text {
+  match app.selected {
+    some(:box(id)) => "Junction box {id}"
+    some(:anchor(id)) => "Anchor {id}"
+    none => "Nothing selected"
+  }
+}
+
 pub fn show(app: App) {
-  site = app.selected_site() else return ui.text("Press Tab, or Enter on a site, to select it.")
+  site = app.selected_site() else return ui.text(advice(app.survey.plan))
   survey = app.survey.value
   ui.text(position(site.at))
   ui.text("Landing radius {metres.text(site.radius)} m")
   match site.id {
     :box(id) => show_box(survey.plan, id)
     :anchor(id) => show_anchor(survey, survey.plan.turn_of(id) else panic("it was just found"))
+  }
+}
+
+fn advice(plan: Plan) -> Str {
+  if plan.boxes.is_empty() and plan.anchors.is_empty() {
+    "Move with the arrows. Place a junction box with j and an anchor with a, and cable them with c."
+  } else {
+    "Press Tab, or Enter on a site, to select it."
   }
 }
 

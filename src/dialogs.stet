@@ -2,9 +2,14 @@
 import extra/term_ui as ui
 import extra/tui { Style }
 import ./app { App, Form }
+import ./chart
+import ./details
 import ./forms
+import ./keys
+import ./metres
+import ./survey { Survey }
 
-const hint_style = Style { dim: true }
+pub const hint_style = Style { dim: true }
 
 pub fn show_form(edit app: App, take form: Form) {
   var is_submitted = false, is_canceled = false
@@ -27,4 +32,88 @@ pub fn show_form(edit app: App, take form: Form) {
   if is_submitted {
     forms.submit(edit app, form) catch e { app.warn("{e}") }
   }
+}
+
+fn is_closed() -> Bool { ui.is_pressed(:escape) or ui.is_pressed(:char('q')) }
+
+const voyage_columns = [
+  ui.TableColumn { title: "Voyage", width: :fixed(6) },
+  ui.TableColumn { title: "No.", width: :fixed(4) },
+  ui.TableColumn { title: "Anchor", width: :fixed(7) },
+  ui.TableColumn { title: "Socket", width: :fixed(8) },
+  ui.TableColumn { title: "Cable", width: :fixed(9) },
+  ui.TableColumn { title: "Lift first" },
+]
+
+// The table's selection is the chart's, so the keys that reorder anchors work here too.
+pub fn show_voyages(edit app: App) {
+  ui.dialog("voyages", "Laying order", width: :percent(90), height: :percent(80), () => {
+    count = app.survey.plan.anchors.size
+    row = ui.table_list(
+      "anchors",
+      voyage_columns,
+      count,
+      app.selected_turn() else 0,
+      (turn, column) => {
+        style = chart.voyage_style(app.survey.plan.anchors[turn].year)
+        ui.label(voyage_cell(app.survey.value, turn, column), style: style)
+      },
+    )
+
+    if row < count and row != app.selected_turn() {
+      app.select(:anchor(app.survey.plan.anchors[row].id))
+    }
+
+    ui.label("[ ] voyage  < > order  u undo  Esc close", style: hint_style)
+    keys.change_order(edit app) catch e { app.warn("{e}") }
+    if is_closed() or ui.is_pressed(:enter) { app.mode = :browsing }
+  })
+}
+
+fn voyage_cell(survey: Survey, turn: Size, column: Size) -> Text {
+  anchor = survey.plan.anchors[turn]
+  match (column, anchor.link) {
+    (0, _) => "{anchor.year}"
+    (1, _) => "{survey.plan.place_in_voyage(turn)}"
+    (2, _) => "{anchor.id}"
+    (_, none) => ""
+    (3, some(link)) => "{link.plug.box}/{link.plug.socket}"
+    (4, some(link)) => "{metres.text(link.cable.length)} m"
+    else => survey.recovery_names(turn).join(" ")
+  }
+}
+
+pub fn show_problems(edit app: App, selected: Size) {
+  survey = copy app.survey
+  ui.dialog("problems", "Problems", width: :fixed(56), height: :percent(60), () => {
+    if survey.problems.is_empty() { ui.label("There are none.") }
+    row = ui.list("problems", survey.problems.size, selected, i => {
+      ui.label("{survey.problems[i].site} {survey.problems[i].fault}")
+    })
+
+    app.mode = :listing_problems(row)
+    ui.label("Enter go there  Esc close", style: hint_style)
+    if is_closed() { app.mode = :browsing }
+    if survey.problems.get(row) is some(problem) and ui.is_pressed(:enter) {
+      app.selected = problem.site
+      app.viewport.move_to(problem.at)
+      app.mode = :browsing
+    }
+  })
+}
+
+// This has all that the side panel does, for when that's too short.
+pub fn show_details(edit app: App) {
+  ui.dialog("details", details.title(app), width: :fixed(40), height: :percent(80), () => {
+    ui.scroll("details", () => details.show(app))
+    ui.label("↑ ↓ scroll  Esc close", style: hint_style)
+    if is_closed() { app.mode = :browsing }
+  })
+}
+
+pub fn show_help(edit app: App) {
+  ui.dialog("help", "Keys", width: :fixed(78), () => {
+    for line in keys.help.lines() { ui.label(line) }
+    if is_closed() or ui.is_pressed(:char('?')) { app.mode = :browsing }
+  })
 }

@@ -69,11 +69,10 @@ pub fn crossings(survey: Survey) -> Text {
 
 // `lift_first` is the cable's recovery list, uppermost first.
 pub fn recovery(survey: Survey) -> Text {
-  anchors = survey.plan.anchors
   var out = table_with(["cable", "voyage", "lifts", "lift_first"])
-  for turn, anchor in anchors {
+  for turn, anchor in survey.plan.anchors {
     if anchor.link is none { continue }
-    names = survey.pile.recovery_list(turn).map(upper => "{anchors[upper].id}")
+    names = survey.recovery_names(turn)
     out.write_row(["{anchor.id}", "{anchor.year}", "{names.size}", names.join(" ")])
   }
 

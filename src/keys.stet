@@ -1,4 +1,4 @@
-// What each key does on the chart.
+// What each key does on the chart. The exception is w, which main handles because it writes files.
 import extra/term_ui as ui
 import extra/tui { Key }
 import ./app { App, Move }
@@ -17,10 +17,48 @@ const directions: [(Key, Int, Int); 4] = [
 
 const long_step = 5
 
+pub const help = """
+  arrows  move the cursor, Shift for more   c C  set or remove the cable
+  g       go to a position                  b x  add or remove a bend
+  + - 0   zoom in, out, or to fit           n    go to the next bend
+  Tab     select the next site              l L  add or remove a loop here
+  Enter   select what's at the cursor       f    flip this leg's loops
+  Esc     select nothing
+                                            [ ]  an earlier or later voyage
+  j a     place a junction box or anchor    < >  sooner or later in a voyage
+  e       edit the selected site
+  m       move the site, or this bend       v    list the laying order
+  d       delete the selected site          p    list the problems
+  u U     undo or redo                      i    read the side panel in full
+
+  w       export waypoints and recovery     q    quit. The plan saves itself
+
+  ■ box   ● anchor   ◇ bend   × crossing, in the upper cable's colour
+  The yellow cables have to be lifted before the selected one.
+  """
+
+// The keys that are likeliest to be wanted next. A dialog lists its own.
+pub fn hint(app: App) -> Str {
+  if app.mode is :moving(_) { return "arrows move  + - zoom  Enter put down  Esc put back" }
+  if app.mode is not :browsing { return "" }
+  turn = app.selected_turn()
+    else return "? keys  j box  a anchor  Tab select  v voyages  p problems  w export  q quit"
+  if app.survey.plan.anchors[turn].link is none {
+    "? keys  c cable  m move  e edit  [ ] voyage  d delete  a anchor  u undo"
+  } else {
+    "? keys  b bend  l loops  f flip  m move  c cable  [ ] voyage  a anchor  u undo"
+  }
+}
+
 pub fn handle(edit app: App) {
   navigate(edit app)
-  change_plan(edit app) catch e { app.warn("{e}") }
+  change_sites(edit app) catch e { app.warn("{e}") }
+  change_order(edit app) catch e { app.warn("{e}") }
   change_route(edit app) catch e { app.warn("{e}") }
+  if is_typed('v') { app.mode = :listing_voyages }
+  if is_typed('p') { app.mode = :listing_problems(0) }
+  if is_typed('i') { app.mode = :reading_details }
+  if is_typed('?') { app.mode = :reading_help }
   if is_typed('q') { ui.quit() }
 }
 
@@ -63,13 +101,16 @@ fn navigate(edit app: App) {
   if ui.is_pressed(:escape) { app.selected = none }
 }
 
-fn change_plan(edit app: App) {
+fn change_sites(edit app: App) {
   if is_typed('j') { edits.add_box(edit app) }
   if is_typed('a') { edits.add_anchor(edit app) }
   if is_typed('e') { forms.open_for_site(edit app) }
   if is_typed('c') { forms.open(edit app, :cable(edits.selected_turn(app))) }
   if is_typed('C') { edits.remove_cable(edit app) }
   if is_typed('d') { edits.remove_site(edit app) }
+}
+
+pub fn change_order(edit app: App) {
   if is_typed('[') { edits.shift_year(edit app, -1) }
   if is_typed(']') { edits.shift_year(edit app, 1) }
   if is_typed('<') { edits.lay_earlier(edit app) }

@@ -53,6 +53,11 @@ pub fn Survey.faults_of(self, site: SiteId) -> List<Fault> {
   @problems.filter(problem => problem.site == site).map(problem => problem.fault)
 }
 
+// The names in a cable's recovery list, uppermost first.
+pub fn Survey.recovery_names(self, turn: Size) -> List<Text> {
+  @pile.recovery_list(turn).map(upper => "{@plan.anchors[upper].id}")
+}
+
 fn cable_problems(anchor: Anchor, areas: [Site]) -> List<Problem> {
   site = SiteId.anchor(anchor.id)
   Link { plug, cable } = anchor.link else return [Problem { site, fault: :no_cable, at: anchor.at }]

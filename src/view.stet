@@ -29,15 +29,20 @@ pub fn show(edit app: App) {
       })
     })
 
-    ui.panel(selection_title(app), width: :fixed(side_width), () => details.show(app))
+    ui.panel(details.title(app), width: :fixed(side_width), () => details.show(app))
   })
 
   if app.save_error is some(reason) { ui.label("Not saved: {reason}", style: chart.problem_style) }
   status_line(app)
+  ui.label(keys.hint(app), style: dialogs.hint_style)
   match app.mode {
     :browsing => keys.handle(edit app)
     :moving(move) => keys.handle_move(edit app, move)
     :filling_in(form) => dialogs.show_form(edit app, form)
+    :listing_voyages => dialogs.show_voyages(edit app)
+    :listing_problems(row) => dialogs.show_problems(edit app, row)
+    :reading_details => dialogs.show_details(edit app)
+    :reading_help => dialogs.show_help(edit app)
   }
 }
 
@@ -52,14 +57,6 @@ fn status_line(app: App) {
 
 // Messages begin with an ASCII letter.
 fn sentence(message: Str) -> Text { "{message[..1].upper_ascii()}{message[1..]}." }
-
-fn selection_title(app: App) -> Text {
-  match app.selected {
-    some(:box(id)) => "Junction box {id}"
-    some(:anchor(id)) => "Anchor {id}"
-    none => "Nothing selected"
-  }
-}
 
 // The voyages' years are the key to the chart's colours.
 fn summary(survey: Survey) {

@@ -1,7 +1,7 @@
 // A Session runs the view with no terminal.
 import ./geometry { Point }
 import ./plan { Plan }
-import ./samples { at, chain, names }
+import ./samples { add_cabled, at, box_at, chain, names, with_boxes }
 
 const up = "\x1b[A"
 const down = "\x1b[B"
@@ -215,4 +215,55 @@ test "a site is dragged with its cable, and Esc puts it back" {
   expect desk.press("{up}m{right}{right}").contains("120 m, 10 m spare")
   expect desk.press(escape).contains("120 m, 20 m spare") and desk.app.survey.plan == before
   expect desk.press("\tm{left}m\t").contains("120 m, 15 m spare")
+}
+
+test "the laying order is listed, and can be changed there" {
+  var desk = Desk.new(chain())
+  rows = desk.press("v").lines().map(line => line.words().list().join(" "))
+  expect rows.any(row => row.contains("2027 1 A2 J2/1 80 m A3 A1"))
+
+  _ = desk.press("{down}>{up}[")
+  expect names(desk.app.survey.plan) == "A2 A3 A1 A4"
+  expect desk.press("\r").contains("Anchor A3") and desk.app.mode is :browsing
+}
+
+test "the list of problems leads to each one" {
+  var desk = Desk.new(chain())
+  expect desk.press("p").contains("A3 has 30 m to lay in loops")
+  expect desk.press("{down}\r").contains("Anchor A4") and desk.app.viewport.cursor == at(0, 60)
+  expect desk.press("d{back_tab}dp\r").contains("There are none.")
+}
+
+test "a recovery list that's too long for the side panel can be read to its end" {
+  var built = with_boxes([at(0, 0)])
+  add_cabled(edit built, 1, [at(1000, 0)])
+  for i in 1..=30 {
+    built.add_box(built.unused_box_id(), box_at(at(30 * i, -30)))
+    add_cabled(edit built, i + 1, [at(30 * i, 30)])
+  }
+
+  var desk = Desk.new(built)
+  expect not desk.press("g1000\t0\r\r").contains("30. A2 ")
+  expect desk.press("i\x1b[F").contains("30. A2 (2027) directly")
+}
+
+test "the help fits on the screen, and q only closes it" {
+  var desk = Desk.new(Plan.new())
+  screen = desk.press("?")
+  expect keys.help.lines().all(line => screen.contains(line))
+  expect not desk.press("q").contains("undo or redo") and not desk.session.has_quit()
+}
+
+test "whatever is pressed, undo leads back to the first plan" (choices: List<u8>) {
+  var desk = Desk.new(chain())
+  _ = desk.press("\t\t\t\t\t\t")
+  for choice in choices.first_items(60) {
+    events = desk.session.active_events().filter(event => event is not :key(:char('q'), _))
+    desk.session.send_event(events[choice % events.size])
+    _ = desk.screen()
+    expect (desk.app.selected is none) == (desk.app.selected_site() is none)
+  }
+
+  _ = desk.press(escape + "u".repeat(desk.app.past.size))
+  expect desk.app.survey.plan == chain()
 }
