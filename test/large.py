@@ -1,0 +1,146 @@
+#!/usr/bin/env python3
+"""Edits and exports a large plan with the built program, $PROGRAM, on a pseudo-terminal.
+
+The exports are checked against SPEC.md's rules, working only from the exported waypoints. The
+argument is the number of boxes. The default makes a telescope of 240 strings.
+"""
+import csv
+import fcntl
+import itertools
+import json
+import math
+import os
+import pty
+import random
+import struct
+import subprocess
+import sys
+import termios
+import time
+
+SOCKETS = 12
+SPACING = 9000  # centimetres between anchors
+
+
+def point(east, north):
+    return {"east_cm": east, "north_cm": north}
+
+
+def make_plan(box_count):
+    """Each box feeds a row of anchors. Their bends and loops stray into the next rows."""
+    rng = random.Random(1)
+    boxes, anchors = [], []
+    for row in range(box_count):
+        box = (0, row * SPACING + 4000)
+        boxes.append(
+            {"number": row + 1, "at": point(*box), "landing_radius_cm": 1000, "sockets": SOCKETS}
+        )
+        for socket in range(1, SOCKETS + 1):
+            end = (socket * SPACING, row * SPACING)
+            bend = (end[0] // 2, end[1] + rng.randint(-2 * SPACING, 2 * SPACING))
+            loops = [{"count": 0}, {"count": 4, "side": rng.choice(["left", "right"])}]
+            cable = {
+                "box": row + 1,
+                "socket": socket,
+                "length_cm": math.ceil(math.dist(box, bend) + 1.2 * math.dist(bend, end)),
+                "course": {"bends": [point(*bend)], "loops": loops},
+            }
+            anchors.append({
+                "number": len(anchors) + 1,
+                "at": point(*end),
+                "landing_radius_cm": 1000,
+                "year": rng.randint(2027, 2034),
+                "cable": cable,
+            })
+    return {"boxes": boxes, "anchors": anchors}
+
+
+def run(keys):
+    keyboard, terminal = pty.openpty()
+    fcntl.ioctl(terminal, termios.TIOCSWINSZ, struct.pack("4H", 50, 200, 0, 0))
+    program = subprocess.Popen([os.environ["PROGRAM"], "site"], stdin=terminal, stdout=terminal)
+    os.close(terminal)
+
+    screen = b""
+    while b"Nothing selected" not in screen:
+        screen += os.read(keyboard, 65536)
+    os.write(keyboard, keys)
+    try:
+        while os.read(keyboard, 65536):
+            pass
+    except OSError:
+        pass  # On Linux, this is how a read says that the program has closed the terminal.
+    assert program.wait() == 0
+
+
+def read_table(name):
+    with open(f"site/{name}.csv") as file:
+        return list(csv.DictReader(file))
+
+
+def side(a, b, c):
+    return (b[0] - a[0]) * (c[1] - a[1]) - (b[1] - a[1]) * (c[0] - a[0])
+
+
+def steps_by_square(routes):
+    """Files each step under every square of 50 m that it may be in."""
+    squares = {}
+    for name, route in routes.items():
+        for a, b in zip(route, route[1:]):
+            spans = [range(min(p, q) // 5000, max(p, q) // 5000 + 1) for p, q in zip(a, b)]
+            for square in itertools.product(*spans):
+                squares.setdefault(square, []).append((name, a, b))
+    return squares.values()
+
+
+def check_exports(plan):
+    routes, turns, plugs = {}, {}, {}
+    for row in read_table("waypoints"):
+        name = row["cable"]
+        place = tuple(round(float(row[axis]) * 100) for axis in ["east_m", "north_m"])
+        routes.setdefault(name, []).append(place)
+        turns[name] = (int(row["voyage"]), int(row["order"]))
+        plugs[name] = (row["box"], row["socket"])
+
+    assert len(set(plugs.values())) == len(plan["anchors"])
+    for anchor in plan["anchors"]:
+        route = routes[f"A{anchor['number']}"]
+        assert point(*route[-1]) == anchor["at"]
+        assert sum(map(math.dist, route, route[1:])) <= anchor["cable"]["length_cm"]
+
+    on_top = {name: set() for name in routes}
+    for row in read_table("crossings"):
+        assert turns[row["on_top"]] > turns[row["beneath"]], row
+        on_top[row["beneath"]].add(row["on_top"])
+
+    for steps in steps_by_square(routes):
+        for (first, a, b), (second, c, d) in itertools.combinations(steps, 2):
+            if first == second:
+                continue
+            if side(a, b, c) * side(a, b, d) < 0 and side(c, d, a) * side(c, d, b) < 0:
+                assert first in on_top[second] or second in on_top[first], (first, second)
+
+    lists = {row["cable"]: row["lift_first"].split() for row in read_table("recovery")}
+    assert lists.keys() == routes.keys() and max(map(len, lists.values())) > 10
+    for name, lift_first in lists.items():
+        lifted = set()
+        for cable in lift_first + [name]:
+            assert on_top[cable] <= lifted, f"{cable} is still pinned when recovering {name}"
+            lifted.add(cable)
+        assert set(lift_first) == set().union(*(on_top[cable] for cable in lifted))
+
+
+os.mkdir("site")
+with open("site/plan.json", "w") as file:
+    json.dump(make_plan(int(sys.argv[1]) if len(sys.argv) > 1 else 20), file)
+
+# Select A1, move it to a last voyage, drag it, open each list, export and quit.
+started = time.monotonic()
+run(b"g90\t0\r\re\t\t\t2040\r+++m\x1b[D\rvqpqiq0wq")
+print(f"The program ran for {time.monotonic() - started:.1f} s.")
+
+with open("site/plan.json") as file:
+    saved = json.load(file)
+last = saved["anchors"][-1]
+assert (last["number"], last["year"]) == (1, 2040) and last["at"]["east_cm"] < SPACING, last
+check_exports(saved)
