@@ -141,7 +141,22 @@ pub proof fn shared_point_is_found(s: Segment, t: Segment, p: Int, q: Int, whole
   ranges_overlap(s.from.north, s.to.north, t.from.north, t.to.north, p, q, whole)
 }
 
-// The same, along one axis.
+// Nor is one excused as a fork, unless that point is where they both start.
+pub proof fn forks_share_only_their_start(s: Segment, t: Segment, p: Int, q: Int) {
+  require s.forks_from(t), p >= 0, q >= 0
+  require (s.to.east - s.from.east) * p == (t.to.east - t.from.east) * q
+  require (s.to.north - s.from.north) * p == (t.to.north - t.from.north) * q
+  claim p == 0 or s.to == s.from
+
+  prove s.side(t.to) * q == 0
+  prove dot(s.from, s.to, t.to) * q == dot(s.from, s.to, s.to) * p
+  prove if s.to != s.from { dot(s.from, s.to, s.to) > 0 }
+  prove if p > 0 and s.to != s.from { dot(s.from, s.to, t.to) * q > 0 }
+  prove if p > 0 and s.to != s.from { q > 0 and dot(s.from, s.to, t.to) > 0 }
+  prove if q > 0 { s.side(t.to) == 0 }
+}
+
+// Segments that share a point overlap along each axis.
 proof fn ranges_overlap(a: Int, b: Int, c: Int, d: Int, p: Int, q: Int, whole: Int) {
   require whole > 0, 0 <= p <= whole, 0 <= q <= whole
   require a * (whole - p) + b * p == c * (whole - q) + d * q
