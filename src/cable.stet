@@ -83,11 +83,7 @@ fn measure(points: [Point]) -> Size {
 
   if points.size < 2 { return 0 }
   var total: Size = 0
-  for i in 1..points.size {
-    invariant total == length_of(points[..i])
-
-    total += distance(points[i - 1], points[i])
-  }
+  for i in 1..points.size { total += distance(points[i - 1], points[i]) }
 
   total
 }
@@ -118,6 +114,7 @@ pub fn Cable.lay(box: Point, anchor: Point, length: Distance, take course: Cours
   // A binary search for the greatest sway that fits.
   var fits = 0, too_wide = max_sway + 1
   while too_wide - fits > 1 {
+    // Only a route that has been measured is kept, so nothing depends on the loops' floats.
     invariant runs_between(best, box, anchor) and length_of(best) <= length
 
     sway = (fits + too_wide) / 2

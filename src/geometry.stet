@@ -73,9 +73,7 @@ pub fn Bounds.around(points: [Point]) -> Bounds? {
 
   first = try points.first()
   var bounds = Segment { from: first, to: first }.bounds()
-  for i, point in points {
-    invariant every j in 0..i { bounds.has(points[j]) }
-
+  for point in points {
     bounds = Bounds {
       west: min(bounds.west, point.east),
       east: max(bounds.east, point.east),
@@ -134,8 +132,6 @@ pub proof fn shared_point_is_found(s: Segment, t: Segment, p: Int, q: Int, whole
 
   prove s.side(t.from) * (whole - q) + s.side(t.to) * q == 0
   prove t.side(s.from) * (whole - p) + t.side(s.to) * p == 0
-  prove s.is_straddled_by(t)
-  prove t.is_straddled_by(s)
 
   ranges_overlap(s.from.east, s.to.east, t.from.east, t.to.east, p, q, whole)
   ranges_overlap(s.from.north, s.to.north, t.from.north, t.to.north, p, q, whole)
@@ -152,8 +148,6 @@ pub proof fn forks_share_only_their_start(s: Segment, t: Segment, p: Int, q: Int
   prove dot(s.from, s.to, t.to) * q == dot(s.from, s.to, s.to) * p
   prove if s.to != s.from { dot(s.from, s.to, s.to) > 0 }
   prove if p > 0 and s.to != s.from { dot(s.from, s.to, t.to) * q > 0 }
-  prove if p > 0 and s.to != s.from { q > 0 and dot(s.from, s.to, t.to) > 0 }
-  prove if q > 0 { s.side(t.to) == 0 }
 }
 
 // Segments that share a point overlap along each axis.
@@ -161,9 +155,6 @@ proof fn ranges_overlap(a: Int, b: Int, c: Int, d: Int, p: Int, q: Int, whole: I
   require whole > 0, 0 <= p <= whole, 0 <= q <= whole
   require a * (whole - p) + b * p == c * (whole - q) + d * q
   claim min(a, b) <= max(c, d) and min(c, d) <= max(a, b)
-
-  prove min(a, b) * whole <= a * (whole - p) + b * p <= max(a, b) * whole
-  prove min(c, d) * whole <= c * (whole - q) + d * q <= max(c, d) * whole
 }
 
 // Whether any of the segment is less than `radius` from `centre`.

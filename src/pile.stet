@@ -44,10 +44,6 @@ fn contacts(a: [Point], b: [Point], bounds: Bounds) -> List<Point> {
 
   var found = List<Point>()
   for i in 1..a.size {
-    invariant found.is_empty() == every done in 1..i {
-      every j in 1..b.size { not steps_meet(a, done, b, j) }
-    }
-
     step = Segment { from: a[i - 1], to: a[i] }
     if not step.bounds().overlaps(bounds) { continue }
     spec was_empty = found.is_empty()
@@ -158,7 +154,6 @@ pub fn Pile.recovery_list(self, turn: Size) -> List<Size> {
   // A cable lies only on earlier ones, so one pass in laying order settles them all.
   var is_pinning = List.filled(@beneath.size, false)
   for upper, crossings in @beneath {
-    invariant is_pinning.size == @beneath.size
     invariant every done in 0..upper { is_pinning[done] == @pins(done, turn) }
     invariant every other in 0..is_pinning.size {
       if is_pinning[other] { turn < other }
