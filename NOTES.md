@@ -12,3 +12,22 @@
 3. **At every crossing, the cable laid later is on top,** and no crossing is missed.
 4. **A recovery list has every cable that pins this one down,** directly or through others, uppermost first. Whoever follows it never pulls on a cable that has another lying on it.
 5. **My work isn't lost.** A refused edit changes nothing, a saved plan comes back as it was, and a file that can't be read is never overwritten.
+
+## Other rules
+- An anchor has at most one cable, which takes its name and is laid on its voyage, from the box to the anchor. There's one voyage a year.
+- An anchor that's placed, or changes voyage, becomes the last of its voyage.
+- A recovery list supposes that the whole plan has been laid. For an earlier year, leave out the cables of later voyages.
+- Every box and anchor has a round landing area. A cable has to keep out of all but those of its own box and anchor, whichever voyage they belong to.
+- These are problems, and not refusals: a cable in a landing area, a cable that crosses itself, more than 1 m of spare length, landing areas that overlap, and an anchor with no cable.
+- A cable that crosses itself doesn't pin itself down, and that place isn't in crossings.csv.
+- The engineer chooses how many loops a leg has, up to 99, and on which side. They grow or shrink to use the cable's spare length, to at most about 2.7 times the leg's length.
+- A loop needs 12 m of its leg. A leg that's shortened gets fewer loops, not tighter ones.
+- plan.json holds the bends and the numbers of loops. Waypoints are worked out again when it's read.
+- Positions are metres east and north on a flat seabed, to the centimetre, and within 10,000 km of 0, which has room for UTM. Each step of a route is measured to the next centimetre up.
+- A new anchor takes the voyage and landing radius of the selected anchor, or else of the last to be laid. The first has this year and 10 m. A new box is like the last one, and the first has 12 sockets.
+- A new box or anchor takes the lowest free number, even one that was deleted.
+- A box can't be deleted, or lose a socket, while a cable is plugged in there.
+- Undo goes back to the start of the session.
+- Exports change only when w is pressed.
+- Only one copy of the program can have a plan open.
+- If a save fails, the screen says so and it's tried again. If it still fails at the end, the plan is printed and the exit code is 1.

@@ -267,3 +267,10 @@ test "whatever is pressed, undo leads back to the first plan" (choices: List<u8>
   _ = desk.press(escape + "u".repeat(desk.app.past.size))
   expect desk.app.survey.plan == chain()
 }
+
+test "the first plan in README.md ends with one problem" {
+  var desk = Desk.new(Plan.new())
+  expect desk.press("jg100\rac\t\t140\rg50\ra]{back_tab}").contains("! runs through A2's")
+  screen = desk.press("g50\t-20\rb{right}llfp")
+  expect screen.contains("1 problem ") and screen.contains("A2 has no cable")
+}
