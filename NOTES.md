@@ -23,7 +23,7 @@
 - The engineer chooses how many loops a leg has, up to 99, and on which side. They grow or shrink to use the cable's spare length, to at most about 2.7 times the leg's length.
 - A loop needs 12 m of its leg. A leg that's shortened gets fewer loops, not tighter ones.
 - plan.json holds the bends and the numbers of loops. Waypoints are worked out again when it's read.
-- Positions are metres east and north on a flat seabed, to the centimetre, and within 10,000 km of 0, which has room for UTM. Each step of a route is measured to the next centimetre up.
+- Positions are metres east and north on a flat seabed, to the centimetre, and within 10,000 km of 0, which has room for UTM. A route's length is rounded up.
 - A new anchor takes the voyage and landing radius of the selected anchor, or else of the last to be laid. The first has this year and 10 m. A new box is like the last one, and the first has 12 sockets.
 - A new box or anchor takes the lowest free number, even one that was deleted.
 - A box can't be deleted, or lose a socket, while a cable is plugged in there.

@@ -1,5 +1,5 @@
 // One fixed-length cable, and the route that it takes from its box to its anchor.
-import ./geometry { Distance, Point, Segment, distance }
+import ./geometry { Distance, Point, Segment, distance, distance_in_ticks, ticks_per_cm }
 import ./loops { Loops, Sway, max_loops, max_sway }
 
 // What the engineer has chosen for a route. The bends divide it into straight *legs*, and each leg
@@ -73,9 +73,11 @@ pub fn segments(points: [Point]) -> List<Segment> {
   List.filled_by(points.size - 1, i => Segment { from: points[i], to: points[i + 1] })
 }
 
+// In ticks, as `measure` is.
 pub spec fn length_of(points: [Point]) -> Int {
   if points.size < 2 { return 0 }
-  length_of(points[..points.size - 1]) + distance(points[points.size - 2], points[points.size - 1])
+  length_of(points[..points.size - 1])
+    + distance_in_ticks(points[points.size - 2], points[points.size - 1])
 }
 
 fn measure(points: [Point]) -> Size {
@@ -83,7 +85,7 @@ fn measure(points: [Point]) -> Size {
 
   if points.size < 2 { return 0 }
   var total: Size = 0
-  for i in 1..points.size { total += distance(points[i - 1], points[i]) }
+  for i in 1..points.size { total += distance_in_ticks(points[i - 1], points[i]) }
 
   total
 }
@@ -97,28 +99,29 @@ pub type Cable {
 }
   claim @route.size >= 2
   // **Every cable reaches.**
-  claim length_of(@route.value) <= @length
+  claim length_of(@route.value) <= @length * ticks_per_cm
 
 pub data TooShort { needed: Size }
 
 // The loops grow until they've used up the spare length, or are as wide as they can be.
 pub fn Cable.lay(box: Point, anchor: Point, length: Distance, take course: Course) -> Cable {
-  claim succeeds == (length_of([box] + course.bends + [anchor]) <= length)
+  claim succeeds == (length_of([box] + course.bends + [anchor]) <= length * ticks_per_cm)
   claim if succeeds { result.length == length and result.course == course }
   claim if succeeds { result.start() == box and result.end() == anchor }
 
   var best = course.corners(box, anchor)
+  available = length * ticks_per_cm
   needed = measure(best)
-  if needed > length { fail TooShort { needed } }
+  if needed > available { fail TooShort { needed: needed.ceil_div(ticks_per_cm) } }
 
   // A binary search for the greatest sway that fits.
   var fits = 0, too_wide = max_sway + 1
   while too_wide - fits > 1 {
     // Only a route that has been measured is kept, so nothing depends on the loops' floats.
-    invariant runs_between(best, box, anchor) and length_of(best) <= length
+    invariant runs_between(best, box, anchor) and length_of(best) <= available
 
     sway = (fits + too_wide) / 2
-    if course.route(box, anchor, sway) is some(route) and measure(route) <= length {
+    if course.route(box, anchor, sway) is some(route) and measure(route) <= available {
       (best, fits) = (route, sway)
     } else {
       too_wide = sway
@@ -133,4 +136,4 @@ pub fn Cable.end(self) -> Point { @route.value[@route.size - 1] }
 pub fn Cable.corners(self) -> List<Point> { @course.corners(@start(), @end()) }
 
 // The length that the route leaves unused.
-pub fn Cable.spare(self) -> Size { @length - measure(@route.value) }
+pub fn Cable.spare(self) -> Size { @length - measure(@route.value).ceil_div(ticks_per_cm) }

@@ -54,3 +54,18 @@ test "loops stop at the edge of the chart" {
   cable = Cable.lay(at(0, 9_999_990), at(100, 9_999_990), 20_000, course)
   expect cable.route.value.map(point => point.north).max() == geometry.max_distance
 }
+
+test "rounding doesn't hide spare length, however many loops there are" {
+  course = Course { bends: [at(0, 20)], loops: [Loops {}, Loops { count: 8 }] }
+  expect Cable.lay(at(0, 0), at(60, 100), 12_100, course).spare() < 10
+
+  length = each(130_100, 150_000)
+  cable = Cable.lay(at(0, 0), at(500, 1200), length, Course { loops: [Loops { count: max_loops }] })
+  laid = segments(cable.route.value).sum(step => {
+    (
+      F64(step.to.east - step.from.east).powi(2) + F64(step.to.north - step.from.north).powi(2)
+    ).sqrt()
+  })
+
+  expect F64(length - 30) < laid <= F64(length)
+}

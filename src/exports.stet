@@ -1,6 +1,6 @@
 // The tables that go to sea, as CSV. Each has its cables in laying order.
 import csv
-import ./geometry { Point, distance }
+import ./geometry { Point, distance_in_ticks, ticks_per_cm }
 import ./metres
 import ./pile { Crossing }
 import ./survey { Survey }
@@ -32,7 +32,7 @@ pub fn waypoints(survey: Survey) -> Text {
     route = link.cable.route.value
     var paid_out = 0
     for i, point in route {
-      if i > 0 { paid_out += distance(route[i - 1], point) }
+      if i > 0 { paid_out += distance_in_ticks(route[i - 1], point) }
       kind = match i {
         0 => "box"
         _ if i == route.size - 1 => "anchor"
@@ -44,7 +44,7 @@ pub fn waypoints(survey: Survey) -> Text {
         voyage[..]
           + ["{link.plug.box}", "{link.plug.socket}", "{i + 1}", kind]
           + position(point)
-          + [metres.text(paid_out), if i == 0 { problems } else { "" }]
+          + [metres.text(paid_out.ceil_div(ticks_per_cm)), if i == 0 { problems } else { "" }]
       )
     }
   }

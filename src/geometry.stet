@@ -24,7 +24,7 @@ pub fn Point.of(east: Int, north: Int) -> Point? {
   Point { east: try Coordinate.of(east), north: try Coordinate.of(north) }
 }
 
-// The distance is rounded up, so that a route is never longer than it's said to be.
+// The distance is rounded up.
 pub fn distance(a: Point, b: Point) -> Size {
   spec squared = (a.east - b.east) * (a.east - b.east) + (a.north - b.north) * (a.north - b.north)
   claim result * result >= squared
@@ -33,6 +33,24 @@ pub fn distance(a: Point, b: Point) -> Size {
   square = dot(a, b, b)
   root = square.isqrt()
   if root * root == square { root } else { root + 1 }
+}
+
+// A route has thousands of steps, and a centimetre's rounding on each would add up to metres. So
+// its length is counted in *ticks*, which are this many to the centimetre.
+pub const ticks_per_cm = 1000
+
+// This is never less than the true distance, so a route is never longer than it's said to be.
+pub fn distance_in_ticks(a: Point, b: Point) -> Size {
+  spec squared = (a.east - b.east) * (a.east - b.east) + (a.north - b.north) * (a.north - b.north)
+  claim result * result >= squared * ticks_per_cm * ticks_per_cm
+  claim result <= distance(a, b) * ticks_per_cm
+
+  square = dot(a, b, b)
+  root = square.isqrt()
+  if root == 0 { return 0 }
+
+  // One step of Newton's method, which can only overshoot.
+  root * ticks_per_cm + ((square - root * root) * ticks_per_cm).ceil_div(2 * root)
 }
 
 // The dot product of the vectors from `origin` to a and to b.

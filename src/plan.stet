@@ -181,7 +181,8 @@ pub fn Plan.connect(edit self, turn: Size, plug: Plug, length: Distance, take co
     == ((old @boxes).get(plug.box) is some(box)
       and plug.socket <= box.sockets
       and (every i in 0..@anchors.size { i == turn or not (old @anchors)[i].is_plugged_into(plug) })
-      and cable.length_of([box.at] + course.bends + [(old @anchors)[turn].at]) <= length)
+      and cable.length_of([box.at] + course.bends + [(old @anchors)[turn].at])
+        <= length * geometry.ticks_per_cm)
 
   claim @anchors.size == old @anchors.size
   claim if fails { identical(self, old self) }

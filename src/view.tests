@@ -175,7 +175,7 @@ test "a cable is bent around a landing area, and loops use up the rest" {
   var desk = one_cable()
   expect desk.press("g50\ra{back_tab}").contains("! runs through A2's")
   screen = desk.press("g50\t-20\rb")
-  expect not screen.contains("runs through") and screen.contains("! has 12.28 m to lay")
+  expect not screen.contains("runs through") and screen.contains("! has 12.29 m to lay")
 
   expect desk.press("{right}llf").contains("Leg 2 of 2 has 2 loops, on the right.")
   expect desk.app.survey.faults_of(desk.app.selected else panic("A1")).is_empty()
@@ -187,7 +187,7 @@ test "a bend is refused if the cable can't reach it" {
   var desk = one_cable()
   expect desk.press("b").contains("Move the cursor")
   expect desk.press("g50\t34\rb")
-    .contains("A1's cable is 120 m long, and that route takes 120.94 m.")
+    .contains("A1's cable is 120 m long, and that route takes 120.93 m.")
   expect desk.bends().is_empty()
 }
 
@@ -202,7 +202,7 @@ test "n goes round the bends, and x removes one" {
 
 test "a bend is dragged until the cable is taut, as one change" {
   var desk = one_cable()
-  expect desk.press("g50\t10\rbm{up}{up}{up}").contains("that route takes 128.08 m")
+  expect desk.press("g50\t10\rbm{up}{up}{up}").contains("that route takes 128.07 m")
   _ = desk.press("\r")
   expect desk.bends() == [at(50, 30)] and desk.app.viewport.cursor == at(50, 30)
   _ = desk.press("u")
