@@ -28,21 +28,31 @@ pub type Mode =
   | reading_details
   | reading_help
 
-pub data App {
-  this_year: Year,
+// Only this module can change the plan, its history or its revision.
+pub type App {
+  pub this_year: Year,
   // The state is copied for each key, so the plan is frozen.
-  survey: Frozen<Survey>,
-  past: List<Frozen<Survey>> = [],
-  undone: List<Frozen<Survey>> = [],
-  // This goes up whenever the plan changes.
-  revision: Size = 0,
-  viewport: Viewport = Viewport.new(),
+  pub readonly survey: Frozen<Survey>,
+  pub readonly past: List<Frozen<Survey>> = [],
+  pub readonly undone: List<Frozen<Survey>> = [],
+  pub readonly revision: Size = 0,
+  pub viewport: Viewport = Viewport.new(),
   // A site stays selected when the cursor leaves it, so that its cable can be worked on.
-  selected: SiteId? = none,
-  mode: Mode = :browsing,
-  notice: Notice? = none,
+  pub selected: SiteId? = none,
+  pub mode: Mode = :browsing,
+  pub notice: Notice? = none,
   // Why the last save failed, until one succeeds.
-  save_error: Text? = none,
+  pub save_error: Text? = none,
+}
+  // The revision goes up whenever the plan changes, which is how main knows to save it.
+  claim every method {
+    @revision > old @revision or (@revision == old @revision and identical(@survey, old @survey))
+  }
+
+// The same rule, for code that's given the whole of an App, and so could swap it for another.
+pub spec fn App.follows(self, earlier: App) -> Bool {
+  @revision > earlier.revision
+    or (@revision == earlier.revision and identical(@survey, earlier.survey))
 }
 
 pub fn App.new(take plan: Plan, this_year: Year) -> App {

@@ -51,6 +51,8 @@ pub fn hint(app: App) -> Str {
 }
 
 pub fn handle(edit app: App) {
+  claim app.follows(old app)
+
   navigate(edit app)
   change_sites(edit app) catch e { app.warn("{e}") }
   change_order(edit app) catch e { app.warn("{e}") }
@@ -63,6 +65,8 @@ pub fn handle(edit app: App) {
 }
 
 pub fn handle_move(edit app: App, move: Move) {
+  claim app.follows(old app)
+
   if arrow_target(app.viewport) is some(point) {
     routing.drag(edit app, move.grip, point) catch e { app.warn("{e}") }
   }
@@ -90,6 +94,8 @@ fn zoom(edit viewport: Viewport) {
 }
 
 fn navigate(edit app: App) {
+  claim app.follows(old app)
+
   if arrow_target(app.viewport) is some(point) { app.viewport.move_to(point) }
   zoom(edit app.viewport)
   if is_typed('0') { app.show_all() }
@@ -102,6 +108,8 @@ fn navigate(edit app: App) {
 }
 
 fn change_sites(edit app: App) {
+  claim app.follows(old app)
+
   if is_typed('j') { edits.add_box(edit app) }
   if is_typed('a') { edits.add_anchor(edit app) }
   if is_typed('e') { forms.open_for_site(edit app) }
@@ -111,6 +119,8 @@ fn change_sites(edit app: App) {
 }
 
 pub fn change_order(edit app: App) {
+  claim app.follows(old app)
+
   if is_typed('[') { edits.shift_year(edit app, -1) }
   if is_typed(']') { edits.shift_year(edit app, 1) }
   if is_typed('<') { edits.lay_earlier(edit app) }
@@ -120,6 +130,8 @@ pub fn change_order(edit app: App) {
 }
 
 fn change_route(edit app: App) {
+  claim app.follows(old app)
+
   if is_typed('b') { routing.add_bend(edit app) }
   if is_typed('n') { routing.visit_next_bend(edit app) }
   if is_typed('x') { routing.remove_bend(edit app) }

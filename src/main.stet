@@ -10,7 +10,7 @@ import time
 import extra/term_ui as ui
 import ./app { App }
 import ./folder
-import ./plan { Year }
+import ./plan { Plan, Year }
 import ./saved
 import ./view
 
@@ -26,15 +26,23 @@ const save_interval = 250ms
 
 type Failure { message: Text }
 
-// `saved_revision` is that of the plan in the file.
-type State { app: App, saved_revision: Size }
+// `saved_plan` is the plan that was last read or saved, and `saved_revision` is its revision.
+type State { app: App, saved_revision: Size, saved_plan: ProofOnly<Plan> }
+  // **A change is never taken to have been saved when it hasn't.**
+  claim @saved_revision <= @app.revision
+  claim if @saved_revision == @app.revision { identical(@saved_plan, @app.survey.plan) }
 
 fn State.is_saved(self) -> Bool { @saved_revision == @app.revision }
 
 fn State.save(edit self, path: Path) {
+  claim if succeeds { identical(@saved_plan, @app.survey.plan) }
+  claim identical(@app.survey, old @app.survey)
+  claim identical(@saved_plan, old @saved_plan)
+    or any folder.save(_, written) returned _ { identical(written, @saved_plan) }
+
   if @is_saved() { return }
   folder.save(path, @app.survey.plan)
-  @saved_revision = @app.revision
+  (@saved_revision, @saved_plan) = (@app.revision, proof_only(@app.survey.plan))
   @app.save_error = none
 }
 
@@ -72,10 +80,15 @@ fn run_on_screen(edit state: State, path: Path) -> ui.Ending {
 }
 
 fn run(path: Path) -> ui.Ending {
+  // However the screen closes, the plan is saved afterwards.
+  claim after run_on_screen(_, _) returned _ { save_at_exit called }
+  claim after run_on_screen(_, _) failed _ { save_at_exit called }
+  claim if succeeds { save_at_exit never failed }
+
   year = Year.of(time.date(Clock.now()).year) else fail Failure { message: "the clock is wrong" }
   (_lock, loaded) = folder.open(path) catch e { fail Failure { message: "{e}" } }
   app = App.new(loaded, year)
-  var state = State { saved_revision: app.revision, app }
+  var state = State { saved_revision: app.revision, saved_plan: proof_only(app.survey.plan), app }
   ending = run_on_screen(edit state, path) catch e {
     save_at_exit(edit state, path)
     fail Failure { message: "can't use the terminal: {e}" }
@@ -86,6 +99,10 @@ fn run(path: Path) -> ui.Ending {
 }
 
 fn save_at_exit(edit state: State, path: Path) {
+  claim identical(state.app.survey, old state.app.survey)
+  claim if succeeds { identical(state.saved_plan, state.app.survey.plan) }
+  claim if fails { Console.print called }
+
   state.save(path) catch e {
     Console.print(saved.encode(state.app.survey.plan))
     fail Failure { message: "can't save the plan, so it's printed above: {e}" }

@@ -4,6 +4,7 @@ import server/scenarios {
   wait, write_file,
 }
 import extra/tui
+import ./samples
 
 with scenarios
 
@@ -104,5 +105,54 @@ test "a plan that can't be saved is printed at the end" {
     program.type_text("aq")
     expect program.wait_for_exit(1s) == 1
     expect program.terminal_output().contains(`"landing_radius_cm": 1000`)
+  })
+}
+
+fn plan_on_disk() -> Plan {
+  saved.decode(read_file("site/plan.json") else panic("it's missing"))
+}
+
+// Types the keys, and leaves time for a save.
+fn press(program: HostProcess, keys: Str) {
+  program.type_text(keys)
+  wait(1s)
+}
+
+test "an edit that has been saved is taken back in the file too" {
+  // These are undo, undo in the list of voyages, and Esc during a move of an anchor and of a box.
+  (change, take_back) =
+    each(("\t\t\t\td", "u"), ("v]", "u"), ("\t\t\t\tm\x1b[B", "\x1b"), ("\tm\x1b[C", "\x1b"))
+
+  scene(() => {
+    write_file("site/plan.json", saved.encode(samples.chain()))
+    program = start_with("4 anchors,")
+    press(program, change)
+    expect plan_on_disk() != samples.chain()
+    press(program, take_back)
+    power_loss()
+    expect plan_on_disk() == samples.chain()
+  })
+}
+
+test "an edit that's redone is saved again" {
+  scene(() => {
+    program = start_with("0 anchors,")
+    for (key, anchors) in [("a", 1), ("u", 0), ("U", 1)] {
+      press(program, key)
+      expect plan_on_disk().anchors.size == anchors
+    }
+  })
+}
+
+test "saves don't wait for a pause in the typing, or for a form to close" {
+  scene(() => {
+    program = start_with("0 anchors,")
+    program.type_text("jg")
+    for _ in 0..10 {
+      program.type_text("1")
+      wait(50ms)
+    }
+
+    expect plan_on_disk().boxes.size == 1
   })
 }

@@ -13,6 +13,8 @@ const side_width = 30
 
 // This runs again after every key or timer.
 pub fn show(edit app: App) {
+  claim app.follows(old app)
+
   ui.intercept_keys(_ => {
     app.notice = none
     false
