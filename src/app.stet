@@ -62,10 +62,25 @@ pub fn App.new(take plan: Plan, this_year: Year) -> App {
 pub fn App.tell(edit self, text: Str) { @notice = Notice { text, is_warning: false } }
 pub fn App.warn(edit self, text: Str) { @notice = Notice { text, is_warning: true } }
 
+pub spec fn App.has_history_of(self, earlier: App) -> Bool {
+  identical(@past, earlier.past) and identical(@undone, earlier.undone)
+}
+
+// Whether undo now leads to `start`, and then on through the earlier history. A change that leaves
+// the plan as it was isn't a step.
+pub spec fn App.is_one_step_on(self, earlier: App, start: Frozen<Survey>) -> Bool {
+  if start.plan == @survey.plan { return @has_history_of(earlier) }
+  identical(@past, earlier.past + [start]) and @undone.is_empty()
+}
+
+// Every version that undo and redo can reach, oldest first. The current one is at `past.size`.
+spec fn App.versions(self) -> [Frozen<Survey>] { @past + [@survey] + @undone.reversed() }
+
 // Makes one change that can be undone. It may have several parts.
 pub fn App.change(edit self, change: fn(edit Plan) fails Refusal) {
   // **A refused edit changes nothing.**
   claim if fails { identical(self, old self) }
+  claim if succeeds { @is_one_step_on(old self, old @survey) }
 
   before = copy @survey
   @preview(change)
@@ -75,6 +90,7 @@ pub fn App.change(edit self, change: fn(edit Plan) fails Refusal) {
 // Changes the plan, without yet giving undo a step to go back to.
 pub fn App.preview(edit self, change: fn(edit Plan) fails Refusal) {
   claim if fails { identical(self, old self) }
+  claim @has_history_of(old self)
 
   var plan = copy @survey.plan
   change(edit plan)
@@ -82,18 +98,26 @@ pub fn App.preview(edit self, change: fn(edit Plan) fails Refusal) {
 }
 
 pub fn App.record_change_from(edit self, take before: Frozen<Survey>) {
+  claim identical(@survey, old @survey) and @is_one_step_on(old self, before)
+
   if before.plan == @survey.plan { return }
   @past.push(before)
   @undone.clear()
 }
 
 pub fn App.undo(edit self) {
+  claim identical(@versions(), (old self).versions())
+  claim @past.size == max(old @past.size - 1, 0)
+
   earlier = @past.pop() else return @warn("there's nothing to undo")
   @undone.push(@survey)
   @show_version(earlier)
 }
 
 pub fn App.redo(edit self) {
+  claim identical(@versions(), (old self).versions())
+  claim @undone.size == max(old @undone.size - 1, 0)
+
   later = @undone.pop() else return @warn("there's nothing to redo")
   @past.push(@survey)
   @show_version(later)

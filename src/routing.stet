@@ -96,6 +96,11 @@ pub fn flip_loops(edit app: App) {
 
 // Picks up the bend that's under the cursor, or else the selected site.
 pub fn begin_move(edit app: App) {
+  claim identical(app.survey, old app.survey) and app.has_history_of(old app)
+  claim if succeeds {
+    app.mode is :moving(move) and identical(move.before, app.survey)
+  }
+
   var grip: Grip = match edits.selected_site(app) {
     :box(id) => :box(id)
     :anchor(_) => :anchor(edits.selected_turn(app))
@@ -113,6 +118,9 @@ pub fn begin_move(edit app: App) {
 
 // If a cable won't reach, this fails and the cursor stays where it is.
 pub fn drag(edit app: App, grip: Grip, to: Point) {
+  claim if fails { identical(app, old app) }
+  claim app.has_history_of(old app) and identical(app.mode, old app.mode)
+
   app.preview((edit plan) => match grip {
     :box(id) =>
       plan.set_box(id, JunctionBox { ..plan.boxes.get(id) else panic("it's held"), at: to })
@@ -125,11 +133,15 @@ pub fn drag(edit app: App, grip: Grip, to: Point) {
 
 // The whole move is one change.
 pub fn finish_move(edit app: App, move: Move) {
+  claim identical(app.survey, old app.survey) and app.is_one_step_on(old app, move.before)
+
   app.record_change_from(move.before)
   app.mode = :browsing
 }
 
 pub fn cancel_move(edit app: App, move: Move) {
+  claim identical(app.survey, move.before) and app.has_history_of(old app)
+
   app.show_version(move.before)
   app.viewport.move_to(move.from)
   app.mode = :browsing
