@@ -63,7 +63,7 @@ fn Course.route(self, box: Point, anchor: Point, sway: Sway) -> List<Point>? {
   [box] + middle + [anchor]
 }
 
-spec fn runs_between(route: [Point], box: Point, anchor: Point) -> Bool {
+pub spec fn runs_between(route: [Point], box: Point, anchor: Point) -> Bool {
   route.size >= 2 and route[0] == box and route[route.size - 1] == anchor
 }
 
@@ -90,6 +90,11 @@ fn measure(points: [Point]) -> Size {
   total
 }
 
+// Whether a cable of this length can follow the course, with its loops pulled straight.
+pub spec fn reaches(box: Point, anchor: Point, length: Distance, course: Course) -> Bool {
+  length_of([box] + course.bends + [anchor]) <= length * ticks_per_cm
+}
+
 // `route` is every point that the cable is laid through. It's frozen so that the versions of a plan
 // that are kept for undo can share it.
 pub type Cable {
@@ -105,9 +110,9 @@ pub data TooShort { needed: Size }
 
 // The loops grow until they've used up the spare length, or are as wide as they can be.
 pub fn Cable.lay(box: Point, anchor: Point, length: Distance, take course: Course) -> Cable {
-  claim succeeds == (length_of([box] + course.bends + [anchor]) <= length * ticks_per_cm)
+  claim succeeds == reaches(box, anchor, length, course)
   claim if succeeds { result.length == length and result.course == course }
-  claim if succeeds { result.start() == box and result.end() == anchor }
+  claim if succeeds { runs_between(result.route.value, box, anchor) }
 
   var best = course.corners(box, anchor)
   available = length * ticks_per_cm

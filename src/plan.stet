@@ -1,5 +1,5 @@
 // The plan: junction boxes, anchors, their cables and the order in which those are laid.
-import ./cable { Cable, Course }
+import ./cable { Cable, Course, reaches, runs_between }
 import ./geometry { Distance, Point }
 import ./metres
 
@@ -49,7 +49,45 @@ spec fn can_coexist(a: Anchor, b: Anchor) -> Bool {
 spec fn is_connected_properly(anchor: Anchor, boxes: Map<BoxId, JunctionBox>) -> Bool {
   link = anchor.link else return true
   box = boxes.get(link.plug.box) else return false
-  link.plug.socket <= box.sockets and link.cable.start() == box.at and link.cable.end() == anchor.at
+  link.plug.socket <= box.sockets and runs_between(link.cable.route.value, box.at, anchor.at)
+}
+
+// Whether the anchor's cable is in this socket, with this length and these bends and loops.
+pub spec fn Anchor.is_cabled(self, plug: Plug, length: Distance, course: Course) -> Bool {
+  @link is some(link)
+    and link.plug == plug
+    and link.cable.length == length
+    and link.cable.course == course
+}
+
+// Whether the anchor has all that the engineer chose for the other's cable. Its route may differ.
+pub spec fn Anchor.has_cable_of(self, other: Anchor) -> Bool {
+  link = other.link else return @link is none
+  @is_cabled(link.plug, link.cable.length, link.cable.course)
+}
+
+// Whether an anchor is as it was, apart from its cable.
+pub spec fn Anchor.has_site_of(self, other: Anchor) -> Bool {
+  self == Anchor { ..other, link: @link }
+}
+
+// Whether the boxes, the laying order and every other anchor are as they were.
+pub spec fn Plan.differs_only_at(self, earlier: Plan, turn: Size) -> Bool {
+  identical(@boxes, earlier.boxes)
+    and @anchors.size == earlier.anchors.size
+    and every i in 0..@anchors.size { i == turn or @anchors[i] == earlier.anchors[i] }
+}
+
+// Whether the boxes other than this one are as they were.
+pub spec fn Plan.has_other_boxes_of(self, earlier: Plan, id: BoxId) -> Bool {
+  every other: BoxId { other == id or @boxes.get(other) == earlier.boxes.get(other) }
+}
+
+// Whether the anchors are as they were, and in the same order, apart from their cables' routes.
+pub spec fn Plan.has_anchors_of(self, earlier: Plan) -> Bool {
+  @anchors.size == earlier.anchors.size and every i in 0..@anchors.size {
+    @anchors[i].has_site_of(earlier.anchors[i]) and @anchors[i].has_cable_of(earlier.anchors[i])
+  }
 }
 
 pub type Refusal =
@@ -110,7 +148,9 @@ fn lay(anchor: AnchorId, from: Point, to: Point, length: Distance, take course: 
 }
 
 pub fn Plan.add_box(edit self, id: BoxId, box: JunctionBox) {
-  claim if fails { identical(self, old self) }
+  claim fails == (old @boxes).has(id)
+  claim if fails { identical(self, old self) } else { @boxes.get(id) == box }
+  claim @has_other_boxes_of(old self, id) and @anchors == old @anchors
 
   if @boxes.has(id) { fail Refusal.box_exists(id) }
   @boxes[id] = box
@@ -119,11 +159,14 @@ pub fn Plan.add_box(edit self, id: BoxId, box: JunctionBox) {
 // A box's cables follow it if it moves.
 pub fn Plan.set_box(edit self, id: BoxId, box: JunctionBox) {
   claim if fails { identical(self, old self) } else { @boxes.get(id) == box }
+  claim @has_other_boxes_of(old self, id) and @has_anchors_of(old self)
+  claim succeeds == every anchor in old @anchors { can_follow(anchor, id, box) }
 
   var anchors = List<Anchor>()
   for turn, anchor in @anchors {
     invariant anchors.size == turn
     invariant every i in 0..turn { is_relaid(@anchors[i], anchors[i], id, box) }
+    invariant every i in 0..turn { can_follow(@anchors[i], id, box) }
 
     anchors.push(anchor.following(id, box))
   }
@@ -134,6 +177,7 @@ pub fn Plan.set_box(edit self, id: BoxId, box: JunctionBox) {
 
 // Returns the anchor as it has to be once that box has changed.
 fn Anchor.following(self, id: BoxId, box: JunctionBox) -> Anchor {
+  claim succeeds == can_follow(self, id, box)
   claim if succeeds { is_relaid(self, result, id, box) }
 
   Link { plug, cable } = @link else return self
@@ -142,14 +186,19 @@ fn Anchor.following(self, id: BoxId, box: JunctionBox) -> Anchor {
   Anchor { ..self, link: Link { plug, cable: lay(@id, box.at, @at, cable.length, cable.course) } }
 }
 
+spec fn can_follow(anchor: Anchor, id: BoxId, box: JunctionBox) -> Bool {
+  Link { plug, cable } = anchor.link else return true
+  plug.box != id
+    or (plug.socket <= box.sockets and reaches(box.at, anchor.at, cable.length, cable.course))
+}
+
 spec fn is_relaid(before: Anchor, after: Anchor, id: BoxId, box: JunctionBox) -> Bool {
   if before.link is some(was) and was.plug.box == id {
-    after == Anchor { ..before, link: after.link }
+    after.has_site_of(before)
+      and after.has_cable_of(before)
       and after.link is some(link)
-      and link.plug == was.plug
       and link.plug.socket <= box.sockets
-      and link.cable.start() == box.at
-      and link.cable.end() == after.at
+      and runs_between(link.cable.route.value, box.at, after.at)
   } else {
     after == before
   }
@@ -157,15 +206,25 @@ spec fn is_relaid(before: Anchor, after: Anchor, id: BoxId, box: JunctionBox) ->
 
 // Adds an anchor with no cable as the last of its voyage, and returns its turn.
 pub fn Plan.add_anchor(edit self, id: AnchorId, at: Point, radius: Distance, year: Year) -> Size {
+  claim fails == any anchor in old @anchors { anchor.id == id }
   claim if fails { identical(self, old self) }
   claim if succeeds {
-    result < @anchors.size and @anchors[result] == Anchor { id, at, radius, year }
+    @is_last_of_voyage(result)
+      and @anchors[result] == Anchor { id, at, radius, year }
+      and @anchors.without(result) == old @anchors
   }
+
+  claim identical(@boxes, old @boxes)
 
   if @turn_of(id) is not none { fail Refusal.anchor_exists(id) }
   turn = end_of_voyage(@anchors, year)
   @anchors.insert(turn, Anchor { id, at, radius, year })
   turn
+}
+
+pub spec fn Plan.is_last_of_voyage(self, turn: Size) -> Bool {
+  turn < @anchors.size
+    and every later in turn + 1..@anchors.size { @anchors[later].year > @anchors[turn].year }
 }
 
 fn end_of_voyage(anchors: [Anchor], year: Year) -> Size {
@@ -181,13 +240,13 @@ pub fn Plan.connect(edit self, turn: Size, plug: Plug, length: Distance, take co
     == ((old @boxes).get(plug.box) is some(box)
       and plug.socket <= box.sockets
       and (every i in 0..@anchors.size { i == turn or not (old @anchors)[i].is_plugged_into(plug) })
-      and cable.length_of([box.at] + course.bends + [(old @anchors)[turn].at])
-        <= length * geometry.ticks_per_cm)
+      and reaches(box.at, (old @anchors)[turn].at, length, course))
 
-  claim @anchors.size == old @anchors.size
-  claim if fails { identical(self, old self) }
-  claim if succeeds {
-    @anchors[turn].link is some(link) and link.plug == plug and link.cable.length == length
+  claim @differs_only_at(old self, turn) and @anchors[turn].has_site_of((old @anchors)[turn])
+  claim if fails {
+    identical(self, old self)
+  } else {
+    @anchors[turn].is_cabled(plug, length, course)
   }
 
   box = @boxes.get(plug.box) else fail Refusal.no_such_box(plug.box)
@@ -203,6 +262,9 @@ pub fn Plan.connect(edit self, turn: Size, plug: Plug, length: Distance, take co
 pub fn Plan.disconnect(edit self, turn: Size) {
   require turn < @anchors.size
 
+  claim @differs_only_at(old self, turn)
+  claim @anchors[turn] == Anchor { ..(old @anchors)[turn], link: none }
+
   @anchors[turn].link = none
 }
 
@@ -210,8 +272,13 @@ pub fn Plan.disconnect(edit self, turn: Size) {
 pub fn Plan.move_anchor(edit self, turn: Size, to: Point) {
   require turn < @anchors.size
 
-  claim @anchors.size == old @anchors.size
-  claim if fails { identical(self, old self) } else { @anchors[turn].at == to }
+  spec was = (old @anchors)[turn]
+  claim fails
+    == (was.link is some(link)
+      and not reaches(link.cable.start(), to, link.cable.length, link.cable.course))
+  claim @differs_only_at(old self, turn) and @anchors[turn].has_cable_of(was)
+  claim if fails { identical(self, old self) }
+  claim if succeeds { @anchors[turn].has_site_of(Anchor { ..was, at: to }) }
 
   var moved = Anchor { ..@anchors[turn], at: to }
   if @anchors[turn].link is some(Link { plug, cable }) {
@@ -224,12 +291,27 @@ pub fn Plan.move_anchor(edit self, turn: Size, to: Point) {
 pub fn Plan.set_landing_radius(edit self, turn: Size, radius: Distance) {
   require turn < @anchors.size
 
+  claim @differs_only_at(old self, turn)
+  claim @anchors[turn] == Anchor { ..(old @anchors)[turn], radius }
+
   @anchors[turn].radius = radius
 }
 
 // An anchor that changes voyage becomes the last of its new one.
 pub fn Plan.set_year(edit self, turn: Size, year: Year) {
   require turn < @anchors.size
+
+  spec was = (old @anchors)[turn]
+  claim identical(@boxes, old @boxes)
+  claim if was.year == year {
+    @anchors == old @anchors
+  } else {
+    any now in 0..@anchors.size {
+      @is_last_of_voyage(now)
+        and @anchors[now] == Anchor { ..was, year }
+        and @anchors.without(now) == (old @anchors).without(turn)
+    }
+  }
 
   if @anchors[turn].year == year { return }
   anchor = Anchor { ..@anchors.remove(turn), year }
@@ -240,7 +322,8 @@ pub fn Plan.set_year(edit self, turn: Size, year: Year) {
 pub fn Plan.lay_later(edit self, turn: Size) {
   require turn < @anchors.size
 
-  claim if fails { identical(self, old self) }
+  claim fails == (old self).is_last_of_voyage(turn)
+  claim if fails { identical(self, old self) } else { @is_swap_of(old self, turn) }
 
   if @anchors.get(turn + 1)?.year != @anchors[turn].year {
     fail Refusal.last_of_voyage(@anchors[turn].id)
@@ -253,7 +336,8 @@ pub fn Plan.lay_later(edit self, turn: Size) {
 pub fn Plan.lay_earlier(edit self, turn: Size) {
   require turn < @anchors.size
 
-  claim if fails { identical(self, old self) }
+  claim fails == (turn == 0 or (old self).is_last_of_voyage(turn - 1))
+  claim if fails { identical(self, old self) } else { @is_swap_of(old self, turn - 1) }
 
   if @anchors.get(turn - 1)?.year != @anchors[turn].year {
     fail Refusal.first_of_voyage(@anchors[turn].id)
@@ -262,15 +346,27 @@ pub fn Plan.lay_earlier(edit self, turn: Size) {
   @anchors.swap(turn - 1, turn)
 }
 
+// Whether the only change is that the anchor at `turn` has changed places with the next.
+spec fn Plan.is_swap_of(self, earlier: Plan, turn: Int) -> Bool {
+  was = earlier.anchors
+  identical(@boxes, earlier.boxes)
+    and 0 <= turn < was.size - 1
+    and @anchors == was.with_item_at(turn, was[turn + 1]).with_item_at(turn + 1, was[turn])
+}
+
 // Its cable goes with it.
 pub fn Plan.remove_anchor(edit self, turn: Size) {
   require turn < @anchors.size
+
+  claim identical(@boxes, old @boxes) and @anchors == (old @anchors).without(turn)
 
   @anchors.remove(turn)
 }
 
 pub fn Plan.remove_box(edit self, id: BoxId) {
-  claim if fails { identical(self, old self) }
+  claim fails == any anchor in old @anchors { anchor.link is some(link) and link.plug.box == id }
+  claim if fails { identical(self, old self) } else { not @boxes.has(id) }
+  claim @has_other_boxes_of(old self, id) and @anchors == old @anchors
 
   if @anchors.any(anchor => anchor.link?.plug.box == id) { fail Refusal.box_in_use(id) }
   @boxes.retain((other, _) => other != id)
