@@ -19,6 +19,8 @@ pub fn Course.leg_beside(self, box: Point, anchor: Point, point: Point) -> Size 
 // Adds a bend to the leg that's beside it, and returns its position among the bends. The two new
 // legs share that leg's loops.
 pub fn Course.add_bend(edit self, box: Point, anchor: Point, at: Point) -> Size {
+  claim @has_bend_added(old self, result) and @bends[result] == at
+
   leg = @leg_beside(box, anchor, at)
   Loops { count, side } = @loops[leg]
   halves = [Loops { count: count - count / 2, side }, Loops { count: count / 2, side }]
@@ -30,6 +32,21 @@ pub fn Course.add_bend(edit self, box: Point, anchor: Point, at: Point) -> Size 
   leg
 }
 
+// Whether the only change is that this bend now splits a leg, and no loop was lost or flipped.
+pub spec fn Course.has_bend_added(self, earlier: Course, bend: Size) -> Bool {
+  @has_other_legs_of(earlier, bend)
+    and @loops[bend].count + @loops[bend + 1].count == earlier.loops[bend].count
+    and @loops[bend].side == @loops[bend + 1].side == earlier.loops[bend].side
+}
+
+// Whether the courses are the same, apart from this one's extra bend and the loops beside it.
+pub spec fn Course.has_other_legs_of(self, shorter: Course, bend: Size) -> Bool {
+  bend < @bends.size
+    and @bends.without(bend) == shorter.bends
+    and @loops[..bend] == shorter.loops[..bend]
+    and @loops[bend + 2..] == shorter.loops[bend + 1..]
+}
+
 fn detour(leg: Segment, via: Point) -> Int {
   distance(leg.from, via) + distance(via, leg.to) - distance(leg.from, leg.to)
 }
@@ -37,6 +54,8 @@ fn detour(leg: Segment, via: Point) -> Int {
 // The joined leg gets the loops of both, on the side of the one that had more.
 pub fn Course.remove_bend(edit self, bend: Size) {
   require bend < @bends.size
+
+  claim @has_bend_removed(old self, bend)
 
   (first, second) = (@loops[bend], @loops[bend + 1])
   joined = Loops {
@@ -48,6 +67,13 @@ pub fn Course.remove_bend(edit self, bend: Size) {
     bends: @bends[..bend] + @bends[bend + 1..],
     loops: @loops[..bend] + [joined] + @loops[bend + 2..],
   }
+}
+
+// Whether the only change is that two legs were joined, and kept as many loops as one may have.
+pub spec fn Course.has_bend_removed(self, earlier: Course, bend: Size) -> Bool {
+  earlier.has_other_legs_of(self, bend)
+    and @loops[bend].count
+      == min(earlier.loops[bend].count + earlier.loops[bend + 1].count, max_loops)
 }
 
 // Returns the route with its loops at this sway, or none if they'd go off the chart.

@@ -91,6 +91,9 @@ fn ample_length(plan: Plan, box: BoxId?, at: Point) -> Distance? {
 
 // The form stays open if this fails.
 pub fn submit(edit app: App, form: Form) {
+  claim app.follows(old app)
+  claim if fails { identical(app, old app) }
+
   var answers = List<Text>()
   for i, field in fields(app, form) {
     answers.push(if form.typed[i].is_blank() { field.offer } else { form.typed[i].trim() })
@@ -98,16 +101,7 @@ pub fn submit(edit app: App, form: Form) {
 
   match form.purpose {
     :go_to => app.viewport.move_to(read_point(answers))
-    :box(id) => {
-      box = JunctionBox {
-        at: read_point(answers),
-        radius: read_distance(answers[2], "the landing radius"),
-        sockets: read_number(answers[3]) else fail Mistake { text: "a box has 1 or more sockets" },
-      }
-
-      app.change((edit plan) => plan.set_box(id, box))
-      app.viewport.move_to(box.at)
-    }
+    :box(id) => submit_box(edit app, id, answers)
     :anchor(turn) => submit_anchor(edit app, turn, answers)
     :cable(turn) => submit_cable(edit app, turn, answers)
   }
@@ -115,7 +109,27 @@ pub fn submit(edit app: App, form: Form) {
   app.mode = :browsing
 }
 
+fn submit_box(edit app: App, id: BoxId, answers: [Text]) {
+  claim if fails { identical(app, old app) }
+  claim app.survey.plan.has_other_boxes_of(old app.survey.plan, id)
+  claim app.survey.plan.has_anchors_of(old app.survey.plan)
+
+  box = JunctionBox {
+    at: read_point(answers),
+    radius: read_distance(answers[2], "the landing radius"),
+    sockets: read_number(answers[3]) else fail Mistake { text: "a box has 1 or more sockets" },
+  }
+
+  app.change((edit plan) => plan.set_box(id, box))
+  app.viewport.move_to(box.at)
+}
+
 fn submit_anchor(edit app: App, turn: Size, answers: [Text]) {
+  require turn < app.survey.plan.anchors.size
+
+  claim if fails { identical(app, old app) }
+  claim app.survey.plan.changes_only_site(old app.survey.plan, turn)
+
   at = read_point(answers)
   radius = read_distance(answers[2], "the landing radius")
   year = read_year(answers[3]) else fail Mistake { text: "a year has four digits" }
@@ -129,6 +143,18 @@ fn submit_anchor(edit app: App, turn: Size, answers: [Text]) {
 }
 
 fn submit_cable(edit app: App, turn: Size, answers: [Text]) {
+  require turn < app.survey.plan.anchors.size
+
+  spec was = (old app).survey.plan.anchors[turn]
+  claim if fails { identical(app, old app) }
+  claim app.survey.plan.differs_only_at((old app).survey.plan, turn)
+  claim app.survey.plan.anchors[turn].has_site_of(was)
+
+  // The cable keeps its bends and loops, whatever its new socket and length.
+  claim if was.link is some(link) {
+    app.survey.plan.anchors[turn].link?.cable.course == link.cable.course
+  }
+
   box = read_box(answers[0])
     else fail Mistake { text: "name a box that has a free socket, such as J1" }
   if not app.survey.plan.boxes.has(box) { fail Refusal.no_such_box(box) }

@@ -78,6 +78,17 @@ pub spec fn Plan.differs_only_at(self, earlier: Plan, turn: Size) -> Bool {
     and every i in 0..@anchors.size { i == turn or @anchors[i] == earlier.anchors[i] }
 }
 
+// Whether the anchor that had this turn still has its cable, though it may have another turn now,
+// and all the other sites are as they were.
+pub spec fn Plan.changes_only_site(self, earlier: Plan, turn: Size) -> Bool {
+  was = earlier.anchors.get(turn) else return false
+  identical(@boxes, earlier.boxes) and any now in 0..@anchors.size {
+    @anchors[now].id == was.id
+      and @anchors[now].has_cable_of(was)
+      and @anchors.without(now) == earlier.anchors.without(turn)
+  }
+}
+
 // Whether the boxes other than this one are as they were.
 pub spec fn Plan.has_other_boxes_of(self, earlier: Plan, id: BoxId) -> Bool {
   every other: BoxId { other == id or @boxes.get(other) == earlier.boxes.get(other) }

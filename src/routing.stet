@@ -5,7 +5,7 @@ import ./cable { Course, segments }
 import ./edits { Mistake }
 import ./geometry { Point, Segment, distance, metre }
 import ./loops { Loops, max_loops, min_loop_width, room_on }
-import ./plan { JunctionBox, Link, Plan }
+import ./plan { Anchor, JunctionBox, Link, Plan }
 
 // Returns the selected anchor's turn and its cable.
 fn selected_link(app: App) -> (Size, Link) {
@@ -14,23 +14,60 @@ fn selected_link(app: App) -> (Size, Link) {
   (turn, anchor.link else fail Mistake { text: "{anchor.id} has no cable. Press c to give it one" })
 }
 
-fn reroute(edit plan: Plan, turn: Size, change: fn(edit Course)) {
+spec fn course_at(plan: Plan, turn: Size) -> Course? { plan.anchors.get(turn)?.link?.cable.course }
+
+// Whether the only change is that the cable with this turn has been given this course.
+spec fn is_rerouted(before: Plan, after: Plan, turn: Size, course: Course) -> Bool {
+  before.anchors.get(turn) is some(was)
+    and was.link is some(link)
+    and after.differs_only_at(before, turn)
+    and after.anchors[turn].has_site_of(was)
+    and after.anchors[turn].is_cabled(link.plug, link.cable.length, course)
+}
+
+// The same for the selected cable, whatever its new course. Returns the old course and the new.
+spec fn selected_courses(before: App, after: App) -> (Course, Course)? {
+  turn = try before.selected_turn()
+  (was, now) = (try course_at(before.survey.plan, turn), try course_at(after.survey.plan, turn))
+  if is_rerouted(before.survey.plan, after.survey.plan, turn, now) { (was, now) } else { none }
+}
+
+fn reroute(edit plan: Plan, turn: Size, course: Course) {
+  claim if fails { identical(plan, old plan) } else { is_rerouted(old plan, plan, turn, course) }
+
   Link { plug, cable } = plan.anchors[turn].link else panic("only a cable is rerouted")
-  var course = cable.course
-  change(edit course)
   plan.connect(turn, plug, cable.length, course)
 }
 
+fn set_course(edit app: App, turn: Size, course: Course) {
+  claim if fails { identical(app, old app) }
+  claim if succeeds {
+    is_rerouted(old app.survey.plan, app.survey.plan, turn, course)
+  }
+
+  claim app.follows(old app)
+
+  app.change((edit plan) => reroute(edit plan, turn, course))
+}
+
 pub fn add_bend(edit app: App) {
+  claim app.follows(old app)
+  claim if fails { identical(app, old app) }
+  claim if succeeds {
+    selected_courses(old app, app) is some((was, now)) and any bend in 0..now.bends.size {
+      now.has_bend_added(was, bend) and now.bends[bend] == old app.viewport.cursor
+    }
+  }
+
   (turn, Link { cable, .. }) = selected_link(app)
   at = app.viewport.cursor
   if cable.corners().has(at) {
     fail Mistake { text: "move the cursor to where the bend should be" }
   }
 
-  app.change((edit plan) => reroute(edit plan, turn, (edit course) => {
-    _ = course.add_bend(cable.start(), cable.end(), at)
-  }))
+  var course = copy cable.course
+  _ = course.add_bend(cable.start(), cable.end(), at)
+  set_course(edit app, turn, course)
 }
 
 // Returns the position of the selected cable's bend that's under the cursor.
@@ -49,19 +86,43 @@ pub fn visit_next_bend(edit app: App) {
 }
 
 pub fn remove_bend(edit app: App) {
-  (turn, _) = selected_link(app)
+  claim app.follows(old app)
+  claim if fails { identical(app, old app) }
+  claim if succeeds {
+    selected_courses(old app, app) is some((was, now))
+      and bend_under_cursor(old app) is some(bend)
+      and now.has_bend_removed(was, bend)
+  }
+
+  (turn, Link { cable, .. }) = selected_link(app)
   bend = bend_under_cursor(app) else fail Mistake { text: "put the cursor on a bend first, with n" }
-  app.change((edit plan) => reroute(edit plan, turn, (edit course) => course.remove_bend(bend)))
+  var course = copy cable.course
+  course.remove_bend(bend)
+  set_course(edit app, turn, course)
 }
 
 // Changes the loops on the leg that's beside the cursor. `change` gets those that are laid there.
 fn change_loops(edit app: App, change: fn(Loops, Segment) -> Loops fails Mistake) {
+  claim app.follows(old app)
+  claim if fails { identical(app, old app) }
+
+  // Nothing changes but the loops of one leg.
+  claim if succeeds {
+    selected_courses(old app, app) is some((was, now))
+      and now.bends == was.bends
+      and every i in 0..now.loops.size {
+        every j in 0..i { now.loops[i] == was.loops[i] or now.loops[j] == was.loops[j] }
+      }
+  }
+
   (turn, Link { cable, .. }) = selected_link(app)
   legs = segments(cable.corners())
   leg = cable.course.leg_beside(cable.start(), cable.end(), app.viewport.cursor)
   asked = cable.course.loops[leg]
   changed = change(Loops { ..asked, count: asked.count_on(legs[leg]) }, legs[leg])
-  app.change((edit plan) => reroute(edit plan, turn, (edit course) => course.loops[leg] = changed))
+  var course = copy cable.course
+  course.loops[leg] = changed
+  set_course(edit app, turn, course)
   app.tell(
     "leg {leg + 1} of {legs.size} has {changed.count.with_noun("loop", "loops")}, on the {changed.side.name}"
   )
@@ -120,15 +181,40 @@ pub fn begin_move(edit app: App) {
 pub fn drag(edit app: App, grip: Grip, to: Point) {
   claim if fails { identical(app, old app) }
   claim app.has_history_of(old app) and identical(app.mode, old app.mode)
+  claim if succeeds { moves_only(old app.survey.plan, app.survey.plan, grip, to) }
 
   app.preview((edit plan) => match grip {
     :box(id) =>
       plan.set_box(id, JunctionBox { ..plan.boxes.get(id) else panic("it's held"), at: to })
     :anchor(turn) => plan.move_anchor(turn, to)
-    :bend(turn, bend) => reroute(edit plan, turn, (edit course) => course.bends[bend] = to)
+    :bend(turn, bend) => {
+      var course = copy (plan.anchors[turn].link else panic("it's held")).cable.course
+      course.bends[bend] = to
+      reroute(edit plan, turn, course)
+    }
   })
 
   app.viewport.move_to(to)
+}
+
+// Whether what's held is now at `to`, and all else that the engineer chose is as it was.
+spec fn moves_only(before: Plan, after: Plan, grip: Grip, to: Point) -> Bool {
+  match grip {
+    :box(id) => before.boxes.get(id) is some(was)
+      and after.boxes.get(id) == JunctionBox { ..was, at: to }
+      and after.has_other_boxes_of(before, id)
+      and after.has_anchors_of(before)
+    :anchor(turn) => before.anchors.get(turn) is some(was)
+      and after.differs_only_at(before, turn)
+      and after.anchors[turn].has_site_of(Anchor { ..was, at: to })
+      and after.anchors[turn].has_cable_of(was)
+    :bend(turn, bend) => course_at(before, turn) is some(was)
+      and course_at(after, turn) is some(now)
+      and is_rerouted(before, after, turn, now)
+      and bend < was.bends.size
+      and now.bends == was.bends.with_item_at(bend, to)
+      and now.loops == was.loops
+  }
 }
 
 // The whole move is one change.

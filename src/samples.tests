@@ -54,3 +54,21 @@ pub fn chain() -> Plan {
   built.connect(2, plug(3, 1), 120 * metre, through([at(85, -20), at(85, 20)]))
   built
 }
+
+// Each cable has a bend and loops, and little is at its default, so that an edit has much to lose.
+pub fn looped() -> Plan {
+  var built = Plan.new()
+  built.add_box(BoxId { number: 1 }, JunctionBox { at: at(0, 0), radius: 7 * metre, sockets: 5 })
+  built.add_box(BoxId { number: 2 }, JunctionBox { at: at(0, 100), radius: 8 * metre, sockets: 6 })
+  for (number, end, year, socket, bend) in [
+    (1, at(100, 0), 2030, plug(1, 3), at(50, -20)),
+    (2, at(100, 100), 2030, plug(2, 2), at(50, 120)),
+    (3, at(100, 50), 2031, plug(1, 4), at(40, 40)),
+  ] {
+    turn = built.add_anchor(AnchorId { number }, end, (3 + number) * metre, year)
+    course = Course { bends: [bend], loops: [Loops { count: 3 }, Loops { count: 1, side: :right }] }
+    built.connect(turn, socket, (160 + number) * metre, course)
+  }
+
+  built
+}

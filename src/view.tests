@@ -1,7 +1,7 @@
 // A Session runs the view with no terminal.
 import ./geometry { Point }
-import ./plan { Plan }
-import ./samples { add_cabled, at, box_at, chain, names, with_boxes }
+import ./plan { Anchor, Link, Plan }
+import ./samples { add_cabled, at, box_at, chain, looped, names, with_boxes }
 
 const up = "\x1b[A"
 const down = "\x1b[B"
@@ -266,6 +266,96 @@ test "whatever is pressed, undo leads back to the first plan" (choices: List<u8>
 
   _ = desk.press(escape + "u".repeat(desk.app.past.size))
   expect desk.app.survey.plan == chain()
+}
+
+// One line for each thing that the engineer has chosen.
+fn choices_in(plan: Plan) -> List<Text> {
+  var lines: List<Text> = ["order {names(plan)}"]
+  for id, box in plan.boxes {
+    lines += ["{id} at {place(box.at)}", "{id} radius {box.radius}", "{id} sockets {box.sockets}"]
+  }
+
+  for Anchor { id, at: point, radius, year, link } in plan.anchors {
+    lines += ["{id} at {place(point)}", "{id} radius {radius}", "{id} year {year}"]
+    Link { plug, cable } = link else continue
+    loops = cable.course.loops.map(leg => "{leg.count} {leg.side.name}").join(", ")
+    lines += [
+      "{id} plug {plug.box}/{plug.socket}",
+      "{id} length {cable.length}",
+      "{id} bends [{cable.course.bends.map(place).join(" ")}]",
+      "{id} loops {loops}",
+    ]
+  }
+
+  lines
+}
+
+fn place(point: Point) -> Text { "{metres.text(point.east)},{metres.text(point.north)}" }
+
+// The choices that are new or different, and then the subject of each that has gone.
+fn changes(before: Plan, after: Plan) -> Text {
+  (was, now) = (choices_in(before), choices_in(after))
+  gone = was[1..].map(subject).filter(name => not now.map(subject).has(name))
+  (now.filter(line => not was.has(line)) + gone.map(name => "no {name}")).join("; ")
+}
+
+fn subject(line: Text) -> Text { line.words().list()[..2].join(" ") }
+
+const select_a1 = "\t\t\t"
+
+test "an edit changes what it should and nothing else, as one step for undo" {
+  (typed, expected) = each(
+    ("\tm{left}{left}\r", "J1 at -20,0"),
+    ("\te-3\t4\r", "J1 at -3,4"),
+    ("\te\t\t9\t4\r", "J1 radius 900; J1 sockets 4"),
+    ("g7\t60\rj", "J3 at 7,60; J3 radius 800; J3 sockets 6"),
+    ("{select_a1}m{right}{right}\r", "A1 at 120,0"),
+    ("{select_a1}e90\t-5\r", "A1 at 90,-5"),
+    ("{select_a1}e\t\t9\r", "A1 radius 900"),
+    ("{select_a1}e\t\t\t2031\r", "order A2 A3 A1; A1 year 2031"),
+    ("{select_a1}]", "order A2 A3 A1; A1 year 2031"),
+    ("{back_tab}[", "A3 year 2030"),
+    ("{select_a1}>", "order A2 A1 A3"),
+    ("{select_a1}\t<", "order A2 A1 A3"),
+    ("{select_a1}c\t5\r", "A1 plug J1/5"),
+    ("{select_a1}c\t\t170\r", "A1 length 17000"),
+    ("{back_tab}c2\r", "A3 plug J2/1"),
+    ("{select_a1}C", "no A1 plug; no A1 length; no A1 bends; no A1 loops"),
+    ("{select_a1}nm{left}\r", "A1 bends [40,-20]"),
+    ("{select_a1}g20\t-15\rb", "A1 bends [20,-15 50,-20]; A1 loops 2 left, 1 left, 1 right"),
+    ("{select_a1}nx", "A1 bends []; A1 loops 4 left"),
+    ("{select_a1}l", "A1 loops 3 left, 2 right"),
+    ("{select_a1}g20\rL", "A1 loops 2 left, 1 right"),
+    ("{select_a1}f", "A1 loops 3 left, 1 left"),
+    ("{select_a1}g7\t60\ra", "order A1 A2 A4 A3; A4 at 7,60; A4 radius 400; A4 year 2030"),
+    ("g7\t60\ra", "order A1 A2 A3 A4; A4 at 7,60; A4 radius 600; A4 year 2031"),
+    (
+      "{select_a1}\td",
+      "order A1 A3; no A2 at; no A2 radius; no A2 year; no A2 plug; no A2 length; no A2 bends; no A2 loops",
+    ),
+  )
+
+  var desk = Desk.new(looped())
+  _ = desk.press(typed)
+  edited = copy desk.app.survey.plan
+  expect changes(looped(), edited) == expected
+  expect desk.press("uu").contains("nothing to undo") and desk.app.survey.plan == looped()
+  expect desk.press("UU").contains("nothing to redo") and desk.app.survey.plan == edited
+}
+
+test "a form that's accepted as it's offered changes nothing" {
+  var desk = Desk.new(looped())
+  _ = desk.press(each("\te\r", "{select_a1}e\r", "{select_a1}c\r", "{select_a1}m\r"))
+  expect desk.app.survey.plan == looped() and desk.app.past.is_empty()
+  expect desk.app.mode is :browsing
+}
+
+test "loops that a shortened leg has no room for come back when it's lengthened" {
+  var desk = Desk.new(looped())
+  _ = desk.press("\te40\t-20\r")
+  expect desk.app.survey.plan.anchors[0].link?.cable.route.value[1] == at(50, -20)
+  _ = desk.press("e0\t0\r")
+  expect desk.app.survey.plan == looped()
 }
 
 test "the first plan in README.md ends with one problem" {
