@@ -2,6 +2,8 @@
 // two things touch never depends on rounding.
 import json { Json }
 
+part meeting
+
 pub const metre = 100
 
 // 10,000 km. That has room for UTM coordinates, and keeps a cross product within an Int.
@@ -114,6 +116,30 @@ fn Segment.is_straddled_by(self, other: Segment) -> Bool {
   not (start > 0 and end > 0) and not (start < 0 and end < 0)
 }
 
+// A point on each of two segments, which is p/whole of the way along the first and q/whole of the
+// way along the second.
+pub spec data Fractions { p: Int, q: Int, whole: Int }
+
+// Whether those two points are the same. This is what it means for segments to meet, and it shares
+// no code with the tests below.
+pub spec fn meet_at(s: Segment, t: Segment, at: Fractions) -> Bool {
+  Fractions { p, q, whole } = at
+  whole > 0
+    and 0 <= p <= whole
+    and 0 <= q <= whole
+    and s.from.east * (whole - p) + s.to.east * p == t.from.east * (whole - q) + t.to.east * q
+    and s.from.north * (whole - p) + s.to.north * p == t.from.north * (whole - q) + t.to.north * q
+}
+
+pub spec fn meet(s: Segment, t: Segment) -> Bool {
+  any at: Fractions { meet_at(s, t, at) }
+}
+
+// Whether they meet anywhere but at the first one's start.
+pub spec fn meet_past_start(s: Segment, t: Segment) -> Bool {
+  s.to != s.from and any at: Fractions { meet_at(s, t, at) and at.p > 0 }
+}
+
 // Whether the segments have any point in common, even just an end.
 pub fn Segment.touches(self, other: Segment) -> Bool {
   @bounds().overlaps(other.bounds()) and @is_straddled_by(other) and other.is_straddled_by(self)
@@ -138,41 +164,6 @@ pub fn Segment.contact_with(self, other: Segment) -> Point {
     east: @from.east + Int(start * (@to.east - @from.east) / whole),
     north: @from.north + Int(start * (@to.north - @from.north) / whole),
   }
-}
-
-// No contact is missed: if the point that's p/whole of the way along s is also q/whole of the way
-// along t, then s touches t.
-pub proof fn shared_point_is_found(s: Segment, t: Segment, p: Int, q: Int, whole: Int) {
-  require whole > 0, 0 <= p <= whole, 0 <= q <= whole
-  require s.from.east * (whole - p) + s.to.east * p == t.from.east * (whole - q) + t.to.east * q
-  require s.from.north * (whole - p) + s.to.north * p == t.from.north * (whole - q) + t.to.north * q
-  claim s.touches(t)
-
-  prove s.side(t.from) * (whole - q) + s.side(t.to) * q == 0
-  prove t.side(s.from) * (whole - p) + t.side(s.to) * p == 0
-
-  ranges_overlap(s.from.east, s.to.east, t.from.east, t.to.east, p, q, whole)
-  ranges_overlap(s.from.north, s.to.north, t.from.north, t.to.north, p, q, whole)
-}
-
-// Nor is one excused as a fork, unless that point is where they both start.
-pub proof fn forks_share_only_their_start(s: Segment, t: Segment, p: Int, q: Int) {
-  require s.forks_from(t), p >= 0, q >= 0
-  require (s.to.east - s.from.east) * p == (t.to.east - t.from.east) * q
-  require (s.to.north - s.from.north) * p == (t.to.north - t.from.north) * q
-  claim p == 0 or s.to == s.from
-
-  prove s.side(t.to) * q == 0
-  prove dot(s.from, s.to, t.to) * q == dot(s.from, s.to, s.to) * p
-  prove if s.to != s.from { dot(s.from, s.to, s.to) > 0 }
-  prove if p > 0 and s.to != s.from { dot(s.from, s.to, t.to) * q > 0 }
-}
-
-// Segments that share a point overlap along each axis.
-proof fn ranges_overlap(a: Int, b: Int, c: Int, d: Int, p: Int, q: Int, whole: Int) {
-  require whole > 0, 0 <= p <= whole, 0 <= q <= whole
-  require a * (whole - p) + b * p == c * (whole - q) + d * q
-  claim min(a, b) <= max(c, d) and min(c, d) <= max(a, b)
 }
 
 // Whether any of the segment is less than `radius` from `centre`.

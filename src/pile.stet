@@ -1,5 +1,5 @@
 // Which cables lie on which. Cables are known here by their turn in the laying order.
-import ./geometry { Bounds, Point, Segment }
+import ./geometry { Bounds, Point, Segment, meet, meet_past_start }
 import ./plan { Anchor, Plan }
 
 // A place where a cable lies on the one whose turn is `lower`.
@@ -16,18 +16,44 @@ pub fn Pile.lies_on(self, upper: Size, lower: Size) -> Bool {
   @beneath.get(upper) is some(crossings) and crossings.any(crossing => crossing.lower == lower)
 }
 
-// Whether step i of one route meets step j of another. Cables that only leave the same box don't.
-fn steps_meet(a: [Point], i: Size, b: [Point], j: Size) -> Bool {
+// Whether step i of one route has a point in common with step j of another, other than the box that
+// they're both leaving.
+spec fn share_a_point(a: [Point], i: Size, b: [Point], j: Size) -> Bool {
+  opaque
+
   require 1 <= i < a.size, 1 <= j < b.size
+
+  // This is why the rectangles around routes can rule them out.
+  claim if result {
+    Segment { from: a[i - 1], to: a[i] }.bounds()
+      .overlaps(Segment { from: b[j - 1], to: b[j] }.bounds())
+  }
 
   first = Segment { from: a[i - 1], to: a[i] }
   second = Segment { from: b[j - 1], to: b[j] }
+  proof geometry.touching_is_meeting(first, second)
+  if first.from == second.from == a[0] == b[0] {
+    meet_past_start(first, second)
+  } else {
+    meet(first, second)
+  }
+}
+
+fn steps_meet(a: [Point], i: Size, b: [Point], j: Size) -> Bool {
+  require 1 <= i < a.size, 1 <= j < b.size
+
+  claim result == share_a_point(a, i, b, j)
+
+  first = Segment { from: a[i - 1], to: a[i] }
+  second = Segment { from: b[j - 1], to: b[j] }
+  proof geometry.touching_is_meeting(first, second)
+  proof if first.from == second.from { geometry.forking_is_meeting_only_at_start(first, second) }
   first.touches(second) and not (first.from == a[0] == b[0] and first.forks_from(second))
 }
 
 spec fn routes_meet(a: [Point], b: [Point]) -> Bool {
   any i in 1..a.size {
-    any j in 1..b.size { steps_meet(a, i, b, j) }
+    any j in 1..b.size { share_a_point(a, i, b, j) }
   }
 }
 
@@ -44,12 +70,16 @@ fn contacts(a: [Point], b: [Point], bounds: Bounds) -> List<Point> {
 
   var found = List<Point>()
   for i in 1..a.size {
+    invariant found.is_empty() == every done in 1..i {
+      every j in 1..b.size { not share_a_point(a, done, b, j) }
+    }
+
     step = Segment { from: a[i - 1], to: a[i] }
     if not step.bounds().overlaps(bounds) { continue }
     spec was_empty = found.is_empty()
     for j in 1..b.size {
       invariant found.is_empty()
-        == (was_empty and every done in 1..j { not steps_meet(a, i, b, done) })
+        == (was_empty and every done in 1..j { not share_a_point(a, i, b, done) })
 
       // A contact at the end of one step is also at the start of the next.
       if steps_meet(a, i, b, j) {
@@ -169,4 +199,18 @@ pub fn Pile.recovery_list(self, turn: Size) -> List<Size> {
   }
 
   list
+}
+
+// The harm that all of this prevents, in terms of the routes alone. Whoever follows a recovery
+// list, and then lifts its cable, never pulls on a cable while a later one that meets it is still
+// down.
+pub proof fn nothing_is_dragged(plan: Plan, pile: Pile, turn: Size, pulled: Size, later: Size) {
+  require pile.describes(plan), turn < plan.anchors.size, pulled < later < plan.anchors.size
+  require cables_meet(plan.anchors[later], plan.anchors[pulled])
+
+  spec list = pile.recovery_list(turn)
+  claim if pulled == turn { list.has(later) }
+  claim every i in 0..list.size {
+    if list[i] == pulled { list[..i].has(later) }
+  }
 }
