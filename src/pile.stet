@@ -1,6 +1,6 @@
 // Which cables lie on which. Cables are known here by their turn in the laying order.
 import ./geometry { Bounds, Point, Segment, meet, meet_past_start }
-import ./plan { Anchor, Plan }
+import ./plan { Anchor, BoxId, Plan }
 
 // A place where a cable lies on the one whose turn is `lower`.
 pub data Crossing { lower: Size, at: Point }
@@ -17,8 +17,8 @@ pub fn Pile.lies_on(self, upper: Size, lower: Size) -> Bool {
 }
 
 // Whether step i of one route has a point in common with step j of another, other than the box that
-// they're both leaving.
-spec fn share_a_point(a: [Point], i: Size, b: [Point], j: Size) -> Bool {
+// they're both leaving, if they share one.
+spec fn share_a_point(a: [Point], i: Size, b: [Point], j: Size, share_box: Bool) -> Bool {
   opaque
 
   require 1 <= i < a.size, 1 <= j < b.size
@@ -32,46 +32,51 @@ spec fn share_a_point(a: [Point], i: Size, b: [Point], j: Size) -> Bool {
   first = Segment { from: a[i - 1], to: a[i] }
   second = Segment { from: b[j - 1], to: b[j] }
   proof geometry.touching_is_meeting(first, second)
-  if first.from == second.from == a[0] == b[0] {
+  if share_box and first.from == second.from == a[0] == b[0] {
     meet_past_start(first, second)
   } else {
     meet(first, second)
   }
 }
 
-fn steps_meet(a: [Point], i: Size, b: [Point], j: Size) -> Bool {
+fn steps_meet(a: [Point], i: Size, b: [Point], j: Size, share_box: Bool) -> Bool {
   require 1 <= i < a.size, 1 <= j < b.size
 
-  claim result == share_a_point(a, i, b, j)
+  claim result == share_a_point(a, i, b, j, share_box)
 
   first = Segment { from: a[i - 1], to: a[i] }
   second = Segment { from: b[j - 1], to: b[j] }
   proof geometry.touching_is_meeting(first, second)
   proof if first.from == second.from { geometry.forking_is_meeting_only_at_start(first, second) }
-  first.touches(second) and not (first.from == a[0] == b[0] and first.forks_from(second))
+  first.touches(second)
+    and not (share_box and first.from == a[0] == b[0] and first.forks_from(second))
 }
 
-spec fn routes_meet(a: [Point], b: [Point]) -> Bool {
+spec fn routes_meet(a: [Point], b: [Point], share_box: Bool) -> Bool {
   any i in 1..a.size {
-    any j in 1..b.size { share_a_point(a, i, b, j) }
+    any j in 1..b.size { share_a_point(a, i, b, j, share_box) }
   }
 }
 
 spec fn cables_meet(a: Anchor, b: Anchor) -> Bool {
   a.link is some(first)
     and b.link is some(second)
-    and routes_meet(first.cable.route.value, second.cable.route.value)
+    and routes_meet(
+      first.cable.route.value,
+      second.cable.route.value,
+      first.plug.box == second.plug.box,
+    )
 }
 
 // Returns the places where route a meets route b, all of which is within `bounds`.
-fn contacts(a: [Point], b: [Point], bounds: Bounds) -> List<Point> {
+fn contacts(a: [Point], b: [Point], bounds: Bounds, share_box: Bool) -> List<Point> {
   proved require every point in b { bounds.has(point) }
-  claim result.is_empty() == not routes_meet(a, b)
+  claim result.is_empty() == not routes_meet(a, b, share_box)
 
   var found = List<Point>()
   for i in 1..a.size {
     invariant found.is_empty() == every done in 1..i {
-      every j in 1..b.size { not share_a_point(a, done, b, j) }
+      every j in 1..b.size { not share_a_point(a, done, b, j, share_box) }
     }
 
     step = Segment { from: a[i - 1], to: a[i] }
@@ -79,10 +84,10 @@ fn contacts(a: [Point], b: [Point], bounds: Bounds) -> List<Point> {
     spec was_empty = found.is_empty()
     for j in 1..b.size {
       invariant found.is_empty()
-        == (was_empty and every done in 1..j { not share_a_point(a, i, b, done) })
+        == (was_empty and every done in 1..j { not share_a_point(a, i, b, done, share_box) })
 
       // A contact at the end of one step is also at the start of the next.
-      if steps_meet(a, i, b, j) {
+      if steps_meet(a, i, b, j, share_box) {
         found.push_unique(step.contact_with(Segment { from: b[j - 1], to: b[j] }))
       }
     }
@@ -92,15 +97,18 @@ fn contacts(a: [Point], b: [Point], bounds: Bounds) -> List<Point> {
 }
 
 // A cable's route and the rectangle around it, which rules out most pairs quickly.
-type Footprint { route: Frozen<List<Point>>, bounds: Bounds }
+type Footprint { box: BoxId, route: Frozen<List<Point>>, bounds: Bounds }
   claim every point in @route.value { @bounds.has(point) }
 
 fn footprint(anchor: Anchor) -> Footprint? {
   claim (result is none) == (anchor.link is none)
-  claim if result is some(made) and anchor.link is some(link) { made.route == link.cable.route }
+  claim if result is some(made) and anchor.link is some(link) {
+    made.box == link.plug.box and made.route == link.cable.route
+  }
 
-  route = (try anchor.link).cable.route
-  Footprint { route, bounds: try Bounds.around(route.value) }
+  link = try anchor.link
+  route = link.cable.route
+  Footprint { box: link.plug.box, route, bounds: try Bounds.around(route.value) }
 }
 
 // Every crossing in the plan is here, and nothing else is.
@@ -120,7 +128,9 @@ pub fn Pile.of(plan: Plan) -> Pile {
 }
 
 spec fn footprints_meet(a: Footprint?, b: Footprint?) -> Bool {
-  a is some(first) and b is some(second) and routes_meet(first.route.value, second.route.value)
+  a is some(first)
+    and b is some(second)
+    and routes_meet(first.route.value, second.route.value, first.box == second.box)
 }
 
 fn crossings_beneath(footprints: [Footprint?], upper: Size) -> List<Crossing> {
@@ -143,7 +153,7 @@ fn crossings_beneath(footprints: [Footprint?], upper: Size) -> List<Crossing> {
     if footprints[upper] is some(top)
         and footprints[lower] is some(bottom)
         and top.bounds.overlaps(bottom.bounds) {
-      places = contacts(top.route.value, bottom.route.value, bottom.bounds)
+      places = contacts(top.route.value, bottom.route.value, bottom.bounds, top.box == bottom.box)
       found.append(places.map(at => Crossing { lower, at }))
     }
   }

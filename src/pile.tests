@@ -38,6 +38,13 @@ test "cables that leave one box cross only if they meet again or run together" {
   expect crossings(built) == ["A5 on A2 at -40,0", "A6 on A2 at -70,0"]
 }
 
+test "cables that leave different boxes at one place do touch there" {
+  var built = with_boxes([at(0, 0), at(0, 0)])
+  add_cabled(edit built, 1, [at(100, 0)])
+  add_cabled(edit built, 2, [at(0, 100)])
+  expect crossings(built) == ["A2 on A1 at 0,0"]
+}
+
 test "each place is listed once, even at a bend" {
   var built = with_boxes([at(0, 0), at(20, -50)])
   add_cabled(edit built, 1, [at(20, 0), at(100, 0)])
