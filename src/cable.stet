@@ -131,6 +131,8 @@ pub type Cable {
   claim @route.size >= 2
   // **Every cable reaches.**
   claim length_of(@route.value) <= @length * ticks_per_cm
+  // So it can be laid again from the same choices, as it is when a plan is read.
+  claim reaches(@route.value[0], @route.value[@route.size - 1], @length, @course)
 
 pub data TooShort { needed: Size }
 

@@ -20,6 +20,14 @@ pub OpenError is Shown {
 // Creates the folder if it's missing. Two copies of the program would overwrite each other's work,
 // so hold the lock for as long as the plan may be saved.
 pub fn open(folder: Path) -> (io.Lock, Plan) {
+  // It starts a new plan only if there's no file, and never because one couldn't be read.
+  claim if succeeds {
+    (any io.read(_, _) returned contents { identical(saved.decode(contents), result.1) })
+      or any io.read(_, _) failed error { error.reason is :missing }
+  }
+
+  claim never uses files except [files.read, io.make_folders, io.lock]
+
   io.make_folders(folder) catch e { fail OpenError.unreadable("{e}") }
   lock = io.lock("{folder}/", 0s) catch e {
     fail if e.reason is :busy { OpenError.in_use } else { OpenError.unreadable("{e}") }
@@ -33,7 +41,16 @@ pub fn open(folder: Path) -> (io.Lock, Plan) {
   (lock, saved.decode(bytes) catch e { fail OpenError.invalid("{e}") })
 }
 
-pub fn save(folder: Path, plan: Plan) { io.save("{folder}/plan.json", saved.encode(plan)) }
+pub fn save(folder: Path, plan: Plan) {
+  claim before io.save(_, contents, is_durable) {
+    is_durable and contents == saved.encode(plan).bytes
+  }
+
+  claim if succeeds { io.save returned _ }
+  claim never uses files except [io.save]
+
+  io.save("{folder}/plan.json", saved.encode(plan))
+}
 
 pub fn export(folder: Path, survey: Survey) {
   io.save("{folder}/waypoints.csv", exports.waypoints(survey))

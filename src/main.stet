@@ -24,6 +24,10 @@ Options is cli.Cli { folder as "FOLDER" }
 const time_to_stop = 5s
 const save_interval = 250ms
 
+// **A file that can't be read is never overwritten.**
+claim before folder.save(_, _) { folder.open returned _ }
+claim never uses files except [folder.open, folder.save, folder.export]
+
 type Failure { message: Text }
 
 // `saved_plan` is the plan that was last read or saved, and `saved_revision` is its revision.

@@ -1,7 +1,7 @@
 // These tests run the real main on a simulated machine, where waiting takes no time.
 import server/scenarios {
-  HostProcess, becomes_true, power_loss, read_file, run_command, set_disk_fault, start_command,
-  wait, write_file,
+  HostProcess, becomes_true, main_host, power_loss, read_file, run_command, set_disk_fault,
+  start_command, wait, write_file,
 }
 import extra/tui
 import ./samples
@@ -25,7 +25,7 @@ fn start_with(anchors: Str) -> HostProcess {
 }
 
 test "however it ends, the last change is saved and the terminal is put back" {
-  ending = each(0..3)
+  ending = each(0..5)
   scene(() => {
     program = start_with("0 anchors,")
     program.type_text("ja")
@@ -33,10 +33,12 @@ test "however it ends, the last change is saved and the terminal is put back" {
     match ending {
       0 => program.type_text("q")
       1 => program.type_text("\x03")
-      else => program.signal(:term)
+      2 => program.signal(:term)
+      3 => program.signal(:hup)
+      else => program.close_input()
     }
 
-    expect program.wait_for_exit(1s) == [0, 130, 143][ending]
+    expect program.wait_for_exit(1s) == [0, 130, 143, 129, 130][ending]
     expect program.terminal_output().contains("\x1b[?1049l")
     _ = start_with("1 anchor,")
   })
@@ -55,6 +57,28 @@ test "a file that isn't a plan is left alone" {
     write_file("site/plan.json", contents)
     program = start_with("plan.json isn't a valid plan")
     expect program.wait_for_exit(1s) == 1 and read_file("site/plan.json") == contents
+  })
+}
+
+test "a plan that can't be read is left alone" {
+  scene(() => {
+    contents = saved.encode(samples.chain())
+    write_file("site/plan.json", contents)
+    main_host().edit_disk((edit disk) => disk.denied = ["site/plan.json"])
+    program = start_with("can't open the plan")
+    expect program.wait_for_exit(1s) == 1
+    main_host().edit_disk((edit disk) => disk.denied = [])
+    expect read_file("site/plan.json") == contents
+  })
+}
+
+test "looking at a plan and exporting it don't rewrite its file" {
+  scene(() => {
+    contents = saved.encode(samples.looped()).replace("\n", "")
+    write_file("site/plan.json", contents)
+    program = start_with("3 anchors,")
+    press(program, "\t\t\tnvqpqiq?qwq")
+    expect program.wait_for_exit(1s) == 0 and read_file("site/plan.json") == contents
   })
 }
 
@@ -154,5 +178,36 @@ test "saves don't wait for a pause in the typing, or for a form to close" {
     }
 
     expect plan_on_disk().boxes.size == 1
+  })
+}
+
+test "whatever fails during a save, the file has a whole plan from before or after the edit" {
+  scene(() => {
+    write_file("site/plan.json", saved.encode(samples.chain()))
+    var edited = samples.chain()
+    edited.remove_anchor(3)
+    program = start_with("4 anchors,")
+    simulate(() => {
+      press(program, "\x1b[Zd")
+      press(program, "q")
+    })
+
+    exit_code = program.wait_for_exit(1m)
+    power_loss()
+    expect plan_on_disk() == edited or (exit_code != 0 and plan_on_disk() == samples.chain())
+  })
+}
+
+// A save that fails may still have replaced the file, so the old plan has to be written again.
+test "an edit whose save failed at any point can be undone in the file" {
+  operations = each(0..8)
+  scene(() => {
+    write_file("site/plan.json", saved.encode(samples.chain()))
+    program = start_with("4 anchors,")
+    set_disk_fault(:error_after(operations), optional: true)
+    press(program, "\x1b[Zd")
+    set_disk_fault(:ok)
+    press(program, "uq")
+    expect program.wait_for_exit(1s) == 0 and plan_on_disk() == samples.chain()
   })
 }

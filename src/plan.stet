@@ -162,6 +162,9 @@ pub fn Plan.add_box(edit self, id: BoxId, box: JunctionBox) {
   claim fails == (old @boxes).has(id)
   claim if fails { identical(self, old self) } else { @boxes.get(id) == box }
   claim @has_other_boxes_of(old self, id) and @anchors == old @anchors
+  claim if succeeds {
+    @boxes.entry_list() == (old @boxes).entry_list() + [MapEntry { key: id, value: box }]
+  }
 
   if @boxes.has(id) { fail Refusal.box_exists(id) }
   @boxes[id] = box

@@ -28,6 +28,10 @@ test "a file that breaks a rule is refused" {
     _, _, _,
   )
   expect decode(example.replace(`"number":8`, `"number":7`)) fails Refusal.anchor_exists(_)
+  box = `{"number":1,"at":{"east_cm":0,"north_cm":0},"landing_radius_cm":1000,"sockets":4}`
+  expect decode(example.replace(box, "{box},{box}")) fails Refusal.box_exists(_)
+  expect decode(example.replace(`"box":1`, `"box":2`)) fails Refusal.no_such_box(_)
+  expect decode(example.replace(`"year":2027`, `"year":2027,"year":2026`)) fails json.Error { .. }
   expect decode(example.replace(`"course":{}`, `"course":{"loops":[]}`)) fails json.Error { .. }
   expect decode(example.replace(`"year":2027`, `"year":2027,"note":"x"`)) fails json.Error { .. }
 }
@@ -68,6 +72,6 @@ test "a plan comes back as it was, whatever was done to it" (steps: List<Step>) 
     apply(edit built, step) catch Refusal(_) {}
   }
 
-  loaded = decode(encode(built))
+  loaded = read_back(built)
   expect loaded.boxes.entry_list() == built.boxes.entry_list() and loaded.anchors == built.anchors
 }
