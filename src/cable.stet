@@ -78,19 +78,43 @@ pub spec fn Course.has_bend_removed(self, earlier: Course, bend: Size) -> Bool {
 
 // Returns the route with its loops at this sway, or none if they'd go off the chart.
 fn Course.route(self, box: Point, anchor: Point, sway: Sway) -> List<Point>? {
-  claim if result is some(route) { runs_between(route, box, anchor) }
+  claim if result is some(route) {
+    runs_between(route, box, anchor) and goes_through(route, @bends)
+  }
 
   var middle = List<Point>()
+  spec var places = List<Int>()
   for i, leg in segments(@corners(box, anchor)) {
-    if i > 0 { middle.push(leg.from) }
+    invariant is_found_at([box] + middle, @bends[..max(i - 1, 0)], places)
+
+    if i > 0 {
+      middle.push(leg.from)
+      spec places = places + [middle.size]
+    }
+
     middle.append(try @loops[i].points(leg, sway))
   }
+
+  prove is_found_at([box] + middle + [anchor], @bends, places)
 
   [box] + middle + [anchor]
 }
 
 pub spec fn runs_between(route: [Point], box: Point, anchor: Point) -> Bool {
   route.size >= 2 and route[0] == box and route[route.size - 1] == anchor
+}
+
+// Whether the route has each of the bends, in their order.
+spec fn goes_through(route: [Point], bends: [Point]) -> Bool {
+  any places: List<Int> { is_found_at(route, bends, places) }
+}
+
+spec fn is_found_at(route: [Point], bends: [Point], places: [Int]) -> Bool {
+  places.size == bends.size and every i in 0..bends.size {
+    0 <= places[i] < route.size
+      and route[places[i]] == bends[i]
+      and (i == 0 or places[i - 1] < places[i])
+  }
 }
 
 pub fn segments(points: [Point]) -> List<Segment> {
@@ -133,6 +157,7 @@ pub type Cable {
   claim length_of(@route.value) <= @length * ticks_per_cm
   // So it can be laid again from the same choices, as it is when a plan is read.
   claim reaches(@route.value[0], @route.value[@route.size - 1], @length, @course)
+  claim goes_through(@route.value, @course.bends)
 
 pub data TooShort { needed: Size }
 
@@ -147,11 +172,14 @@ pub fn Cable.lay(box: Point, anchor: Point, length: Distance, take course: Cours
   needed = measure(best)
   if needed > available { fail TooShort { needed: needed.ceil_div(ticks_per_cm) } }
 
+  prove is_found_at(best, course.bends, range_list(1, course.bends.size + 1))
+
   // A binary search for the greatest sway that fits.
   var fits = 0, too_wide = max_sway + 1
   while too_wide - fits > 1 {
     // Only a route that has been measured is kept, so nothing depends on the loops' floats.
     invariant runs_between(best, box, anchor) and length_of(best) <= available
+    invariant goes_through(best, course.bends)
 
     sway = (fits + too_wide) / 2
     if course.route(box, anchor, sway) is some(route) and measure(route) <= available {
