@@ -72,3 +72,32 @@ pub fn looped() -> Plan {
 
   built
 }
+
+// A generated plan. Its seabed is so small that cables often cross, touch or run together.
+pub type Cramped = Int where 0 <= it <= 7
+pub type Few = Int where 1 <= it <= 3
+pub data Spot { east: Cramped, north: Cramped }
+pub data SiteSketch { at: Spot, radius: Few }
+pub data CableSketch { box: Few, bends: List<Spot> }
+pub data AnchorSketch { site: SiteSketch, voyage: Few, cable: CableSketch? }
+pub data Sketch { boxes: [SiteSketch; 3], anchors: List<AnchorSketch> }
+
+fn Spot.point(self) -> Point { at(@east, @north) }
+
+pub fn Sketch.plan(self) -> Plan {
+  var built = Plan.new()
+  for i, SiteSketch { at: spot, radius } in @boxes {
+    box = JunctionBox { at: spot.point(), radius: radius * metre, sockets: 8 }
+    built.add_box(BoxId { number: i + 1 }, box)
+  }
+
+  for i, AnchorSketch { site, voyage, cable } in @anchors.first_items(8) {
+    id = AnchorId { number: i + 1 }
+    turn = built.add_anchor(id, site.at.point(), site.radius * metre, 2026 + voyage)
+    CableSketch { box, bends } = cable else continue
+    course = through(bends.first_items(5).map(spot => spot.point()))
+    built.connect(turn, plug(box, i + 1), 100 * metre, course)
+  }
+
+  built
+}

@@ -1,6 +1,6 @@
 import ./cable { Course }
 import ./loops { Loops }
-import ./samples { add_anchor, add_cabled, at, plug, through, with_boxes }
+import ./samples { Sketch, add_anchor, add_cabled, at, plug, through, with_boxes }
 
 fn problems(built: Plan) -> List<Text> {
   Survey.of(built).problems.map(problem => "{problem.site} {problem.fault}")
@@ -49,4 +49,82 @@ test "a cable that crosses itself or doubles back is a problem" {
 test "landing areas may touch, but not overlap" {
   expect problems(with_boxes([at(0, 0), at(20, 0), at(35, 15)])).is_empty()
   expect problems(with_boxes([at(0, 0), at(19, 0)])) == ["J2 overlaps J1's landing area"]
+}
+
+test "a metre may lie slack, and no more" {
+  var built = with_boxes([at(0, 0)])
+  turn = add_anchor(edit built, at(100, 0))
+  built.connect(turn, plug(1, 1), 10_100, Course {})
+  expect problems(built).is_empty()
+  built.connect(turn, plug(1, 1), 10_101, Course {})
+  expect problems(built) == ["A1 has 1.01 m to lay in loops"]
+}
+
+// Finds the step's nearest point to the centre. It's all multiplied by the square of the step's
+// length, to stay in whole numbers.
+fn comes_within(step: Segment, centre: Point, radius: Int) -> Bool {
+  (east, north) = (step.to.east - step.from.east, step.to.north - step.from.north)
+  (x, y) = (centre.east - step.from.east, centre.north - step.from.north)
+  whole = max(east * east + north * north, 1)
+  part = (x * east + y * north).clamp(0, whole)
+  (x * whole - east * part).pow(2) + (y * whole - north * part).pow(2) < (radius * whole).pow(2)
+}
+
+fn turns_back(a: Segment, b: Segment) -> Bool {
+  (x, y) = (a.to.east - a.from.east, a.to.north - a.from.north)
+  (east, north) = (b.to.east - b.from.east, b.to.north - b.from.north)
+  x * north == y * east and x * east + y * north < 0
+}
+
+// This relies on `touches`, which is proved.
+fn returns_to_itself(route: [Point]) -> Bool {
+  steps = segments(route).filter(step => step.from != step.to)
+  for i, later in steps {
+    for j, earlier in steps[..i] {
+      if (if j == i - 1 { turns_back(earlier, later) } else { earlier.touches(later) }) {
+        return true
+      }
+    }
+  }
+
+  false
+}
+
+// Tries every pair, with no shortcuts. Spare length is left out.
+fn plain_problems(built: Plan) -> List<Text> {
+  areas = built.boxes.map((id, box) => ("{id}", box.at, box.radius))
+    + built.anchors.map(anchor => ("{anchor.id}", anchor.at, anchor.radius))
+
+  var found = List<Text>()
+  for i, (name, centre, radius) in areas {
+    for (other, other_centre, other_radius) in areas[..i] {
+      if comes_within(Segment { from: centre, to: centre }, other_centre, radius + other_radius) {
+        found.push("{name} overlaps {other}'s landing area")
+      }
+    }
+  }
+
+  for anchor in built.anchors {
+    link = anchor.link else {
+      found.push("{anchor.id} has no cable")
+      continue
+    }
+
+    route = link.cable.route.value
+    if returns_to_itself(route) { found.push("{anchor.id} crosses itself") }
+    for (name, centre, radius) in areas {
+      if name == "{anchor.id}" or name == "{link.plug.box}" { continue }
+      if segments(route).any(step => comes_within(step, centre, radius)) {
+        found.push("{anchor.id} runs through {name}'s landing area")
+      }
+    }
+  }
+
+  found
+}
+
+test "the problems are those that a plain search finds" (sketch: Sketch) {
+  built = sketch.plan()
+  listed = problems(built).filter(problem => not problem.ends_with("to lay in loops"))
+  expect listed.sorted() == plain_problems(built).sorted()
 }
