@@ -1,6 +1,7 @@
-import ./cable { Course }
+import ./cable { Course, segments }
+import ./geometry { Segment }
 import ./loops { Loops }
-import ./samples { add_anchor, at, chain, plug, with_boxes }
+import ./samples { Sketch, add_anchor, add_cabled, at, chain, looped, plug, with_boxes }
 
 test "waypoints are in laying order, with any problems" {
   expect waypoints(Survey.of(chain())).lines() == [
@@ -51,4 +52,74 @@ test "following the exported waypoints takes no more than the cable" (spare: Spa
   }
 
   expect length <= F64(10_000 + spare) / 100.0
+}
+
+fn point_in(east: Str, north: Str) -> Point {
+  Point {
+    east: metres.read(east) else panic("east"),
+    north: metres.read(north) else panic("north"),
+  }
+}
+
+test "every point of a route is exported, and its kind is given" {
+  rows = csv.rows(waypoints(Survey.of(looped())), ',')
+  for anchor in looped().anchors {
+    own = rows.filter(row => row[2] == "{anchor.id}")
+    expect own.map(row => point_in(row[7], row[8])) == anchor.link?.cable.route.value
+    expect own.map(row => row[5]) == List.filled_by(own.size, i => "{i + 1}")
+    expect own.chunks_by(row => copy row[6]).map(run => "{run.size} {run[0][6]}")
+      == ["1 box", "71 loop", "1 bend", "23 loop", "1 anchor"]
+  }
+}
+
+test "all of a cable's problems are on its first row" {
+  var built = with_boxes([at(0, 0), at(50, 0)])
+  add_cabled(edit built, 1, [at(100, 0)])
+  expect csv.rows(waypoints(Survey.of(built)), ',')[1][10]
+    == "runs through J2's landing area; has 9900 m to lay in loops"
+}
+
+// Returns where two steps pass through each other, away from their ends.
+fn clean_crossing(a: Segment, b: Segment) -> Point? {
+  (x, y) = (F64(a.to.east - a.from.east), F64(a.to.north - a.from.north))
+  (u, v) = (F64(b.to.east - b.from.east), F64(b.to.north - b.from.north))
+  (east, north) = (F64(b.from.east - a.from.east), F64(b.from.north - a.from.north))
+  along_a = (east * v - north * u) / (x * v - y * u)
+  along_b = (east * y - north * x) / (x * v - y * u)
+  if not (0.0 < along_a < 1.0 and 0.0 < along_b < 1.0) { return none }
+  Point.of(
+    a.from.east + try (along_a * x).round().to_int(),
+    a.from.north + try (along_a * y).round().to_int(),
+  )
+}
+
+test "every place where two cables cross is exported, and is on both of them" (sketch: Sketch) {
+  built = sketch.plan()
+  rows = csv.rows(crossings(Survey.of(built)), ',')
+  for turn, later in built.anchors {
+    for earlier in built.anchors[..turn] {
+      top = segments((later.link else continue).cable.route.value)
+      bottom = segments((earlier.link else continue).cable.route.value)
+      places = rows
+        .filter(row => row[0] == "{later.id}" and row[2] == "{earlier.id}")
+        .map(row => point_in(row[4], row[5]))
+
+      for place in places {
+        expect top.any(step => step.enters_circle(place, 2))
+        expect bottom.any(step => step.enters_circle(place, 2))
+      }
+
+      for exact in top.flat_map(a => bottom.filter_map(b => clean_crossing(a, b))) {
+        expect places.any(place => geometry.distance(place, exact) <= 2)
+      }
+    }
+  }
+}
+
+test "a cable that weaves over another is listed at each place" {
+  var built = with_boxes([at(0, 0), at(20, -20)])
+  add_cabled(edit built, 1, [at(100, 0)])
+  add_cabled(edit built, 2, [at(30, 20), at(40, -20), at(50, 20), at(60, -20)])
+  expect csv.rows(crossings(Survey.of(built)), ',')[1..].map(row => copy row[4])
+    == ["25", "35", "45", "55"]
 }

@@ -1,10 +1,12 @@
 // These tests run the real main on a simulated machine, where waiting takes no time.
 import server/scenarios {
-  HostProcess, becomes_true, main_host, power_loss, read_file, run_command, set_disk_fault,
-  start_command, wait, write_file,
+  HostProcess, becomes_true, main_host, move_clock, power_loss, read_file, run_command,
+  set_disk_fault, start_command, wait, write_file,
 }
 import extra/tui
+import ./exports
 import ./samples
+import ./survey { Survey }
 
 with scenarios
 
@@ -92,6 +94,38 @@ test "w exports three tables, and says if there are problems" {
     expect read_file("site/waypoints.csv") is some(rows) and rows.contains(",A1,,,1,anchor,0,0,,")
     expect read_file("site/crossings.csv") is some(rows) and rows.starts_with("on_top,")
     expect read_file("site/recovery.csv") is some(rows) and rows.starts_with("cable,")
+  })
+}
+
+test "each export is of the plan as it stands, and replaces the last" {
+  scene(() => {
+    write_file("site/plan.json", saved.encode(samples.chain()))
+    program = start_with("4 anchors,")
+    press(program, "w\t\t\t\t\t>w")
+    expect read_file("site/recovery.csv")
+      == "cable,voyage,lifts,lift_first\nA2,2027,1,A1\nA3,2028,1,A1\nA1,2028,0,\n"
+
+    survey = Survey.of(plan_on_disk())
+    expect read_file("site/waypoints.csv") == exports.waypoints(survey)
+    expect read_file("site/crossings.csv") == exports.crossings(survey)
+  })
+}
+
+test "it says so if any one of the tables can't be written" {
+  name = each("waypoints", "crossings", "recovery")
+  scene(() => {
+    write_file("site/{name}.csv/in-the-way", "")
+    program = start_with("0 anchors,")
+    program.type_text("w")
+    expect shows(program, "The export is incomplete")
+  })
+}
+
+test "the first anchor is laid this year" {
+  scene(() => {
+    move_clock(366 * 24h)  // A test's clock starts in March 2027.
+    press(start_with("0 anchors,"), "a")
+    expect plan_on_disk().anchors[0].year == 2028
   })
 }
 
