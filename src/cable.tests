@@ -1,3 +1,5 @@
+import ./loops { Side }
+
 fn at(east: Int, north: Int) -> Point {
   Point { east: east * geometry.metre, north: north * geometry.metre }
 }
@@ -32,6 +34,14 @@ test "adding a bend shares out the leg's loops, and removing it joins them again
   expect course.loops.map(each => each.count) == [2, 1]
   course.remove_bend(0)
   expect course == before
+}
+
+test "legs that are joined keep the side that had more loops" {
+  (first, second, side) = each((1, 2, Side.right), (2, 1, Side.left), (0, 1, Side.right))
+  loops: List<Loops> = [Loops { count: first }, Loops { count: second, side: :right }]
+  var course = Course { bends: [at(50, 20)], loops }
+  course.remove_bend(0)
+  expect course.loops == [Loops { count: first + second, side }]
 }
 
 type Spare = Int where 0 <= it <= 10_000

@@ -1,7 +1,10 @@
 // A Session runs the view with no terminal.
+import ./app { Mode }
+import ./cable { Course }
 import ./geometry { Point }
+import ./loops { Loops }
 import ./plan { Anchor, Link, Plan }
-import ./samples { add_cabled, at, box_at, chain, looped, names, with_boxes }
+import ./samples { add_cabled, at, box_at, chain, looped, names, plug, with_boxes }
 
 const up = "\x1b[A"
 const down = "\x1b[B"
@@ -341,6 +344,96 @@ test "an edit changes what it should and nothing else, as one step for undo" {
   expect changes(looped(), edited) == expected
   expect desk.press("uu").contains("nothing to undo") and desk.app.survey.plan == looped()
   expect desk.press("UU").contains("nothing to redo") and desk.app.survey.plan == edited
+}
+
+// Every key but q, with a few numbers to type in forms.
+const all_keys: List<Text> = ["\r", "\t", back_tab, escape, up, down, left, right, "45", "170"]
+  + "uUmjadecCbxnlLf[]<>gvpi?+-02".char_list().map(key => "{key}")
+
+fn may_edit(mode: Mode, key: Str) -> Bool {
+  match mode {
+    :browsing => "jadCbxlLf[]<>uU".contains(key)
+    :listing_voyages => "[]<>uU".contains(key)
+    :filling_in(form) => key == "\r" and form.purpose is not :go_to
+    :moving(_) => key.starts_with(escape)  // The arrows do too.
+    :listing_problems(_) | :reading_details | :reading_help => false
+  }
+}
+
+test "only edits change the plan, and undo and redo agree with a plain list" (choices: List<u16>) {
+  var desk = Desk.new(looped()), versions: List<Plan> = [looped()], current = 0
+
+  // It starts with something to undo and something to redo.
+  for key in ["{select_a1}l", "f"] {
+    _ = desk.press(key)
+    versions.push(desk.app.survey.plan)
+  }
+
+  _ = desk.press("u")
+  current = 1
+  for choice in choices.first_items(60) {
+    key = all_keys[choice % all_keys.size]
+    (mode, before) = (copy desk.app.mode, copy desk.app.survey.plan)
+    _ = desk.press(key)
+    plan = desk.app.survey.plan
+    if not may_edit(mode, key) or desk.app.notice?.is_warning == true { expect plan == before }
+    if desk.app.mode is :moving(_) { continue }
+
+    if mode is :browsing | :listing_voyages and (key == "u" or key == "U") {
+      current = (current + if key == "u" { -1 } else { 1 }).clamp(0, versions.size - 1)
+    } else if key != escape and plan != versions[current] {
+      versions = versions[..=current] + [plan]
+      current += 1
+    }
+
+    expect plan == versions[current]
+    expect desk.app.past.map(survey => survey.plan) == versions[..current]
+    expect desk.app.undone.map(survey => survey.plan).reversed() == versions[current + 1..]
+  }
+}
+
+test "a form that's canceled or refused changes nothing" {
+  (typed, message) = each(
+    ("\te5{escape}", "Junction box J1"),
+    ("{select_a1}e95{escape}", "Anchor A1"),
+    ("{select_a1}c\t\t170{escape}", "161 m,"),
+    ("\te5\t\t\t0\r", "A box has 1 or more sockets."),
+    ("\te5\t\t\t3\r", "A3's cable is in socket 4 of J1."),
+    ("\te-55\r", "A3's cable is 163 m long, and that route takes 163.91 m."),
+    ("{select_a1}e95\t\t0\r", "The landing radius has to be from 1 cm"),
+    ("{select_a1}e95\t\t\t31\r", "A year has four digits."),
+  )
+
+  var desk = Desk.new(looped())
+  expect desk.press(typed).contains(message)
+  expect desk.app.survey.plan == looped() and desk.app.past.is_empty()
+}
+
+test "a box that's deleted comes back with undo" {
+  var desk = Desk.new(looped())
+  _ = desk.press("{select_a1}\tC")
+  before = copy desk.app.survey.plan
+  expect desk.press("{escape}\t\td").contains("Removed J2.")
+  expect changes(before, desk.app.survey.plan) == "no J2 at; no J2 radius; no J2 sockets"
+  _ = desk.press("u")
+  expect desk.app.survey.plan == before
+}
+
+test "of two bends in the cursor's cell, x removes the nearer" {
+  var desk = one_cable()
+  _ = desk.press("g50\t10\rbg51\rbg{each("50", "50.4")}\rx")
+  expect desk.bends() == [at(51, 10)]
+}
+
+test "a leg can be given 99 loops, and no more" {
+  var desk = Desk.new(Plan.new())
+  _ = desk.press("jg1300\rac\r")
+  desk.app.change((edit plan) => plan.connect(0, plug(1, 1), 140_000, Course {
+    loops: [Loops { count: 98 }],
+  }))
+
+  expect desk.press("l").contains("has 99 loops")
+  expect desk.press("l").contains("Add a bend for more than 99 loops.")
 }
 
 test "a form that's accepted as it's offered changes nothing" {
