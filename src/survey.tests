@@ -46,6 +46,14 @@ test "a cable that crosses itself or doubles back is a problem" {
   expect faults(built) == [:crosses_itself]
 }
 
+test "a cable that crosses itself far from its ends is a problem there" {
+  var built = with_boxes([at(0, 0)])
+  route = [at(20, 0), at(80, 0), at(80, 30), at(50, 30), at(50, -30), at(100, -30)]
+  add_cabled(edit built, 1, route)
+  expect Survey.of(built).problems.first_where(problem => problem.fault is :crosses_itself)?.at
+    == at(50, 0)
+}
+
 test "landing areas may touch, but not overlap" {
   expect problems(with_boxes([at(0, 0), at(20, 0), at(35, 15)])).is_empty()
   expect problems(with_boxes([at(0, 0), at(19, 0)])) == ["J2 overlaps J1's landing area"]

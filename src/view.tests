@@ -360,7 +360,8 @@ fn may_edit(mode: Mode, key: Str) -> Bool {
   }
 }
 
-test "only edits change the plan, and undo and redo agree with a plain list" (choices: List<u16>) {
+// Only edits change the plan, and undo and redo agree with a plain list of its versions.
+fn check_history(typed: [Text]) {
   var desk = Desk.new(looped()), versions: List<Plan> = [looped()], current = 0
 
   // It starts with something to undo and something to redo.
@@ -371,8 +372,7 @@ test "only edits change the plan, and undo and redo agree with a plain list" (ch
 
   _ = desk.press("u")
   current = 1
-  for choice in choices.first_items(60) {
-    key = all_keys[choice % all_keys.size]
+  for key in typed {
     (mode, before) = (copy desk.app.mode, copy desk.app.survey.plan)
     _ = desk.press(key)
     plan = desk.app.survey.plan
@@ -390,6 +390,15 @@ test "only edits change the plan, and undo and redo agree with a plain list" (ch
     expect desk.app.past.map(survey => survey.plan) == versions[..current]
     expect desk.app.undone.map(survey => survey.plan).reversed() == versions[current + 1..]
   }
+}
+
+test "each key, on each screen, keeps the history right" {
+  opening = each("0", "m", "e", "c", "g", "v", "p", "i", "?")
+  for key in all_keys { check_history([opening, key]) }
+}
+
+test "any run of keys keeps the history right" (choices: List<u16>) {
+  check_history(choices.first_items(60).map(choice => all_keys[choice % all_keys.size]))
 }
 
 test "a form that's canceled or refused changes nothing" {
