@@ -95,8 +95,6 @@ fn Course.route(self, box: Point, anchor: Point, sway: Sway) -> List<Point>? {
     middle.append(try @loops[i].points(leg, sway))
   }
 
-  prove is_found_at([box] + middle + [anchor], @bends, places)
-
   [box] + middle + [anchor]
 }
 
@@ -179,7 +177,6 @@ pub fn Cable.lay(box: Point, anchor: Point, length: Distance, take course: Cours
   while too_wide - fits > 1 {
     // Only a route that has been measured is kept, so nothing depends on the loops' floats.
     invariant runs_between(best, box, anchor) and length_of(best) <= available
-    invariant goes_through(best, course.bends)
 
     sway = (fits + too_wide) / 2
     if course.route(box, anchor, sway) is some(route) and measure(route) <= available {

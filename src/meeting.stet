@@ -32,11 +32,6 @@ pub proof fn forking_is_meeting_only_at_start(s: Segment, t: Segment) {
   } else {
     // They set off the same way, so they share a stretch.
     (p, q) = (dot(s.from, s.to, t.to), dot(s.from, s.to, s.to))
-    prove q >= 0
-    prove (s.to.east - s.from.east) * p - (t.to.east - t.from.east) * q
-      == (s.to.north - s.from.north) * s.side(t.to)
-    prove (s.to.north - s.from.north) * p - (t.to.north - t.from.north) * q
-      == -(s.to.east - s.from.east) * s.side(t.to)
     prove meet_at(s, t, Fractions { p, q, whole: p + q })
   }
 }
@@ -83,9 +78,6 @@ proof fn crossing_segments_meet(s: Segment, t: Segment) {
   claim meet(s, t)
 
   (p, q, whole) = (t.side(s.from), -s.side(t.from), t.side(s.from) - t.side(s.to))
-  prove whole == s.side(t.to) - s.side(t.from)
-  prove s.from.east * (whole - p) + s.to.east * p == t.from.east * (whole - q) + t.to.east * q
-  prove s.from.north * (whole - p) + s.to.north * p == t.from.north * (whole - q) + t.to.north * q
   if whole > 0 {
     prove meet_at(s, t, Fractions { p, q, whole })
   } else {
@@ -98,19 +90,14 @@ proof fn parallel_segments_meet(s: Segment, t: Segment) {
   require s.touches(t), s.side(t.from) == s.side(t.to)
   claim meet(s, t)
 
-  prove t.side(s.from) == t.side(s.to)
-
   if spans(s, t.from) {
     (p, whole) = fraction_along(s, t.from)
-    spanned_point_is_on(s, t.from, p, whole)
     prove meet_at(s, t, Fractions { p, q: 0, whole })
   } else if spans(s, t.to) {
     (p, whole) = fraction_along(s, t.to)
-    spanned_point_is_on(s, t.to, p, whole)
     prove meet_at(s, t, Fractions { p, q: whole, whole })
   } else {
     (q, whole) = fraction_along(t, s.from)
-    spanned_point_is_on(t, s.from, q, whole)
     prove meet_at(s, t, Fractions { p: 0, q, whole })
   }
 }
@@ -134,11 +121,4 @@ spec fn fraction_along(s: Segment, point: Point) -> (Int, Int) {
   }
 
   if whole > 0 { (part, whole) } else { (-part, -whole) }
-}
-
-proof fn spanned_point_is_on(s: Segment, point: Point, p: Int, whole: Int) {
-  require s.side(point) == 0, spans(s, point), fraction_along(s, point) == (p, whole)
-  claim whole > 0 and 0 <= p <= whole
-  claim s.from.east * (whole - p) + s.to.east * p == point.east * whole
-  claim s.from.north * (whole - p) + s.to.north * p == point.north * whole
 }

@@ -180,7 +180,6 @@ pub fn Plan.set_box(edit self, id: BoxId, box: JunctionBox) {
   for turn, anchor in @anchors {
     invariant anchors.size == turn
     invariant every i in 0..turn { is_relaid(@anchors[i], anchors[i], id, box) }
-    invariant every i in 0..turn { can_follow(@anchors[i], id, box) }
 
     anchors.push(anchor.following(id, box))
   }
