@@ -56,6 +56,8 @@ pub spec fn App.follows(self, earlier: App) -> Bool {
 }
 
 pub fn App.new(take plan: Plan, this_year: Year) -> App {
+  claim identical(result.survey.plan, plan)
+
   App { this_year, survey: Frozen.of(Survey.of(plan)) }
 }
 

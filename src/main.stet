@@ -91,8 +91,9 @@ fn run(path: Path) -> ui.Ending {
 
   year = Year.of(time.date(Clock.now()).year) else fail Failure { message: "the clock is wrong" }
   (_lock, loaded) = folder.open(path) catch e { fail Failure { message: "{e}" } }
+  spec on_disk = loaded
   app = App.new(loaded, year)
-  var state = State { saved_revision: app.revision, saved_plan: proof_only(app.survey.plan), app }
+  var state = State { saved_revision: app.revision, saved_plan: proof_only(on_disk), app }
   ending = run_on_screen(edit state, path) catch e {
     save_at_exit(edit state, path)
     fail Failure { message: "can't use the terminal: {e}" }
