@@ -4,14 +4,15 @@
 - **Is a route through a landing area refused?** SPEC.md has the engineer bend routes around them, so a new, straight cable has to be allowed through one. It's listed as a problem until it's moved, and doesn't stop an export.
 - **Which is laid later, of two cables on one voyage?** Each voyage has a laying order, which the engineer can change.
 - **How gentle is a gentle loop?** No tighter than a radius of 2 m. The bends that the engineer places are plain corners.
-- **Do cables that only touch count as crossing?** Yes, since a recovery list that's too long is safer than one that's too short. Two cables that just leave the same box don't.
+- **Do cables that only touch count as crossing?** Yes, since a recovery list that's too long is safer than one that's too short. Two cables that just leave the same box don't, but those from two boxes at one place do.
 
 ## Rules that must always hold
 1. **Every cable reaches.** Its route runs from its box to its anchor, and with all its loops is never longer than the cable.
 2. **No socket takes two cables,** and every cable is in a socket that exists.
 3. **At every crossing, the cable laid later is on top,** and no crossing is missed.
 4. **A recovery list has every cable that pins this one down,** directly or through others, uppermost first. Whoever follows it never pulls on a cable that has another lying on it.
-5. **My work isn't lost.** A refused edit changes nothing, a saved plan comes back as it was, and a file that can't be read is never overwritten.
+5. **My work isn't lost.** A refused edit changes nothing, every change is saved, including one that takes another back, a saved plan comes back as it was, and a file that can't be read is never overwritten.
+6. **An edit changes only what it's about.** A cable keeps its bends and loops when its box or anchor moves, and when it gets a new socket or length.
 
 ## Other rules
 - An anchor has at most one cable, which takes its name and is laid on its voyage, from the box to the anchor. There's one voyage a year.
@@ -21,12 +22,13 @@
 - These are problems, and not refusals: a cable in a landing area, a cable that crosses itself, more than 1 m of spare length, landing areas that overlap, and an anchor with no cable.
 - A cable that crosses itself doesn't pin itself down, and that place isn't in crossings.csv.
 - The engineer chooses how many loops a leg has, up to 99, and on which side. They grow or shrink to use the cable's spare length, to at most about 2.7 times the leg's length.
-- A loop needs 12 m of its leg. A leg that's shortened gets fewer loops, not tighter ones.
+- A loop needs 12 m of its leg. A leg that's shortened gets fewer loops, not tighter ones. The rest come back if it's lengthened, unless l, L or f was used on it meanwhile.
 - plan.json holds the bends and the numbers of loops. Waypoints are worked out again when it's read.
 - Positions are metres east and north on a flat seabed, to the centimetre, and within 10,000 km of 0, which has room for UTM. A route's length is rounded up.
 - A new anchor takes the voyage and landing radius of the selected anchor, or else of the last to be laid. The first has this year and 10 m. A new box is like the last one, and the first has 12 sockets.
 - A new box or anchor takes the lowest free number, even one that was deleted.
 - A box can't be deleted, or lose a socket, while a cable is plugged in there.
+- A move is saved as it goes, so Ctrl-C in the middle of one leaves the site or bend where it has got to.
 - Undo goes back to the start of the session.
 - Exports change only when w is pressed.
 - Only one copy of the program can have a plan open.
