@@ -466,3 +466,10 @@ test "the first plan in README.md ends with one problem" {
   screen = desk.press("g50\t-20\rb{right}llfp")
   expect screen.contains("1 problem ") and screen.contains("A2 has no cable")
 }
+
+test "flipping a shortened leg keeps the loops that it has no room for" {
+  var desk = Desk.new(looped())
+  expect desk.press("\te25\t-20\r\t\tg30\t-20\rf").contains("2 loops, on the right")
+  _ = desk.press("{escape}\te0\t0\r")
+  expect changes(looped(), desk.app.survey.plan) == "A1 loops 3 right, 1 right"
+}
