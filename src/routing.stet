@@ -152,6 +152,12 @@ pub fn remove_loop(edit app: App) {
 }
 
 pub fn flip_loops(edit app: App) {
+  // No leg gains or loses a loop, even one that it has no room for.
+  claim if succeeds {
+    selected_courses(old app, app) is some((was, now))
+      and every i in 0..now.loops.size { now.loops[i].count == was.loops[i].count }
+  }
+
   change_loops(edit app, (laid, _) => Loops { ..laid, side: laid.side.opposite })
 }
 
