@@ -101,7 +101,8 @@ pub fn remove_bend(edit app: App) {
   set_course(edit app, turn, course)
 }
 
-// Changes the loops on the leg that's beside the cursor. `change` gets those that are laid there.
+// Changes the loops on the leg that's beside the cursor. `change` gets those that were asked for,
+// which may be more than the leg has room for.
 fn change_loops(edit app: App, change: fn(Loops, Segment) -> Loops fails Mistake) {
   claim app.follows(old app)
   claim if fails { identical(app, old app) }
@@ -118,36 +119,36 @@ fn change_loops(edit app: App, change: fn(Loops, Segment) -> Loops fails Mistake
   (turn, Link { cable, .. }) = selected_link(app)
   legs = segments(cable.corners())
   leg = cable.course.leg_beside(cable.start(), cable.end(), app.viewport.cursor)
-  asked = cable.course.loops[leg]
-  changed = change(Loops { ..asked, count: asked.count_on(legs[leg]) }, legs[leg])
+  changed = change(cable.course.loops[leg], legs[leg])
   var course = copy cable.course
   course.loops[leg] = changed
   set_course(edit app, turn, course)
-  app.tell(
-    "leg {leg + 1} of {legs.size} has {changed.count.with_noun("loop", "loops")}, on the {changed.side.name}"
-  )
+  laid = changed.count_on(legs[leg]).with_noun("loop", "loops")
+  app.tell("leg {leg + 1} of {legs.size} has {laid}, on the {changed.side.name}")
 }
 
 pub fn add_loop(edit app: App) {
-  change_loops(edit app, (laid, leg) => {
-    if laid.count == max_loops {
+  change_loops(edit app, (asked, leg) => {
+    laid = asked.count_on(leg)
+    if laid == max_loops {
       fail Mistake { text: "add a bend for more than {max_loops} loops" }
     }
 
-    if laid.count >= room_on(leg) {
+    if laid >= room_on(leg) {
       fail Mistake {
         text: "there's no room: a gentle loop needs {min_loop_width / metre} m of its leg",
       }
     }
 
-    Loops { ..laid, count: laid.count + 1 }
+    Loops { ..asked, count: laid + 1 }
   })
 }
 
 pub fn remove_loop(edit app: App) {
-  change_loops(edit app, (laid, _) => {
-    if laid.count == 0 { fail Mistake { text: "this leg has no loops" } }
-    Loops { ..laid, count: laid.count - 1 }
+  change_loops(edit app, (asked, leg) => {
+    laid = asked.count_on(leg)
+    if laid == 0 { fail Mistake { text: "this leg has no loops" } }
+    Loops { ..asked, count: laid - 1 }
   })
 }
 
@@ -158,7 +159,7 @@ pub fn flip_loops(edit app: App) {
       and every i in 0..now.loops.size { now.loops[i].count == was.loops[i].count }
   }
 
-  change_loops(edit app, (laid, _) => Loops { ..laid, side: laid.side.opposite })
+  change_loops(edit app, (asked, _) => Loops { ..asked, side: asked.side.opposite })
 }
 
 // Picks up the bend that's under the cursor, or else the selected site.

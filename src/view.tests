@@ -473,3 +473,10 @@ test "flipping a shortened leg keeps the loops that it has no room for" {
   _ = desk.press("{escape}\te0\t0\r")
   expect changes(looped(), desk.app.survey.plan) == "A1 loops 3 right, 1 right"
 }
+
+test "on a shortened leg, l is refused and L takes away a loop that's showing" {
+  var desk = Desk.new(looped())
+  expect desk.press("\te25\t-20\r\t\tg30\t-20\rl").contains("There's no room")
+  expect changes(looped(), desk.app.survey.plan) == "J1 at 25,-20"
+  expect desk.press("L").contains("Leg 1 of 2 has 1 loop,")
+}
