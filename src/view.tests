@@ -480,3 +480,9 @@ test "on a shortened leg, l is refused and L takes away a loop that's showing" {
   expect changes(looped(), desk.app.survey.plan) == "J1 at 25,-20"
   expect desk.press("L").contains("Leg 1 of 2 has 1 loop,")
 }
+
+test "a bend near one end of a leg leaves its loop on the route" {
+  var desk = one_cable()
+  expect desk.press("l").contains("0 problems")
+  expect desk.press("g10\t0\rb").contains("0 problems")
+}
