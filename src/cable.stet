@@ -1,6 +1,6 @@
 // One fixed-length cable, and the route that it takes from its box to its anchor.
 import ./geometry { Distance, Point, Segment, distance, distance_in_ticks, ticks_per_cm }
-import ./loops { Loops, Sway, max_loops, max_sway }
+import ./loops { Loops, Sway, max_loops, max_sway, room_on }
 
 // What the engineer has chosen for a route. The bends divide it into straight *legs*, and each leg
 // has an entry in `loops`.
@@ -21,6 +21,15 @@ pub fn Course.leg_beside(self, box: Point, anchor: Point, point: Point) -> Size 
 pub fn Course.add_bend(edit self, box: Point, anchor: Point, at: Point) -> Size {
   claim @has_bend_added(old self, result) and @bends[result] == at
 
+  // A loop is left off the route only if neither leg has room for it.
+  spec corners = (old self).corners(box, anchor)
+  claim are_well_shared(
+    @loops[result],
+    Segment { from: corners[result], to: at },
+    @loops[result + 1],
+    Segment { from: at, to: corners[result + 1] },
+  )
+
   leg = @leg_beside(box, anchor, at)
   Loops { count, side } = @loops[leg]
   halves = [Loops { count: count - count / 2, side }, Loops { count: count / 2, side }]
@@ -37,6 +46,11 @@ pub spec fn Course.has_bend_added(self, earlier: Course, bend: Size) -> Bool {
   @has_other_legs_of(earlier, bend)
     and @loops[bend].count + @loops[bend + 1].count == earlier.loops[bend].count
     and @loops[bend].side == @loops[bend + 1].side == earlier.loops[bend].side
+}
+
+// Whether two legs lay all of their loops, or else as many as both have room for.
+spec fn are_well_shared(a: Loops, first: Segment, b: Loops, second: Segment) -> Bool {
+  a.count_on(first) + b.count_on(second) == min(a.count + b.count, room_on(first) + room_on(second))
 }
 
 // Whether the courses are the same, apart from this one's extra bend and the loops beside it.
