@@ -31,11 +31,11 @@ pub fn Course.add_bend(edit self, box: Point, anchor: Point, at: Point) -> Size 
   )
 
   leg = @leg_beside(box, anchor, at)
-  Loops { count, side } = @loops[leg]
-  halves = [Loops { count: count - count / 2, side }, Loops { count: count / 2, side }]
+  Segment { from, to } = segments(@corners(box, anchor))[leg]
+  (first, second) = @loops[leg].split(Segment { from, to: at }, Segment { from: at, to })
   self = Course {
     bends: @bends[..leg] + [at] + @bends[leg..],
-    loops: @loops[..leg] + halves + @loops[leg + 1..],
+    loops: @loops[..leg] + [first, second] + @loops[leg + 1..],
   }
 
   leg

@@ -36,6 +36,14 @@ test "adding a bend shares out the leg's loops, and removing it joins them again
   expect course == before
 }
 
+test "a leg with no room for its half of the loops passes them to the other" {
+  (east, count, shares) =
+    each((20, 6, [1, 5]), (90, 6, [6, 0]), (20, 8, [2, 6]), (50, 20, [10, 10]))
+  var course = Course { loops: [Loops { count }] }
+  _ = course.add_bend(at(0, 0), at(100, 0), at(east, 0))
+  expect course.loops.map(each => each.count) == shares
+}
+
 test "legs that are joined keep the side that had more loops" {
   (first, second, side) = each((1, 2, Side.right), (2, 1, Side.left), (0, 1, Side.right))
   loops: List<Loops> = [Loops { count: first }, Loops { count: second, side: :right }]

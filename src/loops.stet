@@ -33,6 +33,15 @@ pub fn room_on(leg: Segment) -> LoopCount {
 // A leg that has been shortened gets fewer loops than were asked for, and not tighter ones.
 pub fn Loops.count_on(self, leg: Segment) -> LoopCount { min(@count, room_on(leg)) }
 
+// Shares the loops between two legs. Each gets half, unless one has no room for its half and the
+// other has some to spare.
+pub fn Loops.split(self, first: Segment, second: Segment) -> (Loops, Loops) {
+  (fills_first, fills_second) = (room_on(first), @count - room_on(second))
+  share =
+    (@count - @count / 2).clamp(min(fills_first, fills_second), max(fills_first, fills_second))
+  (Loops { ..self, count: share }, Loops { ..self, count: @count - share })
+}
+
 // Returns the points between the leg's two ends, or none if they'd go off the chart.
 pub fn Loops.points(self, leg: Segment, sway: Sway) -> List<Point>? {
   steps = @count_on(leg) * steps_per_loop
