@@ -486,3 +486,9 @@ test "a bend near one end of a leg leaves its loop on the route" {
   expect desk.press("l").contains("0 problems")
   expect desk.press("g10\t0\rb").contains("0 problems")
 }
+
+test "m moves the selected anchor, and not a bend that its mark hides" {
+  var desk = one_cable()
+  _ = desk.press("g100\t3\rb\t\tm{left}\r")
+  expect desk.bends() == [at(100, 3)] and desk.app.survey.plan.anchors[0].at == at(95, 0)
+}
