@@ -82,7 +82,7 @@ pub data CableSketch { box: Few, bends: List<Spot> }
 pub data AnchorSketch { site: SiteSketch, voyage: Few, cable: CableSketch? }
 pub data Sketch { boxes: [SiteSketch; 3], anchors: List<AnchorSketch> }
 
-fn Spot.point(self) -> Point { at(@east, @north) }
+pub fn Spot.point(self) -> Point { at(@east, @north) }
 
 pub fn Sketch.plan(self) -> Plan {
   var built = Plan.new()

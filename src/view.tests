@@ -4,7 +4,7 @@ import ./cable { Course }
 import ./geometry { Point }
 import ./loops { Loops }
 import ./plan { Anchor, Link, Plan }
-import ./samples { add_cabled, at, box_at, chain, looped, names, plug, with_boxes }
+import ./samples { Spot, add_cabled, at, box_at, chain, looped, names, plug, with_boxes }
 
 const up = "\x1b[A"
 const down = "\x1b[B"
@@ -491,4 +491,26 @@ test "m moves the selected anchor, and not a bend that its mark hides" {
   var desk = one_cable()
   _ = desk.press("g100\t3\rb\t\tm{left}\r")
   expect desk.bends() == [at(100, 3)] and desk.app.survey.plan.anchors[0].at == at(95, 0)
+}
+
+// A1 is selected. Its cable is so cramped that its corners often share a cell, or a place.
+fn cramped_cable(end: Spot, bends: [Spot], zoom: i8) -> Desk {
+  var built = with_boxes([at(0, 0)])
+  add_cabled(edit built, 1, bends.first_items(8).map(spot => spot.point()) + [end.point()])
+  var desk = Desk.new(built)
+  desk.app.viewport.zoom_out(zoom)
+  _ = desk.press("\t\t")
+  desk
+}
+
+test "m picks up what the cursor has been put on" (end: Spot, bends: List<Spot>, zoom: i8) {
+  var desk = cramped_cable(end, bends, zoom)
+  for place in desk.bends() + [end.point()] {
+    desk.app.viewport.move_to(place)
+    _ = desk.press("m")
+    :moving(move) = desk.app.mode else panic("nothing was picked up")
+    held = if move.grip is :bend(_, bend) { desk.bends()[bend] } else { end.point() }
+    expect held == place and (move.grip is :bend(_, _)) == desk.bends().has(place)
+    _ = desk.press(escape)
+  }
 }
