@@ -29,6 +29,7 @@
 - A new anchor takes the voyage and landing radius of the selected anchor, or else of the last to be laid. The first has this year and 10 m. A new box is like the last one, and the first has 12 sockets.
 - A new box or anchor takes the lowest free number, even one that was deleted.
 - A box can't be deleted, or lose a socket, while a cable is plugged in there.
+- Where an anchor's mark hides one of its bends, m picks up the anchor, unless the cursor is exactly on the bend, as it is after n.
 - A move is saved as it goes, so Ctrl-C in the middle of one leaves the site or bend where it has got to.
 - Undo goes back to the start of the session.
 - Exports change only when w is pressed.

@@ -162,7 +162,8 @@ pub fn flip_loops(edit app: App) {
   change_loops(edit app, (asked, _) => Loops { ..asked, side: asked.side.opposite })
 }
 
-// Picks up the bend that's under the cursor, or else the selected site.
+// Picks up the bend that's under the cursor, or else the selected site. The site's mark hides any
+// bend in its cell, so there the cursor has to be exactly on the bend, as n leaves it.
 pub fn begin_move(edit app: App) {
   claim identical(app.survey, old app.survey) and app.has_history_of(old app)
   claim if succeeds {
@@ -177,7 +178,10 @@ pub fn begin_move(edit app: App) {
   var at = (app.selected_site() else panic("a selected site exists")).at
   if bend_under_cursor(app) is some(bend) {
     (turn, link) = selected_link(app)
-    (grip, at) = (:bend(turn, bend), link.cable.course.bends[bend])
+    place = link.cable.course.bends[bend]
+    if place == app.viewport.cursor or not app.viewport.is_under_cursor(at) {
+      (grip, at) = (:bend(turn, bend), place)
+    }
   }
 
   app.viewport.move_to(at)
