@@ -514,3 +514,10 @@ test "m picks up what the cursor has been put on" (end: Spot, bends: List<Spot>,
     _ = desk.press(escape)
   }
 }
+
+test "n gets past a bend that has been moved onto another" {
+  var desk = one_cable()
+  _ = desk.press("g30\t10\rbg35\rbg70\rbnnm{left}\r")
+  expect desk.bends() == [at(30, 10), at(30, 10), at(70, 10)]
+  expect desk.press("n").contains("E 70  N 10")
+}
