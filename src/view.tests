@@ -521,3 +521,13 @@ test "n gets past a bend that has been moved onto another" {
   expect desk.bends() == [at(30, 10), at(30, 10), at(70, 10)]
   expect desk.press("n").contains("E 70  N 10")
 }
+
+test "n goes to every bend, from wherever it starts" (start: Spot, bends: List<Spot>, zoom: i8) {
+  var desk = cramped_cable(start, bends, zoom), visited = List<Point>()
+  for _ in desk.bends() {
+    _ = desk.press("n")
+    visited.push(desk.app.viewport.cursor)
+  }
+
+  expect Set.of(visited) == Set.of(desk.bends())
+}
