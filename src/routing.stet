@@ -77,12 +77,15 @@ fn bend_under_cursor(app: App) -> Size? {
   bends.find(try under.min_by(bend => distance(bend, app.viewport.cursor)))
 }
 
-// Moves the cursor to the next bend, from the box toward the anchor.
+// Moves the cursor to the next bend, from the box toward the anchor. It stops just once at a place
+// that has several.
 pub fn visit_next_bend(edit app: App) {
   bends = selected_link(app).1.cable.course.bends
   if bends.is_empty() { fail Mistake { text: "this cable has no bends" } }
-  next = if bend_under_cursor(app) is some(bend) { (bend + 1) % bends.size } else { 0 }
-  app.viewport.move_to(bends[next])
+  stops = Set.of(bends).keys()
+  here = bend_under_cursor(app).map(bend => bends[bend])
+  next = if stops.find_where(stop => stop == here) is some(i) { (i + 1) % stops.size } else { 0 }
+  app.viewport.move_to(stops[next])
 }
 
 pub fn remove_bend(edit app: App) {
