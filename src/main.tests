@@ -121,6 +121,21 @@ test "it says so if any one of the tables can't be written" {
   })
 }
 
+test "an export that fails midway doesn't leave an old recovery list beside new waypoints" {
+  scene(() => {
+    write_file("site/plan.json", saved.encode(samples.chain()))
+    program = start_with("4 anchors,")
+    press(program, "w\t\t\t\t\t>")
+    earlier = ["waypoints", "recovery"].map(name => read_file("site/{name}.csv"))
+    main_host().edit_disk((edit disk) => disk.denied = ["site/crossings.csv"])
+    press(program, "w")
+    expect shows(program, "The export is incomplete")
+    expect read_file("site/waypoints.csv") is none
+      or read_file("site/waypoints.csv") == earlier[0]
+      or read_file("site/recovery.csv") != earlier[1]
+  })
+}
+
 test "the first anchor is laid this year" {
   scene(() => {
     move_clock(366 * 24h)  // A test's clock starts in March 2027.
