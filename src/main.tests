@@ -136,6 +136,29 @@ test "an export that fails midway doesn't leave an old recovery list beside new 
   })
 }
 
+// Whether each table that's in the folder is that of this plan.
+fn has_only_tables_of(plan: Plan) -> Bool {
+  survey = Survey.of(plan)
+  [
+    ("waypoints", exports.waypoints(survey)),
+    ("crossings", exports.crossings(survey)),
+    ("recovery", exports.recovery(survey)),
+  ].all(((name, rows)) => (read_file("site/{name}.csv") else rows) == rows)
+}
+
+test "whatever fails during an export, the tables that are left are all of one plan" {
+  scene(() => {
+    write_file("site/plan.json", saved.encode(samples.chain()))
+    program = start_with("4 anchors,")
+    press(program, "w\t\t\t\t\t>")
+    edited = plan_on_disk()
+    simulate(() => press(program, "w"))
+    expect has_only_tables_of(samples.chain()) or has_only_tables_of(edited)
+    power_loss()
+    expect has_only_tables_of(samples.chain()) or has_only_tables_of(edited)
+  })
+}
+
 test "the first anchor is laid this year" {
   scene(() => {
     move_clock(366 * 24h)  // A test's clock starts in March 2027.
