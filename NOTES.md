@@ -13,6 +13,7 @@
 4. **A recovery list has every cable that pins this one down,** directly or through others, uppermost first. Whoever follows it never pulls on a cable that has another lying on it.
 5. **My work isn't lost.** A refused edit changes nothing, every change is saved, including one that takes another back, a saved plan comes back as it was, and a file that can't be read is never overwritten.
 6. **An edit changes only what it's about.** A cable keeps its bends and loops when its box or anchor moves, and when it gets a new socket or length.
+7. **The exported tables in a folder are all of one plan.**
 
 ## Other rules
 - An anchor has at most one cable, which takes its name and is laid on its voyage, from the box to the anchor. There's one voyage a year.
@@ -32,6 +33,6 @@
 - Where an anchor's mark hides one of its bends, m picks up the anchor, unless the cursor is exactly on the bend, as it is after n.
 - A move is saved as it goes, so Ctrl-C in the middle of one leaves the site or bend where it has got to.
 - Undo goes back to the start of the session.
-- Exports change only when w is pressed.
+- Exports change only when w is pressed. The old tables are removed first, so an export that fails or is cut short may leave some missing.
 - Only one copy of the program can have a plan open.
 - If a save fails, the screen says so and it's tried again. If it still fails at the end, the plan is printed and the exit code is 1.

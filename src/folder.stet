@@ -52,8 +52,15 @@ pub fn save(folder: Path, plan: Plan) {
   io.save("{folder}/plan.json", saved.encode(plan))
 }
 
+// The old tables all go first, so that if this stops midway, none is left to be taken for a new
+// one.
 pub fn export(folder: Path, survey: Survey) {
-  io.save("{folder}/waypoints.csv", exports.waypoints(survey))
-  io.save("{folder}/crossings.csv", exports.crossings(survey))
-  io.save("{folder}/recovery.csv", exports.recovery(survey))
+  tables = [
+    ("waypoints", exports.waypoints(survey)),
+    ("crossings", exports.crossings(survey)),
+    ("recovery", exports.recovery(survey)),
+  ]
+
+  for (name, _) in tables { io.remove("{folder}/{name}.csv") }
+  for (name, rows) in tables { io.save("{folder}/{name}.csv", rows) }
 }
