@@ -283,3 +283,13 @@ test "an edit whose save failed at any point can be undone in the file" {
     expect program.wait_for_exit(1s) == 0 and plan_on_disk() == samples.chain()
   })
 }
+
+test "a plan that's copied in while the program is open isn't saved over" {
+  scene(() => {
+    program = start_with("0 anchors,")
+    press(program, "j")
+    write_file("site/plan.json", saved.encode(samples.chain()))
+    press(program, "a")
+    expect plan_on_disk() == samples.chain()
+  })
+}
