@@ -293,3 +293,25 @@ test "a plan that's copied in while the program is open isn't saved over" {
     expect plan_on_disk() == samples.chain()
   })
 }
+
+test "no save replaces what another program has put in plan.json" {
+  (plain, looped) = (saved.encode(samples.chain()), saved.encode(samples.looped()))
+  (has_file, earlier_keys) = each((false, ""), (false, "j"), (true, ""), (true, "j"), (true, "ju"))
+  theirs = each(looped, plain + " ", "<<<<<<< HEAD", "")
+  ending = each("", "q", "\x03")
+  scene(() => {
+    if has_file { write_file("site/plan.json", plain) }
+    program = start_with("anchors,")
+    press(program, earlier_keys)
+    write_file("site/plan.json", theirs)
+    press(program, "a{ending}")
+    expect read_file("site/plan.json") == theirs
+
+    // Nor is the engineer's own edit lost.
+    if ending == "" { expect shows(program, "Not saved") }
+    if ending != "" {
+      expect program.wait_for_exit(1s) == 1
+      expect program.terminal_output().contains(`"year": `)
+    }
+  })
+}
