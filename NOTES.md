@@ -11,7 +11,7 @@
 2. **No socket takes two cables,** and every cable is in a socket that exists.
 3. **At every crossing, the cable laid later is on top,** and no crossing is missed.
 4. **A recovery list has every cable that pins this one down,** directly or through others, uppermost first. Whoever follows it never pulls on a cable that has another lying on it.
-5. **My work isn't lost.** A refused edit changes nothing, every change is saved, including one that takes another back, a saved plan comes back as it was, and a file that can't be read is never overwritten.
+5. **My work isn't lost.** A refused edit changes nothing, every change is saved, including one that takes another back, a saved plan comes back as it was, and a file that can't be read, or that another program has changed, is never overwritten.
 6. **An edit changes only what it's about.** A cable keeps its bends and loops when its box or anchor moves, and when it gets a new socket or length.
 7. **The exported tables in a folder are all of one plan.**
 
@@ -35,4 +35,5 @@
 - Undo goes back to the start of the session.
 - Exports change only when w is pressed. The old tables are removed first, so an export that fails or is cut short may leave some missing.
 - Only one copy of the program can have a plan open.
+- If another program changes plan.json while it's open, saves fail until that file is moved away or put back as it was.
 - If a save fails, the screen says so and it's tried again. If it still fails at the end, the plan is printed and the exit code is 1.

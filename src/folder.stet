@@ -17,13 +17,38 @@ pub OpenError is Shown {
   }
 }
 
-// Creates the folder if it's missing. Two copies of the program would overwrite each other's work,
-// so hold the lock for as long as the plan may be saved.
-pub fn open(folder: Path) -> (io.Lock, Plan) {
+// The contents that plan.json may have if no other program has touched it. A save that fails may or
+// may not have replaced the file, so there can be two.
+pub type Expected { held: Frozen<List<u8>>? = none, attempted: Frozen<List<u8>>? = none }
+
+fn Expected.has(self, contents: [u8]) -> Bool {
+  (@held is some(held) and held.value == contents)
+    or (@attempted is some(attempted) and attempted.value == contents)
+}
+
+pub type Replaced {}
+
+pub Replaced is Shown {
+  fn text(self) -> Text {
+    "another program changed plan.json, which has to be moved away first"
+  }
+}
+
+// Creates the folder if it's missing. Two copies of the program would get in each other's way, so
+// hold the lock for as long as the plan may be saved.
+pub fn open(folder: Path) -> (io.Lock, Plan, Expected) {
   // It starts a new plan only if there's no file, and never because one couldn't be read.
   claim if succeeds {
     (any io.read(_, _) returned contents { identical(saved.decode(contents), result.1) })
       or any io.read(_, _) failed error { error.reason is :missing }
+  }
+
+  claim if succeeds {
+    every contents: List<u8> {
+      if result.2.has(contents) {
+        any io.read(_, _) returned found { found == contents }
+      }
+    }
   }
 
   claim never uses files except [files.read, io.make_folders, io.lock]
@@ -34,22 +59,43 @@ pub fn open(folder: Path) -> (io.Lock, Plan) {
   }
 
   bytes = io.read("{folder}/plan.json") catch e {
-    if e.reason is :missing { return (lock, Plan.new()) }
+    if e.reason is :missing { return (lock, Plan.new(), Expected {}) }
     fail OpenError.unreadable("{e}")
   }
 
-  (lock, saved.decode(bytes) catch e { fail OpenError.invalid("{e}") })
+  plan = saved.decode(bytes) catch e { fail OpenError.invalid("{e}") }
+  (lock, plan, Expected { held: Frozen.of(bytes) })
 }
 
-pub fn save(folder: Path, plan: Plan) {
+pub fn save(folder: Path, plan: Plan, edit expected: Expected) {
   claim before io.save(_, contents, is_durable) {
     is_durable and contents == saved.encode(plan).bytes
   }
 
-  claim if succeeds { io.save returned _ }
-  claim never uses files except [io.save]
+  // **What another program has put in the file is never overwritten.**
+  claim before io.save(_, contents, _) {
+    (any io.read(_, _) returned found { found == contents or (old expected).has(found) })
+      or any io.read(_, _) failed error { error.reason is :missing }
+  }
 
-  io.save("{folder}/plan.json", saved.encode(plan))
+  claim every contents: List<u8> {
+    if expected.has(contents) {
+      (old expected).has(contents) or contents == saved.encode(plan).bytes
+    }
+  }
+
+  claim if succeeds { io.save returned _ }
+  claim never uses files except [files.read, io.save]
+
+  contents = Frozen.of(saved.encode(plan).into_bytes())
+  found: List<u8>? = io.read("{folder}/plan.json") catch io.Error { reason: :missing, .. } { none }
+  if found is some(bytes) and bytes != contents.value and not expected.has(bytes) {
+    fail Replaced {}
+  }
+
+  expected = Expected { held: found.map(bytes => Frozen.of(bytes)), attempted: contents }
+  io.save("{folder}/plan.json", contents.value)
+  expected = Expected { held: contents }
 }
 
 // The old tables all go first, so that if this stops midway, none is left to be taken for a new

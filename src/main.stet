@@ -25,13 +25,18 @@ const time_to_stop = 5s
 const save_interval = 250ms
 
 // **A file that can't be read is never overwritten.**
-claim before folder.save(_, _) { folder.open returned _ }
+claim before folder.save(_, _, _) { folder.open returned _ }
 claim never uses files except [folder.open, folder.save, folder.export]
 
 type Failure { message: Text }
 
 // `saved_plan` is the plan that was last read or saved, and `saved_revision` is its revision.
-type State { app: App, saved_revision: Size, saved_plan: ProofOnly<Plan> }
+type State {
+  app: App,
+  expected: folder.Expected,
+  saved_revision: Size,
+  saved_plan: ProofOnly<Plan>,
+}
   // **A change is never taken to have been saved when it hasn't.**
   claim @saved_revision <= @app.revision
   claim if @saved_revision == @app.revision { identical(@saved_plan, @app.survey.plan) }
@@ -42,10 +47,10 @@ fn State.save(edit self, path: Path) {
   claim if succeeds { identical(@saved_plan, @app.survey.plan) }
   claim identical(@app.survey, old @app.survey)
   claim identical(@saved_plan, old @saved_plan)
-    or any folder.save(_, written) returned _ { identical(written, @saved_plan) }
+    or any folder.save(_, written, _) returned _ { identical(written, @saved_plan) }
 
   if @is_saved() { return }
-  folder.save(path, @app.survey.plan)
+  folder.save(path, @app.survey.plan, edit @expected)
   (@saved_revision, @saved_plan) = (@app.revision, proof_only(@app.survey.plan))
   @app.save_error = none
 }
@@ -90,10 +95,10 @@ fn run(path: Path) -> ui.Ending {
   claim if succeeds { save_at_exit never failed }
 
   year = Year.of(time.date(Clock.now()).year) else fail Failure { message: "the clock is wrong" }
-  (_lock, loaded) = folder.open(path) catch e { fail Failure { message: "{e}" } }
+  (_lock, loaded, expected) = folder.open(path) catch e { fail Failure { message: "{e}" } }
   spec on_disk = loaded
   app = App.new(loaded, year)
-  var state = State { saved_revision: app.revision, saved_plan: proof_only(on_disk), app }
+  var state = State { saved_revision: app.revision, saved_plan: proof_only(on_disk), app, expected }
   ending = run_on_screen(edit state, path) catch e {
     save_at_exit(edit state, path)
     fail Failure { message: "can't use the terminal: {e}" }

@@ -315,3 +315,44 @@ test "no save replaces what another program has put in plan.json" {
     }
   })
 }
+
+test "saves wait until an older or unreadable plan.json is out of the way" {
+  is_readable = each(true, false)
+  scene(() => {
+    write_file("site/plan.json", saved.encode(samples.chain()))
+    program = start_with("4 anchors,")
+    press(program, "a")
+    write_file("site/plan.json", saved.encode(samples.chain()))
+    if not is_readable {
+      main_host().edit_disk((edit disk) => disk.denied = ["site/plan.json"])
+    }
+
+    press(program, "a")
+    expect shows(program, if is_readable { "has to be moved away first" } else { "is denied" })
+    expect plan_on_disk() == samples.chain()
+
+    main_host().edit_disk((edit disk) => {
+      disk.denied = []
+      _ = disk.files.swap_remove("site/plan.json")
+    })
+
+    wait(1s)
+    expect not shows(program, "Not saved") and plan_on_disk().anchors.size == 6
+  })
+}
+
+test "what a run of failed saves has left isn't taken for another program's file" {
+  (first, second) = (each(0..3), each(0..3))
+  scene(() => {
+    program = start_with("0 anchors,")
+    press(program, "a")
+    for operations in [first, second] {
+      set_disk_fault(:error_after(operations), optional: true)
+      press(program, "a")
+    }
+
+    set_disk_fault(:ok)
+    press(program, "aq")
+    expect program.wait_for_exit(1s) == 0 and plan_on_disk().anchors.size == 4
+  })
+}
