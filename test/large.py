@@ -3,6 +3,8 @@
 
 The exports are checked against SPEC.md's rules, working only from the exported waypoints. The
 argument is the number of boxes. The default makes a telescope of 240 strings.
+
+It also checks that the time for an edit grows with the number of waypoints, and not its square.
 """
 import csv
 import fcntl
@@ -12,6 +14,7 @@ import math
 import os
 import pty
 import random
+import resource
 import struct
 import subprocess
 import sys
@@ -130,6 +133,37 @@ def check_exports(plan):
         assert set(lift_first) == set().union(*(on_top[cable] for cable in lifted))
 
 
+def time_to_edit(routes, loops):
+    """Returns the processor time to open a plan with that many loops on each leg, and edit it."""
+    boxes, anchors = [], []
+    for number, corners in enumerate(routes, 1):
+        site = {"number": number, "landing_radius_cm": 1000}
+        cable = {
+            "box": number,
+            "socket": 1,
+            "length_cm": math.ceil(1.1 * sum(map(math.dist, corners, corners[1:]))),
+            "course": {
+                "bends": [point(*bend) for bend in corners[1:-1]],
+                "loops": [{"count": loops}] * (len(corners) - 1),
+            },
+        }
+        boxes.append({**site, "at": point(*corners[0]), "sockets": 1})
+        anchors.append({**site, "at": point(*corners[-1]), "year": 2027, "cable": cable})
+    with open("site/plan.json", "w") as file:
+        json.dump({"boxes": boxes, "anchors": anchors}, file)
+
+    before = resource.getrusage(resource.RUSAGE_CHILDREN).ru_utime
+    run(b"\x1b[Z" + b"]" * 10 + b"q")
+    return resource.getrusage(resource.RUSAGE_CHILDREN).ru_utime - before
+
+
+def check_growth(name, routes):
+    """With 9 times the waypoints, comparing every step with every other takes 81 times as long."""
+    few, many = time_to_edit(routes, 11), time_to_edit(routes, 99)
+    print(f"{name}: {few:.2f} s with 11 loops to a leg, and {many:.2f} s with 99.")
+    assert many < 25 * max(few, 0.02), name
+
+
 os.mkdir("site")
 with open("site/plan.json", "w") as file:
     json.dump(make_plan(int(sys.argv[1]) if len(sys.argv) > 1 else 20), file)
@@ -144,3 +178,5 @@ with open("site/plan.json") as file:
 last = saved["anchors"][-1]
 assert (last["number"], last["year"]) == (1, 2040) and last["at"]["east_cm"] < SPACING, last
 check_exports(saved)
+
+check_growth("side by side", [[(i * 9000, 0), (i * 9000 + 150_000, 150_000)] for i in range(24)])
