@@ -180,3 +180,7 @@ assert (last["number"], last["year"]) == (1, 2040) and last["at"]["east_cm"] < S
 check_exports(saved)
 
 check_growth("side by side", [[(i * 9000, 0), (i * 9000 + 150_000, 150_000)] for i in range(24)])
+check_growth("criss-cross", [[(i * 9000, 0), (207_000 - i * 9000, 150_000)] for i in range(24)])
+check_growth("long and alone", [
+    [(leg * 150_000, i * 90_000 + leg % 2 * 9000) for leg in range(5)] for i in range(12)
+])
