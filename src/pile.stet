@@ -1,6 +1,7 @@
 // Which cables lie on which. Cables are known here by their turn in the laying order.
-import ./geometry { Bounds, Point, Segment, meet, meet_past_start }
+import ./geometry { Point, Segment, meet, meet_past_start }
 import ./plan { Anchor, BoxId, Plan }
+import ./track { Track }
 
 // A place where a cable lies on the one whose turn is `lower`.
 pub data Crossing { lower: Size, at: Point }
@@ -68,47 +69,36 @@ spec fn cables_meet(a: Anchor, b: Anchor) -> Bool {
     )
 }
 
-// Returns the places where route a meets route b, all of which is within `bounds`.
-fn contacts(a: [Point], b: [Point], bounds: Bounds, share_box: Bool) -> List<Point> {
-  proved require every point in b { bounds.has(point) }
-  claim result.is_empty() == not routes_meet(a, b, share_box)
+// Returns the places where one route meets another.
+fn contacts(top: Track, bottom: Track, share_box: Bool) -> List<Point> {
+  claim result.is_empty() == not routes_meet(top.route.value, bottom.route.value, share_box)
 
   var found = List<Point>()
-  for i in 1..a.size {
-    invariant found.is_empty() == every done in 1..i {
-      every j in 1..b.size { not share_a_point(a, done, b, j, share_box) }
+  pairs = top.close_steps(bottom)
+  for done, (i, j) in pairs {
+    invariant found.is_empty() == every pair in pairs[..done] {
+      not share_a_point(top.route.value, pair.0, bottom.route.value, pair.1, share_box)
     }
 
-    step = Segment { from: a[i - 1], to: a[i] }
-    if not step.bounds().overlaps(bounds) { continue }
-    spec was_empty = found.is_empty()
-    for j in 1..b.size {
-      invariant found.is_empty()
-        == (was_empty and every done in 1..j { not share_a_point(a, i, b, done, share_box) })
-
-      // A contact at the end of one step is also at the start of the next.
-      if steps_meet(a, i, b, j, share_box) {
-        found.push_unique(step.contact_with(Segment { from: b[j - 1], to: b[j] }))
-      }
+    // A contact at the end of one step is also at the start of the next.
+    if steps_meet(top.route.value, i, bottom.route.value, j, share_box) {
+      found.push_unique(top.step(i).contact_with(bottom.step(j)))
     }
   }
 
   found
 }
 
-// A cable's route and the rectangle around it, which rules out most pairs quickly.
-type Footprint { box: BoxId, route: Frozen<List<Point>>, bounds: Bounds }
-  claim every point in @route.value { @bounds.has(point) }
+data Footprint { box: BoxId, track: Track }
 
 fn footprint(anchor: Anchor) -> Footprint? {
   claim (result is none) == (anchor.link is none)
   claim if result is some(made) and anchor.link is some(link) {
-    made.box == link.plug.box and made.route == link.cable.route
+    made.box == link.plug.box and made.track.route == link.cable.route
   }
 
   link = try anchor.link
-  route = link.cable.route
-  Footprint { box: link.plug.box, route, bounds: try Bounds.around(route.value) }
+  Footprint { box: link.plug.box, track: Track.of(link.cable.route) }
 }
 
 // Every crossing in the plan is here, and nothing else is.
@@ -130,7 +120,7 @@ pub fn Pile.of(plan: Plan) -> Pile {
 spec fn footprints_meet(a: Footprint?, b: Footprint?) -> Bool {
   a is some(first)
     and b is some(second)
-    and routes_meet(first.route.value, second.route.value, first.box == second.box)
+    and routes_meet(first.track.route.value, second.track.route.value, first.box == second.box)
 }
 
 fn crossings_beneath(footprints: [Footprint?], upper: Size) -> List<Crossing> {
@@ -150,10 +140,8 @@ fn crossings_beneath(footprints: [Footprint?], upper: Size) -> List<Crossing> {
         == footprints_meet(footprints[upper], footprints[done])
     }
 
-    if footprints[upper] is some(top)
-        and footprints[lower] is some(bottom)
-        and top.bounds.overlaps(bottom.bounds) {
-      places = contacts(top.route.value, bottom.route.value, bottom.bounds, top.box == bottom.box)
+    if footprints[upper] is some(top) and footprints[lower] is some(bottom) {
+      places = contacts(top.track, bottom.track, top.box == bottom.box)
       found.append(places.map(at => Crossing { lower, at }))
     }
   }

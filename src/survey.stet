@@ -6,6 +6,7 @@ import ./metres
 import ./pile { Pile }
 import ./plan { Anchor, Link, Plan }
 import ./sites { Site, SiteId }
+import ./track { Track }
 
 // Less than this can simply lie slack.
 pub const max_slack = 1 * metre
@@ -75,7 +76,7 @@ fn cable_problems(anchor: Anchor, areas: [Site]) -> List<Problem> {
     }
   }
 
-  if self_crossing(steps) is some(at) {
+  if self_crossing(cable.route.value) is some(at) {
     problems.push(Problem { site, fault: :crosses_itself, at })
   }
 
@@ -88,14 +89,16 @@ fn cable_problems(anchor: Anchor, areas: [Site]) -> List<Problem> {
 }
 
 // Returns the first place where a route comes back onto itself.
-fn self_crossing(all_steps: [Segment]) -> Point? {
-  steps = all_steps.filter(step => step.from != step.to)
-  for i in 1..steps.size {
-    step = steps[i]
-    if not step.forks_from(Segment { from: step.from, to: steps[i - 1].from }) { return step.from }
-    if steps[..i - 1].first_where(earlier => step.touches(earlier)) is some(earlier) {
-      return step.contact_with(earlier)
-    }
+fn self_crossing(route: [Point]) -> Point? {
+  var points = copy route
+  points.dedup()
+  track = Track.of(Frozen.of(points))
+  for (i, j) in track.close_steps(track) {
+    if j >= i { continue }
+    step = track.step(i)
+    back = Segment { from: step.from, to: track.step(i - 1).from }
+    if not step.forks_from(back) { return step.from }
+    if j < i - 1 and step.touches(track.step(j)) { return step.contact_with(track.step(j)) }
   }
 
   none
