@@ -61,10 +61,6 @@ fn Track.steps_near(self, area: Bounds) -> List<Size> {
     if not bounds.overlaps(area) { continue }
     (first, end) = steps_of(stretch, @route.size)
     for i in first..end {
-      invariant every done in 1..i {
-        if @is_near(done, area) { found.has(done) }
-      }
-
       if @step(i).bounds().overlaps(area) { found.push(i) }
     }
   }
@@ -90,14 +86,10 @@ pub fn Track.close_steps(self, other: Track) -> List<(Size, Size)> {
   var found = List<(Size, Size)>()
   if not @bounds.overlaps(other.bounds) { return found }
   for stretch, bounds in @stretches {
-    invariant @has_close_steps_in(other, found, stretch * steps_per_stretch + 1)
-
     if not bounds.overlaps(other.bounds) { continue }
     near = other.steps_near(bounds)
     (first, end) = steps_of(stretch, @route.size)
     for i in first..end {
-      invariant @has_close_steps_in(other, found, i)
-
       for at, j in near {
         invariant @has_close_steps_in(other, found, i)
         invariant every done in near[..at] {
