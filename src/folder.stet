@@ -73,11 +73,13 @@ pub fn save(folder: Path, plan: Plan, edit expected: Expected) {
   }
 
   // **What another program has put in the file is never overwritten.**
-  claim before io.save(_, contents, _) {
-    (any io.read(_, _) returned found { found == contents or (old expected).has(found) })
-      or any io.read(_, _) failed error { error.reason is :missing }
+  claim before io.save(path, contents, _) {
+    (any io.read(from, _) returned found {
+      from == path and (found == contents or (old expected).has(found))
+    }) or any io.read(from, _) failed error { from == path and error.reason is :missing }
   }
 
+  // So that check can't be passed by coming to expect what another program wrote.
   claim every contents: List<u8> {
     if expected.has(contents) {
       (old expected).has(contents) or contents == saved.encode(plan).bytes
@@ -88,18 +90,18 @@ pub fn save(folder: Path, plan: Plan, edit expected: Expected) {
   claim never uses files except [files.read, io.save]
 
   contents = Frozen.of(saved.encode(plan).into_bytes())
-  found: List<u8>? = io.read("{folder}/plan.json") catch io.Error { reason: :missing, .. } { none }
+  file: Path = "{folder}/plan.json"
+  found: List<u8>? = io.read(file) catch io.Error { reason: :missing, .. } { none }
   if found is some(bytes) and bytes != contents.value and not expected.has(bytes) {
     fail Replaced {}
   }
 
   expected = Expected { held: found.map(bytes => Frozen.of(bytes)), attempted: contents }
-  io.save("{folder}/plan.json", contents.value)
+  io.save(file, contents.value)
   expected = Expected { held: contents }
 }
 
-// The old tables all go first, so that if this stops midway, none is left to be taken for a new
-// one.
+// The old tables all go first, so that one can't be taken for a new one if this stops midway.
 pub fn export(folder: Path, survey: Survey) {
   tables = [
     ("waypoints", exports.waypoints(survey)),
