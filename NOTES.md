@@ -5,6 +5,12 @@
 - **Which is laid later, of two cables on one voyage?** Each voyage has a laying order, which the engineer can change.
 - **How gentle is a gentle loop?** No tighter than a radius of 2 m. The bends that the engineer places are plain corners.
 - **Do cables that only touch count as crossing?** Yes, since a recovery list that's too long is safer than one that's too short. Two cables that just leave the same box don't, but those from two boxes at one place do.
+- **Should cables that pass very close count too?** They don't: a route has no width. Two cables from one box that run within a centimetre of each other for 100 m can each be "lifted straight out". The alternative is a clearance, such as the accuracy of laying, which the owner would have to give.
+- **Should a half-made move count?** It does. Ctrl-C or a closed terminal keeps it, with no undo in the next session, and w exports it even if Esc then puts it back. The alternative is to save and export only once Enter is pressed.
+- **Should old exports be marked as out of date?** They aren't. They stay until w is pressed, and a deleted anchor's number is reused, so their A3 may not be today's. The alternatives are to export at every save, or to say on the screen that they're old.
+- **Who wins if plan.json is changed while it's open?** The file does, and this session's plan is only on the screen until the file is moved away. The alternative is to keep the file under another name and go on saving.
+- **Which leg do l, L and f mean?** The one that a bend at the cursor would lengthen least. That favours long legs, so a cursor on the crest of a short leg's loop may pick its neighbour. The alternative is the nearest part of the cable as it's drawn, but that can change from one press to the next.
+- **Do the crew need every problem?** A cable that crosses itself is flagged in waypoints.csv, without the place. Two boxes whose landing areas overlap are only in the list that p shows.
 
 ## Rules that must always hold
 1. **Every cable reaches.** Its route runs from its box to its anchor, and with all its loops is never longer than the cable.
