@@ -1,16 +1,8 @@
 # Notes
 
 ## Open questions
-- **Is a route through a landing area refused?** SPEC.md has the engineer bend routes around them, so a new, straight cable has to be allowed through one. It's listed as a problem until it's moved, and doesn't stop an export.
-- **Which is laid later, of two cables on one voyage?** Each voyage has a laying order, which the engineer can change.
-- **How gentle is a gentle loop?** No tighter than a radius of 2 m. The bends that the engineer places are plain corners.
-- **Do cables that only touch count as crossing?** Yes, since a recovery list that's too long is safer than one that's too short. Two cables that just leave the same box don't, but those from two boxes at one place do.
-- **Should cables that pass very close count too?** They don't: a route has no width. Two cables from one box that run within a centimetre of each other for 100 m can each be "lifted straight out". The alternative is a clearance, such as the accuracy of laying, which the owner would have to give.
 - **Should a half-made move count?** It does. Ctrl-C or a closed terminal keeps it, with no undo in the next session, and w exports it even if Esc then puts it back. The alternative is to save and export only once Enter is pressed.
 - **Should old exports be marked as out of date?** They aren't. They stay until w is pressed, and a deleted anchor's number is reused, so their A3 may not be today's. The alternatives are to export at every save, or to say on the screen that they're old.
-- **Who wins if plan.json is changed while it's open?** The file does, and this session's plan is only on the screen until the file is moved away. The alternative is to keep the file under another name and go on saving.
-- **Which leg do l, L and f mean?** The one that a bend at the cursor would lengthen least. That favours long legs, so a cursor on the crest of a short leg's loop may pick its neighbour. The alternative is the nearest part of the cable as it's drawn, but that can change from one press to the next.
-- **Do the crew need every problem?** A cable that crosses itself is flagged in waypoints.csv, without the place. Two boxes whose landing areas overlap are only in the list that p shows.
 
 ## Rules that must always hold
 1. **Every cable reaches.** Its route runs from its box to its anchor, and with all its loops is never longer than the cable.
@@ -20,26 +12,34 @@
 5. **My work isn't lost.** A refused edit changes nothing, every change is saved, including one that takes another back, a saved plan comes back as it was, and a file that can't be read, or that another program has changed, is never overwritten.
 6. **An edit changes only what it's about.** A cable keeps its bends and loops when its box or anchor moves, and when it gets a new socket or length.
 7. **The exported tables in a folder are all of one plan.**
+8. **A cable is said to lift straight out only if no later cable crosses it or nearly misses it.**
 
 ## Other rules
-- An anchor has at most one cable, which takes its name and is laid on its voyage, from the box to the anchor. There's one voyage a year.
+- An anchor has at most one cable, which takes its name and is laid on its voyage, from the box to the anchor. There's one voyage a year, and each has a laying order, which the engineer can change.
 - An anchor that's placed, or changes voyage, becomes the last of its voyage.
-- A recovery list supposes that the whole plan has been laid. For an earlier year, leave out the cables of later voyages.
+- Cables that only touch count as crossing. Two that just leave the same box don't, but those from two boxes at one place do.
+- Two cables *nearly miss* if they cross nowhere, and some point of the later one's route, loops included, is less than 1 m from the earlier one's. If both leave the same box, the later one's points within 10 m of that box don't count. A centimetre either way doesn't matter.
+- Each pair that nearly misses is one problem, of the later cable. The list of problems leads to a place where they're that close, which may not be the closest. It isn't a crossing, and adds nothing to a recovery list.
+- A cable's *check list* has each cable that nearly misses it, or one in its recovery list, and is laid later than the one that it misses. It leaves out those in the recovery list, and names each once, latest first.
+- Recovery lists and check lists suppose that the whole plan has been laid. For an earlier year, leave out the cables of later voyages.
 - Every box and anchor has a round landing area. A cable has to keep out of all but those of its own box and anchor, whichever voyage they belong to.
-- These are problems, and not refusals: a cable in a landing area, a cable that crosses itself, more than 1 m of spare length, landing areas that overlap, and an anchor with no cable.
-- A cable that crosses itself doesn't pin itself down, and that place isn't in crossings.csv.
+- These are problems, and not refusals: a cable in a landing area, a cable that crosses itself, a near miss, more than 1 m of spare length, landing areas that overlap, and an anchor with no cable. None of them stops an export.
+- A cable that crosses itself doesn't pin itself down. It's flagged in waypoints.csv, and the place isn't in any table.
+- Two boxes whose landing areas overlap are only in the list that p shows, and not in any table.
+- A gentle loop is no tighter than a radius of 2 m. The bends that the engineer places are plain corners.
 - The engineer chooses how many loops a leg has, up to 99, and on which side. They grow or shrink to use the cable's spare length, to at most about 2.7 times the leg's length.
+- l, L and f act on the leg that a bend at the cursor would lengthen least. That favours long legs, so a cursor on the crest of a short leg's loop may pick its neighbour.
 - A loop needs 12 m of its leg. A leg that's shortened gets fewer loops, not tighter ones. The rest come back if it's lengthened, unless L was used on it meanwhile, which leaves one fewer than were showing.
 - A new bend gives each of its legs half of the loops, unless one has no room for them and the other has. Removing a bend adds the two legs' loops, up to 99, on the side that had more.
 - plan.json holds the bends and the numbers of loops. Waypoints are worked out again when it's read.
 - Positions are metres east and north on a flat seabed, to the centimetre, and within 10,000 km of 0, which has room for UTM. A route's length is rounded up.
 - A new anchor takes the voyage and landing radius of the selected anchor, or else of the last to be laid. The first has this year and 10 m. A new box is like the last one, and the first has 12 sockets.
-- A new box or anchor takes the lowest free number, even one that was deleted.
+- A new box or anchor takes the lowest free number, even one that was deleted, so an old table's A3 may not be today's.
 - A box can't be deleted, or lose a socket, while a cable is plugged in there.
 - Where an anchor's mark hides one of its bends, m picks up the anchor, unless the cursor is exactly on the bend, as it is after n.
 - A move is saved as it goes, so Ctrl-C in the middle of one leaves the site or bend where it has got to.
 - Undo goes back to the start of the session.
 - Exports change only when w is pressed. The old tables are removed first, so an export that fails or is cut short may leave some missing.
 - Only one copy of the program can have a plan open.
-- If another program changes plan.json while it's open, saves fail until that file is moved away or put back as it was.
+- If another program changes plan.json while it's open, saves fail until that file is moved away or put back as it was. Until then this session's plan is only on the screen.
 - If a save fails, the screen says so and it's tried again. If it still fails at the end, the plan is printed and the exit code is 1.
