@@ -105,9 +105,15 @@ pub fn Bounds.around(points: [Point]) -> Bounds? {
   bounds
 }
 
-pub fn Bounds.overlaps(self, other: Bounds) -> Bool {
-  @west <= other.east and other.west <= @east and @south <= other.north and other.south <= @north
+// Whether the rectangles are at most `gap` apart along each axis.
+pub fn Bounds.is_within(self, other: Bounds, gap: Size) -> Bool {
+  @west - other.east <= gap
+    and other.west - @east <= gap
+    and @south - other.north <= gap
+    and other.south - @north <= gap
 }
+
+pub fn Bounds.overlaps(self, other: Bounds) -> Bool { @is_within(other, 0) }
 
 // Whether the other segment reaches this one's line.
 fn Segment.is_straddled_by(self, other: Segment) -> Bool {
@@ -174,4 +180,37 @@ pub fn Segment.enters_circle(self, centre: Point, radius: Distance) -> Bool {
   // `side` is the distance from the line, multiplied by the segment's length.
   offset = i128(@side(centre))
   offset * offset < i128(radius * radius) * dot(@from, @to, @to)
+}
+
+// Returns the parts of the segment that are outside the circle. It's cut at the nearest centimetre.
+pub fn Segment.outside_circle(self, centre: Point, radius: Distance) -> List<Segment> {
+  if not @enters_circle(centre, radius) { return [self] }
+
+  var parts = List<Segment>()
+  if dot(centre, @from, @from) > radius * radius {
+    parts.push(Segment { from: @from, to: @entry_to_circle(centre, radius) })
+  }
+
+  if dot(centre, @to, @to) > radius * radius {
+    back = Segment { from: @to, to: @from }
+    parts.push(Segment { from: back.entry_to_circle(centre, radius), to: @to })
+  }
+
+  parts
+}
+
+// Returns where a segment that starts outside a circle, and enters it, does so.
+fn Segment.entry_to_circle(self, centre: Point, radius: Distance) -> Point {
+  // `side`, `dot` and `half_chord` are distances, multiplied by the segment's length.
+  (offset, square) = (i128(@side(centre)), dot(@from, @to, @to))
+  half_chord = F64(i128(radius * radius) * square - offset * offset).sqrt()
+  fraction = (F64(dot(@from, @to, centre)) - half_chord) / F64(square)
+  Point {
+    east: part_way(@from.east, @to.east, fraction),
+    north: part_way(@from.north, @to.north, fraction),
+  }
+}
+
+fn part_way(from: Coordinate, to: Coordinate, fraction: F64) -> Coordinate {
+  from + ((fraction * F64(to - from)).round().to_int() else panic("it's between them"))
 }

@@ -75,3 +75,22 @@ test "segments fork unless they set off the same way" {
   expect not segment(0, 0, 4, 0).forks_from(segment(0, 0, 2, 0))
   expect not segment(0, 0, 4, 0).forks_from(segment(2, 0, 2, 2))
 }
+
+test "a circle is cut out of a segment" {
+  centre = Point { east: 0, north: 0 }
+  expect segment(-9, 3, 9, 3).outside_circle(centre, 5)
+    == [segment(-9, 3, -4, 3), segment(4, 3, 9, 3)]
+  expect segment(0, 0, 30, 40).outside_circle(centre, 5) == [segment(3, 4, 30, 40)]
+  expect segment(30, 40, 0, 0).outside_circle(centre, 5) == [segment(30, 40, 3, 4)]
+  expect segment(-9, 5, 9, 5).outside_circle(centre, 5) == [segment(-9, 5, 9, 5)]
+  expect each(segment(0, 0, 3, 4), segment(1, 1, 1, 1)).outside_circle(centre, 5).is_empty()
+}
+
+test "any segment is cut on the circle" (s: Segment, centre: Point, radius: Distance) {
+  for part in s.outside_circle(centre, radius) {
+    for end in [part.from, part.to] {
+      expect end == s.from or end == s.to or (distance(end, centre) - radius).abs() <= 1
+      expect s.enters_circle(end, 1)
+    }
+  }
+}
