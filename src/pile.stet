@@ -1,4 +1,6 @@
-// Which cables lie on which. Cables are known here by their turn in the laying order.
+// Which cables lie on which, and which nearly do. Cables are known here by their turn in the laying
+// order.
+import ./clearance { min_clearance }
 import ./geometry { Point, Segment, meet, meet_past_start }
 import ./plan { Anchor, BoxId, Plan }
 import ./track { Track }
@@ -6,15 +8,31 @@ import ./track { Track }
 // A place where a cable lies on the one whose turn is `lower`.
 pub data Crossing { lower: Size, at: Point }
 
-// `beneath` has an entry for each turn, with the crossings at which that cable is on top.
-pub type Pile { pub readonly beneath: List<List<Crossing>> }
+// A place where a cable passes too close to the one whose turn is `earlier`, which it never
+// crosses.
+pub data NearMiss { earlier: Size, at: Point }
+
+// Both lists have an entry for each turn. `beneath` has the crossings at which that cable is on
+// top, and `beside` has one place for each earlier cable that it nearly misses.
+pub type Pile {
+  pub readonly beneath: List<List<Crossing>>,
+  pub readonly beside: List<List<NearMiss>>,
+}
   // **The cable laid later is on top.**
   claim every upper in 0..@beneath.size {
     every crossing in @beneath[upper] { crossing.lower < upper }
   }
 
+  claim every later in 0..@beside.size {
+    every miss in @beside[later] { miss.earlier < later }
+  }
+
 pub fn Pile.lies_on(self, upper: Size, lower: Size) -> Bool {
   @beneath.get(upper) is some(crossings) and crossings.any(crossing => crossing.lower == lower)
+}
+
+pub fn Pile.passes_near(self, later: Size, earlier: Size) -> Bool {
+  @beside.get(later) is some(misses) and misses.any(miss => miss.earlier == earlier)
 }
 
 // Whether step i of one route has a point in common with step j of another, other than the box that
@@ -69,12 +87,61 @@ spec fn cables_meet(a: Anchor, b: Anchor) -> Bool {
     )
 }
 
-// Returns the places where one route meets another.
-fn contacts(top: Track, bottom: Track, share_box: Bool) -> List<Point> {
-  claim result.is_empty() == not routes_meet(top.route.value, bottom.route.value, share_box)
+// Returns the place where step i of a later route is too close to step j of an earlier one.
+fn near_miss_at(a: [Point], i: Size, b: [Point], j: Size, share_box: Bool) -> Point? {
+  require 1 <= i < a.size, 1 <= j < b.size
+
+  later = Segment { from: a[i - 1], to: a[i] }
+  earlier = Segment { from: b[j - 1], to: b[j] }
+  clearance.near_miss(later, earlier, if share_box { a[0] } else { none })
+}
+
+spec fn routes_nearly_miss(later: [Point], earlier: [Point], share_box: Bool) -> Bool {
+  not routes_meet(later, earlier, share_box) and any i in 1..later.size {
+    any j in 1..earlier.size { near_miss_at(later, i, earlier, j, share_box) is not none }
+  }
+}
+
+spec fn cables_nearly_miss(later: Anchor, earlier: Anchor) -> Bool {
+  later.link is some(first)
+    and earlier.link is some(second)
+    and routes_nearly_miss(
+      first.cable.route.value,
+      second.cable.route.value,
+      first.plug.box == second.plug.box,
+    )
+}
+
+// How a route lies in relation to an earlier one.
+type Encounter = apart | crosses(List<Point>) | nearly_misses(Point)
+
+fn encounter(top: Track, bottom: Track, share_box: Bool) -> Encounter {
+  claim (result is :crosses(_)) == routes_meet(top.route.value, bottom.route.value, share_box)
+  claim if result is :crosses(places) { not places.is_empty() }
+  claim (result is :nearly_misses(_))
+    == routes_nearly_miss(top.route.value, bottom.route.value, share_box)
+
+  pairs = top.close_steps(bottom, min_clearance)
+  places = contacts(top, bottom, pairs, share_box)
+  if not places.is_empty() { return :crosses(places) }
+  for (i, j) in pairs {
+    if near_miss_at(top.route.value, i, bottom.route.value, j, share_box) is some(place) {
+      return :nearly_misses(place)
+    }
+  }
+
+  :apart
+}
+
+// Returns the places where these pairs of steps meet.
+fn contacts(top: Track, bottom: Track, pairs: [(Size, Size)], share_box: Bool) -> List<Point> {
+  proved require every (i, j) in pairs { 1 <= i < top.route.size and 1 <= j < bottom.route.size }
+
+  claim result.is_empty() == every pair in pairs {
+    not share_a_point(top.route.value, pair.0, bottom.route.value, pair.1, share_box)
+  }
 
   var found = List<Point>()
-  pairs = top.close_steps(bottom)
   for done, (i, j) in pairs {
     invariant found.is_empty() == every pair in pairs[..done] {
       not share_a_point(top.route.value, pair.0, bottom.route.value, pair.1, share_box)
@@ -101,11 +168,13 @@ fn footprint(anchor: Anchor) -> Footprint? {
   Footprint { box: link.plug.box, track: Track.of(link.cable.route) }
 }
 
-// Every crossing in the plan is here, and nothing else is.
+// Every crossing and near miss in the plan is here, and nothing else is.
 pub spec fn Pile.describes(self, plan: Plan) -> Bool {
-  @beneath.size == plan.anchors.size and every upper in 0..plan.anchors.size {
+  @beneath.size == @beside.size == plan.anchors.size and every upper in 0..plan.anchors.size {
     every lower in 0..upper {
       @lies_on(upper, lower) == cables_meet(plan.anchors[upper], plan.anchors[lower])
+        and @passes_near(upper, lower)
+          == cables_nearly_miss(plan.anchors[upper], plan.anchors[lower])
     }
   }
 }
@@ -114,7 +183,8 @@ pub fn Pile.of(plan: Plan) -> Pile {
   claim result.describes(plan)
 
   footprints = plan.anchors.map(footprint)
-  Pile { beneath: List.filled_by(footprints.size, upper => crossings_beneath(footprints, upper)) }
+  found = List.filled_by(footprints.size, upper => encounters_of(footprints, upper))
+  Pile { beneath: found.map(both => both.0), beside: found.map(both => both.1) }
 }
 
 spec fn footprints_meet(a: Footprint?, b: Footprint?) -> Bool {
@@ -123,30 +193,56 @@ spec fn footprints_meet(a: Footprint?, b: Footprint?) -> Bool {
     and routes_meet(first.track.route.value, second.track.route.value, first.box == second.box)
 }
 
-fn crossings_beneath(footprints: [Footprint?], upper: Size) -> List<Crossing> {
+spec fn footprints_nearly_miss(later: Footprint?, earlier: Footprint?) -> Bool {
+  later is some(first)
+    and earlier is some(second)
+    and routes_nearly_miss(
+      first.track.route.value,
+      second.track.route.value,
+      first.box == second.box,
+    )
+}
+
+// Compares one cable with each that's laid before it.
+fn encounters_of(footprints: [Footprint?], upper: Size) -> (List<Crossing>, List<NearMiss>) {
   require upper < footprints.size
 
-  claim every crossing in result { crossing.lower < upper }
+  claim every crossing in result.0 { crossing.lower < upper }
   claim every lower in 0..upper {
-    result.any(crossing => crossing.lower == lower)
+    result.0.any(crossing => crossing.lower == lower)
       == footprints_meet(footprints[upper], footprints[lower])
   }
 
-  var found = List<Crossing>()
+  claim every miss in result.1 { miss.earlier < upper }
+  claim every lower in 0..upper {
+    result.1.any(miss => miss.earlier == lower)
+      == footprints_nearly_miss(footprints[upper], footprints[lower])
+  }
+
+  var crossings = List<Crossing>(), misses = List<NearMiss>()
   for lower in 0..upper {
-    invariant every crossing in found { crossing.lower < lower }
+    invariant every crossing in crossings { crossing.lower < lower }
     invariant every done in 0..lower {
-      found.any(crossing => crossing.lower == done)
+      crossings.any(crossing => crossing.lower == done)
         == footprints_meet(footprints[upper], footprints[done])
     }
 
+    invariant every miss in misses { miss.earlier < lower }
+    invariant every done in 0..lower {
+      misses.any(miss => miss.earlier == done)
+        == footprints_nearly_miss(footprints[upper], footprints[done])
+    }
+
     if footprints[upper] is some(top) and footprints[lower] is some(bottom) {
-      places = contacts(top.track, bottom.track, top.box == bottom.box)
-      found.append(places.map(at => Crossing { lower, at }))
+      match encounter(top.track, bottom.track, top.box == bottom.box) {
+        :apart => {}
+        :crosses(places) => crossings.append(places.map(at => Crossing { lower, at }))
+        :nearly_misses(at) => misses.push(NearMiss { earlier: lower, at })
+      }
     }
   }
 
-  found
+  (crossings, misses)
 }
 
 // Whether one cable pins another down, directly or through others.

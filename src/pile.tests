@@ -1,3 +1,4 @@
+import random
 import ./cable
 import ./loops
 import ./samples { add_anchor, add_cabled, at, with_boxes }
@@ -105,4 +106,84 @@ test "recovery lists agree with a plain search" (layings: List<Laying>) {
     expect list == pinned_by_search(pile, turn).keys().sorted().reversed()
     expect list.all(upper => built.anchors[upper].year >= anchor.year)
   }
+}
+
+// Returns the distance from a point to a route, in centimetres.
+fn distance_to(route: [Point], east: F64, north: F64) -> F64 {
+  var least = F64.infinity()
+  for Segment { from, to } in cable.segments(route) {
+    (run, rise) = (F64(to.east - from.east), F64(to.north - from.north))
+    (x, y) = (east - F64(from.east), north - F64(from.north))
+    part = ((x * run + y * rise) / max(run * run + rise * rise, 1.0)).clamp(0.0, 1.0)
+    least = min(least, (x - run * part).hypot(y - rise * part))
+  }
+
+  least
+}
+
+// Walks along the later cable a centimetre at a time, and returns how close it comes to the other.
+// If they share a box, it leaves out the points that are within `excused` of that.
+fn least_gap(later: plan.Link, earlier: plan.Link, excused: F64) -> F64 {
+  var least = F64.infinity()
+  for Segment { from, to } in cable.segments(later.cable.route.value) {
+    steps = max(geometry.distance(from, to), 1)
+    for step in 0..=steps {
+      part = F64(step) / F64(steps)
+      east = F64(from.east) + F64(to.east - from.east) * part
+      north = F64(from.north) + F64(to.north - from.north) * part
+      box = later.cable.start()
+      from_box = (east - F64(box.east)).hypot(north - F64(box.north))
+      if later.plug.box == earlier.plug.box and from_box <= excused { continue }
+      least = min(least, distance_to(earlier.cable.route.value, east, north))
+    }
+  }
+
+  least
+}
+
+// Four cables from two boxes, in a strip that's 30 m by 6 m. Some have loops.
+fn crowded_plan(seed: u32) -> Plan {
+  var rng = random.new(seed)
+  points = List.filled_by(10, _ => Point { east: rng.below(3000), north: rng.below(600) })
+  var built = with_boxes(points[..2])
+  for i, ends in points[2..].chunks(2) {
+    (box, turn) = (rng.below(2), add_anchor(edit built, ends[1]))
+    var course = samples.through(ends[..rng.below(2)])
+    course.loops[0].count = rng.below(2)
+    legs = cable.segments(course.corners(points[box], ends[1]))
+    length = legs.sum(leg => geometry.distance(leg.from, leg.to)) + 1 + rng.below(100)
+    built.connect(turn, samples.plug(box + 1, i + 1), length, course)
+  }
+
+  built
+}
+
+test "the near misses are those that a walk along each route finds, to a centimetre" (seed: u32) {
+  built = crowded_plan(seed)
+  pile = Pile.of(built)
+  links = built.anchors.filter_map(anchor => anchor.link)
+  for turn, later in links {
+    for other, earlier in links[..turn] {
+      misses = pile.beside[turn].filter(miss => miss.earlier == other)
+      if pile.lies_on(turn, other) {
+        expect misses.is_empty()
+      } else if misses is [NearMiss { at: place, .. }] {
+        expect least_gap(later, earlier, 999.0) < 101.0
+        for link in [later, earlier] {
+          expect distance_to(link.cable.route.value, F64(place.east), F64(place.north)) < 101.0
+        }
+      } else {
+        expect misses.is_empty() and least_gap(later, earlier, 1001.0) > 99.0
+      }
+    }
+  }
+}
+
+test "a loop can make a near miss" {
+  var built = with_boxes([at(0, 0), at(0, 20)])
+  add_cabled(edit built, 2, [at(100, 20)])
+  add_cabled(edit built, 1, [at(100, 0)])
+  expect not Pile.of(built).passes_near(1, 0)
+  built.connect(1, samples.plug(1, 1), 10_880, cable.Course { loops: [loops.Loops { count: 1 }] })
+  expect Pile.of(built).passes_near(1, 0) and crossings(built).is_empty()
 }

@@ -93,7 +93,7 @@ fn self_crossing(route: [Point]) -> Point? {
   var points = copy route
   points.dedup()
   track = Track.of(Frozen.of(points))
-  for (i, j) in track.close_steps(track) {
+  for (i, j) in track.close_steps(track, 0) {
     if j >= i { continue }
     step = track.step(i)
     back = Segment { from: step.from, to: track.step(i - 1).from }

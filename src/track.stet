@@ -1,4 +1,4 @@
-// A route with rectangles around its parts, for finding the steps that may meet without trying
+// A route with rectangles around its parts, for finding the steps that are close without trying
 // every pair. A route with loops has thousands. Step i ends at the route's point i.
 import ./geometry { Bounds, Point, Segment }
 
@@ -41,27 +41,27 @@ pub fn Track.step(self, i: Size) -> Segment {
   Segment { from: @route.value[i - 1], to: @route.value[i] }
 }
 
-spec fn Track.is_near(self, i: Int, area: Bounds) -> Bool {
-  1 <= i < @route.size and @step(i).bounds().overlaps(area)
+spec fn Track.is_near(self, i: Int, area: Bounds, gap: Size) -> Bool {
+  1 <= i < @route.size and @step(i).bounds().is_within(area, gap)
 }
 
-// Returns the steps whose rectangles overlap this one, in order.
-fn Track.steps_near(self, area: Bounds) -> List<Size> {
+// Returns the steps whose rectangles are within `gap` of this one, in order.
+fn Track.steps_near(self, area: Bounds, gap: Size) -> List<Size> {
   claim every i in result { 1 <= i < @route.size }
   claim every i in 1..@route.size {
-    if @is_near(i, area) { result.has(i) }
+    if @is_near(i, area, gap) { result.has(i) }
   }
 
   var found = List<Size>()
   for stretch, bounds in @stretches {
     invariant every done in 1..stretch * steps_per_stretch + 1 {
-      if @is_near(done, area) { found.has(done) }
+      if @is_near(done, area, gap) { found.has(done) }
     }
 
-    if not bounds.overlaps(area) { continue }
+    if not bounds.is_within(area, gap) { continue }
     (first, end) = steps_of(stretch, @route.size)
     for i in first..end {
-      if @step(i).bounds().overlaps(area) { found.push(i) }
+      if @step(i).bounds().is_within(area, gap) { found.push(i) }
     }
   }
 
@@ -69,34 +69,40 @@ fn Track.steps_near(self, area: Bounds) -> List<Size> {
 }
 
 // Whether `pairs` has all that are close, for this track's steps before `end`.
-pub spec fn Track.has_close_steps_in(self, other: Track, pairs: [(Size, Size)], end: Int) -> Bool {
+pub spec fn Track.has_close_steps_in(
+  self,
+  other: Track,
+  gap: Size,
+  pairs: [(Size, Size)],
+  end: Int,
+) -> Bool {
   every i in 1..min(end, @route.size) {
     every j in 1..other.route.size {
-      if @step(i).bounds().overlaps(other.step(j).bounds()) { pairs.has((i, j)) }
+      if @step(i).bounds().is_within(other.step(j).bounds(), gap) { pairs.has((i, j)) }
     }
   }
 }
 
-// Returns each pair of a step of this track and one of the other whose rectangles overlap, in
-// order.
-pub fn Track.close_steps(self, other: Track) -> List<(Size, Size)> {
+// Returns each pair of a step of this track and one of the other whose rectangles are within
+// `gap` of each other, in order.
+pub fn Track.close_steps(self, other: Track, gap: Size) -> List<(Size, Size)> {
   claim every (i, j) in result { 1 <= i < @route.size and 1 <= j < other.route.size }
-  claim @has_close_steps_in(other, result, @route.size)
+  claim @has_close_steps_in(other, gap, result, @route.size)
 
   var found = List<(Size, Size)>()
-  if not @bounds.overlaps(other.bounds) { return found }
+  if not @bounds.is_within(other.bounds, gap) { return found }
   for stretch, bounds in @stretches {
-    if not bounds.overlaps(other.bounds) { continue }
-    near = other.steps_near(bounds)
+    if not bounds.is_within(other.bounds, gap) { continue }
+    near = other.steps_near(bounds, gap)
     (first, end) = steps_of(stretch, @route.size)
     for i in first..end {
       for at, j in near {
-        invariant @has_close_steps_in(other, found, i)
+        invariant @has_close_steps_in(other, gap, found, i)
         invariant every done in near[..at] {
-          if @step(i).bounds().overlaps(other.step(done).bounds()) { found.has((i, done)) }
+          if @step(i).bounds().is_within(other.step(done).bounds(), gap) { found.has((i, done)) }
         }
 
-        if @step(i).bounds().overlaps(other.step(j).bounds()) { found.push((i, j)) }
+        if @step(i).bounds().is_within(other.step(j).bounds(), gap) { found.push((i, j)) }
       }
     }
   }

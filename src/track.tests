@@ -14,12 +14,13 @@ fn wander(edit rng: random.Rng, steps: Size) -> Track {
 test "the close steps are those that trying every pair finds" (seed: u32, sizes: (u8, u8)) {
   var rng = random.new(seed)
   (a, b) = (wander(edit rng, sizes.0), wander(edit rng, sizes.1))
+  gap = each(0, 4)
   var plain = List<(Size, Size)>()
   for i in 1..a.route.size {
     for j in 1..b.route.size {
-      if a.step(i).bounds().overlaps(b.step(j).bounds()) { plain.push((i, j)) }
+      if a.step(i).bounds().is_within(b.step(j).bounds(), gap) { plain.push((i, j)) }
     }
   }
 
-  expect a.close_steps(b) == plain
+  expect a.close_steps(b, gap) == plain
 }
