@@ -1,7 +1,9 @@
 import ./cable { Course, segments }
 import ./geometry { Segment }
 import ./loops { Loops }
-import ./samples { Sketch, add_anchor, add_cabled, at, chain, looped, plug, with_boxes }
+import ./samples {
+  Sketch, add_anchor, add_cabled, at, chain, looped, plug, side_by_side, with_boxes,
+}
 
 test "waypoints are in laying order, with any problems" {
   expect waypoints(Survey.of(chain())).lines() == [
@@ -77,6 +79,13 @@ test "all of a cable's problems are on its first row" {
   add_cabled(edit built, 1, [at(100, 0)])
   expect csv.rows(waypoints(Survey.of(built)), ',')[1][10]
     == "runs through J2's landing area; has 9900 m to lay in loops"
+}
+
+test "a near miss is among the later cable's problems, and isn't a crossing" {
+  survey = Survey.of(side_by_side())
+  expect waypoints(survey).lines().filter(row => row.contains("passes"))
+    == ["2028,1,A2,J1,2,1,box,0,0,0,passes within 1 m of A1"]
+  expect crossings(survey).lines().size == 1
 }
 
 // Returns where two steps pass through each other, away from their ends.

@@ -32,9 +32,7 @@ pub fn names(built: Plan) -> Text { built.anchors.map(anchor => "{anchor.id}").j
 
 // Adds an anchor at the last point, on a cable of 10 km from a box through the others.
 pub fn add_cabled(edit built: Plan, box: Number, points: [Point], year: Year = 2027) {
-  turn = add_anchor(edit built, points[points.size - 1], year)
-  free = built.free_plug(BoxId { number: box }) else panic("that box is full")
-  built.connect(turn, free, 10_000 * metre, through(points[..points.size - 1]))
+  add_measured(edit built, box, points, 10_000, year)
 }
 
 // A3 lies on A1, and A1 lies on A2. A4 has no cable.
@@ -70,6 +68,29 @@ pub fn looped() -> Plan {
     built.connect(turn, socket, (160 + number) * metre, course)
   }
 
+  built
+}
+
+// Adds an anchor at the last point, on a cable of this length from a box through the others.
+pub fn add_measured(edit built: Plan, box: Number, points: [Point], length: Int, year: Year) {
+  turn = add_anchor(edit built, points[points.size - 1], year)
+  free = built.free_plug(BoxId { number: box }) else panic("that box is full")
+  built.connect(turn, free, length * metre, through(points[..points.size - 1]))
+}
+
+// A1 and A2 leave J1, and run within a centimetre of each other for 100 m.
+pub fn side_by_side() -> Plan {
+  var built = with_boxes([at(0, 0)])
+  add_measured(edit built, 1, [at(100, 0), at(100, 30)], 130, 2027)
+  add_measured(edit built, 1, [Point { east: 100 * metre, north: -1 }, at(100, -30)], 130, 2028)
+  built
+}
+
+// A2 dips toward the middle of A1, and has its bend this many centimetres north of it.
+pub fn dipping(north: Int) -> Plan {
+  var built = with_boxes([at(0, 0), at(20, 40)])
+  add_measured(edit built, 1, [at(100, 0)], 100, 2027)
+  add_measured(edit built, 2, [Point { east: 50 * metre, north }, at(80, 40)], 101, 2028)
   built
 }
 

@@ -1,10 +1,11 @@
 // A plan with all that follows from it: its crossings, and what the engineer still has to put
 // right.
 import ./cable { segments }
+import ./clearance { min_clearance }
 import ./geometry { Bounds, Point, Segment, distance, metre }
 import ./metres
-import ./pile { Pile }
-import ./plan { Anchor, Link, Plan }
+import ./pile { NearMiss, Pile }
+import ./plan { Anchor, AnchorId, Link, Plan }
 import ./sites { Site, SiteId }
 import ./track { Track }
 
@@ -16,6 +17,7 @@ pub type Fault =
   | spare_length(Size)
   | enters_landing_area(SiteId)
   | crosses_itself
+  | nearly_misses(AnchorId)
   | landing_areas_overlap(SiteId)
 
 pub Fault is Shown {
@@ -25,6 +27,7 @@ pub Fault is Shown {
       :spare_length(spare) => "has {metres.text(spare)} m to lay in loops"
       :enters_landing_area(other) => "runs through {other}'s landing area"
       :crosses_itself => "crosses itself"
+      :nearly_misses(other) => "passes within {metres.text(min_clearance)} m of {other}"
       :landing_areas_overlap(other) => "overlaps {other}'s landing area"
     }
   }
@@ -38,15 +41,24 @@ pub type Survey {
   pub readonly pile: Pile,
   pub readonly problems: List<Problem>,
 }
-  // The crossings are always those of this plan.
+  // The crossings and near misses are always those of this plan.
   claim @pile.describes(@plan)
 
 pub fn Survey.of(take plan: Plan) -> Survey {
   claim identical(result.plan, plan)
 
   areas = sites.all(plan)
-  problems = plan.anchors.flat_map(anchor => cable_problems(anchor, areas)) + overlaps(areas)
   pile = Pile.of(plan)
+  var problems = List<Problem>()
+  for turn, anchor in plan.anchors {
+    problems.append(cable_problems(anchor, areas))
+    for NearMiss { earlier, at } in pile.beside[turn] {
+      fault = Fault.nearly_misses(plan.anchors[earlier].id)
+      problems.push(Problem { site: :anchor(anchor.id), fault, at })
+    }
+  }
+
+  problems.append(overlaps(areas))
   Survey { plan, pile, problems }
 }
 

@@ -1,6 +1,9 @@
 import ./cable { Course }
 import ./loops { Loops }
-import ./samples { Sketch, add_anchor, add_cabled, at, plug, through, with_boxes }
+import ./samples {
+  Sketch, add_anchor, add_cabled, add_measured, at, dipping, plug, side_by_side, through,
+  with_boxes,
+}
 
 fn problems(built: Plan) -> List<Text> {
   Survey.of(built).problems.map(problem => "{problem.site} {problem.fault}")
@@ -68,6 +71,33 @@ test "a metre may lie slack, and no more" {
   expect problems(built) == ["A1 has 1.01 m to lay in loops"]
 }
 
+test "a near miss is one problem, of the later cable" {
+  var built = side_by_side()
+  expect problems(built) == ["A2 passes within 1 m of A1"]
+  built.set_year(0, 2029)
+  expect problems(built) == ["A1 passes within 1 m of A2"]
+}
+
+test "a cable that's a metre away, or that crosses, doesn't nearly miss" {
+  expect faults(dipping(each(102, 0))).is_empty()
+  expect faults(dipping(98)) == [:nearly_misses(AnchorId { number: 1 })]
+}
+
+test "cables from one box have 10 m in which to part" {
+  (north, is_near) = each((60, false), (30, true))
+  var built = with_boxes([at(0, 0)])
+  add_measured(edit built, 1, [at(400, 0)], 400, 2027)
+  add_measured(edit built, 1, [at(400, north)], 405, 2027)
+  expect problems(built).has("A2 passes within 1 m of A1") == is_near
+}
+
+test "cables from different boxes have no such allowance" {
+  var built = with_boxes([at(0, 0), Point { east: 0, north: 50 }])
+  add_cabled(edit built, 1, [at(0, -100)])
+  add_cabled(edit built, 2, [at(0, 100)])
+  expect problems(built).has("A2 passes within 1 m of A1")
+}
+
 // Finds the step's nearest point to the centre. It's all multiplied by the square of the step's
 // length, to stay in whole numbers.
 fn comes_within(step: Segment, centre: Point, radius: Int) -> Bool {
@@ -98,7 +128,8 @@ fn returns_to_itself(route: [Point]) -> Bool {
   false
 }
 
-// Tries every pair, with no shortcuts. Spare length is left out.
+// Tries every pair, with no shortcuts. Spare length is left out. Near misses are taken from the
+// pile, whose tests have a plain search for them.
 fn plain_problems(built: Plan) -> List<Text> {
   areas = built.boxes.map((id, box) => ("{id}", box.at, box.radius))
     + built.anchors.map(anchor => ("{anchor.id}", anchor.at, anchor.radius))
@@ -112,7 +143,8 @@ fn plain_problems(built: Plan) -> List<Text> {
     }
   }
 
-  for anchor in built.anchors {
+  pile = Pile.of(built)
+  for turn, anchor in built.anchors {
     link = anchor.link else {
       found.push("{anchor.id} has no cable")
       continue
@@ -120,6 +152,12 @@ fn plain_problems(built: Plan) -> List<Text> {
 
     route = link.cable.route.value
     if returns_to_itself(route) { found.push("{anchor.id} crosses itself") }
+    for earlier, other in built.anchors {
+      if pile.passes_near(turn, earlier) {
+        found.push("{anchor.id} passes within 1 m of {other.id}")
+      }
+    }
+
     for (name, centre, radius) in areas {
       if name == "{anchor.id}" or name == "{link.plug.box}" { continue }
       if segments(route).any(step => comes_within(step, centre, radius)) {

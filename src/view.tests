@@ -237,6 +237,15 @@ test "the list of problems leads to each one" {
   expect desk.press("d{back_tab}dp\r").contains("There are none.")
 }
 
+test "a near miss is counted and listed, and the list leads to it" {
+  expect Desk.new(samples.side_by_side()).screen().contains("2 anchors, 0 crossings, 1 problem ")
+
+  var desk = Desk.new(samples.dipping(98))
+  expect desk.press("p{down}").contains("A2 passes within 1 m of A1")
+  expect desk.press("\r").contains("! passes within 1 m of A1")
+  expect geometry.distance(desk.app.viewport.cursor, at(50, 0)) <= 200
+}
+
 test "a recovery list that's too long for the side panel can be read to its end" {
   var built = with_boxes([at(0, 0)])
   add_cabled(edit built, 1, [at(1000, 0)])
