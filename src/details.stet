@@ -58,8 +58,7 @@ fn advice(plan: Plan) -> Str {
 fn show_box(plan: Plan, id: BoxId) {
   sockets = (plan.boxes.get(id) else panic("it was just found")).sockets
   used = plan.used_sockets(id).keys().sorted()
-  ui.label("")
-  ui.text("{used.size} of {sockets} sockets in use", heading_style)
+  heading("{used.size} of {sockets} sockets in use")
   for socket in used {
     anchor = plan.anchors[plan.holder_of(Plug { box: id, socket }) else panic("it's in use")]
     ui.text("{"{socket}".pad_start(3)}  {anchor.id} ({anchor.year})", voyage_style(anchor.year))
@@ -80,18 +79,7 @@ fn show_anchor(survey: Survey, turn: Size) {
   for fault in survey.faults_of(:anchor(anchor.id)) { ui.text("! {fault}", problem_style) }
   if anchor.link is none { return }
 
-  ui.label("")
-  list = survey.pile.recovery_list(turn)
-  ui.text(
-    if list.is_empty() { "Can be lifted straight out" } else { "To recover it, first lift" },
-    heading_style,
-  )
-  for i, upper in list {
-    other = survey.plan.anchors[upper]
-    how = if survey.pile.lies_on(upper, turn) { "directly" } else { "indirectly" }
-    ui.text("{"{i + 1}".pad_start(2)}. {other.id} ({other.year}) {how}", pinning_style)
-  }
-
+  show_recovery(survey, turn)
   var beneath =
     survey.pile.beneath[turn].map(crossing => "{survey.plan.anchors[crossing.lower].id}")
   beneath.dedup()
@@ -99,4 +87,27 @@ fn show_anchor(survey: Survey, turn: Size) {
     ui.label("")
     ui.text("Lies on {beneath.join(", ")}")
   }
+}
+
+fn show_recovery(survey: Survey, turn: Size) {
+  if survey.pile.lifts_straight_out(turn) { return heading("Can be lifted straight out") }
+
+  list = survey.pile.recovery_list(turn)
+  if not list.is_empty() { heading("To recover it, first lift") }
+  for i, upper in list {
+    other = survey.plan.anchors[upper]
+    how = if survey.pile.lies_on(upper, turn) { "directly" } else { "indirectly" }
+    ui.text("{"{i + 1}".pad_start(2)}. {other.id} ({other.year}) {how}", pinning_style)
+  }
+
+  to_check = survey.check_names(turn)
+  if not to_check.is_empty() {
+    heading("Near misses to check first")
+    ui.text(to_check.join(", "))
+  }
+}
+
+fn heading(text: Str) {
+  ui.label("")
+  ui.text(text, heading_style)
 }

@@ -67,13 +67,14 @@ pub fn crossings(survey: Survey) -> Text {
   out.take_text()
 }
 
-// `lift_first` is the cable's recovery list, uppermost first.
+// `lift_first` is the cable's recovery list, and `check_first` is its check list.
 pub fn recovery(survey: Survey) -> Text {
-  var out = table_with(["cable", "voyage", "lifts", "lift_first"])
+  var out = table_with(["cable", "voyage", "lifts", "lift_first", "check_first"])
   for turn, anchor in survey.plan.anchors {
     if anchor.link is none { continue }
     names = survey.recovery_names(turn)
-    out.write_row(["{anchor.id}", "{anchor.year}", "{names.size}", names.join(" ")])
+    to_check = survey.check_names(turn).join(" ")
+    out.write_row(["{anchor.id}", "{anchor.year}", "{names.size}", names.join(" "), to_check])
   }
 
   out.take_text()

@@ -1,6 +1,7 @@
 import ./cable { Course, segments }
 import ./geometry { Segment }
 import ./loops { Loops }
+import ./plan { Plan }
 import ./samples {
   Sketch, add_anchor, add_cabled, at, chain, looped, plug, side_by_side, with_boxes,
 }
@@ -29,8 +30,27 @@ test "crossings say which cable is on top" {
 }
 
 test "each cable has a recovery list" {
-  expect recovery(Survey.of(chain())).lines()
-    == ["cable,voyage,lifts,lift_first", "A2,2027,2,A3 A1", "A1,2028,1,A3", "A3,2028,0,"]
+  expect recovery(Survey.of(chain())).lines() == [
+    "cable,voyage,lifts,lift_first,check_first", "A2,2027,2,A3 A1,", "A1,2028,1,A3,", "A3,2028,0,,",
+  ]
+}
+
+fn recovery_rows(built: Plan) -> Text { recovery(Survey.of(built)).lines()[1..].join(" ") }
+
+test "a cable that nearly misses an earlier one is in that one's check list" {
+  var built = side_by_side()
+  expect recovery_rows(built) == "A1,2027,0,,A2 A2,2028,0,,"
+  built.set_year(0, 2029)
+  expect recovery_rows(built) == "A2,2028,0,,A1 A1,2029,0,,"
+}
+
+test "a cable that touches is lifted, and isn't just checked" {
+  expect recovery_rows(samples.dipping(0)) == "A1,2027,1,A2, A2,2028,0,,"
+}
+
+test "a check list covers the cables that have to be lifted first" {
+  expect recovery_rows(samples.dipping_over_another())
+    == "A3,2026,1,A1,A2 A1,2027,0,,A2 A2,2028,0,,"
 }
 
 type Spare = Int where 0 <= it <= 8000

@@ -103,7 +103,7 @@ test "each export is of the plan as it stands, and replaces the last" {
     program = start_with("4 anchors,")
     press(program, "w\t\t\t\t\t>w")
     expect read_file("site/recovery.csv")
-      == "cable,voyage,lifts,lift_first\nA2,2027,1,A1\nA3,2028,1,A1\nA1,2028,0,\n"
+      == "cable,voyage,lifts,lift_first,check_first\nA2,2027,1,A1,\nA3,2028,1,A1,\nA1,2028,0,,\n"
 
     survey = Survey.of(plan_on_disk())
     expect read_file("site/waypoints.csv") == exports.waypoints(survey)

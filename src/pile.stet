@@ -18,6 +18,7 @@ pub type Pile {
   pub readonly beneath: List<List<Crossing>>,
   pub readonly beside: List<List<NearMiss>>,
 }
+  claim @beside.size == @beneath.size
   // **The cable laid later is on top.**
   claim every upper in 0..@beneath.size {
     every crossing in @beneath[upper] { crossing.lower < upper }
@@ -170,7 +171,7 @@ fn footprint(anchor: Anchor) -> Footprint? {
 
 // Every crossing and near miss in the plan is here, and nothing else is.
 pub spec fn Pile.describes(self, plan: Plan) -> Bool {
-  @beneath.size == @beside.size == plan.anchors.size and every upper in 0..plan.anchors.size {
+  @beneath.size == plan.anchors.size and every upper in 0..plan.anchors.size {
     every lower in 0..upper {
       @lies_on(upper, lower) == cables_meet(plan.anchors[upper], plan.anchors[lower])
         and @passes_near(upper, lower)
@@ -295,6 +296,46 @@ pub fn Pile.recovery_list(self, turn: Size) -> List<Size> {
   list
 }
 
+// Returns the cables that may turn out to be in the way of recovering this one.
+pub fn Pile.check_list(self, turn: Size) -> List<Size> {
+  require turn < @beneath.size
+
+  // **It has every cable that nearly misses one that's to be lifted,** unless that's to be lifted
+  // too, and no other, latest first.
+  claim every other in result { turn < other < @beside.size }
+  claim every other in 0..@beside.size {
+    result.has(other)
+      == (not @pins(other, turn) and any lifted in 0..other {
+        @passes_near(other, lifted) and (lifted == turn or @pins(lifted, turn))
+      })
+  }
+
+  claim every i in 0..result.size {
+    every j in 0..i { result[j] > result[i] }
+  }
+
+  lifted = Set.of(@recovery_list(turn) + [turn])
+  var list = List<Size>()
+  for other in reverse turn + 1..@beside.size {
+    if not lifted.has(other) and @beside[other].any(miss => lifted.has(miss.earlier)) {
+      list.push(other)
+    }
+  }
+
+  list
+}
+
+// Whether there's nothing to lift or to check before recovering this cable.
+pub fn Pile.lifts_straight_out(self, turn: Size) -> Bool {
+  require turn < @beneath.size
+
+  claim result == every later in turn + 1..@beneath.size {
+    not @lies_on(later, turn) and not @passes_near(later, turn)
+  }
+
+  @recovery_list(turn).is_empty() and @check_list(turn).is_empty()
+}
+
 // The harm that all of this prevents, in terms of the routes alone. Whoever follows a recovery
 // list, and then lifts its cable, never pulls on a cable while a later one that meets it is still
 // down.
@@ -307,4 +348,24 @@ pub proof fn nothing_is_dragged(plan: Plan, pile: Pile, turn: Size, pulled: Size
   claim every i in 0..list.size {
     if list[i] == pulled { list[..i].has(later) }
   }
+}
+
+// Nor do they pull on one that a later cable nearly misses, unless they've lifted that cable or
+// been told to check it.
+pub proof fn nothing_is_overlooked(plan: Plan, pile: Pile, turn: Size, pulled: Size, later: Size) {
+  require pile.describes(plan), turn < plan.anchors.size, pulled < later < plan.anchors.size
+  require cables_nearly_miss(plan.anchors[later], plan.anchors[pulled])
+
+  spec list = pile.recovery_list(turn)
+  claim if pulled == turn or list.has(pulled) {
+    list.has(later) or pile.check_list(turn).has(later)
+  }
+}
+
+// **A cable lifts straight out only if no later one crosses it or nearly misses it.**
+pub proof fn nothing_is_in_the_way(plan: Plan, pile: Pile, turn: Size, later: Size) {
+  require pile.describes(plan), turn < later < plan.anchors.size, pile.lifts_straight_out(turn)
+
+  claim not cables_meet(plan.anchors[later], plan.anchors[turn])
+  claim not cables_nearly_miss(plan.anchors[later], plan.anchors[turn])
 }

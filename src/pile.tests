@@ -187,3 +187,18 @@ test "a loop can make a near miss" {
   built.connect(1, samples.plug(1, 1), 10_880, cable.Course { loops: [loops.Loops { count: 1 }] })
   expect Pile.of(built).passes_near(1, 0) and crossings(built).is_empty()
 }
+
+test "check lists agree with a plain search" (seed: u32) {
+  pile = Pile.of(crowded_plan(seed))
+  for turn in 0..pile.beneath.size {
+    pinning = pinned_by_search(pile, turn)
+    var found = Set<Size>()
+    for missed in pinning.keys() + [turn] {
+      for later in missed + 1..pile.beneath.size {
+        if pile.passes_near(later, missed) and not pinning.has(later) { found.add(later) }
+      }
+    }
+
+    expect pile.check_list(turn) == found.keys().sorted().reversed()
+  }
+}

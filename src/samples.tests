@@ -94,6 +94,14 @@ pub fn dipping(north: Int) -> Plan {
   built
 }
 
+// A2 nearly misses A1, which lies on A3.
+pub fn dipping_over_another() -> Plan {
+  var built = dipping(98)
+  built.add_box(BoxId { number: 3 }, box_at(at(15, -40)))
+  add_measured(edit built, 3, [at(15, 15)], 55, 2026)
+  built
+}
+
 // A generated plan. Its seabed is so small that cables often cross, touch or run together.
 pub type Cramped = Int where 0 <= it <= 7
 pub type Few = Int where 1 <= it <= 3

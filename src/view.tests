@@ -246,6 +246,29 @@ test "a near miss is counted and listed, and the list leads to it" {
   expect geometry.distance(desk.app.viewport.cursor, at(50, 0)) <= 200
 }
 
+test "a cable that a later one nearly misses isn't said to lift straight out" {
+  var desk = Desk.new(samples.side_by_side())
+  expect desk.press("\t\t").contains("Anchor A1")
+  expect desk.recovery_advice() == "Near misses to check first A2"
+  expect desk.press("\t").contains("Anchor A2")
+  expect desk.recovery_advice() == "Can be lifted straight out"
+}
+
+test "the check list comes after the recovery list" {
+  var desk = Desk.new(samples.dipping_over_another())
+  expect desk.press("\t\t\t\t").contains("Anchor A3")
+  expect desk.recovery_advice()
+    == "To recover it, first lift 1. A1 (2027) directly Near misses to check first A2"
+}
+
+// Returns the words in the side panel after its first blank row.
+fn Desk.recovery_advice(edit self) -> Text {
+  screen = @screen()
+  rows = screen.lines().filter_map(line => line.cut_text("││").1).map(row => row.trim_suffix("│"))
+  gap = rows.find_where(row => row.is_blank()) else panic("the panel is full")
+  rows[gap..].join(" ").words().list().join(" ")
+}
+
 test "a recovery list that's too long for the side panel can be read to its end" {
   var built = with_boxes([at(0, 0)])
   add_cabled(edit built, 1, [at(1000, 0)])

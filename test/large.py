@@ -14,6 +14,7 @@ import math
 import os
 import pty
 import random
+import re
 import resource
 import struct
 import subprocess
@@ -131,6 +132,23 @@ def check_exports(plan):
             assert on_top[cable] <= lifted, f"{cable} is still pinned when recovering {name}"
             lifted.add(cable)
         assert set(lift_first) == set().union(*(on_top[cable] for cable in lifted))
+
+    check_near_misses(turns, on_top, lists)
+
+
+def check_near_misses(turns, on_top, lists):
+    """The check lists follow from the near misses that waypoints.csv gives as problems."""
+    passing = {name: set() for name in turns}
+    for row in read_table("waypoints"):
+        for missed in re.findall(r"passes within 1 m of (\w+)", row["problems"]):
+            assert turns[row["cable"]] > turns[missed] and row["cable"] not in on_top[missed], row
+            passing[missed].add(row["cable"])
+
+    assert any(passing.values())
+    for row in read_table("recovery"):
+        lifted = lists[row["cable"]] + [row["cable"]]
+        near = set().union(*(passing[cable] for cable in lifted)) - set(lifted)
+        assert row["check_first"].split() == sorted(near, key=turns.get, reverse=True), row
 
 
 def time_to_edit(routes, loops):
