@@ -356,3 +356,37 @@ test "what a run of failed saves has left isn't taken for another program's file
     expect program.wait_for_exit(1s) == 0 and plan_on_disk().anchors.size == 4
   })
 }
+
+const left = "\x1b[D"
+const select_a1 = "\t\t\t"
+
+fn start_example() -> HostProcess {
+  write_file("site/plan.json", saved.encode(samples.example()))
+  start_with("6 anchors,")
+}
+
+fn read_tables() -> List<Text?> {
+  ["waypoints", "crossings", "recovery"].map(name => read_file("site/{name}.csv"))
+}
+
+test "w is refused during a move, which goes on" {
+  scene(() => {
+    program = start_example()
+    press(program, "{select_a1}]m{left}w")
+    expect read_tables().all(rows => rows is none)
+    expect shows(program, "Put it down first") and shows(program, "Esc put back")
+    press(program, "{left}\rw")
+    expect read_file("site/waypoints.csv") is some(rows) and rows.contains(",anchor,70,40,")
+  })
+}
+
+test "Ctrl-C keeps a move only if it has been put down" {
+  (last_key, east) = each(("", 90), ("\r", 80))
+  scene(() => {
+    program = start_example()
+    program.type_text("{select_a1}]m{left}{last_key}\x03")
+    expect program.wait_for_exit(1s) == 130
+    a1 = plan_on_disk().anchors[4]
+    expect (a1.id.number, a1.at, a1.year) == (1, samples.at(east, 40), 2028)
+  })
+}

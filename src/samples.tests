@@ -1,7 +1,7 @@
 // Helpers that build plans for the tests. Their distances are in metres.
 import ./cable { Course }
 import ./geometry { Point, metre }
-import ./loops { Loops }
+import ./loops { Loops, Side }
 import ./plan { AnchorId, BoxId, JunctionBox, Number, Plan, Plug, Year }
 
 pub fn at(east: Int, north: Int) -> Point { Point { east: east * metre, north: north * metre } }
@@ -99,6 +99,26 @@ pub fn dipping_over_another() -> Plan {
   var built = dipping(98)
   built.add_box(BoxId { number: 3 }, box_at(at(15, -40)))
   add_measured(edit built, 3, [at(15, 15)], 55, 2026)
+  built
+}
+
+// The plan that's in example/.
+pub fn example() -> Plan {
+  var built = with_boxes([at(0, 0), at(0, -90)])
+  for (end, year, socket, length, count, side) in [
+    (at(90, 40), 2027, plug(1, 1), 120, 3, Side.left),
+    (at(180, 0), 2027, plug(1, 2), 220, 4, Side.right),
+    (at(90, -130), 2027, plug(2, 1), 120, 3, Side.right),
+    (at(120, -40), 2028, plug(2, 2), 150, 3, Side.left),
+    (at(210, 60), 2028, plug(2, 3), 300, 3, Side.right),
+    (at(230, -110), 2029, plug(1, 3), 290, 4, Side.left),
+  ] {
+    turn = add_anchor(edit built, end, year)
+    var course = through(if turn == 4 { [at(140, -75)] } else { [] })
+    course.loops[0] = Loops { count, side }
+    built.connect(turn, socket, length * metre, course)
+  }
+
   built
 }
 
