@@ -390,3 +390,69 @@ test "Ctrl-C keeps a move only if it has been put down" {
     expect (a1.id.number, a1.at, a1.year) == (1, samples.at(east, 40), 2028)
   })
 }
+
+// The keys that lead to it from J1.
+table Hold | selected_by: Str {
+  box      | ""
+  anchor   | "\t\t"
+  bend     | "\t\tn"
+}
+
+type KeyInMove = left | down | zoom | export | undo | quit | pause
+type Stop = put_back | ctrl_c | term | hangup | closed_terminal | kill | power_cut
+
+test "whatever is pressed in a move, and however it's cut short, the files don't have it" (
+  hold: Hold,
+  keys: List<KeyInMove>,
+  stop: Stop,
+) {
+  var edited = samples.looped()
+  edited.set_year(2, 2032)
+  scene(() => {
+    write_file("site/plan.json", saved.encode(samples.looped()))
+    program = start_with("3 anchors,")
+    press(program, "w")
+
+    // This edit is still waiting to be saved when the move begins.
+    program.type_text("\x1b[Z]\t{hold.selected_by}m{left}")
+    for key in keys.first_items(6) {
+      match key {
+        :left => program.type_text(left)
+        :down => program.type_text("\x1b[B")
+        :zoom => program.type_text("+")
+        :export => program.type_text("w")
+        :undo => program.type_text("u")
+        :quit => program.type_text("q")
+        :pause => {
+          wait(1s)
+          expect plan_on_disk() == edited
+        }
+      }
+    }
+
+    wait(if stop is :kill | :power_cut { 1s } else { 10ms })
+    match stop {
+      :put_back => press(program, "\x1b")
+      :ctrl_c => program.type_text("\x03")
+      :term => program.signal(:term)
+      :hangup => program.signal(:hup)
+      :closed_terminal => program.close_input()
+      :kill => program.signal(:kill)
+      :power_cut => power_loss()
+    }
+
+    wait(1s)
+    expect plan_on_disk() == edited
+    expect has_only_tables_of(samples.looped()) and read_tables().all(rows => rows is not none)
+  })
+}
+
+test "a plan that can't be saved is printed without a move that's half made" {
+  scene(() => {
+    program = start_with("0 anchors,")
+    set_disk_fault(:full)
+    program.type_text("am{left}\x03")
+    expect program.wait_for_exit(1s) == 1
+    expect program.terminal_output().contains(`"east_cm": 0`)
+  })
+}
