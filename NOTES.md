@@ -1,7 +1,6 @@
 # Notes
 
 ## Open questions
-- **Should a half-made move count?** It does. Ctrl-C or a closed terminal keeps it, with no undo in the next session, and w exports it even if Esc then puts it back. The alternative is to save and export only once Enter is pressed.
 - **Should old exports be marked as out of date?** They aren't. They stay until w is pressed, and a deleted anchor's number is reused, so their A3 may not be today's. The alternatives are to export at every save, or to say on the screen that they're old.
 
 ## Rules that must always hold
@@ -13,6 +12,7 @@
 6. **An edit changes only what it's about.** A cable keeps its bends and loops when its box or anchor moves, and when it gets a new socket or length.
 7. **The exported tables in a folder are all of one plan.**
 8. **A cable is said to lift straight out only if no later cable crosses it or nearly misses it.**
+9. **A move that I haven't put down never reaches plan.json or the tables.**
 
 ## Other rules
 - An anchor has at most one cable, which takes its name and is laid on its voyage, from the box to the anchor. There's one voyage a year, and each has a laying order, which the engineer can change.
@@ -37,7 +37,7 @@
 - A new box or anchor takes the lowest free number, even one that was deleted, so an old table's A3 may not be today's.
 - A box can't be deleted, or lose a socket, while a cable is plugged in there.
 - Where an anchor's mark hides one of its bends, m picks up the anchor, unless the cursor is exactly on the bend, as it is after n.
-- A move is saved as it goes, so Ctrl-C in the middle of one leaves the site or bend where it has got to.
+- A move of a site or bend counts only once it's put down. Until then w is refused, and however the program ends, the saved plan is the one from just before it was picked up, with every earlier edit.
 - Undo goes back to the start of the session.
 - Exports change only when w is pressed. The old tables are removed first, so an export that fails or is cut short may leave some missing.
 - Only one copy of the program can have a plan open.

@@ -22,13 +22,12 @@ pub data Move { grip: Grip, from: Point, before: Frozen<Survey> }
 pub type Mode =
   | browsing
   | filling_in(Form)
-  | moving(Move)
   | listing_voyages
   | listing_problems(row: Size)
   | reading_details
   | reading_help
 
-// Only this module can change the plan, its history or its revision.
+// Only this module can change the plan, its history, its revision or what's being moved.
 pub type App {
   pub this_year: Year,
   // The state is copied for each key, so the plan is frozen.
@@ -36,6 +35,8 @@ pub type App {
   pub readonly past: List<Frozen<Survey>> = [],
   pub readonly undone: List<Frozen<Survey>> = [],
   pub readonly revision: Size = 0,
+  // What has been picked up, and not yet put down. `survey` shows where it has got to.
+  pub readonly move: Move? = none,
   pub viewport: Viewport = Viewport.new(),
   // A site stays selected when the cursor leaves it, so that its cable can be worked on.
   pub selected: SiteId? = none,
@@ -44,19 +45,34 @@ pub type App {
   // Why the last save failed, until one succeeds.
   pub save_error: Text? = none,
 }
-  // The revision goes up whenever the plan changes, which is how main knows to save it.
+  // The revision goes up whenever the settled plan changes, which is how main knows to save it.
   claim every method {
-    @revision > old @revision or (@revision == old @revision and identical(@survey, old @survey))
+    @revision > old @revision
+      or (@revision == old @revision
+        and identical(without(@move, @survey), without(old @move, old @survey)))
   }
 
-// The same rule, for code that's given the whole of an App, and so could swap it for another.
+  // **A move counts only once it's put down.**
+  claim every method {
+    if old @move is some(was) and @move is some(now) { identical(now.before, was.before) }
+  }
+
+// The plan without any move that's still being made. This is the one that's saved and exported.
+pub fn App.settled(self) -> read Frozen<Survey> { without(@move, @survey) }
+
+fn without(move: Move?, shown: Frozen<Survey>) -> read Frozen<Survey> {
+  if move is some(made) { made.before } else { shown }
+}
+
+// The rule on revisions, for code that's given the whole of an App, and so could swap it for
+// another.
 pub spec fn App.follows(self, earlier: App) -> Bool {
   @revision > earlier.revision
-    or (@revision == earlier.revision and identical(@survey, earlier.survey))
+    or (@revision == earlier.revision and identical(@settled(), earlier.settled()))
 }
 
 pub fn App.new(take plan: Plan, this_year: Year) -> App {
-  claim identical(result.survey.plan, plan)
+  claim identical(result.settled().plan, plan)
 
   App { this_year, survey: Frozen.of(Survey.of(plan)) }
 }
@@ -99,12 +115,35 @@ pub fn App.preview(edit self, change: fn(edit Plan) fails Refusal) {
   if plan != @survey.plan { @show_version(Frozen.of(Survey.of(plan))) }
 }
 
-pub fn App.record_change_from(edit self, take before: Frozen<Survey>) {
+fn App.record_change_from(edit self, take before: Frozen<Survey>) {
   claim identical(@survey, old @survey) and @is_one_step_on(old self, before)
 
   if before.plan == @survey.plan { return }
   @past.push(before)
   @undone.clear()
+}
+
+pub fn App.pick_up(edit self, grip: Grip, from: Point) {
+  claim @move is not none and identical(@settled(), (old self).settled())
+
+  @move = Move { grip, from, before: @settled() }
+}
+
+// The whole move is one change.
+pub fn App.put_down(edit self) {
+  claim @move is none and @survey.plan == old @survey.plan
+  claim @is_one_step_on(old self, (old self).settled())
+
+  (before, moved) = (copy @settled(), copy @survey)
+  @put_back()
+  if moved.plan != before.plan { @show_version(moved) }
+  @record_change_from(before)
+}
+
+pub fn App.put_back(edit self) {
+  claim @move is none and identical(@survey, (old self).settled()) and @has_history_of(old self)
+
+  if @move.take() is some(move) { @survey = move.before }
 }
 
 pub fn App.undo(edit self) {
@@ -125,9 +164,9 @@ pub fn App.redo(edit self) {
   @show_version(later)
 }
 
-pub fn App.show_version(edit self, take survey: Frozen<Survey>) {
+fn App.show_version(edit self, take survey: Frozen<Survey>) {
   @survey = survey
-  @revision += 1
+  if @move is none { @revision += 1 }
   if @selected_site() is none { @selected = none }
 }
 

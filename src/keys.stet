@@ -39,7 +39,7 @@ pub const help = """
 
 // The keys that are likeliest to be wanted next. A dialog lists its own.
 pub fn hint(app: App) -> Str {
-  if app.mode is :moving(_) { return "arrows move  + - zoom  Enter put down  Esc put back" }
+  if app.move is not none { return "arrows move  + - zoom  Enter put down  Esc put back" }
   if app.mode is not :browsing { return "" }
   turn = app.selected_turn()
     else return "? keys  j box  a anchor  Tab select  v voyages  p problems  w export  q quit"
@@ -72,7 +72,7 @@ pub fn handle_move(edit app: App, move: Move) {
   }
 
   zoom(edit app.viewport)
-  if ui.is_pressed(:enter) or is_typed('m') { routing.finish_move(edit app, move) }
+  if ui.is_pressed(:enter) or is_typed('m') { app.put_down() }
   if ui.is_pressed(:escape) { routing.cancel_move(edit app, move) }
 }
 

@@ -39,23 +39,29 @@ type State {
 }
   // **A change is never taken to have been saved when it hasn't.**
   claim @saved_revision <= @app.revision
-  claim if @saved_revision == @app.revision { identical(@saved_plan, @app.survey.plan) }
+  claim if @saved_revision == @app.revision { identical(@saved_plan, @app.settled().plan) }
 
 fn State.is_saved(self) -> Bool { @saved_revision == @app.revision }
 
 fn State.save(edit self, path: Path) {
-  claim if succeeds { identical(@saved_plan, @app.survey.plan) }
-  claim identical(@app.survey, old @app.survey)
+  claim if succeeds { identical(@saved_plan, @app.settled().plan) }
+  claim identical(@app.settled(), (old @app).settled())
   claim identical(@saved_plan, old @saved_plan)
     or any folder.save(_, written, _) returned _ { identical(written, @saved_plan) }
 
   if @is_saved() { return }
-  folder.save(path, @app.survey.plan, edit @expected)
-  (@saved_revision, @saved_plan) = (@app.revision, proof_only(@app.survey.plan))
+  folder.save(path, @app.settled().plan, edit @expected)
+  (@saved_revision, @saved_plan) = (@app.revision, proof_only(@app.settled().plan))
   @app.save_error = none
 }
 
 fn export(edit app: App, path: Path) {
+  claim if old app.move is not none { folder.export never called }
+
+  if app.move is not none {
+    return app.warn("put it down first with Enter, or put it back with Esc")
+  }
+
   folder.export(path, app.survey.value) catch e { return app.warn("the export is incomplete: {e}") }
   problems = app.survey.problems.size
   if problems == 0 {
@@ -109,12 +115,12 @@ fn run(path: Path) -> ui.Ending {
 }
 
 fn save_at_exit(edit state: State, path: Path) {
-  claim identical(state.app.survey, old state.app.survey)
-  claim if succeeds { identical(state.saved_plan, state.app.survey.plan) }
+  claim identical(state.app.settled(), (old state.app).settled())
+  claim if succeeds { identical(state.saved_plan, state.app.settled().plan) }
   claim if fails { Console.print called }
 
   state.save(path) catch e {
-    Console.print(saved.encode(state.app.survey.plan))
+    Console.print(saved.encode(state.app.settled().plan))
     fail Failure { message: "can't save the plan, so it's printed above: {e}" }
   }
 }

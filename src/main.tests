@@ -79,7 +79,7 @@ test "looking at a plan and exporting it don't rewrite its file" {
     contents = saved.encode(samples.looped()).replace("\n", "")
     write_file("site/plan.json", contents)
     program = start_with("3 anchors,")
-    press(program, "\t\t\tnvqpqiq?qwq")
+    press(program, "\t\t\tnm\rvqpqiq?qwq")
     expect program.wait_for_exit(1s) == 0 and read_file("site/plan.json") == contents
   })
 }
@@ -215,9 +215,9 @@ fn press(program: HostProcess, keys: Str) {
 }
 
 test "an edit that has been saved is taken back in the file too" {
-  // These are undo, undo in the list of voyages, and Esc during a move of an anchor and of a box.
+  // These are undo, undo in the list of voyages, and undo of a move of an anchor and of a box.
   (change, take_back) =
-    each(("\t\t\t\td", "u"), ("v]", "u"), ("\t\t\t\tm\x1b[B", "\x1b"), ("\tm\x1b[C", "\x1b"))
+    each(("\t\t\t\td", "u"), ("v]", "u"), ("\t\t\t\tm\x1b[B\r", "u"), ("\tm\x1b[C\r", "u"))
 
   scene(() => {
     write_file("site/plan.json", saved.encode(samples.chain()))

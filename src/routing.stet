@@ -170,7 +170,7 @@ pub fn flip_loops(edit app: App) {
 pub fn begin_move(edit app: App) {
   claim identical(app.survey, old app.survey) and app.has_history_of(old app)
   claim if succeeds {
-    app.mode is :moving(move) and identical(move.before, app.survey)
+    app.move is not none and identical(app.settled(), (old app).settled())
   }
 
   var grip: Grip = match edits.selected_site(app) {
@@ -188,13 +188,13 @@ pub fn begin_move(edit app: App) {
   }
 
   app.viewport.move_to(at)
-  app.mode = :moving(Move { grip, from: at, before: app.survey })
+  app.pick_up(grip, at)
 }
 
 // If a cable won't reach, this fails and the cursor stays where it is.
 pub fn drag(edit app: App, grip: Grip, to: Point) {
   claim if fails { identical(app, old app) }
-  claim app.has_history_of(old app) and identical(app.mode, old app.mode)
+  claim app.has_history_of(old app) and identical(app.move, old app.move)
   claim if succeeds { moves_only(old app.survey.plan, app.survey.plan, grip, to) }
 
   app.preview((edit plan) => match grip {
@@ -231,18 +231,9 @@ spec fn moves_only(before: Plan, after: Plan, grip: Grip, to: Point) -> Bool {
   }
 }
 
-// The whole move is one change.
-pub fn finish_move(edit app: App, move: Move) {
-  claim identical(app.survey, old app.survey) and app.is_one_step_on(old app, move.before)
-
-  app.record_change_from(move.before)
-  app.mode = :browsing
-}
-
 pub fn cancel_move(edit app: App, move: Move) {
-  claim identical(app.survey, move.before) and app.has_history_of(old app)
+  claim identical(app.survey, (old app).settled()) and app.has_history_of(old app)
 
-  app.show_version(move.before)
+  app.put_back()
   app.viewport.move_to(move.from)
-  app.mode = :browsing
 }

@@ -38,8 +38,11 @@ pub fn show(edit app: App) {
   status_line(app)
   ui.label(keys.hint(app), style: dialogs.hint_style)
   match app.mode {
-    :browsing => keys.handle(edit app)
-    :moving(move) => keys.handle_move(edit app, move)
+    :browsing => if app.move is some(move) {
+      keys.handle_move(edit app, move)
+    } else {
+      keys.handle(edit app)
+    }
     :filling_in(form) => dialogs.show_form(edit app, form)
     :listing_voyages => dialogs.show_voyages(edit app)
     :listing_problems(row) => dialogs.show_problems(edit app, row)

@@ -1,5 +1,4 @@
 // A Session runs the view with no terminal.
-import ./app { Mode }
 import ./cable { Course }
 import ./geometry { Point }
 import ./loops { Loops }
@@ -382,12 +381,12 @@ test "an edit changes what it should and nothing else, as one step for undo" {
 const all_keys: List<Text> = ["\r", "\t", back_tab, escape, up, down, left, right, "45", "170"]
   + "uUmjadecCbxnlLf[]<>gvpi?+-02".char_list().map(key => "{key}")
 
-fn may_edit(mode: Mode, key: Str) -> Bool {
-  match mode {
+fn may_edit(app: App, key: Str) -> Bool {
+  if app.move is not none { return key.starts_with(escape) }  // The arrows do too.
+  match app.mode {
     :browsing => "jadCbxlLf[]<>uU".contains(key)
     :listing_voyages => "[]<>uU".contains(key)
     :filling_in(form) => key == "\r" and form.purpose is not :go_to
-    :moving(_) => key.starts_with(escape)  // The arrows do too.
     :listing_problems(_) | :reading_details | :reading_help => false
   }
 }
@@ -405,13 +404,19 @@ fn check_history(typed: [Text]) {
   _ = desk.press("u")
   current = 1
   for key in typed {
-    (mode, before) = (copy desk.app.mode, copy desk.app.survey.plan)
+    before = copy desk.app
     _ = desk.press(key)
     plan = desk.app.survey.plan
-    if not may_edit(mode, key) or desk.app.notice?.is_warning == true { expect plan == before }
-    if desk.app.mode is :moving(_) { continue }
+    if not may_edit(before, key) or desk.app.notice?.is_warning == true {
+      expect plan == before.survey.plan
+    }
 
-    if mode is :browsing | :listing_voyages and (key == "u" or key == "U") {
+    if desk.app.move is not none {
+      expect desk.app.settled().plan == versions[current]
+      continue
+    }
+
+    if before.mode is :browsing | :listing_voyages and (key == "u" or key == "U") {
       current = (current + if key == "u" { -1 } else { 1 }).clamp(0, versions.size - 1)
     } else if key != escape and plan != versions[current] {
       versions = versions[..=current] + [plan]
@@ -481,7 +486,7 @@ test "a form that's accepted as it's offered changes nothing" {
   var desk = Desk.new(looped())
   _ = desk.press(each("\te\r", "{select_a1}e\r", "{select_a1}c\r", "{select_a1}m\r"))
   expect desk.app.survey.plan == looped() and desk.app.past.is_empty()
-  expect desk.app.mode is :browsing
+  expect desk.app.mode is :browsing and desk.app.move is none
 }
 
 test "loops that a shortened leg has no room for come back when it's lengthened" {
@@ -540,7 +545,7 @@ test "m picks up what the cursor has been put on" (end: Spot, bends: List<Spot>,
   for place in desk.bends() + [end.point()] {
     desk.app.viewport.move_to(place)
     _ = desk.press("m")
-    :moving(move) = desk.app.mode else panic("nothing was picked up")
+    move = desk.app.move else panic("nothing was picked up")
     held = if move.grip is :bend(_, bend) { desk.bends()[bend] } else { end.point() }
     expect held == place and (move.grip is :bend(_, _)) == desk.bends().has(place)
     _ = desk.press(escape)
