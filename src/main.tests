@@ -12,12 +12,14 @@ with scenarios
 
 fn scene(steps: fn()) { scenarios.run(main, autostart: false, steps) }
 
+fn screen_of(program: HostProcess) -> Text {
+  var pane = tui.Pane.new(80, 24, 0)
+  _ = pane.push(program.terminal_output().bytes)
+  pane.frame(0).text()
+}
+
 fn shows(program: HostProcess, text: Str) -> Bool {
-  becomes_true(2s, () => {
-    var pane = tui.Pane.new(80, 24, 0)
-    _ = pane.push(program.terminal_output().bytes)
-    pane.frame(0).text().contains(text)
-  })
+  becomes_true(2s, () => screen_of(program).contains(text))
 }
 
 fn start_with(anchors: Str) -> HostProcess {
@@ -454,5 +456,37 @@ test "a plan that can't be saved is printed without a move that's half made" {
     program.type_text("am{left}\x03")
     expect program.wait_for_exit(1s) == 1
     expect program.terminal_output().contains(`"east_cm": 0`)
+  })
+}
+
+const select_a2 = "\t\t\t\t"
+
+// Returns whether the top line calls the tables out of date, after these keys.
+fn warns_after(program: HostProcess, keys: Str) -> Bool {
+  press(program, keys)
+  screen_of(program).lines()[0].contains("exports out of date")
+}
+
+fn reopen(program: HostProcess) -> HostProcess {
+  program.type_text("q")
+  expect program.wait_for_exit(1s) is not none
+  start_with("crossing")
+}
+
+test "the top line says when the tables are of another plan, even after reopening" {
+  scene(() => {
+    var program = start_example()
+    for keys in ["", "a", "u", "w"] { expect not warns_after(program, keys) }
+    exported = read_tables()
+    expect warns_after(program, "{select_a2}]")
+    expect not warns_after(program, "u") and warns_after(program, "U")
+
+    program = reopen(program)
+    expect warns_after(program, "") and read_tables() == exported
+    expect not warns_after(program, "w")
+
+    program = reopen(program)
+    expect not warns_after(program, "")
+    expect warns_after(program, "a") and not warns_after(program, "u")
   })
 }
