@@ -1,6 +1,6 @@
 // These tests run the real main on a simulated machine, where waiting takes no time.
 import server/scenarios {
-  HostProcess, becomes_true, main_host, move_clock, power_loss, read_file, run_command,
+  HostProcess, becomes_true, main_host, move_clock, power_loss, read_file, remove_file, run_command,
   set_disk_fault, start_command, wait, write_file,
 }
 import extra/tui
@@ -138,14 +138,15 @@ test "an export that fails midway doesn't leave an old recovery list beside new 
   })
 }
 
+fn tables_of(plan: Plan) -> List<Text?> {
+  survey = Survey.of(plan)
+  [exports.waypoints(survey), exports.crossings(survey), exports.recovery(survey)]
+}
+
 // Whether each table that's in the folder is that of this plan.
 fn has_only_tables_of(plan: Plan) -> Bool {
-  survey = Survey.of(plan)
-  [
-    ("waypoints", exports.waypoints(survey)),
-    ("crossings", exports.crossings(survey)),
-    ("recovery", exports.recovery(survey)),
-  ].all(((name, rows)) => (read_file("site/{name}.csv") else rows) == rows)
+  (found, right) = (read_tables(), tables_of(plan))
+  [0, 1, 2].all(i => found[i] is none or found[i] == right[i])
 }
 
 test "whatever fails during an export, the tables that are left are all of one plan" {
@@ -367,9 +368,9 @@ fn start_example() -> HostProcess {
   start_with("6 anchors,")
 }
 
-fn read_tables() -> List<Text?> {
-  ["waypoints", "crossings", "recovery"].map(name => read_file("site/{name}.csv"))
-}
+const table_names: List<Text> = ["waypoints", "crossings", "recovery"]
+
+fn read_tables() -> List<Text?> { table_names.map(name => read_file("site/{name}.csv")) }
 
 test "w is refused during a move, which goes on" {
   scene(() => {
@@ -488,5 +489,159 @@ test "the top line says when the tables are of another plan, even after reopenin
     program = reopen(program)
     expect not warns_after(program, "")
     expect warns_after(program, "a") and not warns_after(program, "u")
+  })
+}
+
+type Third = Int where 0 <= it <= 2
+
+type Action =
+  | later_voyage
+  | earlier_voyage
+  | add_anchor
+  | move
+  | undo
+  | redo
+  | export
+  | export_to_full_disk
+  | reopen
+  | reopen_without(Third)
+  | reopen_with_edited(Third)
+
+test "in any session, the top line says whether the tables are the plan's" (actions: List<Action>) {
+  scene(() => {
+    write_file("site/plan.json", saved.encode(samples.chain()))
+    var program = start_with("4 anchors,")
+
+    // The plan as it was when the program last wrote or read the tables.
+    var compared = samples.chain()
+    for action in [Action.export] + actions.first_items(8) {
+      match action {
+        :later_voyage => program.type_text("\t]")
+        :earlier_voyage => program.type_text("\x1b[Z[")
+        :add_anchor => program.type_text("a")
+        :move => program.type_text("\tm{left}\r")
+        :undo => program.type_text("u")
+        :redo => program.type_text("U")
+        :export => program.type_text("w")
+        :export_to_full_disk => {
+          set_disk_fault(:full)
+          press(program, "w")
+          set_disk_fault(:ok)
+        }
+        :reopen => program = reopen(program)
+        :reopen_without(i) => {
+          remove_file("site/{table_names[i]}.csv")
+          program = reopen(program)
+        }
+        :reopen_with_edited(i) => {
+          file = "site/{table_names[i]}.csv"
+          write_file(file, (read_file(file) else "").replace("2028", "2029"))
+          program = reopen(program)
+        }
+      }
+
+      warns = warns_after(program, "")
+      (plan, found) = (plan_on_disk(), read_tables())
+      if action is :export | :reopen | :reopen_without(_) | :reopen_with_edited(_) {
+        compared = copy plan
+      }
+
+      if found.all(rows => rows is none) {
+        expect not warns
+      } else if found != tables_of(plan) {
+        expect warns
+      } else if plan == compared {
+        expect not warns
+      }
+    }
+  })
+}
+
+test "whatever fails during an export, tables that aren't the plan's are out of date" {
+  operations = each(0..24)
+  scene(() => {
+    write_file("site/plan.json", saved.encode(samples.chain()))
+    program = start_with("4 anchors,")
+    press(program, "w\t\t\t\t\t>")
+    set_disk_fault(:error_after(operations), optional: true)
+    press(program, "w")
+    set_disk_fault(:ok)
+    for keys in ["", "u", "U"] {
+      expect warns_after(program, keys)
+        or read_tables().all(rows => rows is none)
+        or read_tables() == tables_of(plan_on_disk())
+    }
+  })
+}
+
+test "a table that's missing, changed, unreadable or of the old kind is out of date" {
+  damage = each(0..6)
+  scene(() => {
+    program = start_example()
+    press(program, "wq")
+    [_, some(crossings), some(recovery)] = read_tables() else panic("they were exported")
+    match damage {
+      0 => remove_file("site/crossings.csv")
+      1 => write_file("site/crossings.csv", crossings.replace("A6", "A5"))
+      2 => write_file("site/crossings.csv", crossings + "A6,2029,A3,2027,0,0\n")
+      3 => write_file(
+        "site/recovery.csv",
+        recovery.replace(",check_first", "").replace(",\n", "\n"),
+      )
+      4 => main_host().edit_disk((edit disk) => disk.denied = ["site/crossings.csv"])
+      else => block_crossings()
+    }
+
+    expect warns_after(start_with("6 anchors,"), "")
+  })
+}
+
+// Puts a folder, with a file in it, in place of crossings.csv.
+fn block_crossings() {
+  remove_file("site/crossings.csv")
+  write_file("site/crossings.csv/in-the-way", "")
+}
+
+test "a move makes the tables out of date once it's put down" {
+  scene(() => {
+    program = start_example()
+    expect not warns_after(program, "w{select_a1}m{left}") and warns_after(program, "\r")
+  })
+}
+
+test "undo clears the warning after a failed export that left the tables alone" {
+  scene(() => {
+    program = start_example()
+    press(program, "w{select_a2}]")
+    main_host().edit_disk((edit disk) => disk.failing_changes = [0])
+    press(program, "w")
+    expect shows(program, "The export is incomplete") and warns_after(program, "")
+    expect not warns_after(program, "u")
+  })
+}
+
+// The boxes' order is the order of a cable's problems, though it makes no difference to `==`.
+test "the tables are out of date after a box is deleted and placed again" {
+  var built = samples.with_boxes([samples.at(30, 0), samples.at(60, 0), samples.at(0, 0)])
+  samples.add_cabled(edit built, 3, [samples.at(100, 0)])
+  scene(() => {
+    write_file("site/plan.json", saved.encode(built))
+    program = start_with("1 anchor,")
+    expect warns_after(program, "w\tdj")
+    expect plan_on_disk() == built and read_tables() != tables_of(plan_on_disk())
+  })
+}
+
+test "the warning shows on every screen, however many voyages there are" {
+  var built = Plan.new()
+  for i in 0..20 {
+    _ = samples.add_anchor(edit built, samples.at(i, 0), 2027 + i)
+  }
+
+  keys = each("", "\tm", "g", "v", "p", "i", "?")
+  scene(() => {
+    write_file("site/plan.json", saved.encode(built))
+    write_file("site/recovery.csv", "")
+    expect warns_after(start_with("20 anchors,"), keys)
   })
 }
