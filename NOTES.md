@@ -1,7 +1,7 @@
 # Notes
 
 ## Open questions
-- **Should old exports be marked as out of date?** They aren't. They stay until w is pressed, and a deleted anchor's number is reused, so their A3 may not be today's. The alternatives are to export at every save, or to say on the screen that they're old.
+There are none.
 
 ## Rules that must always hold
 1. **Every cable reaches.** Its route runs from its box to its anchor, and with all its loops is never longer than the cable.
@@ -13,6 +13,7 @@
 7. **The exported tables in a folder are all of one plan.**
 8. **A cable is said to lift straight out only if no later cable crosses it or nearly misses it.**
 9. **A move that I haven't put down never reaches plan.json or the tables.**
+10. **If the folder has tables and the screen doesn't call them out of date, they're those of my plan.**
 
 ## Other rules
 - An anchor has at most one cable, which takes its name and is laid on its voyage, from the box to the anchor. There's one voyage a year, and each has a laying order, which the engineer can change.
@@ -40,6 +41,8 @@
 - A move of a site or bend counts only once it's put down. Until then w is refused, and however the program ends, the saved plan is the one from just before it was picked up, with every earlier edit.
 - Undo goes back to the start of the session.
 - Exports change only when w is pressed. The old tables are removed first, so an export that fails or is cut short may leave some missing.
+- The top line says `exports out of date` whenever the folder has any of the three tables, and they aren't all just what w would write. One that can't be read is out of date, and never stops a plan opening.
+- The tables are read only at the start and after a failed export, so another program's change may go unnoticed until then. In between, any plan but the one that they were written for or found to match is taken to have other tables, even if they'd be the same.
 - Only one copy of the program can have a plan open.
 - If another program changes plan.json while it's open, saves fail until that file is moved away or put back as it was. Until then this session's plan is only on the screen.
 - If a save fails, the screen says so and it's tried again. If it still fails at the end, the plan is printed and the exit code is 1.

@@ -1,5 +1,6 @@
 // The state of the interface, and moving around in it. This module knows nothing about keys or
 // files.
+import ./exports { Exported }
 import ./geometry { Bounds, Point, distance }
 import ./plan { BoxId, Plan, Refusal, Year }
 import ./sites { Site, SiteId }
@@ -44,6 +45,7 @@ pub type App {
   pub notice: Notice? = none,
   // Why the last save failed, until one succeeds.
   pub save_error: Text? = none,
+  pub exported: Exported = :nothing,
 }
   // The revision goes up whenever the settled plan changes, which is how main knows to save it.
   claim every method {

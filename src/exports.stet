@@ -3,7 +3,34 @@ import csv
 import ./geometry { Point, distance_in_ticks, ticks_per_cm }
 import ./metres
 import ./pile { Crossing }
+import ./plan { Plan }
 import ./survey { Survey }
+
+pub type Table = waypoints | crossings | recovery
+
+pub fn Table.rows(self, survey: Survey) -> Text {
+  match self {
+    :waypoints => waypoints(survey)
+    :crossings => crossings(survey)
+    :recovery => recovery(survey)
+  }
+}
+
+// What a folder is known to have: no table at all, all three of one plan, or anything else.
+pub type Exported = nothing | tables_of(Frozen<Survey>) | other
+
+// This compares plans, since writing a large plan's tables after each edit would be slow.
+pub fn Exported.is_out_of_date(self, plan: Plan) -> Bool {
+  claim result
+    == not (self is :nothing or (self is :tables_of(survey) and identical(survey.plan, plan)))
+
+  match self {
+    :nothing => false
+    // `==` ignores the order of the boxes, and waypoints.csv lists problems in that order.
+    :tables_of(survey) => survey.plan != plan or survey.plan.boxes.keys() != plan.boxes.keys()
+    :other => true
+  }
+}
 
 fn table_with(header: [Text]) -> csv.Writer {
   var out = csv.Writer.for_programs(',', line_ending: :lf)

@@ -1,7 +1,6 @@
 import ./cable { Course, segments }
 import ./geometry { Segment }
 import ./loops { Loops }
-import ./plan { Plan }
 import ./samples {
   Sketch, add_anchor, add_cabled, at, chain, looped, plug, side_by_side, with_boxes,
 }

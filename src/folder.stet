@@ -1,6 +1,6 @@
 // The folder that holds a plan and its exports. No other module uses files.
 import io
-import ./exports
+import ./exports { Exported, Table }
 import ./plan { Plan }
 import ./saved
 import ./survey { Survey }
@@ -103,12 +103,34 @@ pub fn save(folder: Path, plan: Plan, edit expected: Expected) {
 
 // The old tables all go first, so that one can't be taken for a new one if this stops midway.
 pub fn export(folder: Path, survey: Survey) {
-  tables = [
-    ("waypoints", exports.waypoints(survey)),
-    ("crossings", exports.crossings(survey)),
-    ("recovery", exports.recovery(survey)),
-  ]
+  tables = Table.all.map(table => (file_of(folder, table), table.rows(survey)))
+  for (file, _) in tables { io.remove(file) }
+  for (file, rows) in tables { io.save(file, rows) }
+}
 
-  for (name, _) in tables { io.remove("{folder}/{name}.csv") }
-  for (name, rows) in tables { io.save("{folder}/{name}.csv", rows) }
+fn file_of(folder: Path, table: Table) -> Path { "{folder}/{table.name}.csv" }
+
+// Looks at the folder's tables, to see whether they're just those of one of these plans.
+pub fn find_tables(folder: Path, candidates: [Frozen<Survey>]) -> Exported {
+  claim never uses files except [files.read]
+
+  if Table.all.all(table => is_missing(file_of(folder, table))) { return :nothing }
+  for survey in candidates {
+    if Table.all.all(table => holds(file_of(folder, table), table.rows(survey.value))) {
+      return :tables_of(survey)
+    }
+  }
+
+  :other
+}
+
+fn is_missing(file: Path) -> Bool {
+  (io.stat(file) catch _ { return false }) is none
+}
+
+// It looks before it reads, since reading a named pipe would wait for ever.
+fn holds(file: Path, contents: [u8]) -> Bool {
+  (io.stat(file)?.kind == :file and io.read(file, max_bytes: contents.size) == contents) catch _ {
+    false
+  }
 }

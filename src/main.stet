@@ -13,6 +13,7 @@ import ./folder
 import ./plan { Plan, Year }
 import ./saved
 import ./view
+import ./survey { Survey }
 
 // Plans a telescope's anchors and cables. FOLDER holds the plan and its exports, and is created if
 // it's missing.
@@ -26,7 +27,7 @@ const save_interval = 250ms
 
 // **A file that can't be read is never overwritten.**
 claim before folder.save(_, _, _) { folder.open returned _ }
-claim never uses files except [folder.open, folder.save, folder.export]
+claim never uses files except [folder.open, folder.save, folder.export, folder.find_tables]
 
 type Failure { message: Text }
 
@@ -62,7 +63,15 @@ fn export(edit app: App, path: Path) {
     return app.warn("put it down first with Enter, or put it back with Esc")
   }
 
-  folder.export(path, app.survey.value) catch e { return app.warn("the export is incomplete: {e}") }
+  folder.export(path, app.survey.value) catch e {
+    // It may have failed before it touched the old tables, or after it wrote all of the new ones.
+    var candidates: List<Frozen<Survey>> = [app.survey]
+    if app.exported is :tables_of(earlier) { candidates.push(earlier) }
+    app.exported = folder.find_tables(path, candidates)
+    return app.warn("the export is incomplete: {e}")
+  }
+
+  app.exported = :tables_of(app.survey)
   problems = app.survey.problems.size
   if problems == 0 {
     app.tell("exported waypoints.csv, crossings.csv and recovery.csv")
@@ -103,7 +112,8 @@ fn run(path: Path) -> ui.Ending {
   year = Year.of(time.date(Clock.now()).year) else fail Failure { message: "the clock is wrong" }
   (_lock, loaded, expected) = folder.open(path) catch e { fail Failure { message: "{e}" } }
   spec on_disk = loaded
-  app = App.new(loaded, year)
+  var app = App.new(loaded, year)
+  app.exported = folder.find_tables(path, [app.survey])
   var state = State { saved_revision: app.revision, saved_plan: proof_only(on_disk), app, expected }
   ending = run_on_screen(edit state, path) catch e {
     save_at_exit(edit state, path)

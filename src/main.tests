@@ -6,7 +6,6 @@ import server/scenarios {
 import extra/tui
 import ./exports
 import ./samples
-import ./survey { Survey }
 
 with scenarios
 

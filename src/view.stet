@@ -7,7 +7,6 @@ import ./details
 import ./dialogs
 import ./keys
 import ./metres
-import ./survey { Survey }
 
 const side_width = 30
 
@@ -20,7 +19,7 @@ pub fn show(edit app: App) {
     false
   })
 
-  summary(app.survey.value)
+  summary(app)
   ui.row(height: :fill, () => {
     ui.panel("Seabed, {metres.text(app.viewport.scale())} m to a column", width: :fill, () => {
       ui.with_size((columns, rows) => {
@@ -63,8 +62,9 @@ fn status_line(app: App) {
 // Messages begin with an ASCII letter.
 fn sentence(message: Str) -> Text { "{message[..1].upper_ascii()}{message[1..]}." }
 
-// The voyages' years are the key to the chart's colours.
-fn summary(survey: Survey) {
+// The voyages' years are the key to the chart's colours. They come last, as they may not all fit.
+fn summary(app: App) {
+  survey = app.survey.value
   anchors = survey.plan.anchors.size.with_noun("anchor", "anchors")
   crossings = survey.pile.beneath.sum(beneath => beneath.size).with_noun("crossing", "crossings")
   var runs: List<Run> = [
@@ -74,6 +74,10 @@ fn summary(survey: Survey) {
       style: if survey.problems.is_empty() { Style {} } else { chart.problem_style },
     },
   ]
+
+  if app.exported.is_out_of_date(app.settled().plan) {
+    runs.push(Run { text: "  exports out of date", style: chart.problem_style })
+  }
 
   for voyage in survey.plan.anchors.chunks_by(anchor => anchor.year) {
     runs.push(Run { text: "  ━ {voyage[0].year}", style: chart.voyage_style(voyage[0].year) })

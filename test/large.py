@@ -60,6 +60,7 @@ def make_plan(box_count):
 
 
 def run(keys):
+    """Returns all that the program drew."""
     keyboard, terminal = pty.openpty()
     fcntl.ioctl(terminal, termios.TIOCSWINSZ, struct.pack("4H", 50, 200, 0, 0))
     program = subprocess.Popen([os.environ["PROGRAM"], "site"], stdin=terminal, stdout=terminal)
@@ -70,11 +71,12 @@ def run(keys):
         screen += os.read(keyboard, 65536)
     os.write(keyboard, keys)
     try:
-        while os.read(keyboard, 65536):
-            pass
+        while output := os.read(keyboard, 65536):
+            screen += output
     except OSError:
         pass  # On Linux, this is how a read says that the program has closed the terminal.
     assert program.wait() == 0
+    return screen
 
 
 def read_table(name):
@@ -196,6 +198,14 @@ with open("site/plan.json") as file:
 last = saved["anchors"][-1]
 assert (last["number"], last["year"]) == (1, 2040) and last["at"]["east_cm"] < SPACING, last
 check_exports(saved)
+
+# The tables are known again at the next start. A named pipe in place of one doesn't hold that up.
+assert b"exports out of date" not in run(b"q")
+os.remove("site/waypoints.csv")
+os.mkfifo("site/waypoints.csv")
+assert b"exports out of date" in run(b"q")
+for table in ["waypoints", "crossings", "recovery"]:
+    os.remove(f"site/{table}.csv")
 
 check_growth("side by side", [[(i * 9000, 0), (i * 9000 + 150_000, 150_000)] for i in range(24)])
 check_growth("criss-cross", [[(i * 9000, 0), (207_000 - i * 9000, 150_000)] for i in range(24)])
