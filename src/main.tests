@@ -644,3 +644,31 @@ test "the warning shows on every screen, however many voyages there are" {
     expect warns_after(start_with("20 anchors,"), keys)
   })
 }
+
+// Returns what was printed after the screen closed.
+fn last_words(program: HostProcess) -> Text {
+  program.terminal_output().cut_text("\x1b[?1049l").1 else panic("the screen is still open")
+}
+
+test "quitting after a failed export saves the plan, prints the reason and exits with 1" {
+  is_mended = each(false, true)
+  scene(() => {
+    program = start_example()
+    press(program, "w")
+    block_crossings()
+    press(program, "{select_a2}]w{left}")
+    if is_mended {
+      main_host().edit_disk((edit disk) => {
+        _ = disk.files.swap_remove("site/crossings.csv/in-the-way")
+        _ = disk.folders.swap_remove("site/crossings.csv")
+      })
+
+      press(program, "w")
+    }
+
+    program.type_text("q")
+    expect program.wait_for_exit(1s) == if is_mended { 0 } else { 1 }
+    expect last_words(program).contains("crossings.csv") == not is_mended
+    expect plan_on_disk().anchors.any(anchor => anchor.id.number == 2 and anchor.year == 2028)
+  })
+}
