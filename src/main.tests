@@ -672,3 +672,60 @@ test "quitting after a failed export saves the plan, prints the reason and exits
     expect plan_on_disk().anchors.any(anchor => anchor.id.number == 2 and anchor.year == 2028)
   })
 }
+
+type Attempt = works | denied(Third) | disk_full | refused_in_move
+type Leaving = quit | ctrl_c | term
+
+test "the end reports the last export and the last save, whichever failed" (
+  attempts: List<Attempt>,
+  is_save_blocked: Bool,
+  leaving: Leaving,
+) {
+  scene(() => {
+    program = start_with("0 anchors,")
+    press(program, "a")
+    var reasons = List<Text>()
+    for attempt in attempts.first_items(4) {
+      match attempt {
+        :works => reasons = []
+        :denied(i) => {
+          main_host().edit_disk((edit disk) => disk.denied = ["site/{table_names[i]}.csv"])
+          reasons = ["{table_names[i]}.csv\": permission is denied"]
+        }
+        :disk_full => {
+          set_disk_fault(:full)
+          reasons = ["the disk is full"]
+        }
+        :refused_in_move => program.type_text("m")
+      }
+
+      press(program, "w\r")
+      set_disk_fault(:ok)
+      main_host().edit_disk((edit disk) => disk.denied = [])
+    }
+
+    if is_save_blocked {
+      write_file("site/plan.json", "")
+      reasons.push("another program changed plan.json")
+    }
+
+    program.type_text("a")
+    wait(10ms)
+    match leaving {
+      :quit => program.type_text("q")
+      :ctrl_c => program.type_text("\x03")
+      :term => program.signal(:term)
+    }
+
+    expect program.wait_for_exit(1s) == match leaving {
+      :term => 143
+      _ if not reasons.is_empty() => 1
+      :quit => 0
+      :ctrl_c => 130
+    }
+
+    expect reasons.all(reason => last_words(program).contains(reason))
+    expect last_words(program).contains("seabed: ") == not reasons.is_empty()
+    expect is_save_blocked or plan_on_disk().anchors.size == 2
+  })
+}
