@@ -46,3 +46,4 @@ There are none.
 - Only one copy of the program can have a plan open.
 - If another program changes plan.json while it's open, saves fail until that file is moved away or put back as it was. Until then this session's plan is only on the screen.
 - If a save fails, the screen says so and it's tried again. If it still fails at the end, the plan is printed and the exit code is 1.
+- If the last export failed, quitting saves as usual, prints the reason and exits with 1, and so does Ctrl-C. After a signal the reason is printed, and the exit code is the signal's. A w that's refused during a move isn't an export.

@@ -37,6 +37,8 @@ type State {
   expected: folder.Expected,
   saved_revision: Size,
   saved_plan: ProofOnly<Plan>,
+  // Why the last export failed, until one succeeds.
+  export_error: Text? = none,
 }
   // **A change is never taken to have been saved when it hasn't.**
   claim @saved_revision <= @app.revision
@@ -56,34 +58,42 @@ fn State.save(edit self, path: Path) {
   @app.save_error = none
 }
 
-fn export(edit app: App, path: Path) {
-  claim if old app.move is not none { folder.export never called }
+fn State.export(edit self, path: Path) {
+  claim if old @app.move is not none { folder.export never called }
 
-  if app.move is not none {
-    return app.warn("put it down first with Enter, or put it back with Esc")
+  // A failure is remembered until an export succeeds.
+  claim if folder.export failed _ { @export_error is not none }
+  claim @export_error is not none or old @export_error is none or folder.export returned _
+
+  if @app.move is not none {
+    return @app.warn("put it down first with Enter, or put it back with Esc")
   }
 
-  folder.export(path, app.survey.value) catch e {
+  folder.export(path, @app.survey.value) catch e {
     // It may have failed before it touched the old tables, or after it wrote all of the new ones.
-    var candidates: List<Frozen<Survey>> = [app.survey]
-    if app.exported is :tables_of(earlier) { candidates.push(earlier) }
-    app.exported = folder.find_tables(path, candidates)
-    return app.warn("the export is incomplete: {e}")
+    var candidates: List<Frozen<Survey>> = [@app.survey]
+    if @app.exported is :tables_of(earlier) { candidates.push(earlier) }
+    @app.exported = folder.find_tables(path, candidates)
+
+    message = "the export is incomplete: {e}"
+    @export_error = message
+    return @app.warn(message)
   }
 
-  app.exported = :tables_of(app.survey)
-  problems = app.survey.problems.size
+  @app.exported = :tables_of(@app.survey)
+  @export_error = none
+  problems = @app.survey.problems.size
   if problems == 0 {
-    app.tell("exported waypoints.csv, crossings.csv and recovery.csv")
+    @app.tell("exported waypoints.csv, crossings.csv and recovery.csv")
   } else {
-    app.warn("exported, but the plan still has {problems.with_noun("problem", "problems")}")
+    @app.warn("exported, but the plan still has {problems.with_noun("problem", "problems")}")
   }
 }
 
 // Work goes on after a save fails, and the save is tried again.
 fn show(edit state: State, path: Path) {
   view.show(edit state.app)
-  if ui.is_pressed(:char('w')) { export(edit state.app, path) }
+  if ui.is_pressed(:char('w')) { state.export(path) }
   if not state.is_saved() and ui.every("save", save_interval) {
     state.save(path) catch e { state.app.save_error = "{e}" }
   }
@@ -105,9 +115,9 @@ fn run_on_screen(edit state: State, path: Path) -> ui.Ending {
 
 fn run(path: Path) -> ui.Ending {
   // However the screen closes, the plan is saved afterwards.
-  claim after run_on_screen(_, _) returned _ { save_at_exit called }
-  claim after run_on_screen(_, _) failed _ { save_at_exit called }
-  claim if succeeds { save_at_exit never failed }
+  claim after run_on_screen(_, _) returned _ { finish called }
+  claim after run_on_screen(_, _) failed _ { finish called }
+  claim if succeeds { finish never failed }
 
   year = Year.of(time.date(Clock.now()).year) else fail Failure { message: "the clock is wrong" }
   (_lock, loaded, expected) = folder.open(path) catch e { fail Failure { message: "{e}" } }
@@ -116,23 +126,29 @@ fn run(path: Path) -> ui.Ending {
   app.exported = folder.find_tables(path, [app.survey])
   var state = State { saved_revision: app.revision, saved_plan: proof_only(on_disk), app, expected }
   ending = run_on_screen(edit state, path) catch e {
-    save_at_exit(edit state, path)
+    finish(edit state, path)
     fail Failure { message: "can't use the terminal: {e}" }
   }
 
-  save_at_exit(edit state, path)
+  finish(edit state, path)
   ending
 }
 
-fn save_at_exit(edit state: State, path: Path) {
+// Saves the plan, and fails if that does, or if the last export did.
+fn finish(edit state: State, path: Path) {
   claim identical(state.app.settled(), (old state.app).settled())
   claim if succeeds { identical(state.saved_plan, state.app.settled().plan) }
-  claim if fails { Console.print called }
+  claim identical(state.saved_plan, state.app.settled().plan) or Console.print called
+  claim if old state.export_error is not none { fails }
 
+  var reasons = List<Text>()
   state.save(path) catch e {
     Console.print(saved.encode(state.app.settled().plan))
-    fail Failure { message: "can't save the plan, so it's printed above: {e}" }
+    reasons.push("can't save the plan, so it's printed above: {e}")
   }
+
+  if state.export_error is some(reason) { reasons.push(reason) }
+  if not reasons.is_empty() { fail Failure { message: reasons.join("; ") } }
 }
 
 fn main() -> u8 {

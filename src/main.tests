@@ -690,7 +690,7 @@ test "the end reports the last export and the last save, whichever failed" (
         :works => reasons = []
         :denied(i) => {
           main_host().edit_disk((edit disk) => disk.denied = ["site/{table_names[i]}.csv"])
-          reasons = ["{table_names[i]}.csv\": permission is denied"]
+          reasons = ["{table_names[i]}.csv\": access is denied"]
         }
         :disk_full => {
           set_disk_fault(:full)
