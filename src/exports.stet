@@ -24,6 +24,7 @@ pub fn Exported.is_out_of_date(self, plan: Plan) -> Bool {
   claim result
     == not (self is :nothing or (self is :tables_of(survey) and identical(survey.plan, plan)))
 
+  proof maps_go_by_entries()
   match self {
     :nothing => false
     // `==` ignores the order of the boxes, and waypoints.csv lists problems in that order.

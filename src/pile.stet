@@ -296,6 +296,12 @@ pub fn Pile.recovery_list(self, turn: Size) -> List<Size> {
   list
 }
 
+spec fn Pile.needs_checking(self, other: Size, turn: Size) -> Bool {
+  not @pins(other, turn) and any missed in 0..other {
+    @passes_near(other, missed) and (missed == turn or @pins(missed, turn))
+  }
+}
+
 // Returns the cables that may turn out to be in the way of recovering this one.
 pub fn Pile.check_list(self, turn: Size) -> List<Size> {
   require turn < @beneath.size
@@ -303,21 +309,19 @@ pub fn Pile.check_list(self, turn: Size) -> List<Size> {
   // **It has every cable that nearly misses one that's to be lifted,** unless that's to be lifted
   // too, and no other, latest first.
   claim every other in result { turn < other < @beside.size }
-  claim every other in 0..@beside.size {
-    result.has(other)
-      == (not @pins(other, turn) and any lifted in 0..other {
-        @passes_near(other, lifted) and (lifted == turn or @pins(lifted, turn))
-      })
-  }
-
+  claim every other in 0..@beside.size { result.has(other) == @needs_checking(other, turn) }
   claim every i in 0..result.size {
     every j in 0..i { result[j] > result[i] }
   }
 
-  lifted = Set.of(@recovery_list(turn) + [turn])
+  to_lift = @recovery_list(turn)
   var list = List<Size>()
   for other in reverse turn + 1..@beside.size {
-    if not lifted.has(other) and @beside[other].any(miss => lifted.has(miss.earlier)) {
+    invariant every listed in list { other <= listed < @beside.size }
+    invariant every done in other..@beside.size { list.has(done) == @needs_checking(done, turn) }
+
+    if @beside[other].any(miss => miss.earlier == turn or to_lift.has(miss.earlier))
+        and not to_lift.has(other) {
       list.push(other)
     }
   }
@@ -333,7 +337,21 @@ pub fn Pile.lifts_straight_out(self, turn: Size) -> Bool {
     not @lies_on(later, turn) and not @passes_near(later, turn)
   }
 
-  @recovery_list(turn).is_empty() and @check_list(turn).is_empty()
+  (to_lift, to_check) = (@recovery_list(turn), @check_list(turn))
+  proof if not to_lift.is_empty() { a_pinned_cable_is_lain_on(self, to_lift[0], turn) }
+  prove if not to_check.is_empty() { @needs_checking(to_check[0], turn) }
+  to_lift.is_empty() and to_check.is_empty()
+}
+
+proof fn a_pinned_cable_is_lain_on(pile: Pile, upper: Size, turn: Size) {
+  require pile.pins(upper, turn)
+  decreases upper
+
+  claim any later in turn + 1..pile.beneath.size { pile.lies_on(later, turn) }
+
+  if range_list(0, upper).first_where(between => pile.pins(between, turn)) is some(between) {
+    a_pinned_cable_is_lain_on(pile, between, turn)
+  }
 }
 
 // The harm that all of this prevents, in terms of the routes alone. Whoever follows a recovery
