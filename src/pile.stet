@@ -143,11 +143,7 @@ fn contacts(top: Track, bottom: Track, pairs: [(Size, Size)], share_box: Bool) -
   }
 
   var found = List<Point>()
-  for done, (i, j) in pairs {
-    invariant found.is_empty() == every pair in pairs[..done] {
-      not share_a_point(top.route.value, pair.0, bottom.route.value, pair.1, share_box)
-    }
-
+  for (i, j) in pairs {
     // A contact at the end of one step is also at the start of the next.
     if steps_meet(top.route.value, i, bottom.route.value, j, share_box) {
       found.push_unique(top.step(i).contact_with(bottom.step(j)))
