@@ -34,3 +34,9 @@ test "steps across the whole chart are measured to the centimetre" {
   expect near_miss(later, step(box, Point { east: far, north: far - 1 }), box)
     == Point { east: 707 - far, north: 707 - far }
 }
+
+test "steps from anywhere on the chart can be measured" (later: Segment, earlier: Segment) {
+  if near_miss(later, earlier, each(later.from, later.to)) is some(place) {
+    expect [later, earlier].all(both => both.enters_circle(place, min_clearance + 1))
+  }
+}
