@@ -59,12 +59,6 @@ fn State.save(edit self, path: Path) {
 }
 
 fn State.export(edit self, path: Path) {
-  claim if old @app.move is not none { folder.export never called }
-
-  // A failure is remembered until an export succeeds.
-  claim if folder.export failed _ { @export_error is not none }
-  claim @export_error is not none or old @export_error is none or folder.export returned _
-
   if @app.move is not none {
     return @app.warn("put it down first with Enter, or put it back with Esc")
   }
@@ -92,6 +86,12 @@ fn State.export(edit self, path: Path) {
 
 // Work goes on after a save fails, and the save is tried again.
 fn show(edit state: State, path: Path) {
+  claim if state.app.move is not none { folder.export never called }
+
+  // A failed export is remembered until one succeeds.
+  claim if folder.export failed _ { state.export_error is not none }
+  claim state.export_error is not none or old state.export_error is none or folder.export returned _
+
   view.show(edit state.app)
   if ui.is_pressed(:char('w')) { state.export(path) }
   if not state.is_saved() and ui.every("save", save_interval) {
