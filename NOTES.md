@@ -14,19 +14,22 @@ There are none.
 8. **A cable is said to lift straight out only if no later cable crosses it or nearly misses it.**
 9. **A move that I haven't put down never reaches plan.json or the tables.**
 10. **If the folder has tables and the screen doesn't call them out of date, they're those of my plan.**
+11. **While a cable stays laid, its waypoints, socket, length and voyage never change,** nor which of two laid cables is on top.
+12. **No planned cable is ever beneath a laid one.**
+13. **A cable is never recorded as recovered while a laid cable lies on it.**
 
 ## Other rules
 - An anchor has at most one cable, which takes its name and is laid on its voyage, from the box to the anchor. There's one voyage a year, and each has a laying order, which the engineer can change.
 - An anchor that's placed, or changes voyage, becomes the last of its voyage.
 - Cables that only touch count as crossing. Two that just leave the same box don't, but those from two boxes at one place do.
 - Two cables *nearly miss* if they cross nowhere, and some point of the later one's route, loops included, is less than 1 m from the earlier one's. If both leave the same box, the later one's points within 10 m of that box don't count. A centimetre either way doesn't matter.
-- Each pair that nearly misses is one problem, of the later cable. The list of problems leads to a place where they're that close, which may not be the closest. It isn't a crossing, and adds nothing to a recovery list.
+- Each pair that nearly misses is one problem, of the later cable, unless that's laid. The list of problems leads to a place where they're that close, which may not be the closest. It isn't a crossing, and adds nothing to a recovery list.
 - A cable's *check list* has each cable that nearly misses it, or one in its recovery list, and is laid later than the one that it misses. It leaves out those in the recovery list, and names each once, latest first.
-- Recovery lists and check lists suppose that the whole plan has been laid. For an earlier year, leave out the cables of later voyages.
+- Recovery lists and check lists suppose that the whole plan has been laid. So do the chart's yellow cables and the laying order's columns.
 - Every box and anchor has a round landing area. A cable has to keep out of all but those of its own box and anchor, whichever voyage they belong to.
 - These are problems, and not refusals: a cable in a landing area, a cable that crosses itself, a near miss, more than 1 m of spare length, landing areas that overlap, and an anchor with no cable. None of them stops an export.
 - A cable that crosses itself doesn't pin itself down. It's flagged in waypoints.csv, and the place isn't in any table.
-- Two boxes whose landing areas overlap are only in the list that p shows, and not in any table.
+- A box's problems are only in its panel and the list that p shows, and not in any table.
 - A gentle loop is no tighter than a radius of 2 m. The bends that the engineer places are plain corners.
 - The engineer chooses how many loops a leg has, up to 99, and on which side. They grow or shrink to use the cable's spare length, to at most about 2.7 times the leg's length.
 - l, L and f act on the leg that a bend at the cursor would lengthen least. That favours long legs, so a cursor on the crest of a short leg's loop may pick its neighbour.
@@ -34,7 +37,7 @@ There are none.
 - A new bend gives each of its legs half of the loops, unless one has no room for them and the other has. Removing a bend adds the two legs' loops, up to 99, on the side that had more.
 - plan.json holds the bends and the numbers of loops. Waypoints are worked out again when it's read.
 - Positions are metres east and north on a flat seabed, to the centimetre, and within 10,000 km of 0, which has room for UTM. A route's length is rounded up.
-- A new anchor takes the voyage and landing radius of the selected anchor, or else of the last to be laid. The first has this year and 10 m. A new box is like the last one, and the first has 12 sockets.
+- A new anchor takes the voyage and landing radius of the selected anchor, or else of the last to be laid. The first has this year and 10 m. If that year has sailed, it joins the next voyage. A new box is like the last one, and the first has 12 sockets.
 - A new box or anchor takes the lowest free number, even one that was deleted, so an old table's A3 may not be today's.
 - A box can't be deleted, or lose a socket, while a cable is plugged in there.
 - Where an anchor's mark hides one of its bends, m picks up the anchor, unless the cursor is exactly on the bend, as it is after n.
@@ -47,3 +50,15 @@ There are none.
 - If another program changes plan.json while it's open, saves fail until that file is moved away or put back as it was. Until then this session's plan is only on the screen.
 - If a save fails, the screen says so and it's tried again. If it still fails at the end, the plan is printed and the exit code is 1.
 - If the last export failed, quitting saves as usual, prints the reason and exits with 1, and so does Ctrl-C. After a signal the reason is printed, and the exit code is the signal's. A w that's refused during a move isn't an export.
+
+### Sailing and recovering
+- Anchors of the *last sailed year* or earlier are *laid*, with their cables, and so is a box while it has a laid cable. All else is *planned*. The *next voyage* is the earliest with a planned anchor, or else the year after the last sailed.
+- s marks the next voyage as sailed, whatever the date, unless nothing is planned or one of its anchors has no cable. S goes back to the latest earlier year that has an anchor, or to none.
+- s, S and r are each one edit. They work on the chart, and not in a list or during a move.
+- A plan.json with no last sailed year has nothing sailed. One in which a laid anchor has no cable isn't a valid plan.
+- An edit that would change or delete a laid anchor or cable, or move a laid box, is refused, and m doesn't pick one up. Their forms still open, and can be accepted unchanged. A laid box takes new cables, and its radius and number of sockets can change.
+- No anchor can join the last sailed year or an earlier one. Once 9999 has sailed there's no next voyage, so a and r are refused.
+- A laid cable's *lift-now* and *check-now* lists are its recovery list and check list as they'd be if only the laid cables existed. Its panel adds both of the whole plan's if either differs.
+- r needs an empty lift-now list. The anchor becomes the last of the next voyage, and is otherwise as it was. The last sailed year stays. The message names all of the check-now list, on several rows if need be.
+- Nothing laid has a problem. A planned site has one for each laid cable in its landing area, and for each laid landing area that overlaps its own.
+- If the top line is too long, the counts are cut short, and never `sailed to` or `exports out of date`.
