@@ -27,7 +27,12 @@ pub data Link { plug: Plug, cable: Cable }
 pub data Anchor { id: AnchorId, at: Point, radius: Distance, year: Year, link: Link? = none }
 
 // `anchors` is in laying order, and an anchor's position in it is called its *turn*.
-pub type Plan { pub readonly boxes: Map<BoxId, JunctionBox>, pub readonly anchors: List<Anchor> }
+pub type Plan {
+  pub readonly boxes: Map<BoxId, JunctionBox>,
+  pub readonly anchors: List<Anchor>,
+  // Anchors of this year or earlier are *laid*, with their cables. The rest are *planned*.
+  pub readonly last_sailed: Year? = none,
+}
   // **No socket takes two cables.**
   claim every i in 0..@anchors.size {
     every j in 0..i { can_coexist(@anchors[i], @anchors[j]) }
@@ -39,6 +44,27 @@ pub type Plan { pub readonly boxes: Map<BoxId, JunctionBox>, pub readonly anchor
   }
 
   claim every anchor in @anchors { is_connected_properly(anchor, @boxes) }
+
+  // A laid anchor has a cable.
+  claim every anchor in @anchors {
+    if @last_sailed is some(last) and anchor.year <= last { anchor.link is not none }
+  }
+
+  // **What's laid stays put.** The exceptions change what counts as laid, and alter no cable.
+  claim every method except [sail, sail_to, take_back_sailing] { @has_seabed_of(old self) }
+
+// Whether the same anchors are laid, in the same order, and each is as it was to the last waypoint.
+pub spec fn Plan.has_seabed_of(self, earlier: Plan) -> Bool {
+  @last_sailed == earlier.last_sailed
+    and @has_all_laid_in(earlier)
+    and earlier.has_all_laid_in(self)
+}
+
+spec fn Plan.has_all_laid_in(self, other: Plan) -> Bool {
+  every i in 0..other.anchors.size {
+    if other.is_laid(i) { i < @anchors.size and @anchors[i] == other.anchors[i] }
+  }
+}
 
 spec fn can_coexist(a: Anchor, b: Anchor) -> Bool {
   a.id != b.id
@@ -53,7 +79,7 @@ spec fn is_connected_properly(anchor: Anchor, boxes: Map<BoxId, JunctionBox>) ->
 }
 
 // Whether the anchor's cable is in this socket, with this length and these bends and loops.
-pub spec fn Anchor.is_cabled(self, plug: Plug, length: Distance, course: Course) -> Bool {
+pub fn Anchor.is_cabled(self, plug: Plug, length: Distance, course: Course) -> Bool {
   @link is some(link)
     and link.plug == plug
     and link.cable.length == length
@@ -111,6 +137,12 @@ pub type Refusal =
   | box_in_use(BoxId)
   | first_of_voyage(AnchorId)
   | last_of_voyage(AnchorId)
+  | anchor_laid(AnchorId)
+  | box_laid(BoxId)
+  | already_sailed(last: Year)
+  | nothing_planned
+  | nothing_sailed
+  | sails_without_cable(AnchorId, Year)
 
 pub Refusal is Shown {
   fn text(self) -> Text {
@@ -126,6 +158,12 @@ pub Refusal is Shown {
       :box_in_use(id) => "{id} still has cables plugged into it"
       :first_of_voyage(id) => "{id} is already the first of its voyage"
       :last_of_voyage(id) => "{id} is already the last of its voyage"
+      :anchor_laid(id) => "{id} and its cable are laid, so they can't be changed"
+      :box_laid(id) => "{id} is laid, so it can't be moved"
+      :already_sailed(last) => "the voyages up to {last} are laid, so no anchor can join them"
+      :nothing_planned => "nothing is planned, so there's no voyage to sail"
+      :nothing_sailed => "no voyage is marked as sailed"
+      :sails_without_cable(id, year) => "{year} can't have sailed, as {id} has no cable"
     }
   }
 }
@@ -136,6 +174,44 @@ pub fn Plan.turn_of(self, id: AnchorId) -> Size? {
   claim if result is some(turn) { turn < @anchors.size and @anchors[turn].id == id }
 
   @anchors.find_where(anchor => anchor.id == id)
+}
+
+pub fn Plan.has_sailed(self, year: Year) -> Bool { @last_sailed is some(last) and year <= last }
+
+pub fn Plan.is_laid(self, turn: Size) -> Bool {
+  require turn < @anchors.size
+
+  @has_sailed(@anchors[turn].year)
+}
+
+// A box is laid while it has a laid cable.
+pub fn Plan.is_box_laid(self, id: BoxId) -> Bool {
+  @anchors.any(anchor => @has_sailed(anchor.year) and anchor.link?.plug.box == id)
+}
+
+pub fn Plan.refuse_if_laid(self, turn: Size) {
+  require turn < @anchors.size
+
+  if @is_laid(turn) { fail Refusal.anchor_laid(@anchors[turn].id) }
+}
+
+fn Plan.refuse_if_sailed(self, year: Year) {
+  if @last_sailed is some(last) and year <= last { fail Refusal.already_sailed(last) }
+}
+
+// The *next voyage* is the earliest with a planned anchor, or else the year after the last sailed.
+pub spec fn Plan.is_next_voyage(self, year: Year) -> Bool {
+  if every anchor in @anchors { @has_sailed(anchor.year) } {
+    return @last_sailed is some(last) and year == last + 1
+  }
+
+  not @has_sailed(year)
+    and (any anchor in @anchors { anchor.year == year })
+    and every anchor in @anchors { @has_sailed(anchor.year) or year <= anchor.year }
+}
+
+fn Plan.first_planned_year(self) -> Year? {
+  @anchors.first_where(anchor => not @has_sailed(anchor.year))?.year
 }
 
 // Returns 1 for the first anchor of its voyage, and so on.
@@ -174,8 +250,11 @@ pub fn Plan.add_box(edit self, id: BoxId, box: JunctionBox) {
 pub fn Plan.set_box(edit self, id: BoxId, box: JunctionBox) {
   claim if fails { identical(self, old self) } else { @boxes.get(id) == box }
   claim @has_other_boxes_of(old self, id) and @has_anchors_of(old self)
-  claim succeeds == every anchor in old @anchors { can_follow(anchor, id, box) }
+  claim succeeds
+    == (not ((old self).is_box_laid(id) and (old @boxes).get(id)?.at != box.at)
+      and every anchor in old @anchors { can_follow(anchor, id, box) })
 
+  if @is_box_laid(id) and @boxes.get(id)?.at != box.at { fail Refusal.box_laid(id) }
   var anchors = List<Anchor>()
   for turn, anchor in @anchors {
     invariant anchors.size == turn
@@ -196,6 +275,7 @@ fn Anchor.following(self, id: BoxId, box: JunctionBox) -> Anchor {
   Link { plug, cable } = @link else return self
   if plug.box != id { return self }
   if plug.socket > box.sockets { fail Refusal.socket_taken(plug, @id) }
+  if box.at == cable.start() { return self }
   Anchor { ..self, link: Link { plug, cable: lay(@id, box.at, @at, cable.length, cable.course) } }
 }
 
@@ -212,6 +292,7 @@ spec fn is_relaid(before: Anchor, after: Anchor, id: BoxId, box: JunctionBox) ->
       and after.link is some(link)
       and link.plug.socket <= box.sockets
       and runs_between(link.cable.route.value, box.at, after.at)
+      and (box.at != was.cable.start() or after == before)
   } else {
     after == before
   }
@@ -219,7 +300,7 @@ spec fn is_relaid(before: Anchor, after: Anchor, id: BoxId, box: JunctionBox) ->
 
 // Adds an anchor with no cable as the last of its voyage, and returns its turn.
 pub fn Plan.add_anchor(edit self, id: AnchorId, at: Point, radius: Distance, year: Year) -> Size {
-  claim fails == any anchor in old @anchors { anchor.id == id }
+  claim fails == ((old self).has_sailed(year) or any anchor in old @anchors { anchor.id == id })
   claim if fails { identical(self, old self) }
   claim if succeeds {
     @is_last_of_voyage(result)
@@ -230,6 +311,7 @@ pub fn Plan.add_anchor(edit self, id: AnchorId, at: Point, radius: Distance, yea
   claim identical(@boxes, old @boxes)
 
   if @turn_of(id) is not none { fail Refusal.anchor_exists(id) }
+  @refuse_if_sailed(year)
   turn = end_of_voyage(@anchors, year)
   @anchors.insert(turn, Anchor { id, at, radius, year })
   turn
@@ -248,9 +330,11 @@ fn end_of_voyage(anchors: [Anchor], year: Year) -> Size {
 pub fn Plan.connect(edit self, turn: Size, plug: Plug, length: Distance, take course: Course) {
   require turn < @anchors.size
 
-  // It's refused only if the socket is missing or taken, or the cable is too short.
+  // It's refused only if it would change a laid cable, the socket is missing or taken, or the cable
+  // is too short.
   claim succeeds
-    == ((old @boxes).get(plug.box) is some(box)
+    == ((not (old self).is_laid(turn) or (old @anchors)[turn].is_cabled(plug, length, course))
+      and (old @boxes).get(plug.box) is some(box)
       and plug.socket <= box.sockets
       and (every i in 0..@anchors.size { i == turn or not (old @anchors)[i].is_plugged_into(plug) })
       and reaches(box.at, (old @anchors)[turn].at, length, course))
@@ -262,6 +346,8 @@ pub fn Plan.connect(edit self, turn: Size, plug: Plug, length: Distance, take co
     @anchors[turn].is_cabled(plug, length, course)
   }
 
+  if @anchors[turn].is_cabled(plug, length, course) { return }
+  @refuse_if_laid(turn)
   box = @boxes.get(plug.box) else fail Refusal.no_such_box(plug.box)
   if plug.socket > box.sockets { fail Refusal.no_such_socket(plug) }
   if @holder_of(plug) is some(holder) and holder != turn {
@@ -275,9 +361,14 @@ pub fn Plan.connect(edit self, turn: Size, plug: Plug, length: Distance, take co
 pub fn Plan.disconnect(edit self, turn: Size) {
   require turn < @anchors.size
 
+  claim fails == (old self).is_laid(turn)
   claim @differs_only_at(old self, turn)
-  claim @anchors[turn] == Anchor { ..(old @anchors)[turn], link: none }
+  claim if fails { identical(self, old self) }
+  claim if succeeds {
+    @anchors[turn] == Anchor { ..(old @anchors)[turn], link: none }
+  }
 
+  @refuse_if_laid(turn)
   @anchors[turn].link = none
 }
 
@@ -287,12 +378,15 @@ pub fn Plan.move_anchor(edit self, turn: Size, to: Point) {
 
   spec was = (old @anchors)[turn]
   claim fails
-    == (was.link is some(link)
-      and not reaches(link.cable.start(), to, link.cable.length, link.cable.course))
+    == (((old self).is_laid(turn) and to != was.at)
+      or (was.link is some(link)
+        and not reaches(link.cable.start(), to, link.cable.length, link.cable.course)))
   claim @differs_only_at(old self, turn) and @anchors[turn].has_cable_of(was)
   claim if fails { identical(self, old self) }
   claim if succeeds { @anchors[turn].has_site_of(Anchor { ..was, at: to }) }
 
+  if @anchors[turn].at == to { return }
+  @refuse_if_laid(turn)
   var moved = Anchor { ..@anchors[turn], at: to }
   if @anchors[turn].link is some(Link { plug, cable }) {
     moved.link = Link { plug, cable: lay(moved.id, cable.start(), to, cable.length, cable.course) }
@@ -304,9 +398,13 @@ pub fn Plan.move_anchor(edit self, turn: Size, to: Point) {
 pub fn Plan.set_landing_radius(edit self, turn: Size, radius: Distance) {
   require turn < @anchors.size
 
+  spec was = (old @anchors)[turn]
+  claim fails == ((old self).is_laid(turn) and radius != was.radius)
   claim @differs_only_at(old self, turn)
-  claim @anchors[turn] == Anchor { ..(old @anchors)[turn], radius }
+  claim if fails { identical(self, old self) } else { @anchors[turn] == Anchor { ..was, radius } }
 
+  if @anchors[turn].radius == radius { return }
+  @refuse_if_laid(turn)
   @anchors[turn].radius = radius
 }
 
@@ -316,7 +414,8 @@ pub fn Plan.set_year(edit self, turn: Size, year: Year) {
 
   spec was = (old @anchors)[turn]
   claim identical(@boxes, old @boxes)
-  claim if was.year == year {
+  claim fails == (year != was.year and ((old self).is_laid(turn) or (old self).has_sailed(year)))
+  claim if fails or was.year == year {
     @anchors == old @anchors
   } else {
     any now in 0..@anchors.size {
@@ -327,6 +426,8 @@ pub fn Plan.set_year(edit self, turn: Size, year: Year) {
   }
 
   if @anchors[turn].year == year { return }
+  @refuse_if_laid(turn)
+  @refuse_if_sailed(year)
   anchor = Anchor { ..@anchors.remove(turn), year }
   @anchors.insert(end_of_voyage(@anchors, year), anchor)
 }
@@ -335,9 +436,10 @@ pub fn Plan.set_year(edit self, turn: Size, year: Year) {
 pub fn Plan.lay_later(edit self, turn: Size) {
   require turn < @anchors.size
 
-  claim fails == (old self).is_last_of_voyage(turn)
+  claim fails == ((old self).is_laid(turn) or (old self).is_last_of_voyage(turn))
   claim if fails { identical(self, old self) } else { @is_swap_of(old self, turn) }
 
+  @refuse_if_laid(turn)
   if @anchors.get(turn + 1)?.year != @anchors[turn].year {
     fail Refusal.last_of_voyage(@anchors[turn].id)
   }
@@ -349,9 +451,10 @@ pub fn Plan.lay_later(edit self, turn: Size) {
 pub fn Plan.lay_earlier(edit self, turn: Size) {
   require turn < @anchors.size
 
-  claim fails == (turn == 0 or (old self).is_last_of_voyage(turn - 1))
+  claim fails == ((old self).is_laid(turn) or turn == 0 or (old self).is_last_of_voyage(turn - 1))
   claim if fails { identical(self, old self) } else { @is_swap_of(old self, turn - 1) }
 
+  @refuse_if_laid(turn)
   if @anchors.get(turn - 1)?.year != @anchors[turn].year {
     fail Refusal.first_of_voyage(@anchors[turn].id)
   }
@@ -371,8 +474,11 @@ spec fn Plan.is_swap_of(self, earlier: Plan, turn: Int) -> Bool {
 pub fn Plan.remove_anchor(edit self, turn: Size) {
   require turn < @anchors.size
 
-  claim identical(@boxes, old @boxes) and @anchors == (old @anchors).without(turn)
+  claim fails == (old self).is_laid(turn)
+  claim identical(@boxes, old @boxes)
+  claim if fails { identical(self, old self) } else { @anchors == (old @anchors).without(turn) }
 
+  @refuse_if_laid(turn)
   @anchors.remove(turn)
 }
 
@@ -383,6 +489,52 @@ pub fn Plan.remove_box(edit self, id: BoxId) {
 
   if @anchors.any(anchor => anchor.link?.plug.box == id) { fail Refusal.box_in_use(id) }
   @boxes.retain((other, _) => other != id)
+}
+
+// Marks the earliest voyage that has a planned anchor as sailed.
+pub fn Plan.sail(edit self) {
+  claim succeeds == any anchor in old @anchors { (old self).is_ready_to_sail(anchor.year) }
+  claim if fails { identical(self, old self) }
+  claim if succeeds {
+    @last_sailed is some(year) and (old self).is_next_voyage(year)
+  }
+
+  claim identical(@boxes, old @boxes) and @anchors == old @anchors
+
+  @sail_to(@first_planned_year() else fail Refusal.nothing_planned)
+}
+
+spec fn Plan.is_ready_to_sail(self, year: Year) -> Bool {
+  @is_next_voyage(year)
+    and every anchor in @anchors { anchor.year != year or anchor.link is not none }
+}
+
+pub fn Plan.sail_to(edit self, year: Year) {
+  claim fails == any anchor in old @anchors { anchor.year <= year and anchor.link is none }
+  claim if fails { identical(self, old self) } else { @last_sailed == year }
+  claim identical(@boxes, old @boxes) and @anchors == old @anchors
+
+  if @anchors.first_where(anchor => anchor.year <= year and anchor.link is none) is some(bare) {
+    fail Refusal.sails_without_cable(bare.id, bare.year)
+  }
+
+  @last_sailed = year
+}
+
+// Goes back to the latest earlier year that has an anchor, if there is one.
+pub fn Plan.take_back_sailing(edit self) {
+  claim fails == (old @last_sailed is none)
+  claim identical(@boxes, old @boxes) and @anchors == old @anchors
+  claim if @last_sailed is some(last) {
+    any anchor in @anchors { anchor.year == last }
+  }
+
+  claim every anchor in @anchors {
+    @has_sailed(anchor.year) == (old @last_sailed is some(was) and anchor.year < was)
+  }
+
+  last = @last_sailed else fail Refusal.nothing_sailed
+  @last_sailed = @anchors.last_where(anchor => anchor.year < last)?.year
 }
 
 pub fn Plan.unused_box_id(self) -> BoxId {

@@ -99,3 +99,50 @@ test "the lowest free numbers and sockets are used first" {
   built.remove_anchor(0)
   expect built.unused_anchor_id() == a1
 }
+
+test "voyages sail in order and are taken back in order, skipping years that have no anchor" {
+  var built = with_boxes([at(0, 0)])
+  expect built.sail() fails :nothing_planned
+  for year in [2031, 2027, 2027] { samples.add_cabled(edit built, 1, [at(50, 0)], year) }
+
+  for year in [2027, 2031] {
+    built.sail()
+    expect built.last_sailed == year
+  }
+
+  expect built.sail() fails :nothing_planned
+  built.take_back_sailing()
+  expect built.last_sailed == 2027
+  built.take_back_sailing()
+  expect built.take_back_sailing() fails :nothing_sailed
+}
+
+test "an anchor with no cable stops only its own voyage" {
+  var built = two_anchors()
+  expect built.sail() fails :sails_without_cable(AnchorId { number: 2 }, 2027)
+  built.set_year(1, 2028)
+  built.sail()
+  expect built.last_sailed == 2027
+}
+
+test "nothing that's laid can be changed" {
+  laid = samples.sailed(samples.example())
+  var built = copy laid
+  expect built.move_anchor(0, at(90, 41)) fails :anchor_laid(a1)
+  expect built.set_landing_radius(0, 500) fails :anchor_laid(a1)
+  expect built.set_year(0, 2028) fails :anchor_laid(a1)
+  expect built.connect(0, plug(1, 1), 12_000, Course {}) fails :anchor_laid(a1)
+  expect built.disconnect(0) fails :anchor_laid(a1)
+  expect built.remove_anchor(0) fails :anchor_laid(a1)
+  expect built.lay_later(0) fails :anchor_laid(a1)
+  expect built.lay_earlier(1) fails :anchor_laid(_)
+  expect built.set_box(j1, box_at(at(each(1, 900), 0))) fails :box_laid(j1)
+  expect built == laid
+}
+
+test "no anchor joins the last sailed year or an earlier one" {
+  var built = samples.sailed(samples.example())
+  year = each(2026, 2027)
+  expect built.set_year(3, year) fails :already_sailed(2027)
+  expect add_anchor(edit built, at(0, 0), year) fails :already_sailed(2027)
+}

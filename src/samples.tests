@@ -122,6 +122,11 @@ pub fn example() -> Plan {
   built
 }
 
+pub fn sailed(take built: Plan, voyages: Size = 1) -> Plan {
+  for _ in 0..voyages { built.sail() }
+  built
+}
+
 // A generated plan. Its seabed is so small that cables often cross, touch or run together.
 pub type Cramped = Int where 0 <= it <= 7
 pub type Few = Int where 1 <= it <= 3

@@ -17,7 +17,7 @@ data SavedAnchor {
 }
 
 // Each voyage's anchors are in laying order.
-data SavedPlan { boxes: List<SavedBox>, anchors: List<SavedAnchor> }
+data SavedPlan { boxes: List<SavedBox>, anchors: List<SavedAnchor>, last_sailed_year: Year? = none }
 SavedPlan is Json { is_saved = true }
 
 // Whether the file's contents have every choice in the plan, and nothing else.
@@ -25,6 +25,7 @@ spec fn SavedPlan.records(self, plan: Plan) -> Bool {
   entries = plan.boxes.entry_list()
   @boxes.size == entries.size
     and @anchors.size == plan.anchors.size
+    and @last_sailed_year == plan.last_sailed
     and (every i in 0..@boxes.size { @boxes[i].records(entries[i].key, entries[i].value) })
     and every i in 0..@anchors.size { @anchors[i].records(plan.anchors[i]) }
 }
@@ -44,9 +45,12 @@ spec fn SavedAnchor.records(self, anchor: Anchor) -> Bool {
     }
 }
 
-// Whether the plans have the same sites, cables, bends and loops, in the same order.
+// Whether the plans have the same sites, cables, bends and loops, in the same order, and have
+// sailed as far.
 pub spec fn has_same_choices(a: Plan, b: Plan) -> Bool {
-  a.boxes.entry_list() == b.boxes.entry_list() and a.has_anchors_of(b)
+  a.boxes.entry_list() == b.boxes.entry_list()
+    and a.has_anchors_of(b)
+    and a.last_sailed == b.last_sailed
 }
 
 // **A saved plan can always be read, and comes back as it was.**
@@ -84,7 +88,7 @@ fn to_saved(plan: Plan) -> SavedPlan {
     }),
   })
 
-  SavedPlan { boxes, anchors }
+  SavedPlan { boxes, anchors, last_sailed_year: plan.last_sailed }
 }
 
 fn restore(saved: SavedPlan) -> Plan {
@@ -120,5 +124,6 @@ fn restore(saved: SavedPlan) -> Plan {
     }
   }
 
+  if saved.last_sailed_year is some(year) { loaded.sail_to(year) }
   loaded
 }

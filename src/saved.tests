@@ -36,6 +36,24 @@ test "a file that breaks a rule is refused" {
   expect decode(example.replace(`"year":2027`, `"year":2027,"note":"x"`)) fails json.Error { .. }
 }
 
+fn sailed_to(year: Int, file: Str) -> Text {
+  file.replace(`"anchors":`, "\"last_sailed_year\":{year},\"anchors\":")
+}
+
+test "a file has a last sailed year only if something has sailed" {
+  expect decode(example).last_sailed is none and not encode(decode(example)).contains("sailed")
+
+  // That year needn't have an anchor.
+  year = each(2026..2030)
+  expect read_back(decode(sailed_to(year, example))).last_sailed == year
+}
+
+test "a file in which a laid anchor has no cable is refused" {
+  file = encode(samples.chain())
+  expect decode(sailed_to(2028, file)).last_sailed == 2028
+  expect decode(sailed_to(each(2029, 2030), file)) fails Refusal.sails_without_cable(_, 2029)
+}
+
 type Few = Int where 1 <= it <= 3
 type Place = Int where -50 <= it <= 50
 
@@ -47,6 +65,8 @@ type Step =
   | set_year(u8, Few)
   | lay_later(u8)
   | remove_box(Few)
+  | sail
+  | take_back_sailing
 
 fn apply(edit built: Plan, step: Step) {
   count = built.anchors.size
@@ -62,6 +82,8 @@ fn apply(edit built: Plan, step: Step) {
     :set_year(pick, voyage) => built.set_year(pick % count, 2026 + voyage)
     :lay_later(pick) => built.lay_later(pick % count)
     :remove_box(number) => built.remove_box(BoxId { number })
+    :sail => built.sail()
+    :take_back_sailing => built.take_back_sailing()
   }
 }
 
@@ -74,4 +96,5 @@ test "a plan comes back as it was, whatever was done to it" (steps: List<Step>) 
 
   loaded = read_back(built)
   expect loaded.boxes.entry_list() == built.boxes.entry_list() and loaded.anchors == built.anchors
+  expect loaded.last_sailed == built.last_sailed
 }
