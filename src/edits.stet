@@ -1,5 +1,5 @@
-// The commands that change sites. Each either makes one change that can be undone, or fails with a
-// reason to show.
+// The commands that change sites and voyages. Each either makes one change that can be undone, or
+// fails with a reason to show.
 import ./app { App }
 import ./geometry { metre }
 import ./plan { Anchor, JunctionBox, Year }
@@ -23,6 +23,13 @@ pub fn selected_turn(app: App) -> Size {
   app.selected_turn() else fail Mistake { text: "select an anchor first, with Tab or Enter" }
 }
 
+// The plan would refuse the edit anyway. Asking first puts that reason ahead of any lesser one.
+pub fn planned_turn(app: App) -> Size {
+  turn = selected_turn(app)
+  app.survey.plan.refuse_if_laid(turn)
+  turn
+}
+
 // A new box is like the last one.
 pub fn add_box(edit app: App) {
   at = app.viewport.cursor
@@ -36,11 +43,18 @@ pub fn add_box(edit app: App) {
   app.select(:box(id))
 }
 
-// A new anchor is like the selected one, or else the last to be laid.
+// A new anchor is like the selected one, or else the last to be laid. If that one's year has
+// sailed, it joins the next voyage.
 pub fn add_anchor(edit app: App) {
   anchors = app.survey.plan.anchors
   model: read Anchor? = anchors.get(app.selected_turn() else anchors.size - 1)
-  (radius, year) = (model?.radius else first_radius, model?.year else app.this_year)
+  (radius, inherited) = (model?.radius else first_radius, model?.year else app.this_year)
+  year = if app.survey.plan.has_sailed(inherited) {
+    app.survey.plan.next_voyage()
+  } else {
+    inherited
+  }
+
   (id, at) = (app.survey.plan.unused_anchor_id(), app.viewport.cursor)
   app.change((edit plan) => _ = plan.add_anchor(id, at, radius, year))
   app.select(:anchor(id))
@@ -65,7 +79,7 @@ pub fn remove_cable(edit app: App) {
 }
 
 pub fn shift_year(edit app: App, years: Int) {
-  turn = selected_turn(app)
+  turn = planned_turn(app)
   year = Year.of(app.survey.plan.anchors[turn].year + years)
     else fail Mistake { text: "a year has four digits" }
   app.change((edit plan) => plan.set_year(turn, year))
@@ -79,4 +93,16 @@ pub fn lay_earlier(edit app: App) {
 pub fn lay_later(edit app: App) {
   turn = selected_turn(app)
   app.change((edit plan) => plan.lay_later(turn))
+}
+
+pub fn sail(edit app: App) {
+  app.change((edit plan) => plan.sail())
+  year = app.survey.plan.last_sailed else panic("a voyage has just sailed")
+  app.tell("the voyage of {year} is now laid. Press S to take that back")
+}
+
+pub fn take_back_sailing(edit app: App) {
+  year = app.survey.plan.last_sailed
+  app.change((edit plan) => plan.take_back_sailing())
+  app.tell("took back the mark on {year else panic("there was one")}")
 }

@@ -30,6 +30,7 @@ pub const help = """
   m       move the site, or this bend       v    list the laying order
   d       delete the selected site          p    list the problems
   u U     undo or redo                      i    read the side panel in full
+  s S     sail next voyage, or take back
 
   w       export waypoints and recovery     q    quit. The plan saves itself
 
@@ -57,6 +58,7 @@ pub fn handle(edit app: App) {
   change_sites(edit app) catch e { app.warn("{e}") }
   change_order(edit app) catch e { app.warn("{e}") }
   change_route(edit app) catch e { app.warn("{e}") }
+  change_seabed(edit app) catch e { app.warn("{e}") }
   if is_typed('v') { app.mode = :listing_voyages }
   if is_typed('p') { app.mode = :listing_problems(0) }
   if is_typed('i') { app.mode = :reading_details }
@@ -139,6 +141,13 @@ fn change_route(edit app: App) {
   if is_typed('l') { routing.add_loop(edit app) }
   if is_typed('L') { routing.remove_loop(edit app) }
   if is_typed('f') { routing.flip_loops(edit app) }
+}
+
+fn change_seabed(edit app: App) {
+  claim app.follows(old app)
+
+  if is_typed('s') { edits.sail(edit app) }
+  if is_typed('S') { edits.take_back_sailing(edit app) }
 }
 
 fn is_typed(char: Char) -> Bool { ui.is_pressed(:char(char)) }

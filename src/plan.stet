@@ -142,6 +142,7 @@ pub type Refusal =
   | already_sailed(last: Year)
   | nothing_planned
   | nothing_sailed
+  | no_next_voyage
   | sails_without_cable(AnchorId, Year)
 
 pub Refusal is Shown {
@@ -163,6 +164,7 @@ pub Refusal is Shown {
       :already_sailed(last) => "the voyages up to {last} are laid, so no anchor can join them"
       :nothing_planned => "nothing is planned, so there's no voyage to sail"
       :nothing_sailed => "no voyage is marked as sailed"
+      :no_next_voyage => "there can't be another voyage, as a year has four digits"
       :sails_without_cable(id, year) => "{year} can't have sailed, as {id} has no cable"
     }
   }
@@ -208,6 +210,15 @@ pub spec fn Plan.is_next_voyage(self, year: Year) -> Bool {
   not @has_sailed(year)
     and (any anchor in @anchors { anchor.year == year })
     and every anchor in @anchors { @has_sailed(anchor.year) or year <= anchor.year }
+}
+
+pub fn Plan.next_voyage(self) -> Year {
+  claim if succeeds { @is_next_voyage(result) }
+  claim if @last_sailed is some(last) and last < 9999 { succeeds }
+
+  if @first_planned_year() is some(year) { return year }
+  last = @last_sailed else fail Refusal.nothing_planned
+  Year.of(last + 1) else fail Refusal.no_next_voyage
 }
 
 fn Plan.first_planned_year(self) -> Year? {

@@ -5,13 +5,19 @@ import ./cable { Course, segments }
 import ./edits { Mistake }
 import ./geometry { Point, Segment, distance, metre }
 import ./loops { Loops, max_loops, min_loop_width, room_on }
-import ./plan { Anchor, JunctionBox, Link, Plan }
+import ./plan { Anchor, JunctionBox, Link, Plan, Refusal }
 
 // Returns the selected anchor's turn and its cable.
 fn selected_link(app: App) -> (Size, Link) {
   turn = edits.selected_turn(app)
   anchor = app.survey.plan.anchors[turn]
   (turn, anchor.link else fail Mistake { text: "{anchor.id} has no cable. Press c to give it one" })
+}
+
+// The same, for a cable that's about to be changed.
+fn planned_link(app: App) -> (Size, Link) {
+  _ = edits.planned_turn(app)
+  selected_link(app)
 }
 
 spec fn course_at(plan: Plan, turn: Size) -> Course? { plan.anchors.get(turn)?.link?.cable.course }
@@ -59,7 +65,7 @@ pub fn add_bend(edit app: App) {
     }
   }
 
-  (turn, Link { cable, .. }) = selected_link(app)
+  (turn, Link { cable, .. }) = planned_link(app)
   at = app.viewport.cursor
   if cable.corners().has(at) {
     fail Mistake { text: "move the cursor to where the bend should be" }
@@ -97,7 +103,7 @@ pub fn remove_bend(edit app: App) {
       and now.has_bend_removed(was, bend)
   }
 
-  (turn, Link { cable, .. }) = selected_link(app)
+  (turn, Link { cable, .. }) = planned_link(app)
   bend = bend_under_cursor(app) else fail Mistake { text: "put the cursor on a bend first, with n" }
   var course = copy cable.course
   course.remove_bend(bend)
@@ -119,7 +125,7 @@ fn change_loops(edit app: App, change: fn(Loops, Segment) -> Loops fails Mistake
       }
   }
 
-  (turn, Link { cable, .. }) = selected_link(app)
+  (turn, Link { cable, .. }) = planned_link(app)
   legs = segments(cable.corners())
   leg = cable.course.leg_beside(cable.start(), cable.end(), app.viewport.cursor)
   changed = change(cable.course.loops[leg], legs[leg])
@@ -174,8 +180,9 @@ pub fn begin_move(edit app: App) {
   }
 
   var grip: Grip = match edits.selected_site(app) {
+    :box(id) if app.survey.plan.is_box_laid(id) => fail Refusal.box_laid(id)
     :box(id) => :box(id)
-    :anchor(_) => :anchor(edits.selected_turn(app))
+    :anchor(_) => :anchor(edits.planned_turn(app))
   }
 
   var at = (app.selected_site() else panic("a selected site exists")).at

@@ -7,6 +7,7 @@ import ./details
 import ./dialogs
 import ./keys
 import ./metres
+import ./survey { Survey }
 
 const side_width = 30
 
@@ -62,26 +63,37 @@ fn status_line(app: App) {
 // Messages begin with an ASCII letter.
 fn sentence(message: Str) -> Text { "{message[..1].upper_ascii()}{message[1..]}." }
 
-// The voyages' years are the key to the chart's colours. They come last, as they may not all fit.
+// The status is always shown in full. The voyages' years, which are the key to the chart's colours,
+// are cut short first, and then the counts.
 fn summary(app: App) {
-  survey = app.survey.value
+  var status = List<Run>()
+  if app.survey.plan.last_sailed is some(year) { status.push(Run { text: "  sailed to {year}" }) }
+  if app.exported.is_out_of_date(app.settled().plan) {
+    status.push(Run { text: "  exports out of date", style: chart.problem_style })
+  }
+
+  totals = counts(app.survey.value)
+  years = app.survey.plan.anchors.chunks_by(anchor => anchor.year).map(voyage => voyage[0].year)
+  voyages = years.map(year => Run { text: "  ━ {year}", style: chart.voyage_style(year) })
+  ui.with_size(height: :fixed(1), (columns, _) => ui.row(() => {
+    room = max(columns - width_of(status), 0)
+    ui.styled_text(totals, wraps: false, width: :at_most(room))
+    ui.styled_text(status, wraps: false)
+    if width_of(totals) < room { ui.styled_text(voyages, wraps: false, width: :fill) }
+  }))
+}
+
+// The runs have to be ASCII.
+fn width_of(runs: [Run]) -> Int { runs.sum(run => run.text.size) }
+
+fn counts(survey: Survey) -> List<Run> {
   anchors = survey.plan.anchors.size.with_noun("anchor", "anchors")
   crossings = survey.pile.beneath.sum(beneath => beneath.size).with_noun("crossing", "crossings")
-  var runs: List<Run> = [
+  [
     Run { text: "{anchors}, {crossings}, " },
     Run {
       text: survey.problems.size.with_noun("problem", "problems"),
       style: if survey.problems.is_empty() { Style {} } else { chart.problem_style },
     },
   ]
-
-  if app.exported.is_out_of_date(app.settled().plan) {
-    runs.push(Run { text: "  exports out of date", style: chart.problem_style })
-  }
-
-  for voyage in survey.plan.anchors.chunks_by(anchor => anchor.year) {
-    runs.push(Run { text: "  ━ {voyage[0].year}", style: chart.voyage_style(voyage[0].year) })
-  }
-
-  ui.styled_text(runs, wraps: false)
 }

@@ -4,6 +4,7 @@ import ./geometry { Point }
 import ./loops { Loops }
 import ./plan { Anchor, Link, Plan }
 import ./samples { Spot, add_cabled, at, box_at, chain, looped, names, plug, with_boxes }
+import ./sites
 
 const up = "\x1b[A"
 const down = "\x1b[B"
@@ -567,4 +568,122 @@ test "n goes to every bend, from wherever it starts" (start: Spot, bends: List<S
   }
 
   expect Set.of(visited) == Set.of(desk.bends())
+}
+
+// Selects a site, wherever it is in the laying order, and returns the screen.
+fn Desk.select(edit self, name: Str) -> Text {
+  all = sites.all(@app.survey.plan)
+  @app.select((all.first_where(site => "{site.id}" == name) else panic("there's no {name}")).id)
+  @screen()
+}
+
+fn sailed_example() -> Plan { samples.sailed(samples.example()) }
+
+test "s marks a voyage as sailed and S takes it back, each as one edit" {
+  var desk = Desk.new(samples.example())
+  expect not desk.screen().lines()[0].contains("sail")
+  expect desk.press("S").contains("No voyage is marked as sailed.")
+  expect desk.press("s").lines()[0].contains("  sailed to 2027  ━ 2027")
+  for (key, year) in [("s", 2028), ("S", 2027), ("u", 2028), ("U", 2027)] {
+    expect desk.press(key).lines()[0].contains("sailed to {year}")
+  }
+
+  expect desk.press("S").contains("Took back the mark on 2027.")
+  expect desk.app.survey.plan == samples.example() and desk.app.past.size == 4
+}
+
+test "each edit of a laid anchor or cable is refused, and says why" {
+  typed = each(
+    "m",
+    "d",
+    "C",
+    "l",
+    "L",
+    "f",
+    "[",
+    "]",
+    "<",
+    ">",
+    "b",
+    "x",
+    "g90\t-10\rb",
+    "e179\r",
+    "e900\r",
+    "e\t\t9\r",
+    "e\t\t\t2028\r",
+    "c2\r",
+    "c\t5\r",
+    "c\t1\r",
+    "c\t\t230\r",
+    "v<",
+    "v>",
+    "v[",
+    "v]",
+  )
+
+  var desk = Desk.new(sailed_example())
+  _ = desk.select("A2")
+  expect desk.press(typed).contains("A2 and its cable are laid, so they can't be changed.")
+  expect desk.app.survey.plan == sailed_example()
+  expect desk.app.past.is_empty() and desk.app.move is none
+}
+
+test "a laid box isn't moved, and no anchor joins a year that has sailed" {
+  (site, typed, message) = each(
+    ("J1", "m", "J1 is laid, so it can't be moved."),
+    ("J1", "e1\t\t\t16\r", "J1 is laid, so it can't be moved."),
+    ("J1", "d", "J1 still has cables plugged into it."),
+    ("A4", "[", "The voyages up to 2027 are laid"),
+    ("A4", "e121\t\t\t2026\r", "The voyages up to 2027 are laid"),
+  )
+
+  var desk = Desk.new(sailed_example())
+  _ = desk.select(site)
+  expect desk.press(typed).contains(message) and desk.app.survey.plan == sailed_example()
+  expect desk.app.past.is_empty() and desk.app.move is none
+}
+
+test "a laid cable's bends can be visited, and its forms accepted as they're offered" {
+  var desk = Desk.new(samples.sailed(looped()))
+  _ = desk.press(each("\te\r", "{select_a1}e\r", "{select_a1}c\r", "{select_a1}n"))
+  expect desk.app.mode is :browsing and desk.app.notice is none and desk.app.past.is_empty()
+}
+
+test "a laid box takes new cables, and a new radius and number of sockets" {
+  var desk = Desk.new(sailed_example())
+  _ = desk.press("\te\t\t12\t16\r")
+  _ = desk.select("A4")
+  _ = desk.press("c1\t4\r")
+  expect changes(sailed_example(), desk.app.survey.plan)
+    == "J1 radius 1200; J1 sockets 16; A4 plug J1/4"
+  expect desk.app.survey.plan.anchors[..3] == sailed_example().anchors[..3]
+}
+
+test "a new anchor joins the next voyage if its year has sailed" {
+  var desk = Desk.new(samples.example())
+  screen = desk.press("s{select_a1}g300\t200\ra")
+  expect screen.contains("Anchor A7") and screen.contains("Voyage 2028, laid no. 3")
+  expect desk.press("s").contains("2028 can't have sailed, as A7 has no cable.")
+  expect desk.press("dss").contains("sailed to 2029")
+  expect desk.press("s").contains("Nothing is planned")
+  expect desk.press("a").contains("Voyage 2030, laid no. 1")
+}
+
+test "there's no voyage after 9999" {
+  var desk = one_cable()
+  expect desk.press("e\t\t\t9999\rsa").contains("There can't be another voyage")
+}
+
+test "the top line keeps its status, however little room the counts leave" {
+  var built = with_boxes(List.filled(50, at(0, 0)))
+  for box in 1..=50 { add_cabled(edit built, box, [at(box, 5)], 2027 + box) }
+
+  var desk = Desk.new(samples.sailed(built))
+  desk.app.exported = :other
+  for columns in 70..100 {
+    desk.session = ui.Session.new((columns, 24))
+    line = copy desk.screen().lines()[0]
+    expect line.starts_with("50 anchors, 1,225 crossings, ")
+    expect line.contains("  sailed to 2028  exports out of date")
+  }
 }
