@@ -5,6 +5,7 @@ import ./app { App }
 import ./chart { pinning_style, problem_style, voyage_style }
 import ./geometry { Point }
 import ./metres
+import ./pile { Obstacles }
 import ./plan { BoxId, Plan, Plug }
 import ./survey { Survey }
 
@@ -89,21 +90,37 @@ fn show_anchor(survey: Survey, turn: Size) {
   }
 }
 
-fn show_recovery(survey: Survey, turn: Size) {
-  if survey.pile.lifts_straight_out(turn) { return heading("Can be lifted straight out") }
+// The headings over a pair of lists.
+table Outlook | lift: Str                                 | check: Str {
+  planned     | "To recover it, first lift"               | "Near misses to check first"
+  today       | "To recover it now, lift"                 | "Near misses to check now"
+  future      | "Once the whole plan is laid, first lift" | "Once the whole plan is laid, check these near misses"
+}
 
-  list = survey.pile.recovery_list(turn)
-  if not list.is_empty() { heading("To recover it, first lift") }
-  for i, upper in list {
+fn show_recovery(survey: Survey, turn: Size) {
+  if not survey.plan.is_laid(turn) {
+    if survey.pile.lifts_straight_out(turn) { return heading("Can be lifted straight out") }
+    return show_obstacles(survey, turn, survey.pile.obstacles(turn), :planned)
+  }
+
+  whole = survey.pile.obstacles(turn)
+  now = whole.now(survey.plan)
+  if now.is_empty() { heading("Free to lift now") }
+  show_obstacles(survey, turn, now, :today)
+  if whole != now { show_obstacles(survey, turn, whole, :future) }
+}
+
+fn show_obstacles(survey: Survey, turn: Size, obstacles: Obstacles, outlook: Outlook) {
+  if not obstacles.lift.is_empty() { heading(outlook.lift) }
+  for i, upper in obstacles.lift {
     other = survey.plan.anchors[upper]
     how = if survey.pile.lies_on(upper, turn) { "directly" } else { "indirectly" }
     ui.text("{"{i + 1}".pad_start(2)}. {other.id} ({other.year}) {how}", pinning_style)
   }
 
-  to_check = survey.check_names(turn)
-  if not to_check.is_empty() {
-    heading("Near misses to check first")
-    ui.text(to_check.join(", "))
+  if not obstacles.check.is_empty() {
+    heading(outlook.check)
+    ui.text(survey.plan.names(obstacles.check).join(", "))
   }
 }
 

@@ -79,7 +79,7 @@ fn voyage_cell(survey: Survey, turn: Size, column: Size) -> Text {
     (_, none) => ""
     (3, some(link)) => "{link.plug.box}/{link.plug.socket}"
     (4, some(link)) => "{metres.text(link.cable.length)} m"
-    else => survey.recovery_names(turn).join(" ")
+    else => survey.plan.names(survey.pile.recovery_list(turn)).join(" ")
   }
 }
 

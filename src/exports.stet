@@ -2,7 +2,7 @@
 import csv
 import ./geometry { Point, distance_in_ticks, ticks_per_cm }
 import ./metres
-import ./pile { Crossing }
+import ./pile { Crossing, Obstacles }
 import ./plan { Plan }
 import ./survey { Survey }
 
@@ -97,13 +97,22 @@ pub fn crossings(survey: Survey) -> Text {
 
 // `lift_first` is the cable's recovery list, and `check_first` is its check list.
 pub fn recovery(survey: Survey) -> Text {
-  var out = table_with(["cable", "voyage", "lifts", "lift_first", "check_first"])
-  for turn, anchor in survey.plan.anchors {
+  plan = survey.plan
+  var out = table_with([
+    "cable", "voyage", "lifts", "lift_first", "check_first", "laid", "lift_now", "check_now",
+  ])
+
+  for turn, anchor in plan.anchors {
     if anchor.link is none { continue }
-    names = survey.recovery_names(turn)
-    to_check = survey.check_names(turn).join(" ")
-    out.write_row(["{anchor.id}", "{anchor.year}", "{names.size}", names.join(" "), to_check])
+    whole = survey.pile.obstacles(turn)
+    cable: List<Text> = ["{anchor.id}", "{anchor.year}", "{whole.lift.size}"]
+    laid = if plan.is_laid(turn) { "yes" } else { "no" }
+    out.write_row(cable + lists(plan, whole) + [laid] + lists(plan, whole.now(plan)))
   }
 
   out.take_text()
+}
+
+fn lists(plan: Plan, obstacles: Obstacles) -> List<Text> {
+  [plan.names(obstacles.lift).join(" "), plan.names(obstacles.check).join(" ")]
 }

@@ -2,7 +2,7 @@ import ./cable { Course, segments }
 import ./geometry { Segment }
 import ./loops { Loops }
 import ./samples {
-  Sketch, add_anchor, add_cabled, at, chain, looped, plug, side_by_side, with_boxes,
+  Few, Sketch, add_anchor, add_cabled, at, chain, looped, plug, sailed, side_by_side, with_boxes,
 }
 
 test "waypoints are in laying order, with any problems" {
@@ -30,7 +30,10 @@ test "crossings say which cable is on top" {
 
 test "each cable has a recovery list" {
   expect recovery(Survey.of(chain())).lines() == [
-    "cable,voyage,lifts,lift_first,check_first", "A2,2027,2,A3 A1,", "A1,2028,1,A3,", "A3,2028,0,,",
+    "cable,voyage,lifts,lift_first,check_first,laid,lift_now,check_now",
+    "A2,2027,2,A3 A1,,no,,",
+    "A1,2028,1,A3,,no,,",
+    "A3,2028,0,,,no,,",
   ]
 }
 
@@ -38,18 +41,52 @@ fn recovery_rows(built: Plan) -> Text { recovery(Survey.of(built)).lines()[1..].
 
 test "a cable that nearly misses an earlier one is in that one's check list" {
   var built = side_by_side()
-  expect recovery_rows(built) == "A1,2027,0,,A2 A2,2028,0,,"
+  expect recovery_rows(built) == "A1,2027,0,,A2,no,, A2,2028,0,,,no,,"
   built.set_year(0, 2029)
-  expect recovery_rows(built) == "A2,2028,0,,A1 A1,2029,0,,"
+  expect recovery_rows(built) == "A2,2028,0,,A1,no,, A1,2029,0,,,no,,"
 }
 
 test "a cable that touches is lifted, and isn't just checked" {
-  expect recovery_rows(samples.dipping(0)) == "A1,2027,1,A2, A2,2028,0,,"
+  expect recovery_rows(samples.dipping(0)) == "A1,2027,1,A2,,no,, A2,2028,0,,,no,,"
 }
 
 test "a check list covers the cables that have to be lifted first" {
   expect recovery_rows(samples.dipping_over_another())
-    == "A3,2026,1,A1,A2 A1,2027,0,,A2 A2,2028,0,,"
+    == "A3,2026,1,A1,A2,no,, A1,2027,0,,A2,no,, A2,2028,0,,,no,,"
+}
+
+test "a laid cable's lists for now leave out the cables that are still ashore" {
+  expect recovery(Survey.of(sailed(samples.example()))).lines()[1..] == [
+    "A1,2027,0,,,yes,,",
+    "A2,2027,2,A6 A5,,yes,,",
+    "A3,2027,0,,,yes,,",
+    "A4,2028,1,A6,,no,,",
+    "A5,2028,1,A6,,no,,",
+    "A6,2029,0,,,no,,",
+  ]
+
+  expect recovery_rows(sailed(samples.example(), 2)).contains(" A2,2027,2,A6 A5,,yes,A5, ")
+  expect recovery_rows(sailed(samples.dipping(98))).starts_with("A1,2027,0,,A2,yes,, ")
+  expect recovery_rows(sailed(samples.dipping(98), 2)).starts_with("A1,2027,0,,A2,yes,,A2 ")
+}
+
+test "the lists for now are those of a plan that has only the laid cables" (
+  sketch: Sketch,
+  voyages: Few,
+) {
+  built = sketch.sailed_to(2026 + voyages)
+  var seabed = copy built
+  while seabed.anchors.last() is some(last) and last.year > 2026 + voyages {
+    seabed.remove_anchor(seabed.anchors.size - 1)
+  }
+
+  alone = csv.rows(recovery(Survey.of(seabed)), ',')
+  for row in csv.rows(recovery(Survey.of(built)), ',')[1..] {
+    expect row[5..].join(",") == match alone.first_where(other => other[0] == row[0]) {
+      some(other) => "yes,{other[3]},{other[4]}"
+      none => "no,,"
+    }
+  }
 }
 
 type Spare = Int where 0 <= it <= 8000

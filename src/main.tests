@@ -104,7 +104,8 @@ test "each export is of the plan as it stands, and replaces the last" {
     program = start_with("4 anchors,")
     press(program, "w\t\t\t\t\t>w")
     expect read_file("site/recovery.csv")
-      == "cable,voyage,lifts,lift_first,check_first\nA2,2027,1,A1,\nA3,2028,1,A1,\nA1,2028,0,,\n"
+      == "cable,voyage,lifts,lift_first,check_first,laid,lift_now,check_now\n"
+        + "A2,2027,1,A1,,no,,\nA3,2028,1,A1,,no,,\nA1,2028,0,,,no,,\n"
 
     survey = Survey.of(plan_on_disk())
     expect read_file("site/waypoints.csv") == exports.waypoints(survey)
@@ -585,7 +586,7 @@ test "a table that's missing, changed, unreadable or of the old kind is out of d
       2 => write_file("site/crossings.csv", crossings + "A6,2029,A3,2027,0,0\n")
       3 => write_file(
         "site/recovery.csv",
-        recovery.replace(",check_first", "").replace(",\n", "\n"),
+        recovery.replace(",laid,lift_now,check_now", "").replace(",no,,\n", "\n"),
       )
       4 => main_host().edit_disk((edit disk) => disk.denied = ["site/crossings.csv"])
       else => block_crossings()
@@ -727,5 +728,17 @@ test "the end reports the last export and the last save, whichever failed" (
     expect reasons.all(reason => last_words(program).contains(reason))
     expect last_words(program).contains("seabed: ") == not reasons.is_empty()
     expect is_save_blocked or plan_on_disk().anchors.size == 2
+  })
+}
+
+test "sailing is saved, and makes the tables out of date" {
+  scene(() => {
+    var program = start_example()
+    expect warns_after(program, "sws") and shows(program, "sailed to 2028")
+    program = reopen(program)
+    expect warns_after(program, "") and shows(program, "sailed to 2028")
+    expect warns_after(program, "wS") and shows(program, "sailed to 2027")
+    expect plan_on_disk().last_sailed == 2027
+    expect not warns_after(program, "u") and shows(program, "sailed to 2028")
   })
 }

@@ -325,6 +325,25 @@ pub fn Pile.check_list(self, turn: Size) -> List<Size> {
   list
 }
 
+// A cable's recovery list and its check list.
+pub data Obstacles { lift: List<Size>, check: List<Size> }
+
+pub fn Pile.obstacles(self, turn: Size) -> Obstacles {
+  require turn < @beneath.size
+
+  Obstacles { lift: @recovery_list(turn), check: @check_list(turn) }
+}
+
+// Returns the *lift-now* and *check-now* lists, which are as if only the laid cables existed. Those
+// all come before the planned ones, so none of them is in a list because of a planned cable.
+pub fn Obstacles.now(self, plan: Plan) -> Obstacles {
+  Obstacles { lift: only_laid(plan, @lift), check: only_laid(plan, @check) }
+}
+
+fn only_laid(plan: Plan, turns: [Size]) -> List<Size> { turns.filter(turn => plan.is_laid(turn)) }
+
+pub fn Obstacles.is_empty(self) -> Bool { @lift.is_empty() and @check.is_empty() }
+
 // Whether there's nothing to lift or to check before recovering this cable.
 pub fn Pile.lifts_straight_out(self, turn: Size) -> Bool {
   require turn < @beneath.size

@@ -178,6 +178,8 @@ pub fn Plan.turn_of(self, id: AnchorId) -> Size? {
   @anchors.find_where(anchor => anchor.id == id)
 }
 
+pub fn Plan.names(self, turns: [Size]) -> List<Text> { turns.map(turn => "{@anchors[turn].id}") }
+
 pub fn Plan.has_sailed(self, year: Year) -> Bool { @last_sailed is some(last) and year <= last }
 
 pub fn Plan.is_laid(self, turn: Size) -> Bool {

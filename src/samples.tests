@@ -155,3 +155,16 @@ pub fn Sketch.plan(self) -> Plan {
 
   built
 }
+
+// The anchors that would stop a voyage are left out.
+pub fn Sketch.sailed_to(self, year: Year) -> Plan {
+  var built = @plan()
+  for turn in reverse 0..built.anchors.size {
+    if built.anchors[turn].year <= year and built.anchors[turn].link is none {
+      built.remove_anchor(turn)
+    }
+  }
+
+  built.sail_to(year)
+  built
+}

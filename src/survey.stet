@@ -66,16 +66,6 @@ pub fn Survey.faults_of(self, site: SiteId) -> List<Fault> {
   @problems.filter(problem => problem.site == site).map(problem => problem.fault)
 }
 
-// The names in a cable's recovery list, uppermost first.
-pub fn Survey.recovery_names(self, turn: Size) -> List<Text> {
-  @pile.recovery_list(turn).map(upper => "{@plan.anchors[upper].id}")
-}
-
-// The names in a cable's check list, latest first.
-pub fn Survey.check_names(self, turn: Size) -> List<Text> {
-  @pile.check_list(turn).map(later => "{@plan.anchors[later].id}")
-}
-
 fn cable_problems(anchor: Anchor, areas: [Site]) -> List<Problem> {
   site = SiteId.anchor(anchor.id)
   Link { plug, cable } = anchor.link else return [Problem { site, fault: :no_cable, at: anchor.at }]

@@ -687,3 +687,26 @@ test "the top line keeps its status, however little room the counts leave" {
     expect line.contains("  sailed to 2028  exports out of date")
   }
 }
+
+test "a laid cable's panel has today's lists, and then the whole plan's if they differ" {
+  (a5, a6) = ("A5 (2028) directly", "A6 (2029) directly")
+  later = "Once the whole plan is laid, first lift 1. {a6} 2. {a5}"
+  var desk = Desk.new(sailed_example())
+  _ = desk.select("A1")
+  expect desk.recovery_advice() == "Free to lift now"
+  _ = desk.select("A2")
+  expect desk.recovery_advice() == "Free to lift now {later}"
+  _ = desk.press("s")
+  expect desk.recovery_advice() == "To recover it now, lift 1. {a5} {later}"
+  _ = desk.press("s")
+  expect desk.recovery_advice() == "To recover it now, lift 1. {a6} 2. {a5}"
+}
+
+test "a cable that a laid one nearly misses isn't free to lift now" {
+  var desk = Desk.new(samples.dipping(98))
+  _ = desk.press("s{select_a1}")
+  expect desk.recovery_advice()
+    == "Free to lift now Once the whole plan is laid, check these near misses A2"
+  _ = desk.press("s")
+  expect desk.recovery_advice() == "Near misses to check now A2"
+}
