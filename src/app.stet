@@ -7,8 +7,8 @@ import ./sites { Site, SiteId }
 import ./survey { Survey }
 import ./viewport { Viewport }
 
-// A message that lasts until the next key.
-pub data Notice { text: Text, is_warning: Bool }
+// A message that lasts until the next key. Unless it wraps, it's cut to one row.
+pub data Notice { text: Text, is_warning: Bool, wraps: Bool = false }
 
 // What a form is for. The plan can't change while one is open, so an anchor is known by its turn.
 pub type Purpose = go_to | box(BoxId) | anchor(turn: Size) | cable(turn: Size)
@@ -79,7 +79,10 @@ pub fn App.new(take plan: Plan, this_year: Year) -> App {
   App { this_year, survey: Frozen.of(Survey.of(plan)) }
 }
 
-pub fn App.tell(edit self, text: Str) { @notice = Notice { text, is_warning: false } }
+pub fn App.tell(edit self, text: Str, wraps: Bool = false) {
+  @notice = Notice { text, is_warning: false, wraps }
+}
+
 pub fn App.warn(edit self, text: Str) { @notice = Notice { text, is_warning: true } }
 
 pub spec fn App.has_history_of(self, earlier: App) -> Bool {

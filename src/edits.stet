@@ -106,3 +106,22 @@ pub fn take_back_sailing(edit app: App) {
   app.change((edit plan) => plan.take_back_sailing())
   app.tell("took back the mark on {year else panic("there was one")}")
 }
+
+pub fn recover(edit app: App) {
+  turn = selected_turn(app)
+  before = copy app.survey
+  id = before.plan.anchors[turn].id
+  obstacles = before.pile.obstacles(turn).now(before.plan)
+  if obstacles.lift.first() is some(uppermost) {
+    fail Mistake { text: "{id} is pinned down. Recover {before.plan.anchors[uppermost].id} first" }
+  }
+
+  app.change((edit plan) => plan.recover(turn))
+  var message = "recovered {id}, to be laid again in {before.plan.next_voyage()}"
+  if not obstacles.check.is_empty() {
+    message.add(". Check the near misses: {before.plan.names(obstacles.check).join(", ")}")
+  }
+
+  // Nothing else shows this check-now list any more.
+  app.tell(message, wraps: true)
+}

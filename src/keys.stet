@@ -30,7 +30,7 @@ pub const help = """
   m       move the site, or this bend       v    list the laying order
   d       delete the selected site          p    list the problems
   u U     undo or redo                      i    read the side panel in full
-  s S     sail next voyage, or take back
+  s S     mark a voyage sailed, or unmark   r    mark an anchor recovered
 
   w       export waypoints and recovery     q    quit. The plan saves itself
 
@@ -44,7 +44,9 @@ pub fn hint(app: App) -> Str {
   if app.mode is not :browsing { return "" }
   turn = app.selected_turn()
     else return "? keys  j box  a anchor  Tab select  v voyages  p problems  w export  q quit"
-  if app.survey.plan.anchors[turn].link is none {
+  if app.survey.plan.is_laid(turn) {
+    "? keys  r recover  i read in full  v voyages  a anchor  u undo"
+  } else if app.survey.plan.anchors[turn].link is none {
     "? keys  c cable  m move  e edit  [ ] voyage  d delete  a anchor  u undo"
   } else {
     "? keys  b bend  l loops  f flip  m move  c cable  [ ] voyage  a anchor  u undo"
@@ -148,6 +150,7 @@ fn change_seabed(edit app: App) {
 
   if is_typed('s') { edits.sail(edit app) }
   if is_typed('S') { edits.take_back_sailing(edit app) }
+  if is_typed('r') { edits.recover(edit app) }
 }
 
 fn is_typed(char: Char) -> Bool { ui.is_pressed(:char(char)) }

@@ -742,3 +742,35 @@ test "sailing is saved, and makes the tables out of date" {
     expect not warns_after(program, "u") and shows(program, "sailed to 2028")
   })
 }
+
+// Each cable's rows in waypoints.csv, without its voyage, its order or its problems.
+fn exported_routes() -> Set<Text> {
+  rows = read_file("site/waypoints.csv") else panic("it's missing")
+  Set.of(rows.lines().map(row => row.split(',').list()[2..10].join(",")))
+}
+
+test "cables are recovered uppermost first, and laid again on the next voyage" {
+  (a2, a5, a6) = ("g180\t0\r\r", "g210\t60\r\r", "g230\t-110\r\r")
+  scene(() => {
+    var program = start_example()
+    press(program, "wsss{a2}r")
+    routes = exported_routes()
+    expect shows(program, "A2 is pinned down. Recover A6 first.")
+
+    press(program, "{a6}r{a5}r{a2}rw")
+    expect exported_routes() == routes
+    expect shows(program, "5 crossings") and shows(program, "Lies on A6, A5")
+    expect (read_file("site/recovery.csv") else "").lines()[3..] == [
+      "A4,2028,3,A2 A5 A6,,yes,,",
+      "A6,2030,2,A2 A5,,no,,",
+      "A5,2030,1,A2,,no,,",
+      "A2,2030,0,,,no,,",
+    ]
+
+    program = reopen(program)
+    press(program, "{a6}[")
+    expect shows(program, "sailed to 2029") and shows(program, "The voyages up to 2029 are laid")
+    press(program, "S[")
+    expect shows(program, "sailed to 2028") and shows(program, "Voyage 2029")
+  })
+}

@@ -51,7 +51,7 @@ pub type Plan {
   }
 
   // **What's laid stays put.** The exceptions change what counts as laid, and alter no cable.
-  claim every method except [sail, sail_to, take_back_sailing] { @has_seabed_of(old self) }
+  claim every method except [sail, sail_to, take_back_sailing, recover] { @has_seabed_of(old self) }
 
 // Whether the same anchors are laid, in the same order, and each is as it was to the last waypoint.
 pub spec fn Plan.has_seabed_of(self, earlier: Plan) -> Bool {
@@ -140,6 +140,7 @@ pub type Refusal =
   | anchor_laid(AnchorId)
   | box_laid(BoxId)
   | already_sailed(last: Year)
+  | not_laid(AnchorId)
   | nothing_planned
   | nothing_sailed
   | no_next_voyage
@@ -162,6 +163,7 @@ pub Refusal is Shown {
       :anchor_laid(id) => "{id} and its cable are laid, so they can't be changed"
       :box_laid(id) => "{id} is laid, so it can't be moved"
       :already_sailed(last) => "the voyages up to {last} are laid, so no anchor can join them"
+      :not_laid(id) => "{id} is only planned, so it can't be recovered"
       :nothing_planned => "nothing is planned, so there's no voyage to sail"
       :nothing_sailed => "no voyage is marked as sailed"
       :no_next_voyage => "there can't be another voyage, as a year has four digits"
@@ -548,6 +550,33 @@ pub fn Plan.take_back_sailing(edit self) {
 
   last = @last_sailed else fail Refusal.nothing_sailed
   @last_sailed = @anchors.last_where(anchor => anchor.year < last)?.year
+}
+
+// A laid anchor becomes the last of the next voyage. The plan knows nothing of crossings, so the
+// caller has to see that no laid cable lies on this one.
+pub fn Plan.recover(edit self, turn: Size) {
+  require turn < @anchors.size
+
+  claim if not (old self).is_laid(turn) { fails } else { succeeds or @last_sailed == 9999 }
+  claim if fails { identical(self, old self) } else { @is_recovery_of(old self, turn) }
+
+  if not @is_laid(turn) { fail Refusal.not_laid(@anchors[turn].id) }
+  year = @next_voyage()
+  anchor = Anchor { ..@anchors.remove(turn), year }
+  @anchors.insert(end_of_voyage(@anchors, year), anchor)
+}
+
+// Whether the only change is that the anchor that had this turn is now the last of the next voyage.
+pub spec fn Plan.is_recovery_of(self, earlier: Plan, turn: Size) -> Bool {
+  was = earlier.anchors.get(turn) else return false
+  identical(@boxes, earlier.boxes)
+    and @last_sailed == earlier.last_sailed
+    and any now in 0..@anchors.size {
+      earlier.is_next_voyage(@anchors[now].year)
+        and @is_last_of_voyage(now)
+        and @anchors[now] == Anchor { ..was, year: @anchors[now].year }
+        and @anchors.without(now) == earlier.anchors.without(turn)
+    }
 }
 
 pub fn Plan.unused_box_id(self) -> BoxId {

@@ -54,10 +54,8 @@ pub fn show(edit app: App) {
 fn status_line(app: App) {
   notice = app.notice
     else return ui.label("{details.position(app.viewport.cursor)}  {details.at_cursor(app)}")
-  ui.label(
-    sentence(notice.text),
-    style: if notice.is_warning { chart.problem_style } else { Style {} },
-  )
+  style = if notice.is_warning { chart.problem_style } else { Style {} }
+  ui.styled_text([Run { text: sentence(notice.text), style }], wraps: notice.wraps)
 }
 
 // Messages begin with an ASCII letter.

@@ -5,6 +5,7 @@ import ./loops { Loops }
 import ./plan { Anchor, Link, Plan }
 import ./samples { Spot, add_cabled, at, box_at, chain, looped, names, plug, with_boxes }
 import ./sites
+import ./exports
 
 const up = "\x1b[A"
 const down = "\x1b[B"
@@ -380,12 +381,12 @@ test "an edit changes what it should and nothing else, as one step for undo" {
 
 // Every key but q, with a few numbers to type in forms.
 const all_keys: List<Text> = ["\r", "\t", back_tab, escape, up, down, left, right, "45", "170"]
-  + "uUmjadecCbxnlLf[]<>gvpi?+-02".char_list().map(key => "{key}")
+  + "uUmjadecCbxnlLf[]<>sSrgvpi?+-02".char_list().map(key => "{key}")
 
 fn may_edit(app: App, key: Str) -> Bool {
   if app.move is not none { return key.starts_with(escape) }  // The arrows do too.
   match app.mode {
-    :browsing => "jadCbxlLf[]<>uU".contains(key)
+    :browsing => "jadCbxlLf[]<>sSruU".contains(key)
     :listing_voyages => "[]<>uU".contains(key)
     :filling_in(form) => key == "\r" and form.purpose is not :go_to
     :listing_problems(_) | :reading_details | :reading_help => false
@@ -431,7 +432,7 @@ fn check_history(typed: [Text]) {
 }
 
 test "each key, on each screen, keeps the history right" {
-  opening = each("0", "m", "e", "c", "g", "v", "p", "i", "?")
+  opening = each("0", "s", "m", "e", "c", "g", "v", "p", "i", "?")
   for key in all_keys { check_history([opening, key]) }
 }
 
@@ -671,7 +672,7 @@ test "a new anchor joins the next voyage if its year has sailed" {
 
 test "there's no voyage after 9999" {
   var desk = one_cable()
-  expect desk.press("e\t\t\t9999\rsa").contains("There can't be another voyage")
+  expect desk.press("e\t\t\t9999\rs{each("a", "r")}").contains("There can't be another voyage")
 }
 
 test "the top line keeps its status, however little room the counts leave" {
@@ -709,4 +710,68 @@ test "a cable that a laid one nearly misses isn't free to lift now" {
     == "Free to lift now Once the whole plan is laid, check these near misses A2"
   _ = desk.press("s")
   expect desk.recovery_advice() == "Near misses to check now A2"
+}
+
+fn Desk.recovery_rows(self) -> Text { exports.recovery(@app.survey.value).lines()[1..].join(" ") }
+
+test "r is refused unless a laid anchor is selected" {
+  var desk = Desk.new(samples.example())
+  expect desk.press("\tr").contains("Select an anchor first")
+  expect desk.press("\t\tr").contains("A1 is only planned, so it can't be recovered.")
+  expect desk.press("\tr").contains("A2 is only planned") and desk.app.past.is_empty()
+}
+
+test "a near miss doesn't stop a recovery, which may free a box" {
+  var desk = Desk.new(samples.dipping(98))
+  expect desk.press("{back_tab}c\t\t99\r{back_tab}ssr")
+    .contains("Recovered A1, to be laid again in 2029. Check the near misses: A2.")
+  expect desk.recovery_rows() == "A2,2028,0,,A1,yes,, A1,2029,0,,,no,,"
+  expect desk.screen().contains(" 1 problem ")
+    and desk.screen().contains("! passes within 1 m of A2")
+  expect desk.press("\te1\r").contains("│E 1  N 0")
+  expect desk.press("\tm").contains("J2 is laid")
+}
+
+test "a recovery's message has the whole of a long check-now list" {
+  var built = with_boxes(List.filled_by(21, i => Point { east: i * 3000, north: min(i, 1) * 50 }))
+  add_cabled(edit built, 1, [at(1000, 0)])
+  for box in 2..=21 { add_cabled(edit built, box, [at(30 * box, 40)]) }
+
+  var desk = Desk.new(samples.sailed(built))
+  _ = desk.select("A1")
+  to_check = List.filled_by(20, i => "A{21 - i}").join(", ")
+  expect desk.press("r").words().list().join(" ").contains("near misses: {to_check}.")
+}
+
+// The three rules on what's laid, for one key.
+fn check_seabed(before: Survey, after: Survey) {
+  (was, now) = (laid_in(before.plan), laid_in(after.plan))
+  expect was.filter(a => now.any(b => a.id == b.id)) == now.filter(a => was.any(b => a.id == b.id))
+  for upper, beneath in after.pile.beneath {
+    expect upper >= now.size or beneath.all(crossing => now.has(after.plan.anchors[crossing.lower]))
+  }
+
+  // Whatever stops being laid is still in the plan, and had nothing on it that's still laid.
+  for turn, anchor in was {
+    if now.has(anchor) { continue }
+    expect after.plan.anchors.any(other => other == Anchor { ..anchor, year: other.year })
+    for upper, other in was {
+      expect not (now.has(other) and before.pile.lies_on(upper, turn))
+    }
+  }
+}
+
+fn laid_in(plan: Plan) -> List<Anchor> {
+  plan.anchors.filter(anchor => anchor.year <= (plan.last_sailed else 0))
+}
+
+test "no run of keys disturbs what's laid" (voyages: samples.Few, choices: List<u16>) {
+  keys = all_keys + ["r", "\tr", "{back_tab}r", "e1\r", "c\t\t400\r", "m{left}\r"]
+  var desk = Desk.new(samples.sailed(samples.example(), voyages))
+  _ = desk.select("A2")
+  for choice in choices.first_items(60) {
+    before = copy desk.app.survey
+    _ = desk.press(keys[choice % keys.size])
+    check_seabed(before.value, desk.app.survey.value)
+  }
 }
