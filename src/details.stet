@@ -7,6 +7,7 @@ import ./geometry { Point }
 import ./metres
 import ./pile { Obstacles }
 import ./plan { BoxId, Plan, Plug }
+import ./sites { SiteId }
 import ./survey { Survey }
 
 const heading_style = Style { bold: true }
@@ -43,7 +44,7 @@ pub fn show(app: App) {
   ui.text(position(site.at))
   ui.text("Landing radius {metres.text(site.radius)} m")
   match site.id {
-    :box(id) => show_box(survey.plan, id)
+    :box(id) => show_box(survey, id)
     :anchor(id) => show_anchor(survey, survey.plan.turn_of(id) else panic("it was just found"))
   }
 }
@@ -56,7 +57,9 @@ fn advice(plan: Plan) -> Str {
   }
 }
 
-fn show_box(plan: Plan, id: BoxId) {
+fn show_box(survey: Survey, id: BoxId) {
+  plan = survey.plan
+  show_faults(survey, :box(id))
   sockets = (plan.boxes.get(id) else panic("it was just found")).sockets
   used = plan.used_sockets(id).keys().sorted()
   heading("{used.size} of {sockets} sockets in use")
@@ -77,7 +80,7 @@ fn show_anchor(survey: Survey, turn: Size) {
     ui.text("{metres.text(link.cable.length)} m, {metres.text(link.cable.spare())} m spare")
   }
 
-  for fault in survey.faults_of(:anchor(anchor.id)) { ui.text("! {fault}", problem_style) }
+  show_faults(survey, :anchor(anchor.id))
   if anchor.link is none { return }
 
   show_recovery(survey, turn)
@@ -88,6 +91,10 @@ fn show_anchor(survey: Survey, turn: Size) {
     ui.label("")
     ui.text("Lies on {beneath.join(", ")}")
   }
+}
+
+fn show_faults(survey: Survey, site: SiteId) {
+  for fault in survey.faults_of(site) { ui.text("! {fault}", problem_style) }
 }
 
 // The headings over a pair of lists.

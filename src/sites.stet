@@ -13,16 +13,25 @@ pub SiteId is Shown {
   }
 }
 
-pub data Site { id: SiteId, at: Point, radius: Distance }
+pub data Site { id: SiteId, at: Point, radius: Distance, is_laid: Bool }
 
 // The boxes, and then the anchors in laying order.
 pub fn all(plan: Plan) -> List<Site> {
-  plan.boxes.map((id, box) => Site { id: :box(id), at: box.at, radius: box.radius })
-    + plan.anchors.map(anchor => Site {
-      id: :anchor(anchor.id),
-      at: anchor.at,
-      radius: anchor.radius,
-    })
+  boxes = plan.boxes.map((id, box) => Site {
+    id: :box(id),
+    at: box.at,
+    radius: box.radius,
+    is_laid: plan.is_box_laid(id),
+  })
+
+  anchors = plan.anchors.map(anchor => Site {
+    id: :anchor(anchor.id),
+    at: anchor.at,
+    radius: anchor.radius,
+    is_laid: plan.has_sailed(anchor.year),
+  })
+
+  boxes + anchors
 }
 
 pub fn find(plan: Plan, id: SiteId) -> Site? { all(plan).first_where(site => site.id == id) }

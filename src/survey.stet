@@ -1,5 +1,5 @@
 // A plan with all that follows from it: its crossings, and what the engineer still has to put
-// right.
+// right. Nothing that's laid can be, so it has no problems.
 import ./cable { segments }
 import ./clearance { min_clearance }
 import ./geometry { Bounds, Point, Segment, distance, metre }
@@ -16,6 +16,7 @@ pub type Fault =
   | no_cable
   | spare_length(Size)
   | enters_landing_area(SiteId)
+  | lands_on_cable(AnchorId)
   | crosses_itself
   | nearly_misses(AnchorId)
   | landing_areas_overlap(SiteId)
@@ -26,6 +27,7 @@ pub Fault is Shown {
       :no_cable => "has no cable"
       :spare_length(spare) => "has {metres.text(spare)} m to lay in loops"
       :enters_landing_area(other) => "runs through {other}'s landing area"
+      :lands_on_cable(laid) => "would land on {laid}'s cable"
       :crosses_itself => "crosses itself"
       :nearly_misses(other) => "passes within {metres.text(min_clearance)} m of {other}"
       :landing_areas_overlap(other) => "overlaps {other}'s landing area"
@@ -49,8 +51,17 @@ pub fn Survey.of(take plan: Plan) -> Survey {
 
   areas = sites.all(plan)
   pile = Pile.of(plan)
-  var problems = List<Problem>()
+  planned = areas.filter(area => not area.is_laid)
+  var problems = List<Problem>(), landings = List<Problem>()
   for turn, anchor in plan.anchors {
+    if plan.is_laid(turn) {
+      for area in areas_entered(anchor, planned) {
+        landings.push(Problem { site: area.id, fault: :lands_on_cable(anchor.id), at: area.at })
+      }
+
+      continue
+    }
+
     problems.append(cable_problems(anchor, areas))
     for NearMiss { earlier, at } in pile.beside[turn] {
       fault = Fault.nearly_misses(plan.anchors[earlier].id)
@@ -58,7 +69,7 @@ pub fn Survey.of(take plan: Plan) -> Survey {
     }
   }
 
-  problems.append(overlaps(areas))
+  problems.append(landings + overlaps(areas))
   Survey { plan, pile, problems }
 }
 
@@ -66,21 +77,25 @@ pub fn Survey.faults_of(self, site: SiteId) -> List<Fault> {
   @problems.filter(problem => problem.site == site).map(problem => problem.fault)
 }
 
-fn cable_problems(anchor: Anchor, areas: [Site]) -> List<Problem> {
-  site = SiteId.anchor(anchor.id)
-  Link { plug, cable } = anchor.link else return [Problem { site, fault: :no_cable, at: anchor.at }]
+// Returns the areas that the anchor's cable runs through, apart from those at its two ends.
+fn areas_entered(anchor: Anchor, areas: [Site]) -> List<Site> {
+  Link { plug, cable } = anchor.link else return []
   bounds = Bounds.around(cable.route.value) else panic("a route has two ends")
   steps = segments(cable.route.value)
+  areas.filter(area => {
+    area.id != :anchor(anchor.id)
+      and area.id != :box(plug.box)
+      and area.bounds().overlaps(bounds)
+      and steps.any(step => step.enters_circle(area.at, area.radius))
+  })
+}
 
+fn cable_problems(anchor: Anchor, areas: [Site]) -> List<Problem> {
+  site = SiteId.anchor(anchor.id)
+  Link { cable, .. } = anchor.link else return [Problem { site, fault: :no_cable, at: anchor.at }]
   var problems = List<Problem>()
-  for area in areas {
-    if area.id == site or area.id == :box(plug.box) or not area.bounds().overlaps(bounds) {
-      continue
-    }
-
-    if steps.any(step => step.enters_circle(area.at, area.radius)) {
-      problems.push(Problem { site, fault: :enters_landing_area(area.id), at: area.at })
-    }
+  for area in areas_entered(anchor, areas) {
+    problems.push(Problem { site, fault: :enters_landing_area(area.id), at: area.at })
   }
 
   if self_crossing(cable.route.value) is some(at) {
@@ -111,16 +126,19 @@ fn self_crossing(route: [Point]) -> Point? {
   none
 }
 
+// Each overlap is a problem of the later site, or of the earlier if only that one is planned.
 fn overlaps(areas: [Site]) -> List<Problem> {
   var problems = List<Problem>()
   for i, area in areas {
     for other in areas[..i] {
       if area.bounds().overlaps(other.bounds())
           and distance(area.at, other.at) < area.radius + other.radius {
+        (site, fixed) = if area.is_laid { (other, area) } else { (area, other) }
+        if site.is_laid { continue }
         problems.push(Problem {
-          site: area.id,
-          fault: :landing_areas_overlap(other.id),
-          at: area.at,
+          site: site.id,
+          fault: :landing_areas_overlap(fixed.id),
+          at: site.at,
         })
       }
     }

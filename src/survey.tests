@@ -174,3 +174,33 @@ test "the problems are those that a plain search finds" (sketch: Sketch) {
   listed = problems(built).filter(problem => not problem.ends_with("to lay in loops"))
   expect listed.sorted() == plain_problems(built).sorted()
 }
+
+test "sailing hands a laid site's problems to the planned site that they name, or drops them" (
+  sketch: Sketch,
+  voyages: samples.Few,
+) {
+  built = sketch.sailed_to(2026 + voyages)
+  var ashore = copy built, laid = Set<Text>()
+  while ashore.last_sailed is not none { ashore.take_back_sailing() }
+  for anchor in built.anchors.filter(each => each.year <= 2026 + voyages) {
+    laid.add("{anchor.id}")
+    laid.add("{(anchor.link else panic("it's laid")).plug.box}")
+  }
+
+  var expected = List<Text>()
+  for problem in plain_problems(ashore) {
+    words = problem.replace("'s", "").words().map(word => copy word)
+    match words {
+      [site, ..] if not laid.has(site) => expected.push(problem)
+      [site, "runs", _, other, ..] if not laid.has(other) =>
+        expected.push("{other} would land on {site}'s cable")
+      [site, "overlaps", other, ..] if not laid.has(other) =>
+        expected.push("{other} overlaps {site}'s landing area")
+      else => {}
+    }
+  }
+
+  expect Survey.of(built).problems.all(problem => not laid.has("{problem.site}"))
+  listed = problems(built).filter(problem => not problem.ends_with("to lay in loops"))
+  expect listed.sorted() == expected.sorted()
+}

@@ -665,7 +665,7 @@ test "a new anchor joins the next voyage if its year has sailed" {
   screen = desk.press("s{select_a1}g300\t200\ra")
   expect screen.contains("Anchor A7") and screen.contains("Voyage 2028, laid no. 3")
   expect desk.press("s").contains("2028 can't have sailed, as A7 has no cable.")
-  expect desk.press("dss").contains("sailed to 2029")
+  expect desk.press("dss").contains(" 0 problems  sailed to 2029")
   expect desk.press("s").contains("Nothing is planned")
   expect desk.press("a").contains("Voyage 2030, laid no. 1")
 }
@@ -723,7 +723,9 @@ test "r is refused unless a laid anchor is selected" {
 
 test "a near miss doesn't stop a recovery, which may free a box" {
   var desk = Desk.new(samples.dipping(98))
-  expect desk.press("{back_tab}c\t\t99\r{back_tab}ssr")
+  expect desk.press("{back_tab}c\t\t99\r{back_tab}s").contains(" 1 problem ")
+  expect desk.press("s").contains(" 0 problems ")
+  expect desk.press("r")
     .contains("Recovered A1, to be laid again in 2029. Check the near misses: A2.")
   expect desk.recovery_rows() == "A2,2028,0,,A1,yes,, A1,2029,0,,,no,,"
   expect desk.screen().contains(" 1 problem ")
@@ -774,4 +776,20 @@ test "no run of keys disturbs what's laid" (voyages: samples.Few, choices: List<
     _ = desk.press(keys[choice % keys.size])
     check_seabed(before.value, desk.app.survey.value)
   }
+}
+
+test "a planned site has the problem where it meets something that's laid" {
+  var desk = Desk.new(Plan.new())
+  _ = desk.press("jg100\rac\t\t105\rg50\t5\ra]")
+  expect desk.app.survey.problems.map(problem => "{problem.site}") == ["A1", "A1", "A2"]
+  expect desk.press("s").contains(" 2 problems ")
+  expect exports.waypoints(desk.app.survey.value).lines()[1..] == [
+    "2027,1,A1,J1,1,1,box,0,0,0,",
+    "2027,1,A1,J1,1,2,anchor,100,0,100,",
+    "2028,1,A2,,,1,anchor,50,5,,has no cable; would land on A1's cable",
+  ]
+
+  screen = desk.press("g110\t10\rj")
+  expect screen.contains("Junction box J2") and screen.contains("! overlaps A1's landing area")
+  expect desk.app.survey.problems.map(problem => "{problem.site}") == ["A2", "A2", "J2"]
 }
