@@ -1,5 +1,6 @@
 // Draws the seabed. Cables are Braille dots, and are drawn in laying order. Each takes the whole of
-// any cell that it enters, so a cable is broken where another lies on it.
+// any cell that it enters, so a cable is broken where another lies on it. A laid cable is twice as
+// thick as a planned one.
 import extra/tui { Color, Frame, Style }
 import ./geometry { Point }
 import ./plan { Year }
@@ -15,6 +16,13 @@ const voyage_colors: [Color; 4] = [:green, :magenta, :blue, :cyan]
 
 pub fn voyage_style(year: Year) -> Style {
   Style { color: voyage_colors[year % voyage_colors.size] }
+}
+
+table site_mark(site: SiteId, is_laid: Bool) -> Char {
+  :box(_)    | false => '■'
+  :box(_)    | true  => '▣'
+  :anchor(_) | false => '●'
+  :anchor(_) | true  => '▼'
 }
 
 // Layers are drawn from the lowest up, and each cable has one of its own.
@@ -42,7 +50,7 @@ pub fn draw(edit frame: Frame, survey: Survey, viewport: Viewport, selected: Sit
   site_styles = List.filled(survey.plan.boxes.size, Style {}) + styles
   for i, site in all_sites {
     style = if troubled.has(site.id) { problem_style } else { site_styles[i] }
-    sheet.mark(site.at, if site.id is :box(_) { '■' } else { '●' }, style)
+    sheet.mark(site.at, site_mark(site.id, site.is_laid), style)
   }
 
   for site in all_sites.filter(site => site.id == selected) {
@@ -70,7 +78,10 @@ fn cable_styles(survey: Survey, selected: Size?) -> List<Style> {
 fn Sheet.cables(edit self, survey: Survey, styles: [Style]) {
   for turn, anchor in survey.plan.anchors {
     dots = (anchor.link else continue).cable.route.value.map(point => @viewport.dot_of(point))
-    for i in 1..dots.size { @line(dots[i - 1], dots[i], :cable(turn), styles[turn]) }
+    thickness = if survey.plan.is_laid(turn) { 2 } else { 1 }
+    for i in 1..dots.size {
+      @line(dots[i - 1], dots[i], thickness, :cable(turn), styles[turn])
+    }
   }
 
   for turn, beneath in survey.pile.beneath {
@@ -91,17 +102,26 @@ fn Sheet.dot(edit self, x: Int, y: Int, layer: Layer, style: Style) {
 }
 
 // This visits only the part that's on the screen, however long the line is.
-fn Sheet.line(edit self, from: (Int, Int), to: (Int, Int), layer: Layer, style: Style) {
+fn Sheet.line(
+  edit self,
+  from: (Int, Int),
+  to: (Int, Int),
+  thickness: Size,
+  layer: Layer,
+  style: Style,
+) {
   ((x0, y0), (x1, y1)) = (from, to)
   if from == to {
     @dot(x0, y0, layer, style)
   } else if (x1 - x0).abs() >= (y1 - y0).abs() {
     for x in max(min(x0, x1), 0)..=min(max(x0, x1), 2 * @viewport.columns) {
-      @dot(x, interpolate(x, x0, x1, y0, y1), layer, style)
+      y = interpolate(x, x0, x1, y0, y1)
+      for down in 0..thickness { @dot(x, y + down, layer, style) }
     }
   } else {
     for y in max(min(y0, y1), 0)..=min(max(y0, y1), 4 * @viewport.rows) {
-      @dot(interpolate(y, y0, y1, x0, x1), y, layer, style)
+      x = interpolate(y, y0, y1, x0, x1)
+      for across in 0..thickness { @dot(x + across, y, layer, style) }
     }
   }
 }

@@ -47,3 +47,17 @@ test "any view can be drawn" (centre: Point, zoom: i8, columns: u8, rows: u8) {
   viewport.zoom_out(zoom)
   _ = drawn(Survey.of(built), viewport)
 }
+
+test "what's laid has its own marks and thicker cables" {
+  picture = drawn(Survey.of(samples.sailed(samples.dipping(1500))), around(at(50, 20), 30, 9))
+  expect picture == [
+    "",
+    "       ⢀⠔⠒⠒⢄       ⢀⠔⠒⠒⢄",
+    "       J2■⢄⢸       ⢸⣀●A2",
+    "        ⠑⠒⠒⠉⠢⡀    ⡠⠊⠑⠒⠒⠁",
+    "             ⠈⠒⢄⠔⠉",
+    "   ⢀⠔⠒⠒⢄               ⢀⠔⠒⠒⢄",
+    "   J1▣⠶⠶⠶⠶⠶⠶⠶⠶⠶⠶⠶⠶⠶⠶⠶⠶⠶⠶⠶▼A1",
+    "    ⠑⠒⠒⠁                ⠑⠒⠒⠁",
+  ]
+}

@@ -16,6 +16,10 @@ pub fn position(point: Point) -> Text {
   "E {metres.text(point.east)}  N {metres.text(point.north)}"
 }
 
+pub fn state(is_laid: Bool) -> Str {
+  if is_laid { "laid" } else { "planned" }
+}
+
 // Says what's under the cursor.
 pub fn at_cursor(app: App) -> Text {
   anchors = app.survey.plan.anchors
@@ -32,7 +36,7 @@ pub fn at_cursor(app: App) -> Text {
 
 pub fn title(app: App) -> Text {
   match app.selected {
-    some(:box(id)) => "Junction box {id}"
+    some(:box(id)) => "Junction box {id}, {state(app.survey.plan.is_box_laid(id))}"
     some(:anchor(id)) => "Anchor {id}"
     none => "Nothing selected"
   }
@@ -65,16 +69,15 @@ fn show_box(survey: Survey, id: BoxId) {
   heading("{used.size} of {sockets} sockets in use")
   for socket in used {
     anchor = plan.anchors[plan.holder_of(Plug { box: id, socket }) else panic("it's in use")]
-    ui.text("{"{socket}".pad_start(3)}  {anchor.id} ({anchor.year})", voyage_style(anchor.year))
+    holder = "{anchor.id} ({anchor.year}) {state(plan.has_sailed(anchor.year))}"
+    ui.text("{"{socket}".pad_start(3)}  {holder}", voyage_style(anchor.year))
   }
 }
 
 fn show_anchor(survey: Survey, turn: Size) {
   anchor = survey.plan.anchors[turn]
-  ui.text(
-    "Voyage {anchor.year}, laid no. {survey.plan.place_in_voyage(turn)}",
-    voyage_style(anchor.year),
-  )
+  place = "{state(survey.plan.is_laid(turn))} no. {survey.plan.place_in_voyage(turn)}"
+  ui.text("Voyage {anchor.year}, {place}", voyage_style(anchor.year))
   if anchor.link is some(link) {
     ui.text("Socket {link.plug.socket} of {link.plug.box}")
     ui.text("{metres.text(link.cable.length)} m, {metres.text(link.cable.spare())} m spare")

@@ -37,11 +37,13 @@ pub fn show_form(edit app: App, take form: Form) {
 fn is_closed() -> Bool { ui.is_pressed(:escape) or ui.is_pressed(:char('q')) }
 
 const voyage_columns = [
+  ui.TableColumn { title: "State", width: :fixed(7) },
   ui.TableColumn { title: "Voyage", width: :fixed(6) },
   ui.TableColumn { title: "No.", width: :fixed(4) },
   ui.TableColumn { title: "Anchor", width: :fixed(7) },
   ui.TableColumn { title: "Socket", width: :fixed(8) },
   ui.TableColumn { title: "Cable", width: :fixed(9) },
+  ui.TableColumn { title: "Check", width: :fixed(5) },
   ui.TableColumn { title: "Lift first" },
 ]
 
@@ -64,6 +66,10 @@ pub fn show_voyages(edit app: App) {
       app.select(:anchor(app.survey.plan.anchors[row].id))
     }
 
+    if app.survey.plan.last_sailed is not none {
+      ui.label("Check and Lift first suppose that the whole plan is laid.", style: hint_style)
+    }
+
     ui.label("[ ] voyage  < > order  u undo  Esc close", style: hint_style)
     keys.change_order(edit app) catch e { app.warn("{e}") }
     if is_closed() or ui.is_pressed(:enter) { app.mode = :browsing }
@@ -73,12 +79,14 @@ pub fn show_voyages(edit app: App) {
 fn voyage_cell(survey: Survey, turn: Size, column: Size) -> Text {
   anchor = survey.plan.anchors[turn]
   match (column, anchor.link) {
-    (0, _) => "{anchor.year}"
-    (1, _) => "{survey.plan.place_in_voyage(turn)}"
-    (2, _) => "{anchor.id}"
+    (0, _) => details.state(survey.plan.is_laid(turn))
+    (1, _) => "{anchor.year}"
+    (2, _) => "{survey.plan.place_in_voyage(turn)}"
+    (3, _) => "{anchor.id}"
     (_, none) => ""
-    (3, some(link)) => "{link.plug.box}/{link.plug.socket}"
-    (4, some(link)) => "{metres.text(link.cable.length)} m"
+    (4, some(link)) => "{link.plug.box}/{link.plug.socket}"
+    (5, some(link)) => "{metres.text(link.cable.length)} m"
+    (6, _) => if survey.pile.check_list(turn).is_empty() { "" } else { "yes" }
     else => survey.plan.names(survey.pile.recovery_list(turn)).join(" ")
   }
 }

@@ -34,8 +34,9 @@ pub const help = """
 
   w       export waypoints and recovery     q    quit. The plan saves itself
 
-  ■ box   ● anchor   ◇ bend   × crossing, in the upper cable's colour
-  The yellow cables have to be lifted before the selected one.
+  Planned: ■ box  ● anchor  ⠒⠒ cable        Laid: ▣ box  ▼ anchor  ⠶⠶ cable
+  ◇ bend   × crossing, in the upper cable's colour
+  Once all is laid, yellow cables must be lifted before the selected one.
   """
 
 // The keys that are likeliest to be wanted next. A dialog lists its own.

@@ -83,8 +83,8 @@ test "a screen of any size can be drawn" (columns: u8, rows: u8) {
 test "sites are placed at the cursor, and a new anchor joins the selected one's voyage" {
   var desk = Desk.new(Plan.new())
   expect desk.press("j").contains("Junction box J1")
-  expect desk.press("{far_right}a").contains("Voyage 2027, laid no. 1")
-  expect desk.press("]{far_right}a").contains("Voyage 2028, laid no. 2")
+  expect desk.press("{far_right}a").contains("Voyage 2027, planned no. 1")
+  expect desk.press("]{far_right}a").contains("Voyage 2028, planned no. 2")
   expect desk.app.survey.plan.anchors.map(anchor => anchor.at) == [at(25, 0), at(50, 0)]
 }
 
@@ -663,11 +663,11 @@ test "a laid box takes new cables, and a new radius and number of sockets" {
 test "a new anchor joins the next voyage if its year has sailed" {
   var desk = Desk.new(samples.example())
   screen = desk.press("s{select_a1}g300\t200\ra")
-  expect screen.contains("Anchor A7") and screen.contains("Voyage 2028, laid no. 3")
+  expect screen.contains("Anchor A7") and screen.contains("Voyage 2028, planned no. 3")
   expect desk.press("s").contains("2028 can't have sailed, as A7 has no cable.")
   expect desk.press("dss").contains(" 0 problems  sailed to 2029")
   expect desk.press("s").contains("Nothing is planned")
-  expect desk.press("a").contains("Voyage 2030, laid no. 1")
+  expect desk.press("a").contains("Voyage 2030, planned no. 1")
 }
 
 test "there's no voyage after 9999" {
@@ -792,4 +792,27 @@ test "a planned site has the problem where it meets something that's laid" {
   screen = desk.press("g110\t10\rj")
   expect screen.contains("Junction box J2") and screen.contains("! overlaps A1's landing area")
   expect desk.app.survey.problems.map(problem => "{problem.site}") == ["A2", "A2", "J2"]
+}
+
+test "the panel says what's laid and what's planned" {
+  var desk = Desk.new(samples.sailed(samples.dipping(98)))
+  for (site, words) in [
+    ("J1", "Junction box J1, laid"),
+    ("J1", "A1 (2027) laid"),
+    ("J2", "Junction box J2, planned"),
+    ("J2", "A2 (2028) planned"),
+    ("A1", "Voyage 2027, laid no. 1"),
+    ("A2", "Voyage 2028, planned no. 1"),
+  ] {
+    expect desk.select(site).contains(words)
+  }
+}
+
+test "the laying order says which cables are laid, and which have a check list" {
+  var desk = Desk.new(samples.sailed(samples.dipping_over_another(), 2))
+  words = desk.press("v").words().list().join(" ")
+  expect words.contains("State Voyage No. Anchor Socket Cable Check Lift first")
+  expect words.contains("laid 2026 1 A3 J3/1 55 m yes A1 │")
+  expect words.contains("laid 2027 1 A1 J1/1 100 m yes │")
+  expect words.contains("planned 2028 1 A2 J2/1 101 m │")
 }
