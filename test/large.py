@@ -153,6 +153,32 @@ def check_near_misses(turns, on_top, lists):
         assert row["check_first"].split() == sorted(near, key=turns.get, reverse=True), row
 
 
+def check_sailing():
+    """Sails three voyages, and compares the lists for now with those of the laid cables alone."""
+    run(b"wq")
+    before = read_table("waypoints")
+    run(b"sss\te1\r\x15\rvqwq")  # J1 is laid, so its new position is refused and then erased.
+    with open("site/plan.json") as file:
+        plan = json.load(file)
+    assert plan["last_sailed_year"] == 2029
+
+    for was, row in zip(before, read_table("waypoints"), strict=True):
+        assert {**was, "problems": row["problems"]} == row
+        assert int(row["voyage"]) > 2029 or not row["problems"], row
+
+    rows = read_table("recovery")
+    now = {row["cable"]: (row["lift_now"], row["check_now"]) for row in rows if row["laid"] == "yes"}
+    assert all(row["lift_now"] == row["check_now"] == "" for row in rows if row["laid"] == "no")
+    assert any(lift and check for lift, check in now.values())
+
+    laid = [anchor for anchor in plan["anchors"] if anchor["year"] <= 2029]
+    with open("site/plan.json", "w") as file:
+        json.dump({"boxes": plan["boxes"], "anchors": laid}, file)
+    run(b"wq")
+    alone = read_table("recovery")
+    assert now == {row["cable"]: (row["lift_first"], row["check_first"]) for row in alone}
+
+
 def time_to_edit(routes, loops):
     """Returns the processor time to open a plan with that many loops on each leg, and edit it."""
     boxes, anchors = [], []
@@ -207,6 +233,7 @@ assert b"exports out of date" in run(b"q")
 for table in ["waypoints", "crossings", "recovery"]:
     os.remove(f"site/{table}.csv")
 
+check_sailing()
 check_growth("side by side", [[(i * 9000, 0), (i * 9000 + 150_000, 150_000)] for i in range(24)])
 check_growth("criss-cross", [[(i * 9000, 0), (207_000 - i * 9000, 150_000)] for i in range(24)])
 check_growth("long and alone", [
