@@ -2,6 +2,7 @@
 // fails with a reason to show.
 import ./app { App }
 import ./geometry { metre }
+import ./pile { is_under_laid_cable }
 import ./plan { Anchor, JunctionBox, Year }
 import ./sites { SiteId }
 
@@ -110,18 +111,35 @@ pub fn take_back_sailing(edit app: App) {
 pub fn recover(edit app: App) {
   turn = selected_turn(app)
   before = copy app.survey
-  id = before.plan.anchors[turn].id
-  obstacles = before.pile.obstacles(turn).now(before.plan)
-  if obstacles.lift.first() is some(uppermost) {
-    fail Mistake { text: "{id} is pinned down. Recover {before.plan.anchors[uppermost].id} first" }
-  }
+  record_recovery(edit app, turn)
 
-  app.change((edit plan) => plan.recover(turn))
-  var message = "recovered {id}, to be laid again in {before.plan.next_voyage()}"
-  if not obstacles.check.is_empty() {
-    message.add(". Check the near misses: {before.plan.names(obstacles.check).join(", ")}")
+  plan = before.plan
+  to_check = plan.names(before.pile.obstacles(turn).now(plan).check)
+  var message = "recovered {plan.anchors[turn].id}, to be laid again in {plan.next_voyage()}"
+  if not to_check.is_empty() {
+    message.add(". Check the near misses: {to_check.join(", ")}")
   }
 
   // Nothing else shows this check-now list any more.
   app.tell(message, wraps: true)
+}
+
+fn record_recovery(edit app: App, turn: Size) {
+  require turn < app.survey.plan.anchors.size
+
+  spec was = (old app).survey.plan
+  spec is_free = was.is_laid(turn) and not is_under_laid_cable(was, turn)
+  claim if is_free { succeeds or was.last_sailed == 9999 } else { fails }
+  claim if fails { identical(app, old app) } else { app.survey.plan.is_recovery_of(was, turn) }
+  claim app.follows(old app)
+
+  proof pile.lift_now_is_empty_when_uncovered(app.survey.plan, app.survey.pile, turn)
+  if app.survey.pile.obstacles(turn).now(app.survey.plan).lift.first() is some(uppermost) {
+    anchors = app.survey.plan.anchors
+    fail Mistake {
+      text: "{anchors[turn].id} is pinned down. Recover {anchors[uppermost].id} first",
+    }
+  }
+
+  app.change((edit plan) => plan.recover(turn))
 }

@@ -10,6 +10,7 @@ import time
 import extra/term_ui as ui
 import ./app { App }
 import ./folder
+import ./pile
 import ./plan { Plan, Year }
 import ./saved
 import ./view
@@ -28,6 +29,9 @@ const save_interval = 250ms
 // **A file that can't be read is never overwritten.**
 claim before folder.save(_, _, _) { folder.open returned _ }
 claim never uses files except [folder.open, folder.save, folder.export, folder.find_tables]
+
+// **A cable is never recorded as recovered while a laid cable lies on it.**
+claim before Plan.recover(held, turn) { not pile.is_under_laid_cable(held, turn) }
 
 type Failure { message: Text }
 

@@ -340,7 +340,17 @@ pub fn Obstacles.now(self, plan: Plan) -> Obstacles {
   Obstacles { lift: only_laid(plan, @lift), check: only_laid(plan, @check) }
 }
 
-fn only_laid(plan: Plan, turns: [Size]) -> List<Size> { turns.filter(turn => plan.is_laid(turn)) }
+fn only_laid(plan: Plan, turns: [Size]) -> List<Size> {
+  claim every turn in result { turn < plan.anchors.size }
+  claim every turn in 0..plan.anchors.size {
+    result.has(turn) == (turns.has(turn) and plan.is_laid(turn))
+  }
+
+  claim if is_latest_first(turns) { is_latest_first(result) }
+
+  end = plan.laid_count()
+  turns.filter(turn => turn < end)
+}
 
 pub fn Obstacles.is_empty(self) -> Bool { @lift.is_empty() and @check.is_empty() }
 
@@ -362,7 +372,7 @@ proof fn a_pinned_cable_is_lain_on(pile: Pile, upper: Size, turn: Size) {
   require pile.pins(upper, turn)
   decreases upper
 
-  claim any later in turn + 1..pile.beneath.size { pile.lies_on(later, turn) }
+  claim any later in turn + 1..pile.beneath.size { later <= upper and pile.lies_on(later, turn) }
 
   if range_list(0, upper).first_where(between => pile.pins(between, turn)) is some(between) {
     a_pinned_cable_is_lain_on(pile, between, turn)
@@ -401,4 +411,47 @@ pub proof fn nothing_is_in_the_way(plan: Plan, pile: Pile, turn: Size, later: Si
 
   claim not cables_meet(plan.anchors[later], plan.anchors[turn])
   claim not cables_nearly_miss(plan.anchors[later], plan.anchors[turn])
+}
+
+// **No planned cable is ever beneath a laid one.**
+pub proof fn nothing_planned_is_buried(plan: Plan, pile: Pile, upper: Size, lower: Size) {
+  require pile.describes(plan), upper < plan.anchors.size, pile.lies_on(upper, lower)
+
+  claim if plan.is_laid(upper) { plan.is_laid(lower) }
+}
+
+// The lists for now have just the laid cables of the whole plan's lists, latest first.
+pub proof fn lists_for_now_are_exact(plan: Plan, pile: Pile, turn: Size) {
+  require pile.describes(plan), turn < plan.anchors.size
+
+  spec now = pile.obstacles(turn).now(plan)
+  claim every other in 0..plan.anchors.size {
+    now.lift.has(other) == (plan.is_laid(other) and pile.pins(other, turn))
+      and now.check.has(other) == (plan.is_laid(other) and pile.needs_checking(other, turn))
+  }
+
+  claim is_latest_first(now.lift) and is_latest_first(now.check)
+}
+
+spec fn is_latest_first(turns: [Size]) -> Bool {
+  every i in 0..turns.size {
+    every j in 0..i { turns[j] > turns[i] }
+  }
+}
+
+// Whether a laid cable lies on this one, in terms of the routes alone.
+pub spec fn is_under_laid_cable(plan: Plan, turn: Size) -> Bool {
+  any later in turn + 1..plan.anchors.size {
+    plan.is_laid(later) and cables_meet(plan.anchors[later], plan.anchors[turn])
+  }
+}
+
+pub proof fn lift_now_is_empty_when_uncovered(plan: Plan, pile: Pile, turn: Size) {
+  require pile.describes(plan), turn < plan.anchors.size
+
+  spec list = pile.obstacles(turn).now(plan).lift
+  claim list.is_empty() == not is_under_laid_cable(plan, turn)
+
+  lists_for_now_are_exact(plan, pile, turn)
+  if not list.is_empty() { a_pinned_cable_is_lain_on(pile, list[0], turn) }
 }

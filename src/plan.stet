@@ -190,6 +190,14 @@ pub fn Plan.is_laid(self, turn: Size) -> Bool {
   @has_sailed(@anchors[turn].year)
 }
 
+// The laid anchors come first, so this is also the turn of the first that's planned.
+pub fn Plan.laid_count(self) -> Size {
+  claim result <= @anchors.size
+    and every turn in 0..@anchors.size { @is_laid(turn) == (turn < result) }
+
+  @anchors.find_where(anchor => not @has_sailed(anchor.year)) else @anchors.size
+}
+
 // A box is laid while it has a laid cable.
 pub fn Plan.is_box_laid(self, id: BoxId) -> Bool {
   @anchors.any(anchor => @has_sailed(anchor.year) and anchor.link?.plug.box == id)
@@ -225,9 +233,7 @@ pub fn Plan.next_voyage(self) -> Year {
   Year.of(last + 1) else fail Refusal.no_next_voyage
 }
 
-fn Plan.first_planned_year(self) -> Year? {
-  @anchors.first_where(anchor => not @has_sailed(anchor.year))?.year
-}
+fn Plan.first_planned_year(self) -> Year? { @anchors.get(@laid_count())?.year }
 
 // Returns 1 for the first anchor of its voyage, and so on.
 pub fn Plan.place_in_voyage(self, turn: Size) -> Size {
@@ -284,6 +290,8 @@ pub fn Plan.set_box(edit self, id: BoxId, box: JunctionBox) {
 
 // Returns the anchor as it has to be once that box has changed.
 fn Anchor.following(self, id: BoxId, box: JunctionBox) -> Anchor {
+  proved require if @link is some(link) { link.cable.end() == @at }
+
   claim succeeds == can_follow(self, id, box)
   claim if succeeds { is_relaid(self, result, id, box) }
 
@@ -559,6 +567,7 @@ pub fn Plan.recover(edit self, turn: Size) {
 
   claim if not (old self).is_laid(turn) { fails } else { succeeds or @last_sailed == 9999 }
   claim if fails { identical(self, old self) } else { @is_recovery_of(old self, turn) }
+  claim if succeeds { @anchors[turn] != (old @anchors)[turn] }
 
   if not @is_laid(turn) { fail Refusal.not_laid(@anchors[turn].id) }
   year = @next_voyage()
