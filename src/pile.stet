@@ -452,6 +452,5 @@ pub proof fn lift_now_is_empty_when_uncovered(plan: Plan, pile: Pile, turn: Size
   spec list = pile.obstacles(turn).now(plan).lift
   claim list.is_empty() == not is_under_laid_cable(plan, turn)
 
-  lists_for_now_are_exact(plan, pile, turn)
   if not list.is_empty() { a_pinned_cable_is_lain_on(pile, list[0], turn) }
 }
