@@ -670,6 +670,13 @@ test "a new anchor joins the next voyage if its year has sailed" {
   expect desk.press("a").contains("Voyage 2030, planned no. 1")
 }
 
+test "the last sailed year stays when every anchor has gone" {
+  var desk = one_cable()
+  expect desk.press("srd").contains("0 anchors, 0 crossings, 0 problems  sailed to 2027")
+  expect desk.press("a").contains("Voyage 2028, planned no. 1")
+  expect not desk.press("S").contains("sailed to")
+}
+
 test "there's no voyage after 9999" {
   var desk = one_cable()
   expect desk.press("e\t\t\t9999\rs{each("a", "r")}").contains("There can't be another voyage")
