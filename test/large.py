@@ -167,7 +167,9 @@ def check_sailing():
         assert int(row["voyage"]) > 2029 or not row["problems"], row
 
     rows = read_table("recovery")
-    now = {row["cable"]: (row["lift_now"], row["check_now"]) for row in rows if row["laid"] == "yes"}
+    now = {
+        row["cable"]: (row["lift_now"], row["check_now"]) for row in rows if row["laid"] == "yes"
+    }
     assert all(row["lift_now"] == row["check_now"] == "" for row in rows if row["laid"] == "no")
     assert any(lift and check for lift, check in now.values())
 
