@@ -1,7 +1,7 @@
 # Notes
 
 ## Open questions
-There are none.
+- **Should an export rewrite the other key's old tables, and not remove them?** The ticket for W doesn't say what becomes of them, and rule 7 doesn't let them stay. For now W removes w's three tables if they're of another plan, and w does the same to voyage.csv, even one that was made by hand. The message says so.
 
 ## Rules that must always hold
 1. **Every cable reaches.** Its route runs from its box to its anchor, and with all its loops is never longer than the cable.
@@ -17,6 +17,8 @@ There are none.
 11. **While a cable stays laid, its waypoints, socket, length and voyage never change,** nor which of two laid cables is on top.
 12. **No planned cable is ever beneath a laid one.**
 13. **A cable is never recorded as recovered while a laid cable lies on it.**
+14. **W gives the crew every waypoint of the next voyage, in laying order, and none of any other voyage.**
+15. **Exporting never changes my plan, and is never a step for undo.**
 
 ## Other rules
 - An anchor has at most one cable, which takes its name and is laid on its voyage, from the box to the anchor. There's one voyage a year, and each has a laying order, which the engineer can change.
@@ -28,8 +30,8 @@ There are none.
 - Recovery lists and check lists suppose that the whole plan has been laid. So do the chart's yellow cables and the laying order's columns.
 - Every box and anchor has a round landing area. A cable has to keep out of all but those of its own box and anchor, whichever voyage they belong to.
 - These are problems, and not refusals: a cable in a landing area, a cable that crosses itself, a near miss, more than 1 m of spare length, landing areas that overlap, and an anchor with no cable. None of them stops an export.
-- A cable that crosses itself doesn't pin itself down. It's flagged in waypoints.csv, and the place isn't in any table.
-- A box's problems are only in its panel and the list that p shows, and not in any table.
+- A cable that crosses itself doesn't pin itself down. It's flagged among its problems, and the place isn't in any table.
+- A box's problems are in its panel, the list that p shows and voyage.csv, and in no other table.
 - A gentle loop is no tighter than a radius of 2 m. The bends that the engineer places are plain corners.
 - The engineer chooses how many loops a leg has, up to 99, and on which side. They grow or shrink to use the cable's spare length, to at most about 2.7 times the leg's length.
 - l, L and f act on the leg that a bend at the cursor would lengthen least. That favours long legs, so a cursor on the crest of a short leg's loop may pick its neighbour.
@@ -41,15 +43,16 @@ There are none.
 - A new box or anchor takes the lowest free number, even one that was deleted, so an old table's A3 may not be today's.
 - A box can't be deleted, or lose a socket, while a cable is plugged in there.
 - Where an anchor's mark hides one of its bends, m picks up the anchor, unless the cursor is exactly on the bend, as it is after n.
-- A move of a site or bend counts only once it's put down. Until then w is refused, and however the program ends, the saved plan is the one from just before it was picked up, with every earlier edit.
+- A move of a site or bend counts only once it's put down. Until then w and W are refused, and however the program ends, the saved plan is the one from just before it was picked up, with every earlier edit.
 - Undo goes back to the start of the session.
-- Exports change only when w is pressed. The old tables are removed first, so an export that fails or is cut short may leave some missing.
-- The top line says `exports out of date` whenever the folder has any of the three tables, and they aren't all just what w would write. One that can't be read is out of date, and never stops a plan opening.
-- The tables are read only at the start and after a failed export, so another program's change may go unnoticed until then. In between, any plan but the one that they were written for or found to match is taken to have other tables, even if they'd be the same.
+- Exports change only when w or W is pressed. The old tables are removed first, so an export that fails or is cut short may leave some missing.
+- Each of w and W writes only its own tables. It reads the other key's, and removes them all if any that's there isn't just what that key would write now. If it can't remove them, the export fails.
+- The top line says `exports out of date` whenever the folder has any of w's three tables, and they aren't all just what w would write, or has a voyage.csv that isn't just what W would write. One that can't be read is out of date, and never stops a plan opening.
+- For the top line, the tables are read only at the start, after a failed export, and as the other key's during an export, so another program's change may go unnoticed until then. In between, any plan but the one that they were written for or found to match is taken to have other tables, even if they'd be the same.
 - Only one copy of the program can have a plan open.
 - If another program changes plan.json while it's open, saves fail until that file is moved away or put back as it was. Until then this session's plan is only on the screen.
 - If a save fails, the screen says so and it's tried again. If it still fails at the end, the plan is printed and the exit code is 1.
-- If the last export failed, quitting saves as usual, prints the reason and exits with 1, and so does Ctrl-C. After a signal the reason is printed, and the exit code is the signal's. A w that's refused during a move isn't an export.
+- If the last export failed, whether by w or W, quitting saves as usual, prints the reason and exits with 1, and so does Ctrl-C. After a signal the reason is printed, and the exit code is the signal's. A w or W that's refused isn't an export.
 
 ### Sailing and recovering
 - Anchors of the *last sailed year* or earlier are *laid*, with their cables, and so is a box while it has a laid cable. All else is *planned*. The *next voyage* is the earliest with a planned anchor, or else the year after the last sailed.
@@ -62,3 +65,8 @@ There are none.
 - r needs an empty lift-now list. The anchor becomes the last of the next voyage, and is otherwise as it was. The last sailed year stays. The message names all of the check-now list, on several rows if need be.
 - Nothing laid has a problem. A planned site has one for each laid cable in its landing area, and for each laid landing area that overlaps its own.
 - If the top line is too long, the counts are cut short, and never `sailed to` or `exports out of date`.
+
+### The ship's table
+- W writes voyage.csv, with the next voyage's rows of waypoints.csv and a last column, `heading`. It's refused if nothing is planned. What's selected makes no difference, and problems don't stop it.
+- A heading is the direction to the cable's next waypoint, clockwise from north, to the nearest degree, from 0 to 359. It's blank on an anchor's row, and where the next waypoint is at the same place.
+- A box's problems follow those of the voyage's first cable from that box, each with the box's name in front. A box with no cable on that voyage isn't mentioned.
