@@ -67,6 +67,16 @@ fn Segment.side(self, point: Point) -> Int {
     - (@to.north - @from.north) * (point.east - @from.east)
 }
 
+// Whole degrees, clockwise from north.
+pub type Heading = Int where 0 <= it <= 359
+
+// Returns none for a segment that has no length.
+pub fn Segment.heading(self) -> Heading? {
+  if @from == @to { return none }
+  degrees = F64(@to.east - @from.east).atan2(F64(@to.north - @from.north)).to_degrees()
+  (degrees.round().to_int() else panic("an angle is at most half a turn")).floor_mod(360)
+}
+
 // The smallest upright rectangle around something.
 pub data Bounds { west: Coordinate, east: Coordinate, south: Coordinate, north: Coordinate }
 

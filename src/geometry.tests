@@ -94,3 +94,36 @@ test "any segment is cut on the circle" (s: Segment, centre: Point, radius: Dist
     }
   }
 }
+
+test "a heading is clockwise from north, to the nearest degree, and is never 360" {
+  (east, north, heading) = each(
+    (0, 1, 0),
+    (1, 1, 45),
+    (1, 0, 90),
+    (0, -1, 180),
+    (-3, -4, 217),
+    (-1, 0, 270),
+    (87, 10_000, 0),
+    (88, 10_000, 1),
+    (-87, 10_000, 0),
+    (-88, 10_000, 359),
+    (-1, -10_000, 180),
+  )
+
+  expect segment(5, -7, 5 + east, north - 7).heading() == heading
+}
+
+expect segment(5, -7, 5, -7).heading() is none
+
+test "steering by a heading is at most half a degree off" (step: Segment) {
+  heading = step.heading() else {
+    expect step.from == step.to
+    return
+  }
+
+  (east, north) = (F64(step.to.east - step.from.east), F64(step.to.north - step.from.north))
+  angle = F64(heading).to_radians()
+  ahead = east * angle.sin() + north * angle.cos()
+  aside = east * angle.cos() - north * angle.sin()
+  expect ahead > 0.0 and aside.abs() <= ahead * 0.500001.to_radians().tan()
+}
