@@ -1,9 +1,9 @@
 // The tables that go to sea, as CSV. Each has its cables in laying order.
 import csv
-import ./geometry { Point, distance_in_ticks, ticks_per_cm }
+import ./geometry { Heading, Point, Segment, distance_in_ticks, ticks_per_cm }
 import ./metres
 import ./pile { Crossing, Obstacles }
-import ./plan { Plan }
+import ./plan { Anchor, BoxId, Plan, Refusal }
 import ./survey { Survey }
 
 pub type Table = waypoints | crossings | recovery
@@ -41,43 +41,86 @@ fn table_with(header: [Text]) -> csv.Writer {
 
 fn position(point: Point) -> List<Text> { [metres.text(point.east), metres.text(point.north)] }
 
-// Every point of every route, from the box to the anchor. The crew may see only this table, so a
-// cable's problems are on its first row. An anchor with no cable has one row.
+const waypoint_columns: List<Text> = [
+  "voyage", "order", "cable", "box", "socket", "waypoint", "kind", "east_m", "north_m",
+  "paid_out_m", "problems",
+]
+
+// Every point of every route, from the box to the anchor.
 pub fn waypoints(survey: Survey) -> Text {
-  var out = table_with([
-    "voyage", "order", "cable", "box", "socket", "waypoint", "kind", "east_m", "north_m",
-    "paid_out_m", "problems",
-  ])
-
-  for turn, anchor in survey.plan.anchors {
-    voyage: List<Text> = ["{anchor.year}", "{survey.plan.place_in_voyage(turn)}", "{anchor.id}"]
-    problems = survey.faults_of(:anchor(anchor.id)).map(fault => "{fault}").join("; ")
-    link = anchor.link else {
-      out.write_row(voyage + ["", "", "1", "anchor"] + position(anchor.at) + ["", problems])
-      continue
-    }
-
-    route = link.cable.route.value
-    var paid_out = 0
-    for i, point in route {
-      if i > 0 { paid_out += distance_in_ticks(route[i - 1], point) }
-      kind = match i {
-        0 => "box"
-        _ if i == route.size - 1 => "anchor"
-        _ if link.cable.course.bends.has(point) => "bend"
-        else => "loop"
-      }
-
-      out.write_row(
-        voyage[..]
-          + ["{link.plug.box}", "{link.plug.socket}", "{i + 1}", kind]
-          + position(point)
-          + [metres.text(paid_out.ceil_div(ticks_per_cm)), if i == 0 { problems } else { "" }]
-      )
-    }
+  var out = table_with(waypoint_columns)
+  for turn in 0..survey.plan.anchors.size {
+    for row in waypoint_rows(survey.plan, turn, own_problems(survey, turn)) { out.write_row(row) }
   }
 
   out.take_text()
+}
+
+fn own_problems(survey: Survey, turn: Size) -> List<Text> {
+  survey.faults_of(:anchor(survey.plan.anchors[turn].id)).map(fault => "{fault}")
+}
+
+// The crew may see only one table, so a cable's problems are on its first row. An anchor with no
+// cable has one row.
+fn waypoint_rows(plan: Plan, turn: Size, problems: [Text]) -> List<List<Text>> {
+  anchor = plan.anchors[turn]
+  cable: List<Text> = ["{anchor.year}", "{plan.place_in_voyage(turn)}", "{anchor.id}"]
+  link = anchor.link
+    else return [cable + ["", "", "1", "anchor"] + position(anchor.at) + ["", problems.join("; ")]]
+
+  route = link.cable.route.value
+  var rows = List<List<Text>>(), paid_out = 0
+  for i, point in route {
+    if i > 0 { paid_out += distance_in_ticks(route[i - 1], point) }
+    kind = match i {
+      0 => "box"
+      _ if i == route.size - 1 => "anchor"
+      _ if link.cable.course.bends.has(point) => "bend"
+      else => "loop"
+    }
+
+    remarks = if i == 0 { problems.join("; ") } else { "" }
+    rows.push(
+      cable[..]
+        + ["{link.plug.box}", "{link.plug.socket}", "{i + 1}", kind]
+        + position(point)
+        + [metres.text(paid_out.ceil_div(ticks_per_cm)), remarks]
+    )
+  }
+
+  rows
+}
+
+// The ship's table. It's refused if nothing is planned.
+pub fn voyage(survey: Survey) -> Text {
+  var out = table_with(waypoint_columns + ["heading"])
+  for row in voyage_rows(survey) { out.write_row(row) }
+  out.take_text()
+}
+
+fn voyage_rows(survey: Survey) -> List<List<Text>> {
+  plan = survey.plan
+  year = plan.first_planned_year() else fail Refusal.nothing_planned
+  var rows = List<List<Text>>(), mentioned = Set<BoxId>()
+  for turn, anchor in plan.anchors {
+    if anchor.year != year { continue }
+    var problems = own_problems(survey, turn)
+    if anchor.link?.plug.box is some(box) and not mentioned.has(box) {
+      mentioned.add(box)
+      problems.append(survey.faults_of(:box(box)).map(fault => "{box} {fault}"))
+    }
+
+    for i, row in waypoint_rows(plan, turn, problems) {
+      rows.push(row + [heading_at(anchor, i).map(degrees => "{degrees}") else ""])
+    }
+  }
+
+  rows
+}
+
+fn heading_at(anchor: Anchor, waypoint: Size) -> Heading? {
+  route = (try anchor.link).cable.route.value
+  Segment { from: route[waypoint], to: try route.get(waypoint + 1) }.heading()
 }
 
 pub fn crossings(survey: Survey) -> Text {

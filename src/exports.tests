@@ -2,7 +2,8 @@ import ./cable { Course, segments }
 import ./geometry { Segment }
 import ./loops { Loops }
 import ./samples {
-  Few, Sketch, add_anchor, add_cabled, at, chain, looped, plug, sailed, side_by_side, with_boxes,
+  Few, Sketch, add_anchor, add_cabled, add_measured, at, chain, looped, plug, sailed, side_by_side,
+  with_boxes,
 }
 
 test "waypoints are in laying order, with any problems" {
@@ -187,4 +188,126 @@ test "a cable that weaves over another is listed at each place" {
   add_cabled(edit built, 2, [at(30, 20), at(40, -20), at(50, 20), at(60, -20)])
   expect csv.rows(crossings(Survey.of(built)), ',')[1..].map(row => copy row[4])
     == ["25", "35", "45", "55"]
+}
+
+fn ship_rows(built: Plan) -> List<Text> {
+  lines = voyage(Survey.of(built)).lines().map(line => "{line}")
+  expect lines[0]
+    == "voyage,order,cable,box,socket,waypoint,kind,east_m,north_m,paid_out_m,problems,heading"
+  copy lines[1..]
+}
+
+// Such as "73 A1 2027", for each run of rows.
+fn cables_in(rows: [Text]) -> List<Text> {
+  cells = rows.map(row => row.split(',').map(cell => "{cell}"))
+  cells.chunks_by(row => "{row[2]} {row[0]}").map(run => "{run.size} {run[0][2]} {run[0][0]}")
+}
+
+test "the ship's table has the first voyage, until that has sailed" {
+  first = ship_rows(samples.example())
+  expect cables_in(first) == ["73 A1 2027", "97 A2 2027", "73 A3 2027"]
+  expect [0, 73, 170, 242].map(i => copy first[i]) == [
+    "2027,1,A1,J1,1,1,box,0,0,0,,60",
+    "2027,2,A2,J1,2,1,box,0,0,0,,97",
+    "2027,3,A3,J2,1,1,box,0,-90,0,,120",
+    "2027,3,A3,J2,1,73,anchor,90,-130,120,,",
+  ]
+
+  second = ship_rows(sailed(samples.example()))
+  expect cables_in(second) == ["73 A4 2028", "74 A5 2028"]
+  expect [73, 145, 146].map(i => copy second[i]) == [
+    "2028,2,A5,J2,3,1,box,0,-90,0,runs through A2's landing area,87",
+    "2028,2,A5,J2,3,73,bend,140,-75,147.94,,27",
+    "2028,2,A5,J2,3,74,anchor,210,60,300,,",
+  ]
+}
+
+test "there's no ship's table if nothing is planned" {
+  built = each(Plan.new(), with_boxes([at(0, 0)]), sailed(samples.example(), 3))
+  expect voyage(Survey.of(built)) fails :nothing_planned
+}
+
+test "recovered cables are in the ship's table in their new order" {
+  var built = sailed(samples.example(), 3)
+  built.recover(5)
+  built.recover(4)
+  rows = ship_rows(built)
+  expect cables_in(rows) == ["97 A6 2030", "74 A5 2030"]
+  expect rows[0] == "2030,1,A6,J1,3,1,box,0,0,0,,110"
+}
+
+fn headings_through(points: [Point]) -> List<Text> {
+  var built = with_boxes([at(0, 0)])
+  add_measured(edit built, 1, points, 200, 2027)
+  csv.rows(voyage(Survey.of(built)), ',')[1..].map(row => copy row[11])
+}
+
+test "a heading leads to the next waypoint, unless that's at the same place" {
+  expect headings_through([at(0, 30), at(40, 60), at(100, 60), at(100, 0)])
+    == ["0", "53", "90", "180", ""]
+  expect headings_through([at(0, 0), at(0, 30), at(0, 30), at(-9, 30), at(-9, 30)])
+    == ["", "0", "", "270", "", ""]
+}
+
+test "the ship's table has an anchor with no cable, and nothing of a later voyage" {
+  var built = with_boxes([at(0, 0)])
+  add_measured(edit built, 1, [Point { east: -50, north: 10_000 }], 101, 2027)
+  add_measured(edit built, 1, [at(-30, -40)], 50, 2027)
+  _ = add_anchor(edit built, at(200, 200))
+  add_measured(edit built, 1, [at(100, 0)], 100, 2028)
+  expect ship_rows(built) == [
+    "2027,1,A1,J1,1,1,box,0,0,0,,0",
+    "2027,1,A1,J1,1,2,anchor,-0.5,100,100.01,,",
+    "2027,2,A2,J1,2,1,box,0,0,0,,217",
+    "2027,2,A2,J1,2,2,anchor,-30,-40,50,,",
+    "2027,3,A3,,,1,anchor,200,200,,has no cable,",
+  ]
+}
+
+test "a box's problems follow those of the voyage's first cable from it" {
+  var built = with_boxes([at(0, 0), at(50, 5)])
+  add_measured(edit built, 1, [at(100, 0)], 100, 2027)
+  add_measured(edit built, 2, [at(50, 105)], 105, 2028)
+  add_measured(edit built, 2, [at(110, 85)], 100, 2028)
+  built.sail()
+  expect ship_rows(built) == [
+    "2028,1,A2,J2,1,1,box,50,5,0,has 5 m to lay in loops; J2 would land on A1's cable,0",
+    "2028,1,A2,J2,1,2,anchor,50,105,100,,",
+    "2028,2,A3,J2,2,1,box,50,5,0,,37",
+    "2028,2,A3,J2,2,2,anchor,110,85,100,,",
+  ]
+
+  expect not waypoints(Survey.of(built)).contains("would land")
+
+  // J2 has no cable on this voyage.
+  _ = add_anchor(edit built, at(200, 200), 2028)
+  built.set_year(1, 2029)
+  built.set_year(1, 2029)
+  expect ship_rows(built) == ["2028,1,A4,,,1,anchor,200,200,,has no cable,"]
+}
+
+test "the ship's table is what's cut out of waypoints.csv, with the boxes' problems" (
+  sketch: Sketch,
+  voyage_number: Few,
+) {
+  survey = Survey.of(sketch.sailed_to(2025 + voyage_number))
+  all = csv.rows(waypoints(survey), ',')[1..]
+  years = all.map(row => row[0].to_int() else panic("a year"))
+  year = years.filter(year => year > 2025 + voyage_number).min() else {
+    expect voyage(survey) fails :nothing_planned
+    return
+  }
+
+  var cut = all.filter(row => row[0] == "{year}")
+  for problem in survey.problems {
+    edit row = cut.first_where(row => row[3] == "{problem.site}") else continue
+    if row[10] != "" { row[10].add("; ") }
+    row[10].add("{problem.site} {problem.fault}")
+  }
+
+  rows = csv.rows(voyage(survey), ',')[1..]
+  expect rows.map(row => copy row[..11]) == cut
+  for i, row in rows {
+    expect (row[11] == "") == (row[6] == "anchor" or row[7..9] == rows[i + 1][7..9])
+  }
 }

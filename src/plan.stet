@@ -233,7 +233,7 @@ pub fn Plan.next_voyage(self) -> Year {
   Year.of(last + 1) else fail Refusal.no_next_voyage
 }
 
-fn Plan.first_planned_year(self) -> Year? { @anchors.get(@laid_count())?.year }
+pub fn Plan.first_planned_year(self) -> Year? { @anchors.get(@laid_count())?.year }
 
 // Returns 1 for the first anchor of its voyage, and so on.
 pub fn Plan.place_in_voyage(self, turn: Size) -> Size {
