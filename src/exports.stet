@@ -6,17 +6,32 @@ import ./pile { Crossing, Obstacles }
 import ./plan { Anchor, BoxId, Plan, Refusal }
 import ./survey { Survey }
 
-pub type Table = waypoints | crossings | recovery
+pub type Table = voyage | waypoints | crossings | recovery
+
+// The tables that one key writes.
+pub table Export | other: Export {
+  whole_plan     | :next_voyage
+  next_voyage    | :whole_plan
+}
+
+pub fn Export.tables(self) -> List<Table> {
+  match self {
+    :whole_plan => [:waypoints, :crossings, :recovery]
+    :next_voyage => [:voyage]
+  }
+}
 
 pub fn Table.rows(self, survey: Survey) -> Text {
   match self {
+    :voyage => voyage(survey)
     :waypoints => waypoints(survey)
     :crossings => crossings(survey)
     :recovery => recovery(survey)
   }
 }
 
-// What a folder is known to have: no table at all, all three of one plan, or anything else.
+// What a folder is known to have: no table at all, one or both exports of one plan, or anything
+// else.
 pub type Exported = nothing | tables_of(Frozen<Survey>) | other
 
 // This compares plans, since writing a large plan's tables after each edit would be slow.

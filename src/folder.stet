@@ -1,6 +1,6 @@
 // The folder that holds a plan and its exports. No other module uses files.
 import io
-import ./exports { Exported, Table }
+import ./exports { Export, Exported, Table }
 import ./plan { Plan }
 import ./saved
 import ./survey { Survey }
@@ -101,11 +101,19 @@ pub fn save(folder: Path, plan: Plan, edit expected: Expected) {
   expected = Expected { held: contents }
 }
 
-// The old tables all go first, so that one can't be taken for a new one if this stops midway.
-pub fn export(folder: Path, survey: Survey) {
-  tables = Table.all.map(table => (file_of(folder, table), table.rows(survey)))
-  for (file, _) in tables { io.remove(file) }
+// What a folder has of one export's tables: none, all or just some of a plan's, or one that isn't
+// that plan's.
+pub type Found = nothing | complete | incomplete | stale
+
+// The old tables all go first, so that one can't be taken for a new one if this stops midway. The
+// other export's go with them if they're stale. Returns what was found of those.
+pub fn export(folder: Path, survey: Survey, kind: Export) -> Found {
+  tables = kind.tables().map(table => (file_of(folder, table), table.rows(survey)))
+  others = look_for(folder, survey, kind.other)
+  old_tables: [Table] = if others is :stale { Table.all } else { kind.tables() }
+  for table in old_tables { io.remove(file_of(folder, table)) }
   for (file, rows) in tables { io.save(file, rows) }
+  others
 }
 
 fn file_of(folder: Path, table: Table) -> Path { "{folder}/{table.name}.csv" }
@@ -116,12 +124,24 @@ pub fn find_tables(folder: Path, candidates: [Frozen<Survey>]) -> Exported {
 
   if Table.all.all(table => is_missing(file_of(folder, table))) { return :nothing }
   for survey in candidates {
-    if Table.all.all(table => holds(file_of(folder, table), table.rows(survey.value))) {
+    if Export.all.all(kind => look_for(folder, survey.value, kind) is :nothing | :complete) {
       return :tables_of(survey)
     }
   }
 
   :other
+}
+
+fn look_for(folder: Path, survey: Survey, kind: Export) -> Found {
+  present = kind.tables().filter(table => not is_missing(file_of(folder, table)))
+  if present.is_empty() { return :nothing }
+  for table in present {
+    // With nothing planned, any voyage.csv is of another plan.
+    rows = table.rows(survey) catch _ { return :stale }
+    if not holds(file_of(folder, table), rows) { return :stale }
+  }
+
+  if present == kind.tables() { :complete } else { :incomplete }
 }
 
 fn is_missing(file: Path) -> Bool {

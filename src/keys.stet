@@ -1,4 +1,4 @@
-// What each key does on the chart. The exception is w, which main handles because it writes files.
+// What each key does on the chart. Main handles w and W, because they write files.
 import extra/term_ui as ui
 import extra/tui { Key }
 import ./app { App, Move }
@@ -31,8 +31,8 @@ pub const help = """
   d       delete the selected site          p    list the problems
   u U     undo or redo                      i    read the side panel in full
   s S     mark a voyage sailed, or unmark   r    mark an anchor recovered
-
-  w       export waypoints and recovery     q    quit. The plan saves itself
+  w       export waypoints and recovery
+  W       export the next voyage's table    q    quit. The plan saves itself
 
   Planned: ■ box  ● anchor  ⠒⠒ cable        Laid: ▣ box  ▼ anchor  ⠶⠶ cable
   ◇ bend   × crossing, in the upper cable's colour

@@ -8,7 +8,8 @@ import system
 import terminal
 import time
 import extra/term_ui as ui
-import ./app { App }
+import ./app { App, Notice }
+import ./exports { Export }
 import ./folder
 import ./pile
 import ./plan { Plan, Year }
@@ -62,12 +63,16 @@ fn State.save(edit self, path: Path) {
   @app.save_error = none
 }
 
-fn State.export(edit self, path: Path) {
+fn State.export(edit self, path: Path, kind: Export) {
   if @app.move is not none {
     return @app.warn("put it down first with Enter, or put it back with Esc")
   }
 
-  folder.export(path, @app.survey.value) catch e {
+  if kind is :next_voyage and @app.survey.plan.first_planned_year() is none {
+    return @app.warn("nothing is planned, so there's no voyage to export")
+  }
+
+  others = folder.export(path, @app.survey.value, kind) catch e {
     // It may have failed before it touched the old tables, or after it wrote all of the new ones.
     var candidates: List<Frozen<Survey>> = [@app.survey]
     if @app.exported is :tables_of(earlier) { candidates.push(earlier) }
@@ -78,14 +83,30 @@ fn State.export(edit self, path: Path) {
     return @app.warn(message)
   }
 
-  @app.exported = :tables_of(@app.survey)
+  @app.exported = if others is :incomplete { :other } else { :tables_of(@app.survey) }
   @export_error = none
-  problems = @app.survey.problems.size
-  if problems == 0 {
-    @app.tell("exported waypoints.csv, crossings.csv and recovery.csv")
-  } else {
-    @app.warn("exported, but the plan still has {problems.with_noun("problem", "problems")}")
+  @app.notice = export_notice(@app.survey.value, kind, removed_others: others is :stale)
+}
+
+fn export_notice(survey: Survey, kind: Export, removed_others: Bool) -> Notice {
+  problems = survey.problems.size
+  is_warning = kind is :whole_plan and problems > 0
+  var text = match kind {
+    :next_voyage => {
+      year = survey.plan.first_planned_year() else panic("a voyage was exported")
+      "exported the voyage of {year} to voyage.csv"
+    }
+    _ if is_warning =>
+      "exported, but the plan still has {problems.with_noun("problem", "problems")}"
+    :whole_plan => "exported waypoints.csv, crossings.csv and recovery.csv"
   }
+
+  if removed_others {
+    removed = kind.other.tables().map(table => "{table.name}.csv").join(", ")
+    text.add(". Removed as out of date: {removed}")
+  }
+
+  Notice { text, is_warning, wraps: true }
 }
 
 // Work goes on after a save fails, and the save is tried again.
@@ -97,7 +118,8 @@ fn show(edit state: State, path: Path) {
   claim state.export_error is not none or old state.export_error is none or folder.export returned _
 
   view.show(edit state.app)
-  if ui.is_pressed(:char('w')) { state.export(path) }
+  if ui.is_pressed(:char('w')) { state.export(path, :whole_plan) }
+  if ui.is_pressed(:char('W')) { state.export(path, :next_voyage) }
   if not state.is_saved() and ui.every("save", save_interval) {
     state.save(path) catch e { state.app.save_error = "{e}" }
   }

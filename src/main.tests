@@ -80,7 +80,7 @@ test "looking at a plan and exporting it don't rewrite its file" {
     contents = saved.encode(samples.looped()).replace("\n", "")
     write_file("site/plan.json", contents)
     program = start_with("3 anchors,")
-    press(program, "\t\t\tnm\rvqpqiq?qwq")
+    press(program, "\t\t\tnm\rvqpqiq?qwWq")
     expect program.wait_for_exit(1s) == 0 and read_file("site/plan.json") == contents
   })
 }
@@ -147,6 +147,7 @@ fn tables_of(plan: Plan) -> List<Text?> {
 fn has_only_tables_of(plan: Plan) -> Bool {
   (found, right) = (read_tables(), tables_of(plan))
   [0, 1, 2].all(i => found[i] is none or found[i] == right[i])
+    and (read_voyage() is none or read_voyage() == voyage_of(plan))
 }
 
 test "whatever fails during an export, the tables that are left are all of one plan" {
@@ -772,5 +773,121 @@ test "cables are recovered uppermost first, and laid again on the next voyage" {
     expect shows(program, "sailed to 2029") and shows(program, "The voyages up to 2029 are laid")
     press(program, "S[")
     expect shows(program, "sailed to 2028") and shows(program, "Voyage 2029")
+  })
+}
+
+fn read_voyage() -> Text? { read_file("site/voyage.csv") }
+
+fn voyage_of(plan: Plan) -> Text? {
+  exports.voyage(Survey.of(plan)) catch _ { none }
+}
+
+test "W exports the next voyage whatever is selected, and isn't a step for undo" {
+  scene(() => {
+    program = start_example()
+    expect not warns_after(program, "\x1b[ZW") and shows(program, "Anchor A6")
+    expect shows(program, "Exported the voyage of 2027 to voyage.csv.")
+    expect read_voyage() == voyage_of(samples.example()) and read_voyage()?.lines().size == 244
+    expect read_tables().all(rows => rows is none)
+    press(program, "u")
+    expect shows(program, "nothing to undo") and plan_on_disk() == samples.example()
+
+    // A5 has a problem.
+    press(program, "sW")
+    expect shows(program, "Exported the voyage of 2028 to voyage.csv.")
+    expect read_voyage() == voyage_of(plan_on_disk()) and read_voyage()?.lines().size == 148
+  })
+}
+
+test "W is refused if nothing is planned, until a cable is recovered" {
+  scene(() => {
+    var program = start_example()
+    press(program, "sssW")
+    expect shows(program, "Nothing is planned, so there's no voyage to export.")
+    expect read_voyage() is none and read_tables().all(rows => rows is none)
+    program.type_text("q")
+    expect program.wait_for_exit(1s) == 0
+
+    program = start_with("6 anchors,")
+    press(program, "g230\t-110\r\rrg210\t60\r\rrW")
+    expect shows(program, "voyage of 2030") and read_voyage()?.lines().size == 172
+  })
+}
+
+test "W writes nothing during a move, or in a form or a list" {
+  keys = each("{select_a1}m{left}", "g", "v", "p", "i", "?")
+  scene(() => {
+    press(start_example(), "{keys}W")
+    expect read_voyage() is none
+  })
+}
+
+test "a ship's table that can't be written is a failed export, until one succeeds" {
+  (keys, exit_code) = each(("", 1), ("sssW", 1), ("W", 0), ("w", 0))
+  scene(() => {
+    program = start_example()
+    press(program, "w")
+    main_host().edit_disk((edit disk) => disk.denied = ["site/voyage.csv"])
+    press(program, "W")
+    expect shows(program, "The export is incomplete")
+    expect read_tables() == tables_of(samples.example())
+
+    main_host().edit_disk((edit disk) => disk.denied = [])
+    program.type_text("{keys}q")
+    expect program.wait_for_exit(1s) == exit_code
+    expect last_words(program).contains("voyage.csv") == (exit_code == 1)
+  })
+}
+
+test "an export keeps the other key's tables if they're this plan's, and else removes them" {
+  scene(() => {
+    program = start_example()
+    for keys in ["wW", "w"] {
+      expect not warns_after(program, keys) and not screen_of(program).contains("Removed")
+      expect read_tables() == tables_of(plan_on_disk())
+      expect read_voyage() == voyage_of(plan_on_disk())
+    }
+
+    expect warns_after(program, "s") and not warns_after(program, "w")
+    expect read_voyage() is none and shows(program, "Removed as out of date: voyage.csv.")
+
+    expect warns_after(program, "s") and not warns_after(program, "W")
+    expect read_tables().all(rows => rows is none)
+    expect shows(program, "Removed as out of date:") and shows(program, "recovery.csv.")
+
+    // Nothing is planned now, so there's no ship's table to compare the old one with.
+    expect warns_after(program, "sW") and read_voyage() is not none
+    expect not warns_after(reopen(program), "w") and read_voyage() is none
+  })
+}
+
+test "the top line says when the ship's table is of another plan, even after reopening" {
+  scene(() => {
+    var program = start_example()
+    expect warns_after(program, "Ws") and not warns_after(program, "u")
+    program = reopen(program)
+    expect not warns_after(program, "") and warns_after(program, "s")
+    expect warns_after(reopen(program), "")
+  })
+}
+
+test "W leaves what there is of this plan's other tables, which still aren't complete" {
+  scene(() => {
+    program = start_example()
+    press(program, "w")
+    remove_file("site/crossings.csv")
+    before = read_tables()
+    expect warns_after(program, "W") and read_tables() == before
+  })
+}
+
+test "an export fails before it writes anything if another plan's tables can't be removed" {
+  (keys, blocked) = each(("Wsw", "voyage"), ("wsW", "crossings"))
+  scene(() => {
+    program = start_example()
+    press(program, keys[..2])
+    main_host().edit_disk((edit disk) => disk.denied = ["site/{blocked}.csv"])
+    expect warns_after(program, keys[2..]) and shows(program, "The export is incomplete")
+    expect has_only_tables_of(samples.example())
   })
 }

@@ -287,6 +287,7 @@ test "the help fits on the screen, and q only closes it" {
   var desk = Desk.new(Plan.new())
   screen = desk.press("?")
   expect keys.help.lines().all(line => screen.contains(line))
+  expect screen.contains("W       export the next voyage's table")
   expect not desk.press("q").contains("undo or redo") and not desk.session.has_quit()
 }
 
