@@ -151,12 +151,14 @@ fn has_only_tables_of(plan: Plan) -> Bool {
 }
 
 test "whatever fails during an export, the tables that are left are all of one plan" {
+  key = each("w", "W")
   scene(() => {
     write_file("site/plan.json", saved.encode(samples.chain()))
     program = start_with("4 anchors,")
-    press(program, "w\t\t\t\t\t>")
+    press(program, "wW\t\t\t\t\t>[")
     edited = plan_on_disk()
-    simulate(() => press(program, "w"))
+    expect voyage_of(edited) != voyage_of(samples.chain())
+    simulate(() => press(program, key))
     expect has_only_tables_of(samples.chain()) or has_only_tables_of(edited)
     power_loss()
     expect has_only_tables_of(samples.chain()) or has_only_tables_of(edited)
@@ -402,7 +404,7 @@ table Hold | selected_by: Str {
   bend     | "\t\tn"
 }
 
-type KeyInMove = left | down | zoom | export | undo | quit | pause
+type KeyInMove = left | down | zoom | export | export_voyage | undo | quit | pause
 type Stop = put_back | ctrl_c | term | hangup | closed_terminal | kill | power_cut
 
 test "whatever is pressed in a move, and however it's cut short, the files don't have it" (
@@ -425,6 +427,7 @@ test "whatever is pressed in a move, and however it's cut short, the files don't
         :down => program.type_text("\x1b[B")
         :zoom => program.type_text("+")
         :export => program.type_text("w")
+        :export_voyage => program.type_text("W")
         :undo => program.type_text("u")
         :quit => program.type_text("q")
         :pause => {
@@ -448,6 +451,7 @@ test "whatever is pressed in a move, and however it's cut short, the files don't
     wait(1s)
     expect plan_on_disk() == edited
     expect has_only_tables_of(samples.looped()) and read_tables().all(rows => rows is not none)
+    expect read_voyage() is none
   })
 }
 
@@ -504,9 +508,13 @@ type Action =
   | redo
   | export
   | export_to_full_disk
+  | export_voyage
+  | export_voyage_to_full_disk
+  | sail
   | reopen
   | reopen_without(Third)
   | reopen_with_edited(Third)
+  | reopen_with_edited_voyage
 
 test "in any session, the top line says whether the tables are the plan's" (actions: List<Action>) {
   scene(() => {
@@ -524,11 +532,13 @@ test "in any session, the top line says whether the tables are the plan's" (acti
         :undo => program.type_text("u")
         :redo => program.type_text("U")
         :export => program.type_text("w")
-        :export_to_full_disk => {
+        :export_voyage => program.type_text("W")
+        :export_to_full_disk | :export_voyage_to_full_disk => {
           set_disk_fault(:full)
-          press(program, "w")
+          press(program, if action is :export_to_full_disk { "w" } else { "W" })
           set_disk_fault(:ok)
         }
+        :sail => program.type_text("s")
         :reopen => program = reopen(program)
         :reopen_without(i) => {
           remove_file("site/{table_names[i]}.csv")
@@ -539,17 +549,25 @@ test "in any session, the top line says whether the tables are the plan's" (acti
           write_file(file, (read_file(file) else "").replace("2028", "2029"))
           program = reopen(program)
         }
+        :reopen_with_edited_voyage => {
+          write_file("site/voyage.csv", ((read_voyage() else "").bytes) + "\n")
+          program = reopen(program)
+        }
       }
 
       warns = warns_after(program, "")
       (plan, found) = (plan_on_disk(), read_tables())
-      if action is :export | :reopen | :reopen_without(_) | :reopen_with_edited(_) {
-        compared = copy plan
-      }
+      is_export = action is :export or (action is :export_voyage and voyage_of(plan) is not none)
+      is_reopening =
+        action is :reopen | :reopen_without(_) | :reopen_with_edited(_) | :reopen_with_edited_voyage
+      if is_export or is_reopening { compared = copy plan }
+      if is_export { expect has_only_tables_of(plan) }
 
-      if found.all(rows => rows is none) {
+      has_none_of_three = found.all(rows => rows is none)
+      if has_none_of_three and read_voyage() is none {
         expect not warns
-      } else if found != tables_of(plan) {
+      } else if not has_only_tables_of(plan)
+          or (not has_none_of_three and found != tables_of(plan)) {
         expect warns
       } else if plan == compared {
         expect not warns
@@ -571,6 +589,21 @@ test "whatever fails during an export, tables that aren't the plan's are out of 
       expect warns_after(program, keys)
         or read_tables().all(rows => rows is none)
         or read_tables() == tables_of(plan_on_disk())
+    }
+  })
+}
+
+test "whatever fails with the ship's table in the folder, old tables are out of date" {
+  (key, operations) = (each("w", "W"), each(0..32))
+  scene(() => {
+    write_file("site/plan.json", saved.encode(samples.chain()))
+    program = start_with("4 anchors,")
+    press(program, "wWs")
+    set_disk_fault(:error_after(operations), optional: true)
+    press(program, key)
+    set_disk_fault(:ok)
+    for keys in ["", "u", "U"] {
+      expect warns_after(program, keys) or has_only_tables_of(plan_on_disk())
     }
   })
 }

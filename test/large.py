@@ -153,11 +153,28 @@ def check_near_misses(turns, on_top, lists):
         assert row["check_first"].split() == sorted(near, key=turns.get, reverse=True), row
 
 
+def check_voyage(year):
+    """The ship's table is cut out of waypoints.csv, and gains headings and the boxes' problems."""
+    cut = [row for row in read_table("waypoints") if row["voyage"] == str(year)]
+    rows = read_table("voyage")
+    assert cut
+    for was, row, following in zip(cut, rows, rows[1:] + [None], strict=True):
+        heading = ""
+        if row["kind"] != "anchor":
+            east, north = (float(following[x]) - float(row[x]) for x in ["east_m", "north_m"])
+            if east or north:
+                heading = str(round(math.degrees(math.atan2(east, north))) % 360)
+        own = [text for text in row["problems"].split("; ") if not text.startswith("J")]
+        assert {**row, "problems": "; ".join(own)} == {**was, "heading": heading}, row
+
+
 def check_sailing():
     """Sails three voyages, and compares the lists for now with those of the laid cables alone."""
-    run(b"wq")
+    run(b"wWq")
+    check_voyage(2027)
     before = read_table("waypoints")
-    run(b"sss\te1\r\x15\rvqwq")  # J1 is laid, so its new position is refused and then erased.
+    run(b"sss\te1\r\x15\rvqwWq")  # J1 is laid, so its new position is refused and then erased.
+    check_voyage(2030)
     with open("site/plan.json") as file:
         plan = json.load(file)
     assert plan["last_sailed_year"] == 2029
