@@ -3,7 +3,7 @@ import csv
 import ./geometry { Heading, Point, Segment, distance_in_ticks, ticks_per_cm }
 import ./metres
 import ./pile { Crossing, Obstacles }
-import ./plan { Anchor, BoxId, Plan, Refusal }
+import ./plan { Anchor, BoxId, Plan, Refusal, Year }
 import ./survey { Survey }
 
 pub type Table = voyage | waypoints | crossings | recovery
@@ -78,6 +78,9 @@ fn own_problems(survey: Survey, turn: Size) -> List<Text> {
 // The crew may see only one table, so a cable's problems are on its first row. An anchor with no
 // cable has one row.
 fn waypoint_rows(plan: Plan, turn: Size, problems: [Text]) -> List<List<Text>> {
+  claim result.size == points_of(plan.anchors[turn]).size
+  claim every i in 0..result.size { is_row_of(result[i], plan.anchors[turn], i) }
+
   anchor = plan.anchors[turn]
   cable: List<Text> = ["{anchor.year}", "{plan.place_in_voyage(turn)}", "{anchor.id}"]
   link = anchor.link
@@ -86,6 +89,8 @@ fn waypoint_rows(plan: Plan, turn: Size, problems: [Text]) -> List<List<Text>> {
   route = link.cable.route.value
   var rows = List<List<Text>>(), paid_out = 0
   for i, point in route {
+    invariant rows.size == i and every j in 0..i { is_row_of(rows[j], anchor, j) }
+
     if i > 0 { paid_out += distance_in_ticks(route[i - 1], point) }
     kind = match i {
       0 => "box"
@@ -106,6 +111,33 @@ fn waypoint_rows(plan: Plan, turn: Size, problems: [Text]) -> List<List<Text>> {
   rows
 }
 
+spec fn points_of(anchor: Anchor) -> [Point] {
+  if anchor.link is some(link) { link.cable.route.value } else { [anchor.at] }
+}
+
+// Whether the row has the voyage, cable, number and position of this one of the anchor's waypoints.
+spec fn is_row_of(row: [Text], anchor: Anchor, i: Int) -> Bool {
+  0 <= i < points_of(anchor).size
+    and row.size >= 9
+    and row[0] == "{anchor.year}"
+    and row[2] == "{anchor.id}"
+    and row[5] == "{i + 1}"
+    and row[7] == metres.text(points_of(anchor)[i].east)
+    and row[8] == metres.text(points_of(anchor)[i].north)
+}
+
+// Whether the rows are all the waypoints of those of the anchors that are of this year, in order.
+spec fn are_rows_of(rows: [List<Text>], anchors: [Anchor], year: Year) -> Bool {
+  decreases anchors.size
+
+  last = anchors.last() else return rows.is_empty()
+  count = if last.year == year { points_of(last).size } else { 0 }
+  start = rows.size - count
+  start >= 0
+    and are_rows_of(rows[..start], anchors[..anchors.size - 1], year)
+    and every i in 0..count { is_row_of(rows[start + i], last, i) }
+}
+
 // The ship's table. It's refused if nothing is planned.
 pub fn voyage(survey: Survey) -> Text {
   var out = table_with(waypoint_columns + ["heading"])
@@ -114,10 +146,21 @@ pub fn voyage(survey: Survey) -> Text {
 }
 
 fn voyage_rows(survey: Survey) -> List<List<Text>> {
+  claim fails == every anchor in survey.plan.anchors { survey.plan.has_sailed(anchor.year) }
+
+  // **The crew gets every waypoint of the next voyage, in laying order, and none of any other.**
+  claim if succeeds {
+    any next: Year {
+      survey.plan.is_next_voyage(next) and are_rows_of(result, survey.plan.anchors, next)
+    }
+  }
+
   plan = survey.plan
   year = plan.first_planned_year() else fail Refusal.nothing_planned
   var rows = List<List<Text>>(), mentioned = Set<BoxId>()
   for turn, anchor in plan.anchors {
+    invariant are_rows_of(rows, plan.anchors[..turn], year)
+
     if anchor.year != year { continue }
     var problems = own_problems(survey, turn)
     if anchor.link?.plug.box is some(box) and not mentioned.has(box) {
@@ -125,7 +168,11 @@ fn voyage_rows(survey: Survey) -> List<List<Text>> {
       problems.append(survey.faults_of(:box(box)).map(fault => "{box} {fault}"))
     }
 
+    spec earlier = rows
     for i, row in waypoint_rows(plan, turn, problems) {
+      invariant rows.size == earlier.size + i and rows[..earlier.size] == earlier
+      invariant every j in 0..i { is_row_of(rows[earlier.size + j], anchor, j) }
+
       rows.push(row + [heading_at(anchor, i).map(degrees => "{degrees}") else ""])
     }
   }

@@ -64,6 +64,24 @@ fn State.save(edit self, path: Path) {
 }
 
 fn State.export(edit self, path: Path, kind: Export) {
+  // **Exporting never changes the plan, and is never a step for undo.**
+  claim identical(@app.survey, old @app.survey) and @app.has_history_of(old @app)
+  claim identical(@app.move, old @app.move) and @app.revision == old @app.revision
+
+  // Only a move, or W with nothing planned, stops it. That doesn't count as an export.
+  spec plan = old @app.survey.plan
+  spec is_refused = old @app.move is not none
+    or (kind is :next_voyage and every anchor in plan.anchors { plan.has_sailed(anchor.year) })
+  claim if is_refused {
+    folder.export never called and @export_error == old @export_error
+  } else {
+    folder.export called
+  }
+
+  claim before folder.export(_, survey, written) {
+    identical(survey.plan, plan) and written == kind
+  }
+
   if @app.move is not none {
     return @app.warn("put it down first with Enter, or put it back with Esc")
   }
@@ -118,8 +136,11 @@ fn show(edit state: State, path: Path) {
   claim state.export_error is not none or old state.export_error is none or folder.export returned _
 
   view.show(edit state.app)
-  if ui.is_pressed(:char('w')) { state.export(path, :whole_plan) }
-  if ui.is_pressed(:char('W')) { state.export(path, :next_voyage) }
+  (wants_plan, wants_voyage) = (ui.is_pressed(:char('w')), ui.is_pressed(:char('W')))
+  if wants_plan or wants_voyage {
+    state.export(path, if wants_plan { :whole_plan } else { :next_voyage })
+  }
+
   if not state.is_saved() and ui.every("save", save_interval) {
     state.save(path) catch e { state.app.save_error = "{e}" }
   }
