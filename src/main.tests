@@ -550,7 +550,7 @@ test "in any session, the top line says whether the tables are the plan's" (acti
           program = reopen(program)
         }
         :reopen_with_edited_voyage => {
-          write_file("site/voyage.csv", ((read_voyage() else "").bytes) + "\n")
+          write_file("site/voyage.csv", "{read_voyage() else ""}\n")
           program = reopen(program)
         }
       }
