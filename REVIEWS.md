@@ -32,3 +32,48 @@ These are as README.md or NOTES.md describes them. Each was tried, and could hur
 - 1,200 strings with up to 30 loops each: no run took over 2 s, including opening and both exports.
 
 Not tried: a full disk, a power cut, and a change to plan.json in the instant between a save's check and its write.
+
+## 2027-01-07, of 49220cd
+A second review of the same code, looking where the first didn't. Three new bugs: the first stops saves, and the others are small.
+
+### Bug 1: saves don't resume after the folder has been away for a moment
+**Input.** Open a copy of the example. From another window, rename its folder, which stands in for a drive or share that drops out. Press `g`, `300`, Enter, `a`, and wait a second. The screen rightly says `Not saved`. Rename the folder back, with plan.json untouched. Wait two seconds, and press `q`.
+
+**The right answer.** The next try saves A7, the warning goes, and the exit code is 0. NOTES.md says that a failed save is tried again, and that even a changed plan.json stops saves only until it's "put back as it was".
+
+**What it did.** It said `Not saved: another program changed plan.json, which has to be moved away first`, though the file was byte for byte the one that it had opened. No later edit was saved either. `q` printed the plan and exited with 1, and plan.json still had six anchors. Closing the terminal in place of `q` lost all the work since the rename. Moving plan.json away does let it save, and nothing goes wrong if no edit is made while the folder is away.
+
+### Bug 2: a held anchor jumps after the window has been very narrow
+**Input.** In the example, at 80 by 24, select A1 and press `m`, Left, which holds it at (80, 40). Narrow the window to 32 columns, as splitting a pane might, and widen it to 80 again. Press Left, Enter.
+
+**The right answer.** A1 is at (70, 40), one column further west, as it is after narrowing to 33. README.md asks for 80 columns, but every key was pressed at that size.
+
+**What it did.** The zoom changed, and the cursor left the anchor. That one Left took A1 82 m to the south-east, and it was saved at (110, -36.64). The jump shows on the screen.
+
+### Bug 3: loops that have room to grow leave enough spare to be a problem
+**Input.** In a new plan, press `j`, then `g`, `1188`, Enter, `a`, then `c`, Tab, Tab, `2712`, Enter. Press `l` 99 times, and `W`.
+
+**The right answer.** No problem. NOTES.md says that loops grow to use the spare length, up to about 2.7 times the leg, and this is 2.3 times. Cables of 2,711 m, 2,713 m and 3,100 m have no problem there.
+
+**What it did.** It paid out 2,710.39 m, and told the crew `has 1.61 m to lay in loops`. This is rare. Of 3,600 cables with 20 to 99 loops, only this one and one of 2,598 m on the same leg left over 1 m.
+
+### For the owner to decide
+Each was tried, and breaks no written rule. The numbers go on from the first review's.
+
+10. **Sailing erases the only warning that an anchor may be standing on a cable.** A1 runs straight from (0, 0) to (100, 0) in 2027. A2 is at (50, 2) in 2028, cabled from (50, 102), with a landing radius of 10 m. After one `s`, A2 `would land on A1's cable`. After a second, no table says so, and A1 has nothing to lift or check.
+11. **An anchor may land on the middle of its own cable.** A 228 m cable from (0, 0) through (150, 0) and (150, 23) to its anchor at (100, 0.5) passes half a metre from that anchor on its way out. There are 0 problems.
+12. **The panel can hide a whole check list and still look complete.** At 80 by 24, a cable with 11 to lift and one to check shows the 11 and a blank row. The only sign of more is a `…` in the border. `i` and recovery.csv have it all.
+13. **Alt and a letter in a form closes it and edits the plan.** With A1 selected, `e`, `12`, Alt-D deletes A1. Alt-F flips its loops, which adds two crossings. A shell uses those keys to edit a word. The message says what was done.
+14. **`l` on a loop can add one to another leg.** A 360 m cable runs from (0, 0) through (30, 0) to (30, 300), with one loop on its first leg. With the cursor exactly on that loop, at (15, 22.33), `l` gives the second leg a loop. NOTES.md allows this.
+15. **Another program's change during a save is overwritten,** as README.md warns. A script that changed plan.json as soon as the save's temporary file appeared lost its change 20 times out of 20. A person would hardly hit that instant.
+
+### What else was tried, and held
+- Writes that fail midway, by a limit on file size in place of a full disk. No part of a table was left, and saves resumed once the limit was lifted.
+- 60 kills during edits and exports. The plan always reopened, and no old table passed for new. SIGINT and SIGQUIT with a form open, Ctrl-Z, and saving while a key is held or a dialog is open.
+- `w` and `W` in a form, both lists, the details and the help. Keys typed ahead across two forms. Pasted tabs, newlines and commas in a form, and pasted commands on the chart.
+- Windows from 0 by 0 to 1,000 by 300 in every mode, with no panic.
+- Files edited by hand: unknown nested fields, fractions, the largest numbers, anchors out of order, a shared socket, and last sailed years of 1000 and 9999. Bends on a box, on an anchor and on each other. `S` and `s` after `r`.
+- An empty argument, `-` or a file as the folder, and input or output that isn't a terminal.
+- Dense plans: 230 strings with 9,394 crossings, and 24 along one trunk with 127,614. An edit took under 0.2 s on average. On the trunk, memory grew by about 4 MB an edit.
+
+Not tried: a power cut, a disk that's really full, and two machines sharing a folder.
