@@ -924,3 +924,49 @@ test "an export fails before it writes anything if another plan's tables can't b
     expect has_only_tables_of(samples.example())
   })
 }
+
+const add_a7 = "g300\ra"
+
+fn example_file() -> Text { saved.encode(samples.example()) }
+
+fn example_with_a7() -> Plan {
+  var built = samples.example()
+  _ = samples.add_anchor(edit built, samples.at(300, 0), 2029)
+  built
+}
+
+// Every file in the plan's folder, by its name.
+fn folder_contents() -> Map<Text, Text> {
+  paths = main_host().edit_disk((edit disk) => disk.files.keys())
+  names = paths.filter_map(path => path.strip_prefix("site/"))
+  Map.of(names, name => (Text(name), read_file("site/{name}") else panic("it's listed")))
+}
+
+test "quitting fails if plan.json was replaced after the last edit was saved" {
+  scene(() => {
+    program = start_example()
+    press(program, add_a7)
+    write_file("site/plan.json", example_file())
+    program.type_text("q")
+    expect program.wait_for_exit(1s) == 1 and read_file("site/plan.json") == example_file()
+    expect last_words(program).replace("\r", "").contains(saved.encode(example_with_a7()))
+  })
+}
+
+test "quitting writes a missing plan.json again, but nothing if there was no edit" {
+  scene(() => {
+    var program = start_example()
+    press(program, add_a7)
+    remove_file("site/plan.json")
+    program.type_text("q")
+    contents = saved.encode(example_with_a7())
+    expect program.wait_for_exit(1s) == 0
+    expect folder_contents() == Map.of_pairs([("plan.json", contents)])
+
+    program = start_with("7 anchors,")
+    write_file("site/plan.json", contents + " ")
+    program.type_text("q")
+    expect program.wait_for_exit(1s) == 0
+    expect folder_contents() == Map.of_pairs([("plan.json", contents + " ")])
+  })
+}
