@@ -188,6 +188,16 @@ fn finish(edit state: State, path: Path) {
   claim identical(state.saved_plan, state.app.settled().plan) or Console.print called
   claim if old state.export_error is not none { fails }
 
+  // **An edited plan is in the file at the end,** whatever was saved earlier.
+  spec plan = (old state.app).settled().plan
+  claim if succeeds and old state.app.revision > 0 {
+    (any folder.save(_, written, _) returned _ { identical(written, plan) })
+      or any io.read(_, _) returned found { found == saved.encode(plan).bytes }
+  }
+
+  // A plan that was only looked at isn't written.
+  claim if old state.app.revision == 0 { folder.save never called }
+
   var reasons = List<Text>()
   state.save(path) catch e {
     Console.print(saved.encode(state.app.settled().plan))

@@ -970,3 +970,49 @@ test "quitting writes a missing plan.json again, but nothing if there was no edi
     expect folder_contents() == Map.of_pairs([("plan.json", contents + " ")])
   })
 }
+
+table Farewell    | exit_code: Int | exit_code_unsaved: Int {
+  quit            | 0              | 1
+  ctrl_c          | 130            | 1
+  term            | 143            | 143
+  hangup          | 129            | 129
+  closed_terminal | 130            | 1
+}
+
+fn leave(program: HostProcess, farewell: Farewell) -> Int? {
+  match farewell {
+    :quit => program.type_text("q")
+    :ctrl_c => program.type_text("\x03")
+    :term => program.signal(:term)
+    :hangup => program.signal(:hup)
+    :closed_terminal => program.close_input()
+  }
+
+  program.wait_for_exit(1s)
+}
+
+type Meddling = nothing | removed | replaced | disk_full
+
+test "whatever became of plan.json, an edited plan ends up there or its save fails" {
+  // The first two make no edit.
+  keys = each("", "{select_a1}m{left}\x1b\x1b", add_a7, "{add_a7}u")
+  (meddling, farewell) = (each(Meddling.all), each(Farewell.all))
+  scene(() => {
+    program = start_example()
+    press(program, keys)
+    mine = read_file("site/plan.json")
+    match meddling {
+      :nothing => {}
+      :removed => remove_file("site/plan.json")
+      :replaced => write_file("site/plan.json", "theirs")
+      :disk_full => set_disk_fault(:full, optional: true)
+    }
+
+    (is_edited, before) = (keys.starts_with(add_a7), read_file("site/plan.json"))
+    is_unsaved = is_edited and meddling is :replaced
+    expect leave(program, farewell)
+      == if is_unsaved { farewell.exit_code_unsaved } else { farewell.exit_code }
+    expect read_file("site/plan.json") == if is_edited and not is_unsaved { mine } else { before }
+    expect last_words(program).contains("can't save the plan") == is_unsaved
+  })
+}
