@@ -101,6 +101,13 @@ pub fn save(folder: Path, plan: Plan, edit expected: Expected) {
   expected = Expected { held: contents }
 }
 
+// Whether plan.json is just what a save of this plan would write.
+pub fn has_plan(folder: Path, plan: Plan) -> Bool {
+  claim never uses files except [files.read]
+
+  holds("{folder}/plan.json", saved.encode(plan))
+}
+
 // What a folder has of one export's tables: none, all or just some of a plan's, or one that isn't
 // that plan's.
 pub type Found = nothing | complete | incomplete | stale

@@ -29,7 +29,14 @@ const save_interval = 250ms
 
 // **A file that can't be read is never overwritten.**
 claim before folder.save(_, _, _) { folder.open returned _ }
-claim never uses files except [folder.open, folder.save, folder.export, folder.find_tables]
+
+claim never uses files except [
+  folder.open,
+  folder.save,
+  folder.has_plan,
+  folder.export,
+  folder.find_tables,
+]
 
 // **A cable is never recorded as recovered while a laid cable lies on it.**
 claim before Plan.recover(held, turn) { not pile.is_under_laid_cable(held, turn) }
@@ -51,13 +58,19 @@ type State {
 
 fn State.is_saved(self) -> Bool { @saved_revision == @app.revision }
 
+// Once the plan has been edited, this looks at the file too, since another program may have
+// replaced or removed it after the last save.
+fn State.needs_last_save(self, path: Path) -> Bool {
+  if not @is_saved() { return true }
+  @app.revision > 0 and not folder.has_plan(path, @app.settled().plan)
+}
+
 fn State.save(edit self, path: Path) {
   claim if succeeds { identical(@saved_plan, @app.settled().plan) }
   claim identical(@app.settled(), (old @app).settled())
   claim identical(@saved_plan, old @saved_plan)
     or any folder.save(_, written, _) returned _ { identical(written, @saved_plan) }
 
-  if @is_saved() { return }
   folder.save(path, @app.settled().plan, edit @expected)
   (@saved_revision, @saved_plan) = (@app.revision, proof_only(@app.settled().plan))
   @app.save_error = none
@@ -186,6 +199,7 @@ fn finish(edit state: State, path: Path) {
   claim identical(state.app.settled(), (old state.app).settled())
   claim if succeeds { identical(state.saved_plan, state.app.settled().plan) }
   claim identical(state.saved_plan, state.app.settled().plan) or Console.print called
+  claim after folder.save(_, _, _) failed _ { Console.print called }
   claim if old state.export_error is not none { fails }
 
   // **An edited plan is in the file at the end,** whatever was saved earlier.
@@ -199,9 +213,11 @@ fn finish(edit state: State, path: Path) {
   claim if old state.app.revision == 0 { folder.save never called }
 
   var reasons = List<Text>()
-  state.save(path) catch e {
-    Console.print(saved.encode(state.app.settled().plan))
-    reasons.push("can't save the plan, so it's printed above: {e}")
+  if state.needs_last_save(path) {
+    state.save(path) catch e {
+      Console.print(saved.encode(state.app.settled().plan))
+      reasons.push("can't save the plan, so it's printed above: {e}")
+    }
   }
 
   if state.export_error is some(reason) { reasons.push(reason) }
