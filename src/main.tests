@@ -1016,3 +1016,37 @@ test "whatever became of plan.json, an edited plan ends up there or its save fai
     expect last_words(program).contains("can't save the plan") == is_unsaved
   })
 }
+
+// As if its drive had dropped out.
+fn take_folder_away() { io.rename("site", "away") }
+
+fn bring_folder_back() { io.rename("away", "site") }
+
+fn is_warning_shown(program: HostProcess) -> Bool { screen_of(program).contains("Not saved") }
+
+test "saves resume by themselves when the folder comes back untouched" {
+  scene(() => {
+    program = start_example()
+    take_folder_away()
+    press(program, add_a7)
+    expect is_warning_shown(program)
+
+    bring_folder_back()
+    wait(2s)
+    expect not is_warning_shown(program) and plan_on_disk() == example_with_a7()
+    expect leave(program, :quit) == 0 and folder_contents().keys() == ["plan.json"]
+  })
+}
+
+test "a folder that comes back with another plan.json keeps it" {
+  scene(() => {
+    program = start_example()
+    take_folder_away()
+    press(program, add_a7)
+    write_file("away/plan.json", example_file() + " ")
+    bring_folder_back()
+    wait(2s)
+    expect is_warning_shown(program) and leave(program, :quit) == 1
+    expect read_file("site/plan.json") == example_file() + " "
+  })
+}
