@@ -86,6 +86,14 @@ pub fn save(folder: Path, plan: Plan, edit expected: Expected) {
     }
   }
 
+  // **This program's own file is never taken for another's.** A save that fails forgets nothing,
+  // unless it has seen what the file holds, and then it still expects that.
+  claim every contents: List<u8> {
+    if fails and (old expected).has(contents) {
+      expected.has(contents) or any io.read(_, _) returned found { found != contents }
+    }
+  }
+
   claim if succeeds { io.save returned _ }
   claim never uses files except [files.read, io.save]
 

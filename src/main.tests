@@ -1050,3 +1050,37 @@ test "a folder that comes back with another plan.json keeps it" {
     expect read_file("site/plan.json") == example_file() + " "
   })
 }
+
+type Outage = folder_away | unreadable | disk_full | failing_after(Third)
+
+// Adds an anchor during each outage, which lasts for one try at saving it.
+fn check_saves_resume(outages: [Outage]) {
+  scene(() => {
+    program = start_example()
+    for outage in outages {
+      match outage {
+        :folder_away => take_folder_away()
+        :unreadable => main_host().edit_disk((edit disk) => disk.denied = ["site/plan.json"])
+        :disk_full => set_disk_fault(:full, optional: true)
+        :failing_after(syncs) => set_disk_fault(:error_after(syncs), optional: true)
+      }
+
+      program.type_text("a")
+      wait(save_interval + 10ms)
+      set_disk_fault(:ok)
+      main_host().edit_disk((edit disk) => disk.denied = [])
+      if outage is :folder_away { bring_folder_back() }
+    }
+
+    wait(1s)
+    expect not is_warning_shown(program) and plan_on_disk().anchors.size == 6 + outages.size
+  })
+}
+
+test "after any run of outages, saves resume if nobody has changed the file" (run: List<Outage>) {
+  check_saves_resume(run.first_items(6))
+}
+
+test "a save that replaced the file and then failed is still known after the folder's been away" {
+  check_saves_resume([:failing_after(1), :folder_away, :folder_away])
+}
