@@ -51,6 +51,7 @@
 - For the top line, the tables are read only at the start, after a failed export, and as the other key's during an export, so another program's change may go unnoticed until then. In between, any plan but the one that they were written for or found to match is taken to have other tables, even if they'd be the same.
 - Only one copy of the program can have a plan open.
 - If another program changes plan.json while it's open, saves fail until that file is moved away or put back as it was. Until then this session's plan is only on the screen.
+- While the folder is away, saves fail, and it isn't created again. They resume by themselves if it comes back with the plan.json that it had.
 - After any edit, even one that was undone, the program ends with the plan in plan.json or with a failed save. A missing file is written again then, and one that already has the plan isn't. With no edit, nothing is written and no save fails.
 - If a save fails, the screen says so and it's tried again. If it still fails at the end, the plan is printed and the exit code is 1.
 - If the last export failed, whether by w or W, quitting saves as usual, prints the reason and exits with 1, and so does Ctrl-C. After a signal the reason is printed, and the exit code is the signal's. A w or W that's refused isn't an export.

@@ -18,12 +18,11 @@ pub OpenError is Shown {
 }
 
 // The contents that plan.json may have if no other program has touched it. A save that fails may or
-// may not have replaced the file, so there can be two.
-pub type Expected { held: Frozen<List<u8>>? = none, attempted: Frozen<List<u8>>? = none }
+// may not have replaced the file, so each adds one, until the file is next read.
+pub type Expected { versions: List<Frozen<List<u8>>> = [] }
 
 fn Expected.has(self, contents: [u8]) -> Bool {
-  (@held is some(held) and held.value == contents)
-    or (@attempted is some(attempted) and attempted.value == contents)
+  @versions.any(version => version.value == contents)
 }
 
 pub type Replaced {}
@@ -64,7 +63,7 @@ pub fn open(folder: Path) -> (io.Lock, Plan, Expected) {
   }
 
   plan = saved.decode(bytes) catch e { fail OpenError.invalid("{e}") }
-  (lock, plan, Expected { held: Frozen.of(bytes) })
+  (lock, plan, Expected { versions: [Frozen.of(bytes)] })
 }
 
 pub fn save(folder: Path, plan: Plan, edit expected: Expected) {
@@ -100,13 +99,16 @@ pub fn save(folder: Path, plan: Plan, edit expected: Expected) {
   contents = Frozen.of(saved.encode(plan).into_bytes())
   file: Path = "{folder}/plan.json"
   found: List<u8>? = io.read(file) catch io.Error { reason: :missing, .. } { none }
-  if found is some(bytes) and bytes != contents.value and not expected.has(bytes) {
-    fail Replaced {}
+
+  // A missing file rules nothing out, since it may come back with its folder.
+  if found is some(bytes) {
+    if bytes != contents.value and not expected.has(bytes) { fail Replaced {} }
+    expected.versions = [Frozen.of(bytes)]
   }
 
-  expected = Expected { held: found.map(bytes => Frozen.of(bytes)), attempted: contents }
+  if not expected.has(contents.value) { expected.versions.push(contents) }
   io.save(file, contents.value)
-  expected = Expected { held: contents }
+  expected.versions = [contents]
 }
 
 // Whether plan.json is just what a save of this plan would write.
