@@ -1084,3 +1084,21 @@ test "after any run of outages, saves resume if nobody has changed the file" (ru
 test "a save that replaced the file and then failed is still known after the folder's been away" {
   check_saves_resume([:failing_after(1), :folder_away, :folder_away])
 }
+
+test "closing the terminal while saves fail keeps the plan under the lowest free number" {
+  scene(() => {
+    for number in [1, 3] { write_file("site/unsaved-{number}.json", "mine") }
+    program = start_example()
+    write_file("site/plan.json", example_file() + " ")
+    press(program, "{add_a7}{select_a1}m{left}")
+    expect shows(program, "Anchor A1") and shows(program, "E 80  N 40")
+
+    _ = leave(program, :closed_terminal)
+    expect folder_contents() == Map.of_pairs([
+      ("plan.json", example_file() + " "),
+      ("unsaved-1.json", "mine"),
+      ("unsaved-2.json", saved.encode(example_with_a7())),
+      ("unsaved-3.json", "mine"),
+    ])
+  })
+}
