@@ -1102,3 +1102,55 @@ test "closing the terminal while saves fail keeps the plan under the lowest free
     ])
   })
 }
+
+table Obstacle | leaves_folder_writable: Bool {
+  replaced     | true
+  unreadable   | true
+  folder       | true
+  disk_full    | false
+  folder_away  | false
+}
+
+// Ends a session in which nothing can be saved. `taken` has the numbers of earlier unsaved plans.
+fn check_plan_is_kept(obstacle: Obstacle, farewell: Farewell, taken: [Int]) {
+  scene(() => {
+    for number in taken { write_file("site/unsaved-{number}.json", "mine") }
+    program = start_example()
+    if obstacle is :replaced { write_file("site/plan.json", "theirs") }
+    if obstacle is :folder {
+      remove_file("site/plan.json")
+      write_file("site/plan.json/in-the-way", "")
+    }
+
+    var wanted = folder_contents()
+    if obstacle is :unreadable {
+      main_host().edit_disk((edit disk) => disk.denied = ["site/plan.json"])
+    }
+
+    if obstacle is :disk_full { set_disk_fault(:full) }
+    if obstacle is :folder_away { take_folder_away() }
+    press(program, add_a7)
+    expect leave(program, farewell) == farewell.exit_code_unsaved
+
+    (mine, words) = (saved.encode(example_with_a7()), last_words(program).replace("\r", ""))
+    expect words.contains(mine) and words.contains("can't save the plan")
+    var number = 1
+    while taken.has(number) { number += 1 }
+    if obstacle.leaves_folder_writable { wanted["unsaved-{number}.json"] = mine }
+    expect words.contains("kept as unsaved-{number}.json") == obstacle.leaves_folder_writable
+
+    set_disk_fault(:ok)
+    main_host().edit_disk((edit disk) => disk.denied = [])
+    if obstacle is :folder_away { bring_folder_back() }
+    power_loss()
+    expect folder_contents() == wanted
+  })
+}
+
+test "however it ends, a plan that can't be saved is kept in its folder if that can be written" {
+  check_plan_is_kept(each(Obstacle.all), each(Farewell.all), [])
+}
+
+test "an unsaved plan takes the lowest free number, and changes no other" (taken: List<Third>) {
+  check_plan_is_kept(:replaced, :quit, taken.map(i => i + 1))
+}
