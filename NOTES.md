@@ -8,7 +8,7 @@
 2. **No socket takes two cables,** and every cable is in a socket that exists.
 3. **At every crossing, the cable laid later is on top,** and no crossing is missed.
 4. **A recovery list has every cable that pins this one down,** directly or through others, uppermost first. Whoever follows it never pulls on a cable that has another lying on it.
-5. **My work isn't lost.** A refused edit changes nothing, every change is saved, including one that takes another back, a saved plan comes back as it was, and a file that can't be read, or that another program has changed, is never overwritten.
+5. **My work isn't lost.** A refused edit changes nothing, every change is saved, including one that takes another back, a saved plan comes back as it was, and a file that can't be read, or that another program has changed, is never overwritten. Nor is an earlier unsaved plan.
 6. **An edit changes only what it's about.** A cable keeps its bends and loops when its box or anchor moves, and when it gets a new socket or length.
 7. **The exported tables in a folder are all of one plan.**
 8. **A cable is said to lift straight out only if no later cable crosses it or nearly misses it.**
@@ -19,6 +19,7 @@
 13. **A cable is never recorded as recovered while a laid cable lies on it.**
 14. **W gives the crew every waypoint of the next voyage, in laying order, and none of any other voyage.**
 15. **Exporting never changes my plan, and is never a step for undo.**
+16. **However the program ends, short of being killed outright, a plan that I've edited is in a file in its folder,** if that can be written.
 
 ## Other rules
 - An anchor has at most one cable, which takes its name and is laid on its voyage, from the box to the anchor. There's one voyage a year, and each has a laying order, which the engineer can change.
@@ -53,7 +54,8 @@
 - If another program changes plan.json while it's open, saves fail until that file is moved away or put back as it was. Until then this session's plan is only on the screen.
 - While the folder is away, saves fail, and it isn't created again. They resume by themselves if it comes back with the plan.json that it had.
 - After any edit, even one that was undone, the program ends with the plan in plan.json or with a failed save. A missing file is written again then, and one that already has the plan isn't. With no edit, nothing is written and no save fails.
-- If a save fails, the screen says so and it's tried again. If it still fails at the end, the plan is printed and the exit code is 1.
+- If a save fails, the screen says so and it's tried again. If it still fails at the end, the plan is kept in its folder as unsaved-1.json, or with the lowest number that's free, and the reason names that file. The plan is also printed, and the exit code is 1, or the signal's. If that file can't be written, the plan is only printed.
+- An unsaved-N.json is what plan.json would have been, and the program never reads, changes or removes one. Anything with that name takes up its number, even a folder or a broken link.
 - If the last export failed, whether by w or W, quitting saves as usual, prints the reason and exits with 1, and so does Ctrl-C. After a signal the reason is printed, and the exit code is the signal's. A w or W that's refused isn't an export.
 
 ### Sailing and recovering

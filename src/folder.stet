@@ -111,6 +111,24 @@ pub fn save(folder: Path, plan: Plan, edit expected: Expected) {
   expected.versions = [contents]
 }
 
+// Writes a plan that couldn't be saved to a file of its own, and returns that file's name.
+pub fn keep_unsaved(folder: Path, plan: Plan) -> Text {
+  claim before io.save_new(_, contents, _) { contents == saved.encode(plan).bytes }
+  claim if succeeds { io.save_new returned _ }
+
+  // **No earlier unsaved plan is overwritten.**
+  claim never uses files except [io.save_new]
+
+  contents = saved.encode(plan)
+  var number = 0
+  loop {
+    number += 1
+    name = "unsaved-{number}.json"
+    io.save_new("{folder}/{name}", contents) catch io.Error { reason: :exists, .. } { continue }
+    return name
+  }
+}
+
 // Whether plan.json is just what a save of this plan would write.
 pub fn has_plan(folder: Path, plan: Plan) -> Bool {
   claim never uses files except [files.read]

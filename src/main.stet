@@ -34,6 +34,7 @@ claim never uses files except [
   folder.open,
   folder.save,
   folder.has_plan,
+  folder.keep_unsaved,
   folder.export,
   folder.find_tables,
 ]
@@ -199,7 +200,6 @@ fn finish(edit state: State, path: Path) {
   claim identical(state.app.settled(), (old state.app).settled())
   claim if succeeds { identical(state.saved_plan, state.app.settled().plan) }
   claim identical(state.saved_plan, state.app.settled().plan) or Console.print called
-  claim after folder.save(_, _, _) failed _ { Console.print called }
   claim if old state.export_error is not none { fails }
 
   // **An edited plan is in the file at the end,** whatever was saved earlier.
@@ -209,19 +209,32 @@ fn finish(edit state: State, path: Path) {
       or any io.read(_, _) returned found { found == saved.encode(plan).bytes }
   }
 
+  // If that save fails, the plan is offered a file of its own, and printed.
+  claim after folder.save(_, _, _) failed _ { folder.keep_unsaved called and Console.print called }
+
+  claim before folder.keep_unsaved(_, kept) { identical(kept, plan) and folder.save failed _ }
+
   // A plan that was only looked at isn't written.
   claim if old state.app.revision == 0 { folder.save never called }
 
   var reasons = List<Text>()
   if state.needs_last_save(path) {
     state.save(path) catch e {
-      Console.print(saved.encode(state.app.settled().plan))
-      reasons.push("can't save the plan, so it's printed above: {e}")
+      places = rescue(path, state.app.settled().plan)
+      reasons.push("can't save the plan, so it's {places}: {e}")
     }
   }
 
   if state.export_error is some(reason) { reasons.push(reason) }
   if not reasons.is_empty() { fail Failure { message: reasons.join("; ") } }
+}
+
+// Puts a plan that can't be saved wherever else it can go, and says where that is. The file comes
+// first, since printing to a terminal that has gone or stopped may be the last thing that happens.
+fn rescue(path: Path, plan: Plan) -> Text {
+  file_name: Text? = folder.keep_unsaved(path, plan) catch _ { none }
+  Console.print(saved.encode(plan))
+  if file_name is some(name) { "printed above and kept as {name}" } else { "printed above" }
 }
 
 fn main() -> u8 {
