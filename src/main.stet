@@ -39,6 +39,10 @@ claim never uses files except [
   folder.find_tables,
 ]
 
+// **A signal doesn't cut a save short,** since signals are caught while the screen is open.
+claim before folder.save(_, _, _) inside terminal.full_screen { true }
+claim before folder.keep_unsaved(_, _) inside terminal.full_screen { true }
+
 // **A cable is never recorded as recovered while a laid cable lies on it.**
 claim before Plan.recover(held, turn) { not pile.is_under_laid_cable(held, turn) }
 

@@ -1156,15 +1156,15 @@ test "an unsaved plan takes the lowest free number, and changes no other" (taken
   check_plan_is_kept(:replaced, :quit, taken.map(i => i + 1))
 }
 
-test "a signal during the last save doesn't lose the plan" {
-  (keys, signal) = (each("q", "\x03"), each(unix.SignalKind.hup, :int, :term, :quit))
+test "a signal during a save doesn't lose the plan" {
+  (keys, signal) = (each("q", "\x03", ""), each(unix.SignalKind.hup, :int, :term, :quit))
   file = each("plan.json", "unsaved-1.json")
   scene(() => {
     program = start_example()
     if file != "plan.json" { write_file("site/plan.json", "theirs") }
     set_disk_fault(:slow(100ms))
     program.type_text("{add_a7}{keys}")
-    wait(50ms)
+    wait(if keys == "" { save_interval + 50ms } else { 50ms })
     program.signal(signal)
     expect program.wait_for_exit(10s) == signal.exit_code()
     expect read_file("site/{file}") == saved.encode(example_with_a7())

@@ -14,6 +14,7 @@ import time
 from pathlib import Path
 
 PATIENCE = 20  # seconds
+SCREEN_CLOSED = "\x1b[?1049l"
 EMPTY_PLAN = '{"boxes": [], "anchors": []}'
 
 
@@ -31,6 +32,7 @@ class Window:
             start_new_session=True,
             preexec_fn=lambda: fcntl.ioctl(0, termios.TIOCSCTTY, 0),
         )
+        self.name = os.ttyname(terminal)
         os.close(terminal)
 
     def __enter__(self):
@@ -63,16 +65,47 @@ def anchors_in(file):
     return len(json.loads(file.read_text())["anchors"])
 
 
-def check_closed_terminal():
+def close_terminal(window):
+    os.close(window.keyboard)
+    return [-signal.SIGHUP]
+
+
+def quit_and_close_terminal(window):
+    window.press("q", until=SCREEN_CLOSED)
+    os.close(window.keyboard)
+    return [1, -signal.SIGHUP]  # It may or may not have ended by now.
+
+
+def interrupt_twice(window):
+    window.press("\x03", until=SCREEN_CLOSED)
+    window.program.send_signal(signal.SIGINT)
+    return [1, -signal.SIGINT]
+
+
+def terminate_with_output_stopped(window):
+    """The terminal takes no more output, as when a connection has stalled."""
+    termios.tcflow(os.open(window.name, os.O_RDWR | os.O_NOCTTY), termios.TCOOFF)
+    os.write(window.keyboard, b"?")
+    time.sleep(0.5)
+    window.program.terminate()
+    return [-signal.SIGTERM]
+
+
+def check_plan_is_kept(end):
+    """`end` ends the program while saves are failing, and returns the exit codes it may have."""
     folder = new_folder()
     with Window(folder) as window:
         window.press("", until="Nothing selected")
         (folder / "plan.json").write_text("theirs")
         window.press("a", until="Not saved")
-        os.close(window.keyboard)
-        assert window.exit_code() == -signal.SIGHUP
+        exit_codes = end(window)
+        assert window.exit_code() in exit_codes, end.__name__
+    assert sorted(os.listdir(folder)) == ["plan.json", "unsaved-1.json"], end.__name__
     assert (folder / "plan.json").read_text() == "theirs"
     assert anchors_in(folder / "unsaved-1.json") == 1
 
 
-check_closed_terminal()
+check_plan_is_kept(close_terminal)
+check_plan_is_kept(quit_and_close_terminal)
+check_plan_is_kept(interrupt_twice)
+check_plan_is_kept(terminate_with_output_stopped)
