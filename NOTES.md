@@ -54,6 +54,7 @@
 - If another program changes plan.json while it's open, saves fail until that file is moved away or put back as it was. Until then this session's plan is only on the screen.
 - While the folder is away, saves fail, and it isn't created again. They resume by themselves if it comes back with the plan.json that it had.
 - After any edit, even one that was undone, the program ends with the plan in plan.json or with a failed save. A missing file is written again then, and one that already has the plan isn't. With no edit, nothing is written and no save fails.
+- SIGTERM, SIGHUP, SIGINT and SIGQUIT give the program 5 s to save, even if they come while it's quitting. Any other signal that ends a program kills it outright.
 - If a save fails, the screen says so and it's tried again. If it still fails at the end, the plan is kept in its folder as unsaved-1.json, or with the lowest number that's free, and the reason names that file. The plan is also printed, and the exit code is 1, or the signal's. If that file can't be written, the plan is only printed.
 - An unsaved-N.json is what plan.json would have been, and the program never reads, changes or removes one. Anything with that name takes up its number, even a folder or a broken link.
 - If the last export failed, whether by w or W, quitting saves as usual, prints the reason and exits with 1, and so does Ctrl-C. After a signal the reason is printed, and the exit code is the signal's. A w or W that's refused isn't an export.

@@ -5,6 +5,7 @@ import cli
 import io
 import screen_io { ScreenIo }
 import system
+import tasks
 import terminal
 import time
 import extra/term_ui as ui
@@ -56,6 +57,8 @@ type State {
   saved_plan: ProofOnly<Plan>,
   // Why the last export failed, until one succeeds.
   export_error: Text? = none,
+  // Why the save at the end failed, and where the plan is instead.
+  last_save_error: Text? = none,
 }
   // **A change is never taken to have been saved when it hasn't.**
   claim @saved_revision <= @app.revision
@@ -79,6 +82,31 @@ fn State.save(edit self, path: Path) {
   folder.save(path, @app.settled().plan, edit @expected)
   (@saved_revision, @saved_plan) = (@app.revision, proof_only(@app.settled().plan))
   @app.save_error = none
+}
+
+// If this save fails, the plan is kept in a file of its own.
+fn State.save_at_end(edit self, path: Path) {
+  spec plan = (old @app).settled().plan
+  claim identical(@app.settled(), (old @app).settled()) and @export_error == old @export_error
+  claim @last_save_error is not none or identical(@saved_plan, plan)
+
+  // **An edited plan is in the file at the end,** whatever was saved earlier.
+  claim if @last_save_error is none and old @app.revision > 0 {
+    (any folder.save(_, written, _) returned _ { identical(written, plan) })
+      or any io.read(_, _) returned found { found == saved.encode(plan).bytes }
+  }
+
+  claim after folder.save(_, _, _) failed _ { folder.keep_unsaved called }
+  claim before folder.keep_unsaved(_, kept) { identical(kept, plan) and folder.save failed _ }
+
+  // A plan that was only looked at isn't written.
+  claim if old @app.revision == 0 { folder.save never called }
+
+  if not @needs_last_save(path) { return }
+  @save(path) catch e {
+    kept = (" and kept as {folder.keep_unsaved(path, @app.settled().plan)}") catch _ { "" }
+    @last_save_error = "can't save the plan, so it's printed above{kept}: {e}"
+  }
 }
 
 fn State.export(edit self, path: Path, kind: Export) {
@@ -164,13 +192,36 @@ fn show(edit state: State, path: Path) {
   }
 }
 
+// After a signal, the view would tidy the screen on its way out. If the terminal had stopped taking
+// output, that would block until the program was killed. Closing the screen tidies it anyway.
+type QuietAfterSignal {}
+
+QuietAfterSignal is ScreenIo {
+  forward size, palette, is_full_screen, hold, release, draw, read, wait_for_resize, suspend
+
+  fn write(self, text: Str) {
+    if not tasks.is_canceled() { ScreenIo.write(text) }
+  }
+}
+
+// The last save is made before the screen closes. After that a signal would end the program at
+// once, and closing the screen waits for a terminal that may have stopped.
+fn run_and_save(edit state: State, path: Path) -> ui.Ending {
+  claim after ui.run returned _ { State.save_at_end called }
+
+  options = ui.Options { uses_mouse: false, uses_alt: false }
+  ending = ui.run(edit state, options, (edit draft, edit provider) => with ui.View = edit provider {
+    show(edit draft, path)
+  })
+
+  as_cleanup(() => state.save_at_end(path))
+  ending
+}
+
 // Takes over the terminal, runs the view until it ends, and then puts the terminal back.
 fn run_on_screen(edit state: State, path: Path) -> ui.Ending {
-  options = ui.Options { uses_mouse: false, uses_alt: false }
   (ending, received) = terminal.full_screen(time_to_stop, screen => with ScreenIo = screen.io() {
-    ui.run(edit state, options, (edit draft, edit provider) => with ui.View = edit provider {
-      show(edit draft, path)
-    })
+    with ScreenIo = QuietAfterSignal {} { run_and_save(edit state, path) }
   })
 
   // If a signal stopped the program, it exits by that signal once main has returned.
@@ -179,7 +230,7 @@ fn run_on_screen(edit state: State, path: Path) -> ui.Ending {
 }
 
 fn run(path: Path) -> ui.Ending {
-  // However the screen closes, the plan is saved afterwards.
+  // However the screen closes, what has failed is reported afterwards.
   claim after run_on_screen(_, _) returned _ { finish called }
   claim after run_on_screen(_, _) failed _ { finish called }
   claim if succeeds { finish never failed }
@@ -191,54 +242,27 @@ fn run(path: Path) -> ui.Ending {
   app.exported = folder.find_tables(path, [app.survey])
   var state = State { saved_revision: app.revision, saved_plan: proof_only(on_disk), app, expected }
   ending = run_on_screen(edit state, path) catch e {
-    finish(edit state, path)
+    finish(state)
     fail Failure { message: "can't use the terminal: {e}" }
   }
 
-  finish(edit state, path)
+  finish(state)
   ending
 }
 
-// Saves the plan, and fails if that does, or if the last export did.
-fn finish(edit state: State, path: Path) {
-  claim identical(state.app.settled(), (old state.app).settled())
-  claim if succeeds { identical(state.saved_plan, state.app.settled().plan) }
-  claim identical(state.saved_plan, state.app.settled().plan) or Console.print called
-  claim if old state.export_error is not none { fails }
-
-  // **An edited plan is in the file at the end,** whatever was saved earlier.
-  spec plan = (old state.app).settled().plan
-  claim if succeeds and old state.app.revision > 0 {
-    (any folder.save(_, written, _) returned _ { identical(written, plan) })
-      or any io.read(_, _) returned found { found == saved.encode(plan).bytes }
-  }
-
-  // If that save fails, the plan is offered a file of its own, and printed.
-  claim after folder.save(_, _, _) failed _ { folder.keep_unsaved called and Console.print called }
-
-  claim before folder.keep_unsaved(_, kept) { identical(kept, plan) and folder.save failed _ }
-
-  // A plan that was only looked at isn't written.
-  claim if old state.app.revision == 0 { folder.save never called }
+// Fails if the last save or the last export did.
+fn finish(state: State) {
+  claim fails == (state.last_save_error is not none or state.export_error is not none)
+  claim state.last_save_error is none or Console.print called
 
   var reasons = List<Text>()
-  if state.needs_last_save(path) {
-    state.save(path) catch e {
-      places = rescue(path, state.app.settled().plan)
-      reasons.push("can't save the plan, so it's {places}: {e}")
-    }
+  if state.last_save_error is some(reason) {
+    Console.print(saved.encode(state.app.settled().plan))
+    reasons.push(reason)
   }
 
   if state.export_error is some(reason) { reasons.push(reason) }
   if not reasons.is_empty() { fail Failure { message: reasons.join("; ") } }
-}
-
-// Puts a plan that can't be saved wherever else it can go, and says where that is. The file comes
-// first, since printing to a terminal that has gone or stopped may be the last thing that happens.
-fn rescue(path: Path, plan: Plan) -> Text {
-  file_name: Text? = folder.keep_unsaved(path, plan) catch _ { none }
-  Console.print(saved.encode(plan))
-  if file_name is some(name) { "printed above and kept as {name}" } else { "printed above" }
 }
 
 fn main() -> u8 {
