@@ -1,5 +1,5 @@
 #!/usr/bin/env python3
-"""Ends the built program, $PROGRAM, in ways that only a real terminal and a real disk can show."""
+"""Checks how the built program, $PROGRAM, ends with a real terminal, named pipes and links."""
 import fcntl
 import json
 import os
@@ -105,7 +105,46 @@ def check_plan_is_kept(end):
     assert anchors_in(folder / "unsaved-1.json") == 1
 
 
+def put_pipe_in(folder):
+    (folder / "plan.json").unlink()
+    os.mkfifo(folder / "plan.json")
+
+
+def check_pipe_at_start():
+    folder = new_folder()
+    put_pipe_in(folder)
+    with Window(folder) as window:
+        window.press("", until="plan.json")
+        assert window.exit_code() == 1
+    assert (folder / "plan.json").is_fifo() and os.listdir(folder) == ["plan.json"]
+
+
+def check_pipe_while_open():
+    folder = new_folder()
+    with Window(folder) as window:
+        window.press("", until="Nothing selected")
+        put_pipe_in(folder)
+        window.press("a", until="Not saved")
+        window.press("aq", until="unsaved-1.json")
+        assert window.exit_code() == 1
+    assert (folder / "plan.json").is_fifo() and anchors_in(folder / "unsaved-1.json") == 2
+
+
+def check_link_to_file():
+    folder = new_folder()
+    (folder / "plan.json").rename(folder / "real.json")
+    (folder / "plan.json").symlink_to("real.json")
+    with Window(folder) as window:
+        window.press("", until="Nothing selected")
+        window.press("aq", until=SCREEN_CLOSED)
+        assert window.exit_code() == 0
+    assert (folder / "plan.json").is_symlink() and anchors_in(folder / "real.json") == 1
+
+
 check_plan_is_kept(close_terminal)
 check_plan_is_kept(quit_and_close_terminal)
 check_plan_is_kept(interrupt_twice)
 check_plan_is_kept(terminate_with_output_stopped)
+check_pipe_at_start()
+check_pipe_while_open()
+check_link_to_file()
