@@ -50,6 +50,7 @@
 - Each of w and W writes only its own tables. It reads the other key's, and removes them all if any that's there isn't just what that key would write now. If it can't remove them, the export fails.
 - The top line says `exports out of date` whenever the folder has any of w's three tables, and they aren't all just what w would write, or has a voyage.csv that isn't just what W would write. One that can't be read is out of date, and never stops a plan opening.
 - For the top line, the tables are read only at the start, after a failed export, and as the other key's during an export, so another program's change may go unnoticed until then. In between, any plan but the one that they were written for or found to match is taken to have other tables, even if they'd be the same.
+- plan.json has to be an ordinary file, or a link to one in its folder. Anything else, such as a named pipe, is left alone: the start is refused with exit code 1, or saves fail.
 - Only one copy of the program can have a plan open.
 - If another program changes plan.json while it's open, saves fail until that file is moved away or put back as it was. Until then this session's plan is only on the screen.
 - While the folder is away, saves fail, and it isn't created again. They resume by themselves if it comes back with the plan.json that it had.

@@ -1,5 +1,7 @@
 // The folder that holds a plan and its exports. No other module uses files.
+import file_details
 import io
+import system
 import ./exports { Export, Exported, Table }
 import ./plan { Plan }
 import ./saved
@@ -38,14 +40,14 @@ pub Replaced is Shown {
 pub fn open(folder: Path) -> (io.Lock, Plan, Expected) {
   // It starts a new plan only if there's no file, and never because one couldn't be read.
   claim if succeeds {
-    (any io.read(_, _) returned contents { identical(saved.decode(contents), result.1) })
-      or any io.read(_, _) failed error { error.reason is :missing }
+    (any read_regular(_, _) returned contents { identical(saved.decode(contents), result.1) })
+      or any read_regular(_, _) failed error { error.reason is :missing }
   }
 
   claim if succeeds {
     every contents: List<u8> {
       if result.2.has(contents) {
-        any io.read(_, _) returned found { found == contents }
+        any read_regular(_, _) returned found { found == contents }
       }
     }
   }
@@ -57,7 +59,7 @@ pub fn open(folder: Path) -> (io.Lock, Plan, Expected) {
     fail if e.reason is :busy { OpenError.in_use } else { OpenError.unreadable("{e}") }
   }
 
-  bytes = io.read("{folder}/plan.json") catch e {
+  bytes = read_regular("{folder}/plan.json") catch e {
     if e.reason is :missing { return (lock, Plan.new(), Expected {}) }
     fail OpenError.unreadable("{e}")
   }
@@ -73,9 +75,9 @@ pub fn save(folder: Path, plan: Plan, edit expected: Expected) {
 
   // **What another program has put in the file is never overwritten.**
   claim before io.save(path, contents, _) {
-    (any io.read(from, _) returned found {
+    (any read_regular(from, _) returned found {
       from == path and (found == contents or (old expected).has(found))
-    }) or any io.read(from, _) failed error { from == path and error.reason is :missing }
+    }) or any read_regular(from, _) failed error { from == path and error.reason is :missing }
   }
 
   // So that check can't be passed by coming to expect what another program wrote.
@@ -89,7 +91,7 @@ pub fn save(folder: Path, plan: Plan, edit expected: Expected) {
   // unless it has seen what the file holds, and then it still expects that.
   claim every contents: List<u8> {
     if fails and (old expected).has(contents) {
-      expected.has(contents) or any io.read(_, _) returned found { found != contents }
+      expected.has(contents) or any read_regular(_, _) returned found { found != contents }
     }
   }
 
@@ -98,7 +100,7 @@ pub fn save(folder: Path, plan: Plan, edit expected: Expected) {
 
   contents = Frozen.of(saved.encode(plan).into_bytes())
   file: Path = "{folder}/plan.json"
-  found: List<u8>? = io.read(file) catch io.Error { reason: :missing, .. } { none }
+  found: List<u8>? = read_regular(file) catch io.Error { reason: :missing, .. } { none }
 
   // A missing file rules nothing out, since it may come back with its folder.
   if found is some(bytes) {
@@ -183,9 +185,21 @@ fn is_missing(file: Path) -> Bool {
   (io.stat(file) catch _ { return false }) is none
 }
 
-// It looks before it reads, since reading a named pipe would wait for ever.
 fn holds(file: Path, contents: [u8]) -> Bool {
-  (io.stat(file)?.kind == :file and io.read(file, max_bytes: contents.size) == contents) catch _ {
-    false
+  (read_regular(file, max_bytes: contents.size) == contents) catch _ { false }
+}
+
+// Unlike `io.read`, this refuses a named pipe, which it would otherwise wait on for ever.
+fn read_regular(file: Path, max_bytes: Int = system.no_limit) -> List<u8> {
+  claim before file_details.open_regular_file(opened) { opened == file }
+  claim if succeeds {
+    any io.File.read_all(_, _) returned contents { contents == result }
   }
+
+  claim if fails io.Error { reason: :missing, .. } {
+    (any file_details.open_regular_file(_) failed error { error.reason is :missing })
+      or any io.File.read_all(_, _) failed error { error.reason is :missing }
+  }
+
+  file_details.open_regular_file(file).read_all(max_bytes)
 }

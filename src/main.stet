@@ -40,6 +40,9 @@ claim never uses files except [
   folder.find_tables,
 ]
 
+// It would wait for ever on a named pipe.
+claim never uses io.read
+
 // **A signal doesn't cut a save short,** since signals are caught while the screen is open.
 claim before folder.save(_, _, _) inside terminal.full_screen { true }
 claim before folder.keep_unsaved(_, _) inside terminal.full_screen { true }
@@ -93,7 +96,7 @@ fn State.save_at_end(edit self, path: Path) {
   // **An edited plan is in the file at the end,** whatever was saved earlier.
   claim if @last_save_error is none and old @app.revision > 0 {
     (any folder.save(_, written, _) returned _ { identical(written, plan) })
-      or any io.read(_, _) returned found { found == saved.encode(plan).bytes }
+      or any folder.read_regular(_, _) returned found { found == saved.encode(plan).bytes }
   }
 
   claim after folder.save(_, _, _) failed _ { folder.keep_unsaved called }
