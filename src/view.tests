@@ -824,3 +824,32 @@ test "the laying order says which cables are laid, and which have a check list" 
   expect words.contains("laid 2027 1 A1 J1/1 100 m yes │")
   expect words.contains("planned 2028 1 A2 J2/1 101 m │")
 }
+
+// Draws the screen at each of these sizes in turn.
+fn Desk.resize(edit self, sizes: [(Int, Int)]) {
+  for size in sizes {
+    @session.resize(size)
+    _ = @screen()
+  }
+}
+
+test "a held anchor or bend stays put while the window is tiny" {
+  var desk = Desk.new(samples.example())
+  for (name, keys) in [("A1", "m"), ("A5", "nm")] {
+    _ = desk.select(name)
+    _ = desk.press("{keys}{left}")
+    desk.resize([(32, 24), (80, 3), (80, 24)])
+    _ = desk.press("{left}\r")
+  }
+
+  anchors = desk.app.survey.plan.anchors
+  expect anchors[0].at == at(70, 40) and anchors[4].link?.cable.course.bends == [at(120, -75)]
+}
+
+test "the cursor and the zoom stay put while the window is tiny" {
+  var desk = Desk.new(samples.example())
+  _ = desk.press("g300\r")
+  desk.resize([(1, 1), (80, 24)])
+  expect desk.press("a").contains("10 m to a column")
+  expect desk.app.survey.plan.anchors[6].at == at(300, 0)
+}
