@@ -20,6 +20,7 @@
 14. **W gives the crew every waypoint of the next voyage, in laying order, and none of any other voyage.**
 15. **Exporting never changes my plan, and is never a step for undo.**
 16. **However the program ends, short of being killed outright, a plan that I've edited is in a file in its folder,** if that can be written.
+17. **Resizing the window never moves the cursor or anything that I'm holding.**
 
 ## Other rules
 - An anchor has at most one cable, which takes its name and is laid on its voyage, from the box to the anchor. There's one voyage a year, and each has a laying order, which the engineer can change.
@@ -45,6 +46,7 @@
 - A box can't be deleted, or lose a socket, while a cable is plugged in there.
 - Where an anchor's mark hides one of its bends, m picks up the anchor, unless the cursor is exactly on the bend, as it is after n.
 - A move of a site or bend counts only once it's put down. Until then w and W are refused, and however the program ends, the saved plan is the one from just before it was picked up, with every earlier edit.
+- The zoom is fitted to the plan when the window first has room for a chart. After that, resizing may scroll the chart, and never zooms it.
 - Undo goes back to the start of the session.
 - Exports change only when w or W is pressed. The old tables are removed first, so an export that fails or is cut short may leave some missing.
 - Each of w and W writes only its own tables. It reads the other key's, and removes them all if any that's there isn't just what that key would write now. If it can't remove them, the export fails.

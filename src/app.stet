@@ -28,6 +28,9 @@ pub type Mode =
   | reading_details
   | reading_help
 
+// The plan is fitted to the chart once, as soon as the window has room for a chart.
+type Framing = not_drawn | waiting_for_room | fitted
+
 // Only this module can change the plan, its history, its revision or what's being moved.
 pub type App {
   pub this_year: Year,
@@ -39,6 +42,7 @@ pub type App {
   // What has been picked up, and not yet put down. `survey` shows where it has got to.
   pub readonly move: Move? = none,
   pub viewport: Viewport = Viewport.new(),
+  framing: Framing = :not_drawn,
   // A site stays selected when the cursor leaves it, so that its cable can be worked on.
   pub selected: SiteId? = none,
   pub mode: Mode = :browsing,
@@ -182,11 +186,30 @@ pub fn App.selected_turn(self) -> Size? {
   if @selected is some(:anchor(id)) { @survey.plan.turn_of(id) } else { none }
 }
 
-// The plan is fitted to the first size that the chart is given.
 pub fn App.resize(edit self, columns: Size, rows: Size) {
-  is_first = @viewport.columns == 0 or @viewport.rows == 0
+  // **Resizing never moves the cursor,** which is placed when the chart is first drawn.
+  claim @framing is not :not_drawn
+  claim if old @framing is not :not_drawn { @viewport.cursor == old @viewport.cursor }
+  claim if old @framing is :fitted {
+    @framing is :fitted and @viewport.scale() == (old @viewport).scale()
+  }
+
+  claim if columns > 0 and rows > 0 { @framing is :fitted }
+  claim identical(@survey, old @survey) and identical(@move, old @move)
+
   @viewport.resize(columns, rows)
-  if is_first { @show_all() }
+  has_room = columns > 0 and rows > 0
+  match @framing {
+    :not_drawn => @show_all()
+    :waiting_for_room if has_room => {
+      cursor = @viewport.cursor
+      @show_all()
+      @viewport.move_to(cursor)
+    }
+    :waiting_for_room | :fitted => return
+  }
+
+  @framing = if has_room { :fitted } else { :waiting_for_room }
 }
 
 pub fn App.show_all(edit self) {
