@@ -951,6 +951,10 @@ test "quitting fails if plan.json was replaced after the last edit was saved" {
     program.type_text("q")
     expect program.wait_for_exit(1s) == 1 and read_file("site/plan.json") == example_file()
     expect last_words(program).replace("\r", "").contains(saved.encode(example_with_a7()))
+    expect last_words(program).contains("unsaved-1.json")
+
+    write_file("other/plan.json", read_file("site/unsaved-1.json") else panic("it's missing"))
+    expect shows(start_command("other", has_terminal: true), "7 anchors,")
   })
 }
 
@@ -1049,6 +1053,7 @@ test "a folder that comes back with another plan.json keeps it" {
     wait(2s)
     expect is_warning_shown(program) and leave(program, :quit) == 1
     expect read_file("site/plan.json") == example_file() + " "
+    expect read_file("site/unsaved-1.json") == saved.encode(example_with_a7())
   })
 }
 
@@ -1168,5 +1173,14 @@ test "a signal during a save doesn't lose the plan" {
     program.signal(signal)
     expect program.wait_for_exit(10s) == signal.exit_code()
     expect read_file("site/{file}") == saved.encode(example_with_a7())
+  })
+}
+
+test "a later session leaves an unsaved plan alone" {
+  scene(() => {
+    write_file("site/unsaved-1.json", "mine")
+    program = start_example()
+    press(program, "{add_a7}wW")
+    expect leave(program, :quit) == 0 and read_file("site/unsaved-1.json") == "mine"
   })
 }
