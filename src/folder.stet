@@ -95,6 +95,11 @@ pub fn save(folder: Path, plan: Plan, edit expected: Expected) {
     }
   }
 
+  claim if io.save called { expected.has(saved.encode(plan)) }
+  claim if fails Replaced(_) {
+    any read_regular(_, _) returned found { not (old expected).has(found) }
+  }
+
   claim if succeeds { io.save returned _ }
   claim never uses files except [files.read, io.save]
 

@@ -238,6 +238,11 @@ fn run(path: Path) -> ui.Ending {
   claim after run_on_screen(_, _) failed _ { finish called }
   claim if succeeds { finish never failed }
 
+  // It succeeds only if the last save was made, and didn't fail.
+  claim if succeeds {
+    any State.save_at_end(ended, _) returned _ { ended.last_save_error is none }
+  }
+
   year = Year.of(time.date(Clock.now()).year) else fail Failure { message: "the clock is wrong" }
   (_lock, loaded, expected) = folder.open(path) catch e { fail Failure { message: "{e}" } }
   spec on_disk = loaded
