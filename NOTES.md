@@ -1,7 +1,7 @@
 # Notes
 
 ## Open questions
-- **Should an export rewrite the other key's old tables, and not remove them?** The ticket for W doesn't say what becomes of them, and rule 7 doesn't let them stay. For now W removes w's three tables if they're of another plan, and w does the same to voyage.csv, even one that was made by hand. The message says so.
+None.
 
 ## Rules that must always hold
 1. **Every cable reaches.** Its route runs from its box to its anchor, and with all its loops is never longer than the cable.
@@ -49,12 +49,12 @@
 - The zoom is fitted to the plan when the window first has room for a chart. After that, resizing may scroll the chart, and never zooms it.
 - Undo goes back to the start of the session.
 - Exports change only when w or W is pressed. The old tables are removed first, so an export that fails or is cut short may leave some missing.
-- Each of w and W writes only its own tables. It reads the other key's, and removes them all if any that's there isn't just what that key would write now. If it can't remove them, the export fails.
+- Each of w and W writes only its own tables. It reads the other key's, and removes them all if any that's there isn't just what that key would write now, even one that was made by hand. The message says so. If it can't remove them, the export fails.
 - The top line says `exports out of date` whenever the folder has any of w's three tables, and they aren't all just what w would write, or has a voyage.csv that isn't just what W would write. One that can't be read is out of date, and never stops a plan opening.
 - For the top line, the tables are read only at the start, after a failed export, and as the other key's during an export, so another program's change may go unnoticed until then. In between, any plan but the one that they were written for or found to match is taken to have other tables, even if they'd be the same.
 - plan.json has to be an ordinary file, or a link to one in its folder. Anything else, such as a named pipe, is left alone: the start is refused with exit code 1, or saves fail.
 - Only one copy of the program can have a plan open.
-- If another program changes plan.json while it's open, saves fail until that file is moved away or put back as it was. Until then this session's plan is only on the screen.
+- If another program changes plan.json while it's open, saves fail until that file is moved away or put back as it was. Until then, or until the program ends, this session's plan is only on the screen.
 - While the folder is away, saves fail, and it isn't created again. They resume by themselves if it comes back with the plan.json that it had.
 - After any edit, even one that was undone, the program ends with the plan in plan.json or with a failed save. A missing file is written again then, and one that already has the plan isn't. With no edit, nothing is written and no save fails.
 - SIGTERM, SIGHUP, SIGINT and SIGQUIT give the program 5 s to save, even if they come while it's quitting. Any other signal that ends a program kills it outright.
