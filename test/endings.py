@@ -2,6 +2,7 @@
 """Checks how the built program, $PROGRAM, ends with a real terminal, named pipes and links."""
 import fcntl
 import json
+import multiprocessing
 import os
 import pty
 import select
@@ -16,6 +17,15 @@ from pathlib import Path
 PATIENCE = 20  # seconds
 SCREEN_CLOSED = "\x1b[?1049l"
 EMPTY_PLAN = '{"boxes": [], "anchors": []}'
+EXAMPLE = (Path(__file__).parent.parent / "example/plan.json").read_text()
+SIGNALS = [signal.SIGTERM, signal.SIGHUP, signal.SIGINT, signal.SIGQUIT]
+CTRL_C = "\x03"
+
+
+def prepare_child():
+    fcntl.ioctl(0, termios.TIOCSCTTY, 0)
+    for number in SIGNALS:  # Whatever started this script may be ignoring some.
+        signal.signal(number, signal.SIG_DFL)
 
 
 class Window:
@@ -30,7 +40,7 @@ class Window:
             stdout=terminal,
             stderr=terminal,
             start_new_session=True,
-            preexec_fn=lambda: fcntl.ioctl(0, termios.TIOCSCTTY, 0),
+            preexec_fn=prepare_child,
         )
         self.name = os.ttyname(terminal)
         os.close(terminal)
@@ -51,13 +61,29 @@ class Window:
                 output += os.read(self.keyboard, 65536)
         return output.decode(errors="replace")
 
+    def press_blind(self, keys):
+        """Reads nothing, and gives the program a second."""
+        os.write(self.keyboard, keys.encode())
+        time.sleep(1)
+
+    def stall(self):
+        """The terminal takes no more output, as when a connection has stalled."""
+        termios.tcflow(os.open(self.name, os.O_RDWR | os.O_NOCTTY), termios.TCOOFF)
+
+    def resume(self):
+        termios.tcflow(os.open(self.name, os.O_RDWR | os.O_NOCTTY), termios.TCOON)
+
+    def end_by(self, number):
+        self.program.send_signal(number)
+        assert self.exit_code() == -number
+
     def exit_code(self):
         return self.program.wait(PATIENCE)
 
 
-def new_folder():
+def new_folder(plan=EMPTY_PLAN):
     folder = Path(tempfile.mkdtemp(dir="."))
-    (folder / "plan.json").write_text(EMPTY_PLAN)
+    (folder / "plan.json").write_text(plan)
     return folder
 
 
@@ -83,8 +109,7 @@ def interrupt_twice(window):
 
 
 def terminate_with_output_stopped(window):
-    """The terminal takes no more output, as when a connection has stalled."""
-    termios.tcflow(os.open(window.name, os.O_RDWR | os.O_NOCTTY), termios.TCOOFF)
+    window.stall()
     os.write(window.keyboard, b"?")
     time.sleep(0.5)
     window.program.terminate()
@@ -141,6 +166,96 @@ def check_link_to_file():
     assert (folder / "plan.json").is_symlink() and anchors_in(folder / "real.json") == 1
 
 
+def block_saves(window, folder):
+    window.press("", until="6 anchors")
+    (folder / "plan.json").write_text(EXAMPLE + " ")
+
+
+def add_unsaved_a7(window, folder):
+    block_saves(window, folder)
+    window.press("g300\ra", until="Not saved")
+    time.sleep(1)
+
+
+def check_a7_was_kept(folder):
+    assert sorted(os.listdir(folder)) == ["plan.json", "unsaved-1.json"], os.listdir(folder)
+    assert (folder / "plan.json").read_text() == EXAMPLE + " "
+    assert anchors_in(folder / "unsaved-1.json") == 7
+
+
+def check_stalled_key(key, number):
+    folder = new_folder(EXAMPLE)
+    with Window(folder) as window:
+        add_unsaved_a7(window, folder)
+        window.stall()
+        window.press_blind(key)
+        window.end_by(number)
+    check_a7_was_kept(folder)
+
+
+def check_stalled_edit_and_quit(number):
+    folder = new_folder(EXAMPLE)
+    with Window(folder) as window:
+        window.press("", until="6 anchors")
+        window.press("g300\r", until="300")
+        window.stall()
+        window.press_blind("aq")
+        window.end_by(number)
+    assert os.listdir(folder) == ["plan.json"] and anchors_in(folder / "plan.json") == 7
+
+
+def check_stalled_move():
+    folder = new_folder(EXAMPLE)
+    with Window(folder) as window:
+        add_unsaved_a7(window, folder)
+        window.press("\t\t\t", until="Anchor A1")
+        window.press("m\x1b[D", until="E 80  N 40")
+        window.stall()
+        window.press_blind(CTRL_C)
+        window.end_by(signal.SIGHUP)
+    check_a7_was_kept(folder)
+    a1 = json.loads((folder / "unsaved-1.json").read_text())["anchors"][0]
+    assert (a1["number"], a1["at"]) == (1, {"east_cm": 9000, "north_cm": 4000})
+
+
+def check_stall_that_ends():
+    folder = new_folder(EXAMPLE)
+    with Window(folder) as window:
+        add_unsaved_a7(window, folder)
+        window.stall()
+        window.press_blind("q")
+        window.resume()
+        last_words = window.press("", until="kept as unsaved-1.json").split(SCREEN_CLOSED)[1]
+        assert window.exit_code() == 1
+        assert termios.tcgetattr(window.keyboard)[3] & termios.ICANON
+    check_a7_was_kept(folder)
+    assert (folder / "unsaved-1.json").read_text() in last_words.replace("\r", "")
+
+
+def check_stall_with_no_edit():
+    folder = new_folder(EXAMPLE)
+    with Window(folder) as window:
+        block_saves(window, folder)
+        window.stall()
+        window.press_blind("q")
+        window.end_by(signal.SIGTERM)
+    assert os.listdir(folder) == ["plan.json"]
+    assert (folder / "plan.json").read_text() == EXAMPLE + " "
+
+
+def check_side_by_side(*checks):
+    """Each is a function and its arguments. On a stalled terminal, one takes over ten seconds."""
+    with multiprocessing.get_context("fork").Pool(len(checks)) as pool:
+        results = [pool.apply_async(check, arguments) for check, *arguments in checks]
+        for result in results:
+            result.wait()
+    for (check, *arguments), result in zip(checks, results):
+        if not result.successful():
+            print("failed:", check.__name__, arguments)
+    for result in results:
+        result.get()
+
+
 check_plan_is_kept(close_terminal)
 check_plan_is_kept(quit_and_close_terminal)
 check_plan_is_kept(interrupt_twice)
@@ -148,3 +263,10 @@ check_plan_is_kept(terminate_with_output_stopped)
 check_pipe_at_start()
 check_pipe_while_open()
 check_link_to_file()
+check_side_by_side(
+    *[(check_stalled_key, key, number) for key in ["q", CTRL_C] for number in SIGNALS],
+    (check_stalled_edit_and_quit, signal.SIGTERM),
+    (check_stalled_move,),
+    (check_stall_that_ends,),
+    (check_stall_with_no_edit,),
+)
