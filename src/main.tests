@@ -3,6 +3,7 @@ import server/scenarios {
   HostProcess, becomes_true, main_host, move_clock, power_loss, read_file, remove_file, run_command,
   set_disk_fault, start_command, wait, write_file,
 }
+import tasks
 import unix
 import extra/tui
 import ./exports
@@ -1183,4 +1184,134 @@ test "a later session leaves an unsaved plan alone" {
     press(program, "{add_a7}wW")
     expect leave(program, :quit) == 0 and read_file("site/unsaved-1.json") == "mine"
   })
+}
+
+// How many more bytes the terminal will take, or none while it takes them all.
+shared port Line = Flow { set_room, pass }
+
+type Flow { room: Size? = none }
+
+fn Flow.set_room(edit self, room: Size?) { @room = room }
+
+// Returns how many of the bytes get through.
+fn Flow.pass(edit self, count: Size) -> Size {
+  room = @room else return count
+  passed = min(count, room)
+  @room = room - passed
+  passed
+}
+
+type StallingTerminal {}
+
+StallingTerminal is Stdout {
+  forward flush
+
+  // A real write would block the whole program until it was killed.
+  fn write(self, data: [u8]) {
+    if Line.pass(data.size) < data.size { tasks.quit(137) }
+    Stdout.write(data)
+  }
+
+  fn write_unbuffered(self, data: [u8], more_ms: Int) -> Stdout.write_unbuffered {
+    var written = 0
+    send_slowly(data, edit written)
+    if written == 0 and not data.is_empty() { return :canceled }
+    tasks.uncanceled(Duration.from_ms(more_ms), () => send_slowly(data, edit written))
+    if written == data.size { :done } else { :torn(written) }
+  }
+}
+
+fn send_slowly(data: [u8], edit written: Int) {
+  while not tasks.is_canceled() {
+    count = Line.pass(data.size - written)
+    Stdout.write(data[written..written + count])
+    written += count
+    if written == data.size or tasks.sleep(100ms) is not :woke { return }
+  }
+}
+
+with Line = Flow {}
+
+fn scene_with_stalls(steps: fn()) {
+  scenarios.run(() => with Stdout = StallingTerminal {} { main() }, autostart: false, steps)
+}
+
+type Room = Int where 0 <= it <= 2000
+type ControlKey = u8 where it < 32
+
+// None of these edits the plan.
+type Nudge =
+  | quit
+  | ctrl_c
+  | ctrl_l
+  | ctrl_z
+  | control(ControlKey)
+  | zoom
+  | resize
+  | continued
+  | pause
+  | stall_after(Room)
+
+fn nudge(program: HostProcess, how: Nudge) {
+  match how {
+    :quit => program.type_text("q")
+    :ctrl_c => program.type_text("\x03")
+    :ctrl_l => program.type_text("\x0c")
+    :ctrl_z => program.type_text("\x1a")
+    :control(key) => program.type_bytes([key])
+    :zoom => program.type_text("-")
+    :resize => program.resize(80, 24)
+    :continued => program.signal(:cont)
+    :pause => wait(1s)
+    :stall_after(room) => Line.set_room(room)
+  }
+}
+
+table Signal | kind: unix.SignalKind {
+  term       | :term
+  hup        | :hup
+  int        | :int
+  quit       | :quit
+}
+
+// Adds A7 and then ends the program by a signal, with the terminal stalling on the way.
+fn check_stall_loses_nothing(nudges: [Nudge], is_save_blocked: Bool, signal: Signal) {
+  scene_with_stalls(() => {
+    program = start_example()
+    if is_save_blocked { write_file("site/plan.json", "theirs") }
+    write_file("site/unsaved-1.json", "mine")
+    var wanted = folder_contents()
+    file = if is_save_blocked { "unsaved-2.json" } else { "plan.json" }
+    wanted[file] = saved.encode(example_with_a7())
+
+    program.type_text(add_a7)
+    for how in nudges {
+      wait(10ms)
+      nudge(program, how)
+    }
+
+    wait(10ms)
+    program.signal(signal.kind)
+    wait(1s)
+    program.signal(:cont)  // It may have been stopped.
+    expect program.wait_for_exit(1m) is not none and folder_contents() == wanted
+  })
+}
+
+test "a signal keeps the plan, whatever the program is writing when the terminal stalls" {
+  how = each(Nudge.quit, :ctrl_c, :ctrl_l, :ctrl_z, :zoom, :resize, :continued)
+  check_stall_loses_nothing([:stall_after(each(0, 1, 20, 200)), how], each(false, true), :term)
+}
+
+test "a signal keeps the plan after any run of stalls and keys" (
+  room: Room,
+  nudges: List<Nudge>,
+  is_save_blocked: Bool,
+  signal: Signal,
+) {
+  check_stall_loses_nothing(
+    [Nudge.stall_after(room)] + nudges.first_items(8),
+    is_save_blocked,
+    signal,
+  )
 }

@@ -19,7 +19,7 @@ SCREEN_CLOSED = "\x1b[?1049l"
 EMPTY_PLAN = '{"boxes": [], "anchors": []}'
 EXAMPLE = (Path(__file__).parent.parent / "example/plan.json").read_text()
 SIGNALS = [signal.SIGTERM, signal.SIGHUP, signal.SIGINT, signal.SIGQUIT]
-CTRL_C = "\x03"
+CTRL_C, CTRL_L, CTRL_Z = "\x03", "\x0c", "\x1a"
 
 
 def prepare_child():
@@ -193,6 +193,29 @@ def check_stalled_key(key, number):
     check_a7_was_kept(folder)
 
 
+def check_stalled_continue():
+    folder = new_folder(EXAMPLE)
+    with Window(folder) as window:
+        add_unsaved_a7(window, folder)
+        window.stall()
+        window.program.send_signal(signal.SIGCONT)
+        time.sleep(1)
+        window.end_by(signal.SIGTERM)
+    check_a7_was_kept(folder)
+
+
+def check_unread_output():
+    """Nobody reads the terminal, so its buffer fills in the middle of a frame."""
+    folder = new_folder(EXAMPLE)
+    with Window(folder) as window:
+        add_unsaved_a7(window, folder)
+        for key in "+-" * 100:
+            os.write(window.keyboard, key.encode())
+            time.sleep(0.01)
+        window.end_by(signal.SIGTERM)
+    check_a7_was_kept(folder)
+
+
 def check_stalled_edit_and_quit(number):
     folder = new_folder(EXAMPLE)
     with Window(folder) as window:
@@ -265,6 +288,9 @@ check_pipe_while_open()
 check_link_to_file()
 check_side_by_side(
     *[(check_stalled_key, key, number) for key in ["q", CTRL_C] for number in SIGNALS],
+    *[(check_stalled_key, key, signal.SIGTERM) for key in [CTRL_L, CTRL_Z]],
+    (check_stalled_continue,),
+    (check_unread_output,),
     (check_stalled_edit_and_quit, signal.SIGTERM),
     (check_stalled_move,),
     (check_stall_that_ends,),
