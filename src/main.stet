@@ -5,13 +5,13 @@ import cli
 import io
 import screen_io { ScreenIo }
 import system
-import tasks
 import terminal
 import time
 import extra/term_ui as ui
 import ./app { App, Notice }
 import ./exports { Export }
 import ./folder
+import ./output
 import ./pile
 import ./plan { Plan, Year }
 import ./saved
@@ -195,18 +195,6 @@ fn show(edit state: State, path: Path) {
   }
 }
 
-// After a signal, the view would tidy the screen on its way out. If the terminal had stopped taking
-// output, that would block until the program was killed. Closing the screen tidies it anyway.
-type QuietAfterSignal {}
-
-QuietAfterSignal is ScreenIo {
-  forward size, palette, is_full_screen, hold, release, draw, read, wait_for_resize, suspend
-
-  fn write(self, text: Str) {
-    if not tasks.is_canceled() { ScreenIo.write(text) }
-  }
-}
-
 // The last save is made before the screen closes. After that a signal would end the program at
 // once, and closing the screen waits for a terminal that may have stopped.
 fn run_and_save(edit state: State, path: Path) -> ui.Ending {
@@ -217,14 +205,31 @@ fn run_and_save(edit state: State, path: Path) -> ui.Ending {
     show(edit draft, path)
   })
 
+  // The folder may change while a stalled terminal holds up the end, so the last save comes after.
+  _ = output.wait_until_sent()
   as_cleanup(() => state.save_at_end(path))
   ending
 }
 
+// **No output blocks the program before the last save,** since this list has no Stdout.write,
+// Stdout.flush or Console. What's logged is held back until the screen closes.
+fn run_with_backlog(edit state: State, path: Path, screen: terminal.Screen) -> ui.Ending
+    uses Stdout.write_unbuffered, Stdout.implement, Terminal, Terminal.set_input_mode,
+      Terminal.implement, ScreenIo.implement, output.Backlog, Stdin, Signals.received, Clock, Timer,
+      Log, Random, files, settings, tasks {
+  with Stdout = output.NeverBlocking {}, Terminal = output.StopSecondTime {} {
+    with ScreenIo = screen.io(), ScreenIo = output.SuspendTwice {} {
+      run_and_save(edit state, path)
+    }
+  }
+}
+
 // Takes over the terminal, runs the view until it ends, and then puts the terminal back.
 fn run_on_screen(edit state: State, path: Path) -> ui.Ending {
-  (ending, received) = terminal.full_screen(time_to_stop, screen => with ScreenIo = screen.io() {
-    with ScreenIo = QuietAfterSignal {} { run_and_save(edit state, path) }
+  (ending, received) = terminal.full_screen(time_to_stop, screen => {
+    with output.Backlog = output.Unsent.new() {
+      output.send_during(() => run_with_backlog(edit state, path, screen))
+    }
   })
 
   // If a signal stopped the program, it exits by that signal once main has returned.

@@ -1216,7 +1216,10 @@ StallingTerminal is Stdout {
     var written = 0
     send_slowly(data, edit written)
     if written == 0 and not data.is_empty() { return :canceled }
-    tasks.uncanceled(Duration.from_ms(more_ms), () => send_slowly(data, edit written))
+    if more_ms > 0 {
+      tasks.uncanceled(Duration.from_ms(more_ms), () => send_slowly(data, edit written))
+    }
+
     if written == data.size { :done } else { :torn(written) }
   }
 }
@@ -1292,8 +1295,6 @@ fn check_stall_loses_nothing(nudges: [Nudge], is_save_blocked: Bool, signal: Sig
 
     wait(10ms)
     program.signal(signal.kind)
-    wait(1s)
-    program.signal(:cont)  // It may have been stopped.
     expect program.wait_for_exit(1m) is not none and folder_contents() == wanted
   })
 }
@@ -1314,4 +1315,93 @@ test "a signal keeps the plan after any run of stalls and keys" (
     is_save_blocked,
     signal,
   )
+}
+
+test "once a stall is over, the screen is right and quitting is as usual" (
+  room: Room,
+  nudges: List<Nudge>,
+) {
+  scene_with_stalls(() => {
+    program = start_example()
+    write_file("site/plan.json", "theirs")
+    press(program, add_a7)
+    Line.set_room(room)
+    for how in nudges.first_items(8) {
+      if how is not :quit | :ctrl_c | :control(_) { nudge(program, how) }
+      wait(10ms)
+    }
+
+    Line.set_room(none)
+    wait(10s)
+    shown = screen_of(program)
+    press(program, "\x0c")
+    expect shown.contains("7 anchors,") and shown == screen_of(program)
+    expect leave(program, :quit) == 1
+    expect folder_contents().keys().sorted() == ["plan.json", "unsaved-1.json"]
+  })
+}
+
+test "the last save goes by the folder as it is when a stalled quit ends" {
+  (is_signaled, is_replaced) = (each(false, true), each(false, true))
+  scene_with_stalls(() => {
+    program = start_example()
+    if not is_replaced { take_folder_away() }
+    press(program, add_a7)
+    Line.set_room(0)
+    press(program, "q")
+    if is_replaced { write_file("site/plan.json", "theirs") } else { bring_folder_back() }
+    Line.set_room(none)
+    if is_signaled { program.signal(:term) }
+
+    expect program.wait_for_exit(1s) == if is_signaled { 143 } else if is_replaced { 1 } else { 0 }
+    mine = saved.encode(example_with_a7())
+    expect folder_contents() == Map.of_pairs(
+      if is_replaced {
+        [("plan.json", "theirs"), ("unsaved-1.json", mine)]
+      } else {
+        [("plan.json", mine)]
+      }
+    )
+  })
+}
+
+test "a write that a signal cuts short is finished if the terminal comes back" {
+  how = each(Nudge.zoom, :quit)
+  scene_with_stalls(() => {
+    var outputs = List<Text>()
+    for is_stalled in [false, true] {
+      program = start_example()
+      if is_stalled { Line.set_room(3) }
+      nudge(program, how)
+      wait(50ms)  // The signal has to come before the write's next try.
+      Line.set_room(none)
+      program.signal(:term)
+      expect program.wait_for_exit(1s) is not none
+      outputs.push(program.terminal_output())
+    }
+
+    expect outputs[0] == outputs[1]
+  })
+}
+
+// A simulated program that stops itself goes on again a second later.
+test "Ctrl-Z leaves the screen once and then stops, however long a stall holds that up" {
+  (room, stall) = each((0, 0s), (0, 5s), (20, 5s))
+  scene_with_stalls(() => {
+    program = start_example()
+    for round in 1..=2 {
+      Line.set_room(room)
+      program.type_text("\x1a")
+      wait(stall)
+      Line.set_room(none)
+      wait(500ms)
+      output = program.terminal_output()
+      expect output.ends_with("\x1b[?1049l")
+      expect (output.count("\x1b[?1049h"), output.count("\x1b[?1049l")) == (round, round)
+
+      wait(1s)
+      press(program, "a")
+      expect plan_on_disk().anchors.size == 6 + round
+    }
+  })
 }
