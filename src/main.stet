@@ -205,7 +205,12 @@ fn run_and_save(edit state: State, path: Path) -> ui.Ending {
     show(edit draft, path)
   })
 
-  // The folder may change while a stalled terminal holds up the end, so the last save comes after.
+  // A stalled terminal may hold up the end for long. So a new edit is saved first, and the last
+  // save comes after, when the folder may have changed. Only that one's failure is reported.
+  if not state.is_saved() {
+    state.save(path) catch _ {}
+  }
+
   _ = output.wait_until_sent()
   as_cleanup(() => state.save_at_end(path))
   ending

@@ -1365,6 +1365,16 @@ test "the last save goes by the folder as it is when a stalled quit ends" {
   })
 }
 
+test "an edit just before quitting is saved without waiting for a stalled terminal" {
+  key = each("q", "\x03")
+  scene_with_stalls(() => {
+    program = start_example()
+    Line.set_room(0)
+    press(program, "{add_a7}{key}")
+    expect program.exit_code() is none and plan_on_disk() == example_with_a7()
+  })
+}
+
 test "a write that a signal cuts short is finished if the terminal comes back" {
   how = each(Nudge.zoom, :quit)
   scene_with_stalls(() => {
