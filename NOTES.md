@@ -19,7 +19,7 @@ None.
 13. **A cable is never recorded as recovered while a laid cable lies on it.**
 14. **W gives the crew every waypoint of the next voyage, in laying order, and none of any other voyage.**
 15. **Exporting never changes my plan, and is never a step for undo.**
-16. **However the program ends, short of being killed outright, a plan that I've edited is in a file in its folder,** if that can be written.
+16. **However the program ends, short of being killed outright, a plan that I've edited is in a file in its folder,** if that can be written. That holds whatever the terminal is doing, and whether or not I've already asked to quit. One ending leaves one unsaved plan at most.
 17. **Resizing the window never moves the cursor or anything that I'm holding.**
 
 ## Other rules
@@ -53,11 +53,13 @@ None.
 - The top line says `exports out of date` whenever the folder has any of w's three tables, and they aren't all just what w would write, or has a voyage.csv that isn't just what W would write. One that can't be read is out of date, and never stops a plan opening.
 - For the top line, the tables are read only at the start, after a failed export, and as the other key's during an export, so another program's change may go unnoticed until then. In between, any plan but the one that they were written for or found to match is taken to have other tables, even if they'd be the same.
 - plan.json has to be an ordinary file, or a link to one in its folder. Anything else, such as a named pipe, is left alone: the start is refused with exit code 1, or saves fail.
-- Only one copy of the program can have a plan open.
+- Only one copy of the program can have a plan open. But if the folder is replaced by a copy meanwhile, a second window can open that copy.
 - If another program changes plan.json while it's open, saves fail until that file is moved away or put back as it was. Until then, or until the program ends, this session's plan is only on the screen.
 - While the folder is away, saves fail, and it isn't created again. They resume by themselves if it comes back with the plan.json that it had.
 - After any edit, even one that was undone, the program ends with the plan in plan.json or with a failed save. A missing file is written again then, and one that already has the plan isn't. With no edit, nothing is written and no save fails.
 - SIGTERM, SIGHUP, SIGINT and SIGQUIT give the program 5 s to save, even if they come while it's quitting. Any other signal that ends a program kills it outright.
+- If the terminal stops taking output, keys wait as soon as there's something to draw, and a signal drops those that are waiting. Quitting and Ctrl-Z wait for the terminal too.
+- Quitting on such a terminal tries to save a new edit at once. The last save, and any unsaved plan, wait until the terminal comes back or there's a signal. If it's still stalled, the program ends by that signal about 10 s later, and prints nothing.
 - If a save fails, the screen says so and it's tried again. If it still fails at the end, the plan is kept in its folder as unsaved-1.json, or with the lowest number that's free, and the reason names that file. The plan is also printed, and the exit code is 1, or the signal's. If that file can't be written, the plan is only printed.
 - An unsaved-N.json is what plan.json would have been, and the program never reads, changes or removes one. Anything with that name takes up its number, even a folder or a broken link.
 - If the last export failed, whether by w or W, quitting saves as usual, prints the reason and exits with 1, and so does Ctrl-C. After a signal the reason is printed, and the exit code is the signal's. A w or W that's refused isn't an export.
