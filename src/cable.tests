@@ -1,8 +1,5 @@
 import ./loops { Side }
-
-fn at(east: Int, north: Int) -> Point {
-  Point { east: east * geometry.metre, north: north * geometry.metre }
-}
+import ./samples { at }
 
 test "a cable can be pulled taut, and no further" {
   expect Cable.lay(at(0, 0), at(30, 40), 5000, Course {}).spare() == 0

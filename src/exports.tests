@@ -38,7 +38,7 @@ test "each cable has a recovery list" {
   ]
 }
 
-fn recovery_rows(built: Plan) -> Text { recovery(Survey.of(built)).lines()[1..].join(" ") }
+pub fn recovery_rows(built: Plan) -> Text { recovery(Survey.of(built)).lines()[1..].join(" ") }
 
 test "a cable that nearly misses an earlier one is in that one's check list" {
   var built = side_by_side()

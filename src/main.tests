@@ -7,6 +7,7 @@ import tasks
 import unix
 import extra/tui
 import ./exports
+import ./keyboard { add_a7, left, select_a1, select_a2 }
 import ./samples
 
 with scenarios
@@ -365,9 +366,6 @@ test "what a run of failed saves has left isn't taken for another program's file
   })
 }
 
-const left = "\x1b[D"
-const select_a1 = "\t\t\t"
-
 fn start_example() -> HostProcess {
   write_file("site/plan.json", saved.encode(samples.example()))
   start_with("6 anchors,")
@@ -466,8 +464,6 @@ test "a plan that can't be saved is printed without a move that's half made" {
     expect program.terminal_output().contains(`"east_cm": 0`)
   })
 }
-
-const select_a2 = "\t\t\t\t"
 
 // Returns whether the top line calls the tables out of date, after these keys.
 fn warns_after(program: HostProcess, keys: Str) -> Bool {
@@ -926,8 +922,6 @@ test "an export fails before it writes anything if another plan's tables can't b
     expect has_only_tables_of(samples.example())
   })
 }
-
-const add_a7 = "g300\ra"
 
 fn example_file() -> Text { saved.encode(samples.example()) }
 

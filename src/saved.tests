@@ -1,6 +1,6 @@
 import ./loops { Loops }
 import ./plan { Refusal }
-import ./samples { add_anchor, at, box_at, plug, with_boxes }
+import ./samples { Few, add_anchor, at, box_at, plug, with_boxes }
 
 // This is written out, so that a change to the format shows up here.
 const example = `
@@ -54,7 +54,6 @@ test "a file in which a laid anchor has no cable is refused" {
   expect decode(sailed_to(each(2029, 2030), file)) fails Refusal.sails_without_cable(_, 2029)
 }
 
-type Few = Int where 1 <= it <= 3
 type Place = Int where -50 <= it <= 50
 
 type Step =

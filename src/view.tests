@@ -1,19 +1,12 @@
 // A Session runs the view with no terminal.
 import ./cable { Course }
 import ./geometry { Point }
+import ./keyboard { all_keys, back_tab, down, escape, far_right, left, right, select_a1, up }
 import ./loops { Loops }
 import ./plan { Anchor, Link, Plan }
 import ./samples { Spot, add_cabled, at, box_at, chain, looped, names, plug, with_boxes }
 import ./sites
 import ./exports
-
-const up = "\x1b[A"
-const down = "\x1b[B"
-const right = "\x1b[C"
-const left = "\x1b[D"
-const far_right = "\x1b[1;2C"
-const back_tab = "\x1b[Z"
-const escape = "\x1b"
 
 type Desk { app: App, session: ui.Session }
 
@@ -338,8 +331,6 @@ fn changes(before: Plan, after: Plan) -> Text {
 
 fn subject(line: Text) -> Text { line.words().list()[..2].join(" ") }
 
-const select_a1 = "\t\t\t"
-
 test "an edit changes what it should and nothing else, as one step for undo" {
   (typed, expected) = each(
     ("\tm{left}{left}\r", "J1 at -20,0"),
@@ -379,10 +370,6 @@ test "an edit changes what it should and nothing else, as one step for undo" {
   expect desk.press("uu").contains("nothing to undo") and desk.app.survey.plan == looped()
   expect desk.press("UU").contains("nothing to redo") and desk.app.survey.plan == edited
 }
-
-// Every key but q, with a few numbers to type in forms.
-const all_keys: List<Text> = ["\r", "\t", back_tab, escape, up, down, left, right, "45", "170"]
-  + "uUmjadecCbxnlLf[]<>sSrgvpi?+-02".char_list().map(key => "{key}")
 
 fn may_edit(app: App, key: Str) -> Bool {
   if app.move is not none { return key.starts_with(escape) }  // The arrows do too.
@@ -720,8 +707,6 @@ test "a cable that a laid one nearly misses isn't free to lift now" {
   expect desk.recovery_advice() == "Near misses to check now A2"
 }
 
-fn Desk.recovery_rows(self) -> Text { exports.recovery(@app.survey.value).lines()[1..].join(" ") }
-
 test "r is refused unless a laid anchor is selected" {
   var desk = Desk.new(samples.example())
   expect desk.press("\tr").contains("Select an anchor first")
@@ -735,7 +720,7 @@ test "a near miss doesn't stop a recovery, which may free a box" {
   expect desk.press("s").contains(" 0 problems ")
   expect desk.press("r")
     .contains("Recovered A1, to be laid again in 2029. Check the near misses: A2.")
-  expect desk.recovery_rows() == "A2,2028,0,,A1,yes,, A1,2029,0,,,no,,"
+  expect exports.recovery_rows(desk.app.survey.plan) == "A2,2028,0,,A1,yes,, A1,2029,0,,,no,,"
   expect desk.screen().contains(" 1 problem ")
     and desk.screen().contains("! passes within 1 m of A2")
   expect desk.press("\te1\r").contains("│E 1  N 0")
