@@ -1,30 +1,12 @@
-// A Session runs the view with no terminal.
 import ./cable { Course }
+import ./choices { changes }
+import ./desks { Desk, cramped_cable, one_cable }
+import ./exports
 import ./geometry { Point }
 import ./keyboard { all_keys, back_tab, down, escape, far_right, left, right, select_a1, up }
 import ./loops { Loops }
-import ./plan { Anchor, Link, Plan }
+import ./plan { Anchor, Plan }
 import ./samples { Spot, add_cabled, at, box_at, chain, looped, names, plug, with_boxes }
-import ./sites
-import ./exports
-
-type Desk { app: App, session: ui.Session }
-
-fn Desk.new(take plan: Plan) -> Desk {
-  var desk = Desk { app: App.new(plan, 2027), session: ui.Session.new((80, 24)) }
-  _ = desk.screen()
-  desk
-}
-
-fn Desk.screen(edit self) -> Text {
-  @session.render((edit provider) => with ui.View = edit provider { show(edit @app) }).text()
-}
-
-// Returns the text on the screen after these keys are typed.
-fn Desk.press(edit self, typed: Str) -> Text {
-  @session.send_keys(typed, uses_alt: false)
-  @screen()
-}
 
 test "the whole plan is on the first screen" {
   var desk = Desk.new(chain())
@@ -65,11 +47,7 @@ test "the status line says which cable is on top, and Enter selects" {
 }
 
 test "a screen of any size can be drawn" (columns: u8, rows: u8) {
-  var desk = Desk {
-    app: App.new(chain(), 2027),
-    session: ui.Session.new((Int(columns), Int(rows))),
-  }
-
+  var desk = Desk.not_yet_drawn(chain(), (Int(columns), Int(rows)))
   _ = desk.press("\t0")
 }
 
@@ -159,15 +137,6 @@ test "an anchor's form is one change, or none" {
   expect desk.press("u").contains("Voyage 2027") and desk.app.survey.plan == chain()
 }
 
-// A1 is selected. It's 100 m east of J1, on a straight cable of 120 m.
-fn one_cable() -> Desk {
-  var desk = Desk.new(Plan.new())
-  _ = desk.press("jg100\rac\t\t120\r")
-  desk
-}
-
-fn Desk.bends(self) -> List<Point> { @app.survey.plan.anchors[0].link?.cable.course.bends else [] }
-
 test "a cable is bent around a landing area, and loops use up the rest" {
   var desk = one_cable()
   expect desk.press("g50\ra{back_tab}").contains("! runs through A2's")
@@ -255,14 +224,6 @@ test "the check list comes after the recovery list" {
     == "To recover it, first lift 1. A1 (2027) directly Near misses to check first A2"
 }
 
-// Returns the words in the side panel after its first blank row.
-fn Desk.recovery_advice(edit self) -> Text {
-  screen = @screen()
-  rows = screen.lines().filter_map(line => line.cut_text("││").1).map(row => row.trim_suffix("│"))
-  gap = rows.find_where(row => row.is_blank()) else panic("the panel is full")
-  rows[gap..].join(" ").words().list().join(" ")
-}
-
 test "a recovery list that's too long for the side panel can be read to its end" {
   var built = with_boxes([at(0, 0)])
   add_cabled(edit built, 1, [at(1000, 0)])
@@ -297,39 +258,6 @@ test "whatever is pressed, undo leads back to the first plan" (choices: List<u8>
   _ = desk.press(escape + "u".repeat(desk.app.past.size))
   expect desk.app.survey.plan == chain()
 }
-
-// One line for each thing that the engineer has chosen.
-fn choices_in(plan: Plan) -> List<Text> {
-  var lines: List<Text> = ["order {names(plan)}"]
-  for id, box in plan.boxes {
-    lines += ["{id} at {place(box.at)}", "{id} radius {box.radius}", "{id} sockets {box.sockets}"]
-  }
-
-  for Anchor { id, at: point, radius, year, link } in plan.anchors {
-    lines += ["{id} at {place(point)}", "{id} radius {radius}", "{id} year {year}"]
-    Link { plug, cable } = link else continue
-    loops = cable.course.loops.map(leg => "{leg.count} {leg.side.name}").join(", ")
-    lines += [
-      "{id} plug {plug.box}/{plug.socket}",
-      "{id} length {cable.length}",
-      "{id} bends [{cable.course.bends.map(place).join(" ")}]",
-      "{id} loops {loops}",
-    ]
-  }
-
-  lines
-}
-
-fn place(point: Point) -> Text { "{metres.text(point.east)},{metres.text(point.north)}" }
-
-// The choices that are new or different, and then the subject of each that has gone.
-fn changes(before: Plan, after: Plan) -> Text {
-  (was, now) = (choices_in(before), choices_in(after))
-  gone = was[1..].map(subject).filter(name => not now.map(subject).has(name))
-  (now.filter(line => not was.has(line)) + gone.map(name => "no {name}")).join("; ")
-}
-
-fn subject(line: Text) -> Text { line.words().list()[..2].join(" ") }
 
 test "an edit changes what it should and nothing else, as one step for undo" {
   (typed, expected) = each(
@@ -520,16 +448,6 @@ test "m moves the selected anchor, and not a bend that its mark hides" {
   expect desk.bends() == [at(100, 3)] and desk.app.survey.plan.anchors[0].at == at(95, 0)
 }
 
-// A1 is selected. Its cable is so cramped that its corners often share a cell, or a place.
-fn cramped_cable(end: Spot, bends: [Spot], zoom: i8) -> Desk {
-  var built = with_boxes([at(0, 0)])
-  add_cabled(edit built, 1, bends.first_items(8).map(spot => spot.point()) + [end.point()])
-  var desk = Desk.new(built)
-  desk.app.viewport.zoom_out(zoom)
-  _ = desk.press("\t\t")
-  desk
-}
-
 test "m picks up what the cursor has been put on" (end: Spot, bends: List<Spot>, zoom: i8) {
   var desk = cramped_cable(end, bends, zoom)
   for place in desk.bends() + [end.point()] {
@@ -557,13 +475,6 @@ test "n goes to every bend, from wherever it starts" (start: Spot, bends: List<S
   }
 
   expect Set.of(visited) == Set.of(desk.bends())
-}
-
-// Selects a site, wherever it is in the laying order, and returns the screen.
-fn Desk.select(edit self, name: Str) -> Text {
-  all = sites.all(@app.survey.plan)
-  @app.select((all.first_where(site => "{site.id}" == name) else panic("there's no {name}")).id)
-  @screen()
 }
 
 fn sailed_example() -> Plan { samples.sailed(samples.example()) }
@@ -845,7 +756,7 @@ type Rows = Int where 0 <= it <= 24
 
 // Types the keys, and tries each size after each of them.
 fn check_resizing(first_size: (Int, Int), typed: [Text], sizes: [(Columns, Rows)]) {
-  var desk = Desk { app: App.new(samples.example(), 2027), session: ui.Session.new(first_size) }
+  var desk = Desk.not_yet_drawn(samples.example(), first_size)
   var has_been_large = first_size == (80, 24)
   for key in typed {
     _ = desk.press(key)
@@ -880,7 +791,7 @@ test "resizing moves nothing on any screen, even if the window was tiny at the s
 test "a plan that opens in a tiny window is fitted once there's room" {
   first_size = each((32, 24), (80, 3), (0, 0))
   far = with_boxes([at(500_000, 4_000_000), at(500_300, 4_000_100)])
-  var desk = Desk { app: App.new(far, 2027), session: ui.Session.new(first_size) }
+  var desk = Desk.not_yet_drawn(far, first_size)
   desk.resize([first_size, (80, 24)])
   expect desk.screen() == Desk.new(far).screen()
 }
