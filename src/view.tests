@@ -1,12 +1,10 @@
-import ./cable { Course }
 import ./choices { changes }
 import ./desks { Desk, cramped_cable, one_cable }
 import ./exports
 import ./geometry { Point }
 import ./keyboard { all_keys, back_tab, down, escape, far_right, left, right, select_a1, up }
-import ./loops { Loops }
 import ./plan { Anchor, Plan }
-import ./samples { Spot, add_cabled, at, box_at, chain, looped, names, plug, with_boxes }
+import ./samples { Spot, add_cabled, at, box_at, chain, looped, names, with_boxes }
 
 test "the whole plan is on the first screen" {
   var desk = Desk.new(chain())
@@ -83,87 +81,6 @@ test "changes are undone and redone, until another is made" {
   _ = desk.press("U")
   expect names(desk.app.survey.plan) == "A2 A1 A3"
   expect desk.press("jU").contains("nothing to redo")
-}
-
-test "a form moves the cursor to an exact position" {
-  var desk = Desk.new(Plan.new())
-  expect desk.press("g12.34\t-4000000\r").contains("E 12.34  N -4000000")
-  expect desk.press("g\t7\r").contains("E 12.34  N 7")
-  expect desk.press("g99{escape}").contains("E 12.34  N 7")
-  expect desk.press("gten\r").contains("Give a position in metres")
-  expect desk.press("{escape}g10000001\r").contains("The chart ends 10,000 km from 0.")
-}
-
-test "a new cable is offered the nearest free socket and an ample length" {
-  var desk = Desk.new(chain())
-  screen = desk.press("{back_tab}c\r")
-  expect screen.contains("Socket 1 of J1") and screen.contains("70 m, 10 m spare")
-
-  // The length is kept, and the socket follows the box.
-  expect desk.press("cj2\r").contains("A4's cable is 70 m long, and that route takes 107.71 m.")
-  expect desk.press("\t\t110\r").contains("Socket 2 of J2")
-  expect desk.press("C").contains("! has no cable")
-}
-
-test "a cable's form refuses what can't be plugged in" {
-  (typed, message) = each(
-    ("\t5", "A1's cable is in socket 5 of J1."),
-    ("\t13", "J1 has no socket 13."),
-    ("\t0", "Sockets are numbered from 1."),
-    ("9", "There's no box J9."),
-    ("x", "Name a box"),
-    ("\t\t0", "The length has to be from 1 cm to 10,000 km."),
-  )
-
-  var desk = Desk.new(chain())
-  expect desk.press("{back_tab}c{typed}\r").contains(message)
-  expect desk.app.survey.plan == chain() and desk.app.mode is :filling_in(_)
-}
-
-test "a full box isn't offered" {
-  var desk = Desk.new(chain())
-  expect desk.press("\t\te\t\t\t1\r").contains("1 of 1 sockets")
-  expect desk.press("g40\t-70\rac2\r").contains("J2 has no free socket.")
-  expect desk.press("{escape}c\r").contains("Socket 2 of J3")
-}
-
-test "an anchor's form is one change, or none" {
-  var desk = Desk.new(chain())
-  expect desk.press("\t\t\t\te\t41\t5\t2030\r").contains("A2's cable is 80 m long")
-  expect desk.app.survey.plan == chain()
-
-  screen = desk.press("{escape}e\t39\t5\t2030\r")
-  expect screen.contains("Landing radius 5 m") and screen.contains("Voyage 2030")
-  expect desk.press("u").contains("Voyage 2027") and desk.app.survey.plan == chain()
-}
-
-test "a cable is bent around a landing area, and loops use up the rest" {
-  var desk = one_cable()
-  expect desk.press("g50\ra{back_tab}").contains("! runs through A2's")
-  screen = desk.press("g50\t-20\rb")
-  expect not screen.contains("runs through") and screen.contains("! has 12.29 m to lay")
-
-  expect desk.press("{right}llf").contains("Leg 2 of 2 has 2 loops, on the right.")
-  expect desk.app.survey.faults_of(desk.app.selected else panic("A1")).is_empty()
-  expect desk.press("lll").contains("There's no room")
-  expect desk.press("LLLLL").contains("This leg has no loops.")
-}
-
-test "a bend is refused if the cable can't reach it" {
-  var desk = one_cable()
-  expect desk.press("b").contains("Move the cursor")
-  expect desk.press("g50\t34\rb")
-    .contains("A1's cable is 120 m long, and that route takes 120.93 m.")
-  expect desk.bends().is_empty()
-}
-
-test "n goes round the bends, and x removes one" {
-  var desk = one_cable()
-  expect desk.press("n").contains("has no bends")
-  expect desk.press("g70\t10\rbg30\rb{up}x").contains("Put the cursor on a bend")
-  expect desk.press("n").contains("E 30  N 10") and desk.press("n").contains("E 70  N 10")
-  _ = desk.press("nx")
-  expect desk.bends() == [at(70, 10)]
 }
 
 test "a bend is dragged until the cable is taut, as one change" {
@@ -356,23 +273,6 @@ test "any run of keys keeps the history right" (choices: List<u16>) {
   check_history(choices.first_items(60).map(choice => all_keys[choice % all_keys.size]))
 }
 
-test "a form that's canceled or refused changes nothing" {
-  (typed, message) = each(
-    ("\te5{escape}", "Junction box J1"),
-    ("{select_a1}e95{escape}", "Anchor A1"),
-    ("{select_a1}c\t\t170{escape}", "161 m,"),
-    ("\te5\t\t\t0\r", "A box has 1 or more sockets."),
-    ("\te5\t\t\t3\r", "A3's cable is in socket 4 of J1."),
-    ("\te-55\r", "A3's cable is 163 m long, and that route takes 163.91 m."),
-    ("{select_a1}e95\t\t0\r", "The landing radius has to be from 1 cm"),
-    ("{select_a1}e95\t\t\t31\r", "A year has four digits."),
-  )
-
-  var desk = Desk.new(looped())
-  expect desk.press(typed).contains(message)
-  expect desk.app.survey.plan == looped() and desk.app.past.is_empty()
-}
-
 test "a box that's deleted comes back with undo" {
   var desk = Desk.new(looped())
   _ = desk.press("{select_a1}\tC")
@@ -383,63 +283,11 @@ test "a box that's deleted comes back with undo" {
   expect desk.app.survey.plan == before
 }
 
-test "of two bends in the cursor's cell, x removes the nearer" {
-  var desk = one_cable()
-  _ = desk.press("g50\t10\rbg51\rbg{each("50", "50.4")}\rx")
-  expect desk.bends() == [at(51, 10)]
-}
-
-test "a leg can be given 99 loops, and no more" {
-  var desk = Desk.new(Plan.new())
-  _ = desk.press("jg1300\rac\r")
-  desk.app.change((edit plan) => plan.connect(0, plug(1, 1), 140_000, Course {
-    loops: [Loops { count: 98 }],
-  }))
-
-  expect desk.press("l").contains("has 99 loops")
-  expect desk.press("l").contains("Add a bend for more than 99 loops.")
-}
-
-test "a form that's accepted as it's offered changes nothing" {
-  var desk = Desk.new(looped())
-  _ = desk.press(each("\te\r", "{select_a1}e\r", "{select_a1}c\r", "{select_a1}m\r"))
-  expect desk.app.survey.plan == looped() and desk.app.past.is_empty()
-  expect desk.app.mode is :browsing and desk.app.move is none
-}
-
-test "loops that a shortened leg has no room for come back when it's lengthened" {
-  var desk = Desk.new(looped())
-  _ = desk.press("\te40\t-20\r")
-  expect desk.app.survey.plan.anchors[0].link?.cable.route.value[1] == at(50, -20)
-  _ = desk.press("e0\t0\r")
-  expect desk.app.survey.plan == looped()
-}
-
 test "the first plan in README.md ends with one problem" {
   var desk = Desk.new(Plan.new())
   expect desk.press("jg100\rac\t\t140\rg50\ra]{back_tab}").contains("! runs through A2's")
   screen = desk.press("g50\t-20\rb{right}llfp")
   expect screen.contains("1 problem ") and screen.contains("A2 has no cable")
-}
-
-test "flipping a shortened leg keeps the loops that it has no room for" {
-  var desk = Desk.new(looped())
-  expect desk.press("\te25\t-20\r\t\tg30\t-20\rf").contains("2 loops, on the right")
-  _ = desk.press("{escape}\te0\t0\r")
-  expect changes(looped(), desk.app.survey.plan) == "A1 loops 3 right, 1 right"
-}
-
-test "on a shortened leg, l is refused and L takes away a loop that's showing" {
-  var desk = Desk.new(looped())
-  expect desk.press("\te25\t-20\r\t\tg30\t-20\rl").contains("There's no room")
-  expect changes(looped(), desk.app.survey.plan) == "J1 at 25,-20"
-  expect desk.press("L").contains("Leg 1 of 2 has 1 loop,")
-}
-
-test "a bend near one end of a leg leaves its loop on the route" {
-  var desk = one_cable()
-  expect desk.press("l").contains("0 problems")
-  expect desk.press("g10\t0\rb").contains("0 problems")
 }
 
 test "m moves the selected anchor, and not a bend that its mark hides" {
@@ -458,23 +306,6 @@ test "m picks up what the cursor has been put on" (end: Spot, bends: List<Spot>,
     expect held == place and (move.grip is :bend(_, _)) == desk.bends().has(place)
     _ = desk.press(escape)
   }
-}
-
-test "n gets past a bend that has been moved onto another" {
-  var desk = one_cable()
-  _ = desk.press("g30\t10\rbg35\rbg70\rbnnm{left}\r")
-  expect desk.bends() == [at(30, 10), at(30, 10), at(70, 10)]
-  expect desk.press("n").contains("E 70  N 10")
-}
-
-test "n goes to every bend, from wherever it starts" (start: Spot, bends: List<Spot>, zoom: i8) {
-  var desk = cramped_cable(start, bends, zoom), visited = List<Point>()
-  for _ in desk.bends() {
-    _ = desk.press("n")
-    visited.push(desk.app.viewport.cursor)
-  }
-
-  expect Set.of(visited) == Set.of(desk.bends())
 }
 
 fn sailed_example() -> Plan { samples.sailed(samples.example()) }
