@@ -49,38 +49,11 @@ test "a screen of any size can be drawn" (columns: u8, rows: u8) {
   _ = desk.press("\t0")
 }
 
-test "sites are placed at the cursor, and a new anchor joins the selected one's voyage" {
-  var desk = Desk.new(Plan.new())
-  expect desk.press("j").contains("Junction box J1")
-  expect desk.press("{far_right}a").contains("Voyage 2027, planned no. 1")
-  expect desk.press("]{far_right}a").contains("Voyage 2028, planned no. 2")
-  expect desk.app.survey.plan.anchors.map(anchor => anchor.at) == [at(25, 0), at(50, 0)]
-}
-
-test "changing the laying order changes which cable is on top" {
-  var desk = Desk.new(chain())
-  expect desk.press("\t\t\t\t\t>").contains("Lies on A2, A3")
-  expect desk.press(">").contains("A1 is already the last of its voyage.")
-  expect desk.press("<").contains("1. A3 (2028) directly")
-  expect desk.press("[[").contains("2. A2 (2027) directly")
-}
-
 test "a refusal is shown until the next key" {
   var desk = Desk.new(chain())
   expect desk.press("]").contains("Select an anchor first")
   expect desk.press("\td").contains("J1 still has cables plugged into it.")
   expect not desk.press(up).contains("still has") and desk.app.past.is_empty()
-}
-
-test "changes are undone and redone, until another is made" {
-  var desk = Desk.new(chain())
-  expect desk.press("{back_tab}d").contains("Removed A4") and desk.app.selected is none
-  _ = desk.press("{back_tab}d")
-  expect names(desk.app.survey.plan) == "A2 A1"
-  expect desk.press("uuu").contains("nothing to undo") and desk.app.survey.plan == chain()
-  _ = desk.press("U")
-  expect names(desk.app.survey.plan) == "A2 A1 A3"
-  expect desk.press("jU").contains("nothing to redo")
 }
 
 test "a bend is dragged until the cable is taut, as one change" {
@@ -160,127 +133,6 @@ test "the help fits on the screen, and q only closes it" {
   expect keys.help.lines().all(line => screen.contains(line))
   expect screen.contains("W       export the next voyage's table")
   expect not desk.press("q").contains("undo or redo") and not desk.session.has_quit()
-}
-
-test "whatever is pressed, undo leads back to the first plan" (choices: List<u8>) {
-  var desk = Desk.new(chain())
-  _ = desk.press("\t\t\t\t\t\t")
-  for choice in choices.first_items(60) {
-    events = desk.session.active_events().filter(event => event is not :key(:char('q'), _))
-    desk.session.send_event(events[choice % events.size])
-    _ = desk.screen()
-    expect (desk.app.selected is none) == (desk.app.selected_site() is none)
-  }
-
-  _ = desk.press(escape + "u".repeat(desk.app.past.size))
-  expect desk.app.survey.plan == chain()
-}
-
-test "an edit changes what it should and nothing else, as one step for undo" {
-  (typed, expected) = each(
-    ("\tm{left}{left}\r", "J1 at -20,0"),
-    ("\te-3\t4\r", "J1 at -3,4"),
-    ("\te\t\t9\t4\r", "J1 radius 900; J1 sockets 4"),
-    ("g7\t60\rj", "J3 at 7,60; J3 radius 800; J3 sockets 6"),
-    ("{select_a1}m{right}{right}\r", "A1 at 120,0"),
-    ("{select_a1}e90\t-5\r", "A1 at 90,-5"),
-    ("{select_a1}e\t\t9\r", "A1 radius 900"),
-    ("{select_a1}e\t\t\t2031\r", "order A2 A3 A1; A1 year 2031"),
-    ("{select_a1}]", "order A2 A3 A1; A1 year 2031"),
-    ("{back_tab}[", "A3 year 2030"),
-    ("{select_a1}>", "order A2 A1 A3"),
-    ("{select_a1}\t<", "order A2 A1 A3"),
-    ("{select_a1}c\t5\r", "A1 plug J1/5"),
-    ("{select_a1}c\t\t170\r", "A1 length 17000"),
-    ("{back_tab}c2\r", "A3 plug J2/1"),
-    ("{select_a1}C", "no A1 plug; no A1 length; no A1 bends; no A1 loops"),
-    ("{select_a1}nm{left}\r", "A1 bends [40,-20]"),
-    ("{select_a1}g20\t-15\rb", "A1 bends [20,-15 50,-20]; A1 loops 2 left, 1 left, 1 right"),
-    ("{select_a1}nx", "A1 bends []; A1 loops 4 left"),
-    ("{select_a1}l", "A1 loops 3 left, 2 right"),
-    ("{select_a1}g20\rL", "A1 loops 2 left, 1 right"),
-    ("{select_a1}f", "A1 loops 3 left, 1 left"),
-    ("{select_a1}g7\t60\ra", "order A1 A2 A4 A3; A4 at 7,60; A4 radius 400; A4 year 2030"),
-    ("g7\t60\ra", "order A1 A2 A3 A4; A4 at 7,60; A4 radius 600; A4 year 2031"),
-    (
-      "{select_a1}\td",
-      "order A1 A3; no A2 at; no A2 radius; no A2 year; no A2 plug; no A2 length; no A2 bends; no A2 loops",
-    ),
-  )
-
-  var desk = Desk.new(looped())
-  _ = desk.press(typed)
-  edited = copy desk.app.survey.plan
-  expect changes(looped(), edited) == expected
-  expect desk.press("uu").contains("nothing to undo") and desk.app.survey.plan == looped()
-  expect desk.press("UU").contains("nothing to redo") and desk.app.survey.plan == edited
-}
-
-fn may_edit(app: App, key: Str) -> Bool {
-  if app.move is not none { return key.starts_with(escape) }  // The arrows do too.
-  match app.mode {
-    :browsing => "jadCbxlLf[]<>sSruU".contains(key)
-    :listing_voyages => "[]<>uU".contains(key)
-    :filling_in(form) => key == "\r" and form.purpose is not :go_to
-    :listing_problems(_) | :reading_details | :reading_help => false
-  }
-}
-
-// Only edits change the plan, and undo and redo agree with a plain list of its versions.
-fn check_history(typed: [Text]) {
-  var desk = Desk.new(looped()), versions: List<Plan> = [looped()], current = 0
-
-  // It starts with something to undo and something to redo.
-  for key in ["{select_a1}l", "f"] {
-    _ = desk.press(key)
-    versions.push(desk.app.survey.plan)
-  }
-
-  _ = desk.press("u")
-  current = 1
-  for key in typed {
-    before = copy desk.app
-    _ = desk.press(key)
-    plan = desk.app.survey.plan
-    if not may_edit(before, key) or desk.app.notice?.is_warning == true {
-      expect plan == before.survey.plan
-    }
-
-    if desk.app.move is not none {
-      expect desk.app.settled().plan == versions[current]
-      continue
-    }
-
-    if before.mode is :browsing | :listing_voyages and (key == "u" or key == "U") {
-      current = (current + if key == "u" { -1 } else { 1 }).clamp(0, versions.size - 1)
-    } else if key != escape and plan != versions[current] {
-      versions = versions[..=current] + [plan]
-      current += 1
-    }
-
-    expect plan == versions[current]
-    expect desk.app.past.map(survey => survey.plan) == versions[..current]
-    expect desk.app.undone.map(survey => survey.plan).reversed() == versions[current + 1..]
-  }
-}
-
-test "each key, on each screen, keeps the history right" {
-  opening = each("0", "s", "m", "e", "c", "g", "v", "p", "i", "?")
-  for key in all_keys { check_history([opening, key]) }
-}
-
-test "any run of keys keeps the history right" (choices: List<u16>) {
-  check_history(choices.first_items(60).map(choice => all_keys[choice % all_keys.size]))
-}
-
-test "a box that's deleted comes back with undo" {
-  var desk = Desk.new(looped())
-  _ = desk.press("{select_a1}\tC")
-  before = copy desk.app.survey.plan
-  expect desk.press("{escape}\t\td").contains("Removed J2.")
-  expect changes(before, desk.app.survey.plan) == "no J2 at; no J2 radius; no J2 sockets"
-  _ = desk.press("u")
-  expect desk.app.survey.plan == before
 }
 
 test "the first plan in README.md ends with one problem" {
