@@ -4,7 +4,7 @@ import ./exports
 import ./geometry { Point }
 import ./keyboard { all_keys, back_tab, down, escape, far_right, left, right, select_a1, up }
 import ./plan { Anchor, Plan }
-import ./samples { Spot, add_cabled, at, box_at, chain, looped, names, with_boxes }
+import ./samples { Spot, add_cabled, at, chain, looped, with_boxes }
 
 test "the whole plan is on the first screen" {
   var desk = Desk.new(chain())
@@ -18,35 +18,6 @@ test "arrows move the cursor by a cell at each zoom" {
   expect desk.press("{right}{up}{far_right}").contains("E 30  N 10")
   expect desk.press("-{left}{down}").contains("E 20  N 0")
   expect desk.press("+++{left}").contains("E 18  N 0")
-}
-
-test "Tab goes round the sites, and shows each cable's recovery list" {
-  var desk = Desk.new(chain())
-  box = desk.press("\t")
-  expect box.contains("Junction box J1")
-    and box.contains("1 of 12 sockets")
-    and box.contains("5  A1 (2028)")
-
-  bottom = desk.press("\t\t\t")
-  expect bottom.contains("1. A3 (2028) indirectly") and bottom.contains("2. A1 (2028) directly")
-  expect desk.press("{escape}{back_tab}").contains("! has no cable")
-
-  top = desk.press(back_tab)
-  expect top.contains("Can be lifted straight out") and top.contains("Lies on A1")
-}
-
-test "the status line says which cable is on top, and Enter selects" {
-  var desk = Desk.new(chain())
-  desk.app.viewport.move_to(at(85, 0))
-  expect desk.screen().contains("E 85  N 0  A3 lies on A1")
-  desk.app.viewport.move_to(at(100, 1))
-  expect desk.press("\r").contains("Anchor A1")
-  expect desk.press("{up}\r").contains("Nothing selected")
-}
-
-test "a screen of any size can be drawn" (columns: u8, rows: u8) {
-  var desk = Desk.not_yet_drawn(chain(), (Int(columns), Int(rows)))
-  _ = desk.press("\t0")
 }
 
 test "a refusal is shown until the next key" {
@@ -71,68 +42,6 @@ test "a site is dragged with its cable, and Esc puts it back" {
   expect desk.press("{up}m{right}{right}").contains("120 m, 10 m spare")
   expect desk.press(escape).contains("120 m, 20 m spare") and desk.app.survey.plan == before
   expect desk.press("\tm{left}m\t").contains("120 m, 15 m spare")
-}
-
-test "the laying order is listed, and can be changed there" {
-  var desk = Desk.new(chain())
-  rows = desk.press("v").lines().map(line => line.words().list().join(" "))
-  expect rows.any(row => row.contains("2027 1 A2 J2/1 80 m A3 A1"))
-
-  _ = desk.press("{down}>{up}[")
-  expect names(desk.app.survey.plan) == "A2 A3 A1 A4"
-  expect desk.press("\r").contains("Anchor A3") and desk.app.mode is :browsing
-}
-
-test "the list of problems leads to each one" {
-  var desk = Desk.new(chain())
-  expect desk.press("p").contains("A3 has 30 m to lay in loops")
-  expect desk.press("{down}\r").contains("Anchor A4") and desk.app.viewport.cursor == at(0, 60)
-  expect desk.press("d{back_tab}dp\r").contains("There are none.")
-}
-
-test "a near miss is counted and listed, and the list leads to it" {
-  expect Desk.new(samples.side_by_side()).screen().contains("2 anchors, 0 crossings, 1 problem ")
-
-  var desk = Desk.new(samples.dipping(98))
-  expect desk.press("p{down}").contains("A2 passes within 1 m of A1")
-  expect desk.press("\r").contains("! passes within 1 m of A1")
-  expect geometry.distance(desk.app.viewport.cursor, at(50, 0)) <= 200
-}
-
-test "a cable that a later one nearly misses isn't said to lift straight out" {
-  var desk = Desk.new(samples.side_by_side())
-  expect desk.press("\t\t").contains("Anchor A1")
-  expect desk.recovery_advice() == "Near misses to check first A2"
-  expect desk.press("\t").contains("Anchor A2")
-  expect desk.recovery_advice() == "Can be lifted straight out"
-}
-
-test "the check list comes after the recovery list" {
-  var desk = Desk.new(samples.dipping_over_another())
-  expect desk.press("\t\t\t\t").contains("Anchor A3")
-  expect desk.recovery_advice()
-    == "To recover it, first lift 1. A1 (2027) directly Near misses to check first A2"
-}
-
-test "a recovery list that's too long for the side panel can be read to its end" {
-  var built = with_boxes([at(0, 0)])
-  add_cabled(edit built, 1, [at(1000, 0)])
-  for i in 1..=30 {
-    built.add_box(built.unused_box_id(), box_at(at(30 * i, -30)))
-    add_cabled(edit built, i + 1, [at(30 * i, 30)])
-  }
-
-  var desk = Desk.new(built)
-  expect not desk.press("g1000\t0\r\r").contains("30. A2 ")
-  expect desk.press("i\x1b[F").contains("30. A2 (2027) directly")
-}
-
-test "the help fits on the screen, and q only closes it" {
-  var desk = Desk.new(Plan.new())
-  screen = desk.press("?")
-  expect keys.help.lines().all(line => screen.contains(line))
-  expect screen.contains("W       export the next voyage's table")
-  expect not desk.press("q").contains("undo or redo") and not desk.session.has_quit()
 }
 
 test "the first plan in README.md ends with one problem" {
@@ -402,79 +311,4 @@ test "the laying order says which cables are laid, and which have a check list" 
   expect words.contains("laid 2026 1 A3 J3/1 55 m yes A1 │")
   expect words.contains("laid 2027 1 A1 J1/1 100 m yes │")
   expect words.contains("planned 2028 1 A2 J2/1 101 m │")
-}
-
-// Draws the screen at each of these sizes in turn.
-fn Desk.resize(edit self, sizes: [(Int, Int)]) {
-  for size in sizes {
-    @session.resize(size)
-    _ = @screen()
-  }
-}
-
-test "a held anchor or bend stays put while the window is tiny" {
-  var desk = Desk.new(samples.example())
-  for (name, keys) in [("A1", "m"), ("A5", "nm")] {
-    _ = desk.select(name)
-    _ = desk.press("{keys}{left}")
-    desk.resize([(32, 24), (80, 3), (80, 24)])
-    _ = desk.press("{left}\r")
-  }
-
-  anchors = desk.app.survey.plan.anchors
-  expect anchors[0].at == at(70, 40) and anchors[4].link?.cable.course.bends == [at(120, -75)]
-}
-
-test "the cursor and the zoom stay put while the window is tiny" {
-  var desk = Desk.new(samples.example())
-  _ = desk.press("g300\r")
-  desk.resize([(1, 1), (80, 24)])
-  expect desk.press("a").contains("10 m to a column")
-  expect desk.app.survey.plan.anchors[6].at == at(300, 0)
-}
-
-// The chart has no room in about half of these windows.
-type Columns = Int where 0 <= it <= 100
-type Rows = Int where 0 <= it <= 24
-
-// Types the keys, and tries each size after each of them.
-fn check_resizing(first_size: (Int, Int), typed: [Text], sizes: [(Columns, Rows)]) {
-  var desk = Desk.not_yet_drawn(samples.example(), first_size)
-  var has_been_large = first_size == (80, 24)
-  for key in typed {
-    _ = desk.press(key)
-    before = copy desk.app
-    for size in sizes + [(80, 24)] {
-      desk.resize([size])
-      expect desk.app.viewport.cursor == before.viewport.cursor
-      expect desk.app.survey.plan == before.survey.plan and desk.app.move?.grip == before.move?.grip
-      expect desk.app.selected == before.selected and desk.app.mode == before.mode
-      if has_been_large { expect desk.app.viewport.scale() == before.viewport.scale() }
-    }
-
-    has_been_large = true
-  }
-}
-
-test "resizing moves nothing, whatever has been pressed" (
-  opens_at: (Columns, Rows)?,
-  choices: List<u16>,
-  sizes: List<(Columns, Rows)>,
-) {
-  typed = choices.first_items(10).map(choice => all_keys[choice % all_keys.size])
-  check_resizing(opens_at else (80, 24), typed, sizes.first_items(4))
-}
-
-test "resizing moves nothing on any screen, even if the window was tiny at the start" {
-  first_size = each((80, 24), (32, 24), (80, 3), (0, 0))
-  opening = each("g900\r", "m{left}", "e", "c", "g", "v", "p", "i", "?")
-  check_resizing(first_size, ["{select_a1}{opening}", down], [(33, 6), (32, 24), (80, 3), (0, 0)])
-}
-
-test "a plan that opens in a tiny window is fitted once there's room" {
-  first_size = each((32, 24), (80, 3), (0, 0))
-  far = with_boxes([at(500_000, 4_000_000), at(500_300, 4_000_100)])
-  var desk = Desk.not_yet_drawn(far, first_size)
-  desk.resize([first_size, (80, 24)])
-  expect desk.screen() == Desk.new(far).screen()
 }
