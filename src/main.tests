@@ -1,39 +1,22 @@
-// These tests run the real main on a simulated machine, where waiting takes no time.
-import server/scenarios {
-  HostProcess, becomes_true, main_host, move_clock, power_loss, read_file, remove_file, run_command,
-  set_disk_fault, start_command, wait, write_file,
-}
 import tasks
 import unix
-import extra/tui
-import ./exports
-import ./keyboard { add_a7, left, select_a1, select_a2 }
-import ./samples
+import server/scenarios {
+  HostProcess, main_host, move_clock, power_loss, read_file, remove_file, run_command,
+  set_disk_fault, start_command, wait, write_file,
+}
+import ./keyboard { add_a7, down, left, select_a1, select_a2 }
+import ./samples { add_anchor, looped }
+import ./scenes {
+  example_file, example_with_a7, folder_contents, last_words, plan_on_disk, press, reopen,
+  says_not_saved, scene, screen_of, shows, start_example, start_on, start_showing,
+}
 
 with scenarios
-
-fn scene(steps: fn()) { scenarios.run(main, autostart: false, steps) }
-
-fn screen_of(program: HostProcess) -> Text {
-  var pane = tui.Pane.new(80, 24, 0)
-  _ = pane.push(program.terminal_output().bytes)
-  pane.frame(0).text()
-}
-
-fn shows(program: HostProcess, text: Str) -> Bool {
-  becomes_true(2s, () => screen_of(program).contains(text))
-}
-
-fn start_with(anchors: Str) -> HostProcess {
-  program = start_command("site", has_terminal: true)
-  expect shows(program, anchors)
-  program
-}
 
 test "however it ends, the last change is saved and the terminal is put back" {
   ending = each(0..5)
   scene(() => {
-    program = start_with("0 anchors,")
+    program = start_showing("0 anchors,")
     program.type_text("ja")
     wait(10ms)
     match ending {
@@ -46,7 +29,7 @@ test "however it ends, the last change is saved and the terminal is put back" {
 
     expect program.wait_for_exit(1s) == [0, 130, 143, 129, 130][ending]
     expect program.terminal_output().contains("\x1b[?1049l")
-    _ = start_with("1 anchor,")
+    _ = start_showing("1 anchor,")
   })
 }
 
@@ -61,7 +44,7 @@ test "a file that isn't a plan is left alone" {
   contents = each("shopping list", "", "\{}")
   scene(() => {
     write_file("site/plan.json", contents)
-    program = start_with("plan.json isn't a valid plan")
+    program = start_showing("plan.json isn't a valid plan")
     expect program.wait_for_exit(1s) == 1 and read_file("site/plan.json") == contents
   })
 }
@@ -71,7 +54,7 @@ test "a plan that can't be read is left alone" {
     contents = saved.encode(samples.chain())
     write_file("site/plan.json", contents)
     main_host().edit_disk((edit disk) => disk.denied = ["site/plan.json"])
-    program = start_with("can't open the plan")
+    program = start_showing("can't open the plan")
     expect program.wait_for_exit(1s) == 1
     main_host().edit_disk((edit disk) => disk.denied = [])
     expect read_file("site/plan.json") == contents
@@ -82,7 +65,7 @@ test "looking at a plan and exporting it don't rewrite its file" {
   scene(() => {
     contents = saved.encode(samples.looped()).replace("\n", "")
     write_file("site/plan.json", contents)
-    program = start_with("3 anchors,")
+    program = start_showing("3 anchors,")
     press(program, "\t\t\tnm\rvqpqiq?qwWq")
     expect program.wait_for_exit(1s) == 0 and read_file("site/plan.json") == contents
   })
@@ -90,7 +73,7 @@ test "looking at a plan and exporting it don't rewrite its file" {
 
 test "w exports three tables, and says if there are problems" {
   scene(() => {
-    program = start_with("0 anchors,")
+    program = start_showing("0 anchors,")
     program.type_text("w")
     expect shows(program, "Exported waypoints.csv, crossings.csv and recovery.csv.")
     program.type_text("aw")
@@ -103,8 +86,7 @@ test "w exports three tables, and says if there are problems" {
 
 test "each export is of the plan as it stands, and replaces the last" {
   scene(() => {
-    write_file("site/plan.json", saved.encode(samples.chain()))
-    program = start_with("4 anchors,")
+    program = start_on(samples.chain())
     press(program, "w\t\t\t\t\t>w")
     expect read_file("site/recovery.csv")
       == "cable,voyage,lifts,lift_first,check_first,laid,lift_now,check_now\n"
@@ -120,7 +102,7 @@ test "it says so if any one of the tables can't be written" {
   name = each("waypoints", "crossings", "recovery")
   scene(() => {
     write_file("site/{name}.csv/in-the-way", "")
-    program = start_with("0 anchors,")
+    program = start_showing("0 anchors,")
     program.type_text("w")
     expect shows(program, "The export is incomplete")
   })
@@ -128,8 +110,7 @@ test "it says so if any one of the tables can't be written" {
 
 test "an export that fails midway doesn't leave an old recovery list beside new waypoints" {
   scene(() => {
-    write_file("site/plan.json", saved.encode(samples.chain()))
-    program = start_with("4 anchors,")
+    program = start_on(samples.chain())
     press(program, "w\t\t\t\t\t>")
     earlier = ["waypoints", "recovery"].map(name => read_file("site/{name}.csv"))
     main_host().edit_disk((edit disk) => disk.denied = ["site/crossings.csv"])
@@ -148,16 +129,15 @@ fn tables_of(plan: Plan) -> List<Text?> {
 
 // Whether each table that's in the folder is that of this plan.
 fn has_only_tables_of(plan: Plan) -> Bool {
-  (found, right) = (read_tables(), tables_of(plan))
-  [0, 1, 2].all(i => found[i] is none or found[i] == right[i])
+  (found, wanted) = (read_tables(), tables_of(plan))
+  [0, 1, 2].all(i => found[i] is none or found[i] == wanted[i])
     and (read_voyage() is none or read_voyage() == voyage_of(plan))
 }
 
 test "whatever fails during an export, the tables that are left are all of one plan" {
   key = each("w", "W")
   scene(() => {
-    write_file("site/plan.json", saved.encode(samples.chain()))
-    program = start_with("4 anchors,")
+    program = start_on(samples.chain())
     press(program, "wW\t\t\t\t\t>[")
     edited = plan_on_disk()
     expect voyage_of(edited) != voyage_of(samples.chain())
@@ -171,26 +151,26 @@ test "whatever fails during an export, the tables that are left are all of one p
 test "the first anchor is laid this year" {
   scene(() => {
     move_clock(366 * 24h)  // A test's clock starts in March 2027.
-    press(start_with("0 anchors,"), "a")
+    press(start_showing("0 anchors,"), "a")
     expect plan_on_disk().anchors[0].year == 2028
   })
 }
 
 test "a second copy can't open the same plan" {
   scene(() => {
-    first = start_with("0 anchors,")
+    first = start_showing("0 anchors,")
     first.type_text("a")
-    expect start_with("open in another window").wait_for_exit(1s) == 1
+    expect start_showing("open in another window").wait_for_exit(1s) == 1
 
     first.type_text("aq")
     expect first.wait_for_exit(1s) == 0
-    _ = start_with("2 anchors,")
+    _ = start_showing("2 anchors,")
   })
 }
 
 test "a save is tried again after the disk fails, and outlasts a power cut" {
   scene(() => {
-    program = start_with("0 anchors,")
+    program = start_showing("0 anchors,")
     set_disk_fault(:full)
     program.type_text("aaw")
     expect shows(program, "Not saved") and shows(program, "The export is incomplete")
@@ -199,28 +179,18 @@ test "a save is tried again after the disk fails, and outlasts a power cut" {
     wait(1s)
     expect not shows(program, "Not saved")
     power_loss()
-    _ = start_with("2 anchors,")
+    _ = start_showing("2 anchors,")
   })
 }
 
 test "a plan that can't be saved is printed at the end" {
   scene(() => {
-    program = start_with("0 anchors,")
+    program = start_showing("0 anchors,")
     set_disk_fault(:full)
     program.type_text("aq")
     expect program.wait_for_exit(1s) == 1
     expect program.terminal_output().contains(`"landing_radius_cm": 1000`)
   })
-}
-
-fn plan_on_disk() -> Plan {
-  saved.decode(read_file("site/plan.json") else panic("it's missing"))
-}
-
-// Types the keys, and leaves time for a save.
-fn press(program: HostProcess, keys: Str) {
-  program.type_text(keys)
-  wait(1s)
 }
 
 test "an edit that has been saved is taken back in the file too" {
@@ -229,8 +199,7 @@ test "an edit that has been saved is taken back in the file too" {
     each(("\t\t\t\td", "u"), ("v]", "u"), ("\t\t\t\tm\x1b[B\r", "u"), ("\tm\x1b[C\r", "u"))
 
   scene(() => {
-    write_file("site/plan.json", saved.encode(samples.chain()))
-    program = start_with("4 anchors,")
+    program = start_on(samples.chain())
     press(program, change)
     expect plan_on_disk() != samples.chain()
     press(program, take_back)
@@ -241,7 +210,7 @@ test "an edit that has been saved is taken back in the file too" {
 
 test "an edit that's redone is saved again" {
   scene(() => {
-    program = start_with("0 anchors,")
+    program = start_showing("0 anchors,")
     for (key, anchors) in [("a", 1), ("u", 0), ("U", 1)] {
       press(program, key)
       expect plan_on_disk().anchors.size == anchors
@@ -251,7 +220,7 @@ test "an edit that's redone is saved again" {
 
 test "saves don't wait for a pause in the typing, or for a form to close" {
   scene(() => {
-    program = start_with("0 anchors,")
+    program = start_showing("0 anchors,")
     program.type_text("jg")
     for _ in 0..10 {
       program.type_text("1")
@@ -267,7 +236,7 @@ test "whatever fails during a save, the file has a whole plan from before or aft
     write_file("site/plan.json", saved.encode(samples.chain()))
     var edited = samples.chain()
     edited.remove_anchor(3)
-    program = start_with("4 anchors,")
+    program = start_showing("4 anchors,")
     simulate(() => {
       press(program, "\x1b[Zd")
       press(program, "q")
@@ -283,8 +252,7 @@ test "whatever fails during a save, the file has a whole plan from before or aft
 test "an edit whose save failed at any point can be undone in the file" {
   operations = each(0..8)
   scene(() => {
-    write_file("site/plan.json", saved.encode(samples.chain()))
-    program = start_with("4 anchors,")
+    program = start_on(samples.chain())
     set_disk_fault(:error_after(operations), optional: true)
     press(program, "\x1b[Zd")
     set_disk_fault(:ok)
@@ -295,7 +263,7 @@ test "an edit whose save failed at any point can be undone in the file" {
 
 test "a plan that's copied in while the program is open isn't saved over" {
   scene(() => {
-    program = start_with("0 anchors,")
+    program = start_showing("0 anchors,")
     press(program, "j")
     write_file("site/plan.json", saved.encode(samples.chain()))
     press(program, "a")
@@ -310,7 +278,7 @@ test "no save replaces what another program has put in plan.json" {
   ending = each("", "q", "\x03")
   scene(() => {
     if has_file { write_file("site/plan.json", plain) }
-    program = start_with("anchors,")
+    program = start_showing("anchors,")
     press(program, earlier_keys)
     write_file("site/plan.json", theirs)
     press(program, "a{ending}")
@@ -328,8 +296,7 @@ test "no save replaces what another program has put in plan.json" {
 test "saves wait until an older or unreadable plan.json is out of the way" {
   is_readable = each(true, false)
   scene(() => {
-    write_file("site/plan.json", saved.encode(samples.chain()))
-    program = start_with("4 anchors,")
+    program = start_on(samples.chain())
     press(program, "a")
     write_file("site/plan.json", saved.encode(samples.chain()))
     if not is_readable {
@@ -353,7 +320,7 @@ test "saves wait until an older or unreadable plan.json is out of the way" {
 test "what a run of failed saves has left isn't taken for another program's file" {
   (first, second) = (each(0..3), each(0..3))
   scene(() => {
-    program = start_with("0 anchors,")
+    program = start_showing("0 anchors,")
     press(program, "a")
     for operations in [first, second] {
       set_disk_fault(:error_after(operations), optional: true)
@@ -364,11 +331,6 @@ test "what a run of failed saves has left isn't taken for another program's file
     press(program, "aq")
     expect program.wait_for_exit(1s) == 0 and plan_on_disk().anchors.size == 4
   })
-}
-
-fn start_example() -> HostProcess {
-  write_file("site/plan.json", saved.encode(samples.example()))
-  start_with("6 anchors,")
 }
 
 const table_names: List<Text> = ["waypoints", "crossings", "recovery"]
@@ -415,8 +377,7 @@ test "whatever is pressed in a move, and however it's cut short, the files don't
   var edited = samples.looped()
   edited.set_year(2, 2032)
   scene(() => {
-    write_file("site/plan.json", saved.encode(samples.looped()))
-    program = start_with("3 anchors,")
+    program = start_on(samples.looped())
     press(program, "w")
 
     // This edit is still waiting to be saved when the move begins.
@@ -457,7 +418,7 @@ test "whatever is pressed in a move, and however it's cut short, the files don't
 
 test "a plan that can't be saved is printed without a move that's half made" {
   scene(() => {
-    program = start_with("0 anchors,")
+    program = start_showing("0 anchors,")
     set_disk_fault(:full)
     program.type_text("am{left}\x03")
     expect program.wait_for_exit(1s) == 1
@@ -469,12 +430,6 @@ test "a plan that can't be saved is printed without a move that's half made" {
 fn warns_after(program: HostProcess, keys: Str) -> Bool {
   press(program, keys)
   screen_of(program).lines()[0].contains("exports out of date")
-}
-
-fn reopen(program: HostProcess) -> HostProcess {
-  program.type_text("q")
-  expect program.wait_for_exit(1s) is not none
-  start_with("crossing")
 }
 
 test "the top line says when the tables are of another plan, even after reopening" {
@@ -516,8 +471,7 @@ type Action =
 
 test "in any session, the top line says whether the tables are the plan's" (actions: List<Action>) {
   scene(() => {
-    write_file("site/plan.json", saved.encode(samples.chain()))
-    var program = start_with("4 anchors,")
+    var program = start_on(samples.chain())
 
     // The plan as it was when the program last wrote or read the tables.
     var compared = samples.chain()
@@ -577,8 +531,7 @@ test "in any session, the top line says whether the tables are the plan's" (acti
 test "whatever fails during an export, tables that aren't the plan's are out of date" {
   operations = each(0..24)
   scene(() => {
-    write_file("site/plan.json", saved.encode(samples.chain()))
-    program = start_with("4 anchors,")
+    program = start_on(samples.chain())
     press(program, "w\t\t\t\t\t>")
     set_disk_fault(:error_after(operations), optional: true)
     press(program, "w")
@@ -594,8 +547,7 @@ test "whatever fails during an export, tables that aren't the plan's are out of 
 test "whatever fails with the ship's table in the folder, old tables are out of date" {
   (key, operations) = (each("w", "W"), each(0..32))
   scene(() => {
-    write_file("site/plan.json", saved.encode(samples.chain()))
-    program = start_with("4 anchors,")
+    program = start_on(samples.chain())
     press(program, "wWs")
     set_disk_fault(:error_after(operations), optional: true)
     press(program, key)
@@ -624,7 +576,7 @@ test "a table that's missing, changed, unreadable or of the old kind is out of d
       else => block_crossings()
     }
 
-    expect warns_after(start_with("6 anchors,"), "")
+    expect warns_after(start_showing("6 anchors,"), "")
   })
 }
 
@@ -657,8 +609,7 @@ test "the tables are out of date after a box is deleted and placed again" {
   var built = samples.with_boxes([samples.at(30, 0), samples.at(60, 0), samples.at(0, 0)])
   samples.add_cabled(edit built, 3, [samples.at(100, 0)])
   scene(() => {
-    write_file("site/plan.json", saved.encode(built))
-    program = start_with("1 anchor,")
+    program = start_on(built)
     expect warns_after(program, "w\tdj")
     expect plan_on_disk() == built and read_tables() != tables_of(plan_on_disk())
   })
@@ -674,13 +625,8 @@ test "the warning shows on every screen, however many voyages there are" {
   scene(() => {
     write_file("site/plan.json", saved.encode(built))
     write_file("site/recovery.csv", "")
-    expect warns_after(start_with("20 anchors,"), keys)
+    expect warns_after(start_showing("20 anchors,"), keys)
   })
-}
-
-// Returns what was printed after the screen closed.
-fn last_words(program: HostProcess) -> Text {
-  program.terminal_output().cut_text("\x1b[?1049l").1 else panic("the screen is still open")
 }
 
 test "quitting after a failed export saves the plan, prints the reason and exits with 1" {
@@ -715,7 +661,7 @@ test "the end reports the last export and the last save, whichever failed" (
   leaving: Leaving,
 ) {
   scene(() => {
-    program = start_with("0 anchors,")
+    program = start_showing("0 anchors,")
     press(program, "a")
     var reasons = List<Text>()
     for attempt in attempts.first_items(4) {
@@ -839,7 +785,7 @@ test "W is refused if nothing is planned, until a cable is recovered" {
     program.type_text("q")
     expect program.wait_for_exit(1s) == 0
 
-    program = start_with("6 anchors,")
+    program = start_showing("6 anchors,")
     press(program, "g230\t-110\r\rrg210\t60\r\rrW")
     expect shows(program, "voyage of 2030") and read_voyage()?.lines().size == 172
   })
@@ -923,21 +869,6 @@ test "an export fails before it writes anything if another plan's tables can't b
   })
 }
 
-fn example_file() -> Text { saved.encode(samples.example()) }
-
-fn example_with_a7() -> Plan {
-  var built = samples.example()
-  _ = samples.add_anchor(edit built, samples.at(300, 0), 2029)
-  built
-}
-
-// Every file in the plan's folder, by its name.
-fn folder_contents() -> Map<Text, Text> {
-  paths = main_host().edit_disk((edit disk) => disk.files.keys())
-  names = paths.filter_map(path => path.strip_prefix("site/"))
-  Map.of(names, name => (Text(name), read_file("site/{name}") else panic("it's listed")))
-}
-
 test "quitting fails if plan.json was replaced after the last edit was saved" {
   scene(() => {
     program = start_example()
@@ -963,7 +894,7 @@ test "quitting writes a missing plan.json again, but nothing if there was no edi
     expect program.wait_for_exit(1s) == 0
     expect folder_contents() == Map.of_pairs([("plan.json", contents)])
 
-    program = start_with("7 anchors,")
+    program = start_showing("7 anchors,")
     write_file("site/plan.json", contents + " ")
     program.type_text("q")
     expect program.wait_for_exit(1s) == 0
@@ -1022,18 +953,16 @@ fn take_folder_away() { io.rename("site", "away") }
 
 fn bring_folder_back() { io.rename("away", "site") }
 
-fn is_warning_shown(program: HostProcess) -> Bool { screen_of(program).contains("Not saved") }
-
 test "saves resume by themselves when the folder comes back untouched" {
   scene(() => {
     program = start_example()
     take_folder_away()
     press(program, add_a7)
-    expect is_warning_shown(program)
+    expect says_not_saved(program)
 
     bring_folder_back()
     wait(2s)
-    expect not is_warning_shown(program) and plan_on_disk() == example_with_a7()
+    expect not says_not_saved(program) and plan_on_disk() == example_with_a7()
     expect leave(program, :quit) == 0 and folder_contents().keys() == ["plan.json"]
   })
 }
@@ -1046,7 +975,7 @@ test "a folder that comes back with another plan.json keeps it" {
     write_file("away/plan.json", example_file() + " ")
     bring_folder_back()
     wait(2s)
-    expect is_warning_shown(program) and leave(program, :quit) == 1
+    expect says_not_saved(program) and leave(program, :quit) == 1
     expect read_file("site/plan.json") == example_file() + " "
     expect read_file("site/unsaved-1.json") == saved.encode(example_with_a7())
   })
@@ -1074,7 +1003,7 @@ fn check_saves_resume(outages: [Outage]) {
     }
 
     wait(1s)
-    expect not is_warning_shown(program) and plan_on_disk().anchors.size == 6 + outages.size
+    expect not says_not_saved(program) and plan_on_disk().anchors.size == 6 + outages.size
   })
 }
 
