@@ -1,10 +1,13 @@
 import tasks
-import unix
 import server/scenarios {
   HostProcess, main_host, move_clock, power_loss, read_file, remove_file, run_command,
   set_disk_fault, start_command, wait, write_file,
 }
-import ./keyboard { add_a7, down, left, select_a1, select_a2 }
+import ./endings {
+  Ending, KeyEnding, OrderlyEnding, SignalEnding, ask_to_end, leave, orderly_endings,
+  signal_endings,
+}
+import ./keyboard { add_a7, down, escape, left, select_a1, select_a2 }
 import ./samples { add_anchor, looped }
 import ./scenes {
   example_file, example_with_a7, folder_contents, last_words, plan_on_disk, press, reopen,
@@ -14,20 +17,12 @@ import ./scenes {
 with scenarios
 
 test "however it ends, the last change is saved and the terminal is put back" {
-  ending = each(0..5)
+  ending = each(orderly_endings)
   scene(() => {
     program = start_showing("0 anchors,")
     program.type_text("ja")
     wait(10ms)
-    match ending {
-      0 => program.type_text("q")
-      1 => program.type_text("\x03")
-      2 => program.signal(:term)
-      3 => program.signal(:hup)
-      else => program.close_input()
-    }
-
-    expect program.wait_for_exit(1s) == [0, 130, 143, 129, 130][ending]
+    expect leave(program, ending) == ending.exit_code
     expect program.terminal_output().contains("\x1b[?1049l")
     _ = start_showing("1 anchor,")
   })
@@ -367,12 +362,12 @@ table Hold | selected_by: Str {
 }
 
 type KeyInMove = left | down | zoom | export | export_voyage | undo | quit | pause
-type Stop = put_back | ctrl_c | term | hangup | closed_terminal | kill | power_cut
 
+// With no ending, the move is put back.
 test "whatever is pressed in a move, and however it's cut short, the files don't have it" (
   hold: Hold,
   keys: List<KeyInMove>,
-  stop: Stop,
+  ending: Ending?,
 ) {
   var edited = samples.looped()
   edited.set_year(2, 2032)
@@ -398,17 +393,8 @@ test "whatever is pressed in a move, and however it's cut short, the files don't
       }
     }
 
-    wait(if stop is :kill | :power_cut { 1s } else { 10ms })
-    match stop {
-      :put_back => press(program, "\x1b")
-      :ctrl_c => program.type_text("\x03")
-      :term => program.signal(:term)
-      :hangup => program.signal(:hup)
-      :closed_terminal => program.close_input()
-      :kill => program.signal(:kill)
-      :power_cut => power_loss()
-    }
-
+    wait(if ending?.is_orderly() == false { 1s } else { 10ms })
+    if ending is some(how) { ask_to_end(program, how) } else { press(program, escape) }
     wait(1s)
     expect plan_on_disk() == edited
     expect has_only_tables_of(samples.looped()) and read_tables().all(rows => rows is not none)
@@ -645,20 +631,18 @@ test "quitting after a failed export saves the plan, prints the reason and exits
       press(program, "w")
     }
 
-    program.type_text("q")
-    expect program.wait_for_exit(1s) == if is_mended { 0 } else { 1 }
+    expect leave(program, :quit) == if is_mended { 0 } else { 1 }
     expect last_words(program).contains("crossings.csv") == not is_mended
     expect plan_on_disk().anchors.any(anchor => anchor.id.number == 2 and anchor.year == 2028)
   })
 }
 
 type Attempt = works | denied(Third) | disk_full | refused_in_move
-type Leaving = quit | ctrl_c | term
 
 test "the end reports the last export and the last save, whichever failed" (
   attempts: List<Attempt>,
   is_save_blocked: Bool,
-  leaving: Leaving,
+  ending: OrderlyEnding,
 ) {
   scene(() => {
     program = start_showing("0 anchors,")
@@ -690,19 +674,8 @@ test "the end reports the last export and the last save, whichever failed" (
 
     program.type_text("a")
     wait(10ms)
-    match leaving {
-      :quit => program.type_text("q")
-      :ctrl_c => program.type_text("\x03")
-      :term => program.signal(:term)
-    }
-
-    expect program.wait_for_exit(1s) == match leaving {
-      :term => 143
-      _ if not reasons.is_empty() => 1
-      :quit => 0
-      :ctrl_c => 130
-    }
-
+    expect leave(program, ending)
+      == if reasons.is_empty() { ending.exit_code } else { ending.failure_code }
     expect reasons.all(reason => last_words(program).contains(reason))
     expect last_words(program).contains("seabed: ") == not reasons.is_empty()
     expect is_save_blocked or plan_on_disk().anchors.size == 2
@@ -782,8 +755,7 @@ test "W is refused if nothing is planned, until a cable is recovered" {
     press(program, "sssW")
     expect shows(program, "Nothing is planned, so there's no voyage to export.")
     expect read_voyage() is none and read_tables().all(rows => rows is none)
-    program.type_text("q")
-    expect program.wait_for_exit(1s) == 0
+    expect leave(program, :quit) == 0
 
     program = start_showing("6 anchors,")
     press(program, "g230\t-110\r\rrg210\t60\r\rrW")
@@ -874,8 +846,7 @@ test "quitting fails if plan.json was replaced after the last edit was saved" {
     program = start_example()
     press(program, add_a7)
     write_file("site/plan.json", example_file())
-    program.type_text("q")
-    expect program.wait_for_exit(1s) == 1 and read_file("site/plan.json") == example_file()
+    expect leave(program, :quit) == 1 and read_file("site/plan.json") == example_file()
     expect last_words(program).replace("\r", "").contains(saved.encode(example_with_a7()))
     expect last_words(program).contains("unsaved-1.json")
 
@@ -889,37 +860,15 @@ test "quitting writes a missing plan.json again, but nothing if there was no edi
     var program = start_example()
     press(program, add_a7)
     remove_file("site/plan.json")
-    program.type_text("q")
     contents = saved.encode(example_with_a7())
-    expect program.wait_for_exit(1s) == 0
+    expect leave(program, :quit) == 0
     expect folder_contents() == Map.of_pairs([("plan.json", contents)])
 
     program = start_showing("7 anchors,")
     write_file("site/plan.json", contents + " ")
-    program.type_text("q")
-    expect program.wait_for_exit(1s) == 0
+    expect leave(program, :quit) == 0
     expect folder_contents() == Map.of_pairs([("plan.json", contents + " ")])
   })
-}
-
-table Farewell    | exit_code: Int | exit_code_unsaved: Int {
-  quit            | 0              | 1
-  ctrl_c          | 130            | 1
-  term            | 143            | 143
-  hangup          | 129            | 129
-  closed_terminal | 130            | 1
-}
-
-fn leave(program: HostProcess, farewell: Farewell) -> Int? {
-  match farewell {
-    :quit => program.type_text("q")
-    :ctrl_c => program.type_text("\x03")
-    :term => program.signal(:term)
-    :hangup => program.signal(:hup)
-    :closed_terminal => program.close_input()
-  }
-
-  program.wait_for_exit(1s)
 }
 
 type Meddling = nothing | removed | replaced | disk_full
@@ -927,7 +876,7 @@ type Meddling = nothing | removed | replaced | disk_full
 test "whatever became of plan.json, an edited plan ends up there or its save fails" {
   // The first two make no edit.
   keys = each("", "{select_a1}m{left}\x1b\x1b", add_a7, "{add_a7}u")
-  (meddling, farewell) = (each(Meddling.all), each(Farewell.all))
+  (meddling, ending) = (each(Meddling.all), each(orderly_endings))
   scene(() => {
     program = start_example()
     press(program, keys)
@@ -941,8 +890,7 @@ test "whatever became of plan.json, an edited plan ends up there or its save fai
 
     (is_edited, before) = (keys.starts_with(add_a7), read_file("site/plan.json"))
     is_unsaved = is_edited and meddling is :replaced
-    expect leave(program, farewell)
-      == if is_unsaved { farewell.exit_code_unsaved } else { farewell.exit_code }
+    expect leave(program, ending) == if is_unsaved { ending.failure_code } else { ending.exit_code }
     expect read_file("site/plan.json") == if is_edited and not is_unsaved { mine } else { before }
     expect last_words(program).contains("can't save the plan") == is_unsaved
   })
@@ -1042,7 +990,7 @@ table Obstacle | leaves_folder_writable: Bool {
 }
 
 // Ends a session in which nothing can be saved. `taken` has the numbers of earlier unsaved plans.
-fn check_plan_is_kept(obstacle: Obstacle, farewell: Farewell, taken: [Int]) {
+fn check_plan_is_kept(obstacle: Obstacle, ending: OrderlyEnding, taken: [Int]) {
   scene(() => {
     for number in taken { write_file("site/unsaved-{number}.json", "mine") }
     program = start_example()
@@ -1060,7 +1008,7 @@ fn check_plan_is_kept(obstacle: Obstacle, farewell: Farewell, taken: [Int]) {
     if obstacle is :disk_full { set_disk_fault(:full) }
     if obstacle is :folder_away { take_folder_away() }
     press(program, add_a7)
-    expect leave(program, farewell) == farewell.exit_code_unsaved
+    expect leave(program, ending) == ending.failure_code
 
     (mine, words) = (saved.encode(example_with_a7()), last_words(program).replace("\r", ""))
     expect words.contains(mine) and words.contains("can't save the plan")
@@ -1078,7 +1026,7 @@ fn check_plan_is_kept(obstacle: Obstacle, farewell: Farewell, taken: [Int]) {
 }
 
 test "however it ends, a plan that can't be saved is kept in its folder if that can be written" {
-  check_plan_is_kept(each(Obstacle.all), each(Farewell.all), [])
+  check_plan_is_kept(each(Obstacle.all), each(orderly_endings), [])
 }
 
 test "an unsaved plan takes the lowest free number, and changes no other" (taken: List<Third>) {
@@ -1086,7 +1034,7 @@ test "an unsaved plan takes the lowest free number, and changes no other" (taken
 }
 
 test "a signal during a save doesn't lose the plan" {
-  (keys, signal) = (each("q", "\x03", ""), each(unix.SignalKind.hup, :int, :term, :quit))
+  (keys, signal) = (each("q", "\x03", ""), each(signal_endings))
   file = each("plan.json", "unsaved-1.json")
   scene(() => {
     program = start_example()
@@ -1094,8 +1042,8 @@ test "a signal during a save doesn't lose the plan" {
     set_disk_fault(:slow(100ms))
     program.type_text("{add_a7}{keys}")
     wait(if keys == "" { save_interval + 50ms } else { 50ms })
-    program.signal(signal)
-    expect program.wait_for_exit(10s) == signal.exit_code()
+    ask_to_end(program, signal)
+    expect program.wait_for_exit(10s) == signal.exit_code
     expect read_file("site/{file}") == saved.encode(example_with_a7())
   })
 }
@@ -1167,8 +1115,7 @@ type ControlKey = u8 where it < 32
 
 // None of these edits the plan.
 type Nudge =
-  | quit
-  | ctrl_c
+  | end(KeyEnding)
   | ctrl_l
   | ctrl_z
   | control(ControlKey)
@@ -1180,8 +1127,7 @@ type Nudge =
 
 fn nudge(program: HostProcess, how: Nudge) {
   match how {
-    :quit => program.type_text("q")
-    :ctrl_c => program.type_text("\x03")
+    :end(ending) => ask_to_end(program, ending)
     :ctrl_l => program.type_text("\x0c")
     :ctrl_z => program.type_text("\x1a")
     :control(key) => program.type_bytes([key])
@@ -1193,15 +1139,8 @@ fn nudge(program: HostProcess, how: Nudge) {
   }
 }
 
-table Signal | kind: unix.SignalKind {
-  term       | :term
-  hup        | :hup
-  int        | :int
-  quit       | :quit
-}
-
 // Adds A7 and then ends the program by a signal, with the terminal stalling on the way.
-fn check_stall_loses_nothing(nudges: [Nudge], is_save_blocked: Bool, signal: Signal) {
+fn check_stall_loses_nothing(nudges: [Nudge], is_save_blocked: Bool, signal: SignalEnding) {
   scene_with_stalls(() => {
     program = start_example()
     if is_save_blocked { write_file("site/plan.json", "theirs") }
@@ -1217,21 +1156,21 @@ fn check_stall_loses_nothing(nudges: [Nudge], is_save_blocked: Bool, signal: Sig
     }
 
     wait(10ms)
-    program.signal(signal.kind)
+    ask_to_end(program, signal)
     expect program.wait_for_exit(1m) is not none and folder_contents() == wanted
   })
 }
 
 test "a signal keeps the plan, whatever the program is writing when the terminal stalls" {
-  how = each(Nudge.quit, :ctrl_c, :ctrl_l, :ctrl_z, :zoom, :resize, :continued)
-  check_stall_loses_nothing([:stall_after(each(0, 1, 20, 200)), how], each(false, true), :term)
+  how = each(Nudge.end(:quit), :end(:ctrl_c), :ctrl_l, :ctrl_z, :zoom, :resize, :continued)
+  check_stall_loses_nothing([:stall_after(each(0, 1, 20, 200)), how], each(false, true), :sigterm)
 }
 
 test "a signal keeps the plan after any run of stalls and keys" (
   room: Room,
   nudges: List<Nudge>,
   is_save_blocked: Bool,
-  signal: Signal,
+  signal: SignalEnding,
 ) {
   check_stall_loses_nothing(
     [Nudge.stall_after(room)] + nudges.first_items(8),
@@ -1250,7 +1189,7 @@ test "once a stall is over, the screen is right and quitting is as usual" (
     press(program, add_a7)
     Line.set_room(room)
     for how in nudges.first_items(8) {
-      if how is not :quit | :ctrl_c | :control(_) { nudge(program, how) }
+      if how is not :end(_) | :control(_) { nudge(program, how) }
       wait(10ms)
     }
 
@@ -1274,7 +1213,7 @@ test "the last save goes by the folder as it is when a stalled quit ends" {
     press(program, "q")
     if is_replaced { write_file("site/plan.json", "theirs") } else { bring_folder_back() }
     Line.set_room(none)
-    if is_signaled { program.signal(:term) }
+    if is_signaled { ask_to_end(program, :sigterm) }
 
     expect program.wait_for_exit(1s) == if is_signaled { 143 } else if is_replaced { 1 } else { 0 }
     mine = saved.encode(example_with_a7())
@@ -1299,7 +1238,7 @@ test "an edit just before quitting is saved without waiting for a stalled termin
 }
 
 test "a write that a signal cuts short is finished if the terminal comes back" {
-  how = each(Nudge.zoom, :quit)
+  how = each(Nudge.zoom, :end(:quit))
   scene_with_stalls(() => {
     var outputs = List<Text>()
     for is_stalled in [false, true] {
@@ -1308,7 +1247,7 @@ test "a write that a signal cuts short is finished if the terminal comes back" {
       nudge(program, how)
       wait(50ms)  // The signal has to come before the write's next try.
       Line.set_room(none)
-      program.signal(:term)
+      ask_to_end(program, :sigterm)
       expect program.wait_for_exit(1s) is not none
       outputs.push(program.terminal_output())
     }

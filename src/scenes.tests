@@ -4,6 +4,7 @@ import extra/tui
 import server/scenarios {
   HostProcess, becomes_true, main_host, read_file, start_command, wait, write_file,
 }
+import ./endings { leave }
 import ./main
 import ./plan { Plan }
 import ./samples
@@ -26,8 +27,7 @@ pub fn start_on(plan: Plan) -> HostProcess {
 pub fn start_example() -> HostProcess { start_on(samples.example()) }
 
 pub fn reopen(program: HostProcess) -> HostProcess {
-  program.type_text("q")
-  expect program.wait_for_exit(1s) is not none
+  expect leave(program, :quit) is not none
   start_showing("crossing")
 }
 
