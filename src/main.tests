@@ -8,11 +8,12 @@ import ./endings {
   signal_endings,
 }
 import ./keyboard { add_a7, down, escape, left, select_a1, select_a2 }
-import ./samples { add_anchor, looped }
+import ./samples { Few, add_anchor, looped }
 import ./scenes {
   example_file, example_with_a7, folder_contents, last_words, plan_on_disk, press, reopen,
   says_not_saved, scene, screen_of, shows, start_example, start_on, start_showing,
 }
+import ./troubles { Trouble, cause, mend }
 
 with scenarios
 
@@ -48,10 +49,10 @@ test "a plan that can't be read is left alone" {
   scene(() => {
     contents = saved.encode(samples.chain())
     write_file("site/plan.json", contents)
-    main_host().edit_disk((edit disk) => disk.denied = ["site/plan.json"])
+    cause(:denied)
     program = start_showing("can't open the plan")
     expect program.wait_for_exit(1s) == 1
-    main_host().edit_disk((edit disk) => disk.denied = [])
+    mend(:denied)
     expect read_file("site/plan.json") == contents
   })
 }
@@ -96,7 +97,7 @@ test "each export is of the plan as it stands, and replaces the last" {
 test "it says so if any one of the tables can't be written" {
   name = each("waypoints", "crossings", "recovery")
   scene(() => {
-    write_file("site/{name}.csv/in-the-way", "")
+    cause(:folder_in_its_place, "{name}.csv")
     program = start_showing("0 anchors,")
     program.type_text("w")
     expect shows(program, "The export is incomplete")
@@ -108,7 +109,7 @@ test "an export that fails midway doesn't leave an old recovery list beside new 
     program = start_on(samples.chain())
     press(program, "w\t\t\t\t\t>")
     earlier = ["waypoints", "recovery"].map(name => read_file("site/{name}.csv"))
-    main_host().edit_disk((edit disk) => disk.denied = ["site/crossings.csv"])
+    cause(:denied, "crossings.csv")
     press(program, "w")
     expect shows(program, "The export is incomplete")
     expect read_file("site/waypoints.csv") is none
@@ -166,11 +167,11 @@ test "a second copy can't open the same plan" {
 test "a save is tried again after the disk fails, and outlasts a power cut" {
   scene(() => {
     program = start_showing("0 anchors,")
-    set_disk_fault(:full)
+    cause(:disk_full)
     program.type_text("aaw")
     expect shows(program, "Not saved") and shows(program, "The export is incomplete")
 
-    set_disk_fault(:ok)
+    mend(:disk_full)
     wait(1s)
     expect not shows(program, "Not saved")
     power_loss()
@@ -181,7 +182,7 @@ test "a save is tried again after the disk fails, and outlasts a power cut" {
 test "a plan that can't be saved is printed at the end" {
   scene(() => {
     program = start_showing("0 anchors,")
-    set_disk_fault(:full)
+    cause(:disk_full)
     program.type_text("aq")
     expect program.wait_for_exit(1s) == 1
     expect program.terminal_output().contains(`"landing_radius_cm": 1000`)
@@ -248,9 +249,9 @@ test "an edit whose save failed at any point can be undone in the file" {
   operations = each(0..8)
   scene(() => {
     program = start_on(samples.chain())
-    set_disk_fault(:error_after(operations), optional: true)
+    cause(:failing_after(operations), optional: true)
     press(program, "\x1b[Zd")
-    set_disk_fault(:ok)
+    mend(:failing_after(operations))
     press(program, "uq")
     expect program.wait_for_exit(1s) == 0 and plan_on_disk() == samples.chain()
   })
@@ -294,19 +295,13 @@ test "saves wait until an older or unreadable plan.json is out of the way" {
     program = start_on(samples.chain())
     press(program, "a")
     write_file("site/plan.json", saved.encode(samples.chain()))
-    if not is_readable {
-      main_host().edit_disk((edit disk) => disk.denied = ["site/plan.json"])
-    }
-
+    if not is_readable { cause(:denied) }
     press(program, "a")
     expect shows(program, if is_readable { "has to be moved away first" } else { "is denied" })
     expect plan_on_disk() == samples.chain()
 
-    main_host().edit_disk((edit disk) => {
-      disk.denied = []
-      _ = disk.files.swap_remove("site/plan.json")
-    })
-
+    mend(:denied)
+    remove_file("site/plan.json")
     wait(1s)
     expect not shows(program, "Not saved") and plan_on_disk().anchors.size == 6
   })
@@ -318,11 +313,11 @@ test "what a run of failed saves has left isn't taken for another program's file
     program = start_showing("0 anchors,")
     press(program, "a")
     for operations in [first, second] {
-      set_disk_fault(:error_after(operations), optional: true)
+      cause(:failing_after(operations), optional: true)
       press(program, "a")
     }
 
-    set_disk_fault(:ok)
+    mend(:failing_after(second))
     press(program, "aq")
     expect program.wait_for_exit(1s) == 0 and plan_on_disk().anchors.size == 4
   })
@@ -405,7 +400,7 @@ test "whatever is pressed in a move, and however it's cut short, the files don't
 test "a plan that can't be saved is printed without a move that's half made" {
   scene(() => {
     program = start_showing("0 anchors,")
-    set_disk_fault(:full)
+    cause(:disk_full)
     program.type_text("am{left}\x03")
     expect program.wait_for_exit(1s) == 1
     expect program.terminal_output().contains(`"east_cm": 0`)
@@ -435,8 +430,6 @@ test "the top line says when the tables are of another plan, even after reopenin
     expect warns_after(program, "a") and not warns_after(program, "u")
   })
 }
-
-type Third = Int where 0 <= it <= 2
 
 type Action =
   | later_voyage
@@ -472,9 +465,9 @@ test "in any session, the top line says whether the tables are the plan's" (acti
         :export => program.type_text("w")
         :export_voyage => program.type_text("W")
         :export_to_full_disk | :export_voyage_to_full_disk => {
-          set_disk_fault(:full)
+          cause(:disk_full)
           press(program, if action is :export_to_full_disk { "w" } else { "W" })
-          set_disk_fault(:ok)
+          mend(:disk_full)
         }
         :sail => program.type_text("s")
         :reopen => program = reopen(program)
@@ -519,9 +512,9 @@ test "whatever fails during an export, tables that aren't the plan's are out of 
   scene(() => {
     program = start_on(samples.chain())
     press(program, "w\t\t\t\t\t>")
-    set_disk_fault(:error_after(operations), optional: true)
+    cause(:failing_after(operations), optional: true)
     press(program, "w")
-    set_disk_fault(:ok)
+    mend(:failing_after(operations))
     for keys in ["", "u", "U"] {
       expect warns_after(program, keys)
         or read_tables().all(rows => rows is none)
@@ -535,9 +528,9 @@ test "whatever fails with the ship's table in the folder, old tables are out of 
   scene(() => {
     program = start_on(samples.chain())
     press(program, "wWs")
-    set_disk_fault(:error_after(operations), optional: true)
+    cause(:failing_after(operations), optional: true)
     press(program, key)
-    set_disk_fault(:ok)
+    mend(:failing_after(operations))
     for keys in ["", "u", "U"] {
       expect warns_after(program, keys) or has_only_tables_of(plan_on_disk())
     }
@@ -558,18 +551,12 @@ test "a table that's missing, changed, unreadable or of the old kind is out of d
         "site/recovery.csv",
         recovery.replace(",laid,lift_now,check_now", "").replace(",no,,\n", "\n"),
       )
-      4 => main_host().edit_disk((edit disk) => disk.denied = ["site/crossings.csv"])
-      else => block_crossings()
+      4 => cause(:denied, "crossings.csv")
+      else => cause(:folder_in_its_place, "crossings.csv")
     }
 
     expect warns_after(start_showing("6 anchors,"), "")
   })
-}
-
-// Puts a folder, with a file in it, in place of crossings.csv.
-fn block_crossings() {
-  remove_file("site/crossings.csv")
-  write_file("site/crossings.csv/in-the-way", "")
 }
 
 test "a move makes the tables out of date once it's put down" {
@@ -620,14 +607,10 @@ test "quitting after a failed export saves the plan, prints the reason and exits
   scene(() => {
     program = start_example()
     press(program, "w")
-    block_crossings()
+    cause(:folder_in_its_place, "crossings.csv")
     press(program, "{select_a2}]w{left}")
     if is_mended {
-      main_host().edit_disk((edit disk) => {
-        _ = disk.files.swap_remove("site/crossings.csv/in-the-way")
-        _ = disk.folders.swap_remove("site/crossings.csv")
-      })
-
+      mend(:folder_in_its_place, "crossings.csv")
       press(program, "w")
     }
 
@@ -637,7 +620,11 @@ test "quitting after a failed export saves the plan, prints the reason and exits
   })
 }
 
-type Attempt = works | denied(Third) | disk_full | refused_in_move
+type Third = Int where 0 <= it <= 2
+type ExportTrouble = Trouble where it is :denied | :disk_full
+
+// One press of w.
+type Attempt = works | refused_in_move | meets(ExportTrouble, Third)
 
 test "the end reports the last export and the last save, whichever failed" (
   attempts: List<Attempt>,
@@ -651,20 +638,18 @@ test "the end reports the last export and the last save, whichever failed" (
     for attempt in attempts.first_items(4) {
       match attempt {
         :works => reasons = []
-        :denied(i) => {
-          main_host().edit_disk((edit disk) => disk.denied = ["site/{table_names[i]}.csv"])
-          reasons = ["{table_names[i]}.csv\": access is denied"]
-        }
-        :disk_full => {
-          set_disk_fault(:full)
-          reasons = ["the disk is full"]
-        }
         :refused_in_move => program.type_text("m")
+        :meets(trouble, i) => {
+          file = "{table_names[i]}.csv"
+          cause(trouble, file)
+          reasons = [
+            if trouble is :denied { "{file}\": access is denied" } else { "the disk is full" },
+          ]
+        }
       }
 
       press(program, "w\r")
-      set_disk_fault(:ok)
-      main_host().edit_disk((edit disk) => disk.denied = [])
+      if attempt is :meets(trouble, i) { mend(trouble, "{table_names[i]}.csv") }
     }
 
     if is_save_blocked {
@@ -776,12 +761,12 @@ test "a ship's table that can't be written is a failed export, until one succeed
   scene(() => {
     program = start_example()
     press(program, "w")
-    main_host().edit_disk((edit disk) => disk.denied = ["site/voyage.csv"])
+    cause(:denied, "voyage.csv")
     press(program, "W")
     expect shows(program, "The export is incomplete")
     expect read_tables() == tables_of(samples.example())
 
-    main_host().edit_disk((edit disk) => disk.denied = [])
+    mend(:denied, "voyage.csv")
     program.type_text("{keys}q")
     expect program.wait_for_exit(1s) == exit_code
     expect last_words(program).contains("voyage.csv") == (exit_code == 1)
@@ -835,7 +820,7 @@ test "an export fails before it writes anything if another plan's tables can't b
   scene(() => {
     program = start_example()
     press(program, keys[..2])
-    main_host().edit_disk((edit disk) => disk.denied = ["site/{blocked}.csv"])
+    cause(:denied, "{blocked}.csv")
     expect warns_after(program, keys[2..]) and shows(program, "The export is incomplete")
     expect has_only_tables_of(samples.example())
   })
@@ -871,44 +856,33 @@ test "quitting writes a missing plan.json again, but nothing if there was no edi
   })
 }
 
-type Meddling = nothing | removed | replaced | disk_full
-
 test "whatever became of plan.json, an edited plan ends up there or its save fails" {
   // The first two make no edit.
   keys = each("", "{select_a1}m{left}\x1b\x1b", add_a7, "{add_a7}u")
-  (meddling, ending) = (each(Meddling.all), each(orderly_endings))
+  trouble: Trouble? = each(none, :removed, :replaced, :disk_full)
+  ending = each(orderly_endings)
   scene(() => {
     program = start_example()
     press(program, keys)
     mine = read_file("site/plan.json")
-    match meddling {
-      :nothing => {}
-      :removed => remove_file("site/plan.json")
-      :replaced => write_file("site/plan.json", "theirs")
-      :disk_full => set_disk_fault(:full, optional: true)
-    }
+    if trouble is some(kind) { cause(kind, optional: true) }
 
     (is_edited, before) = (keys.starts_with(add_a7), read_file("site/plan.json"))
-    is_unsaved = is_edited and meddling is :replaced
+    is_unsaved = is_edited and trouble is some(:replaced)
     expect leave(program, ending) == if is_unsaved { ending.failure_code } else { ending.exit_code }
     expect read_file("site/plan.json") == if is_edited and not is_unsaved { mine } else { before }
     expect last_words(program).contains("can't save the plan") == is_unsaved
   })
 }
 
-// As if its drive had dropped out.
-fn take_folder_away() { io.rename("site", "away") }
-
-fn bring_folder_back() { io.rename("away", "site") }
-
 test "saves resume by themselves when the folder comes back untouched" {
   scene(() => {
     program = start_example()
-    take_folder_away()
+    cause(:folder_away)
     press(program, add_a7)
     expect says_not_saved(program)
 
-    bring_folder_back()
+    mend(:folder_away)
     wait(2s)
     expect not says_not_saved(program) and plan_on_disk() == example_with_a7()
     expect leave(program, :quit) == 0 and folder_contents().keys() == ["plan.json"]
@@ -918,10 +892,10 @@ test "saves resume by themselves when the folder comes back untouched" {
 test "a folder that comes back with another plan.json keeps it" {
   scene(() => {
     program = start_example()
-    take_folder_away()
+    cause(:folder_away)
     press(program, add_a7)
     write_file("away/plan.json", example_file() + " ")
-    bring_folder_back()
+    mend(:folder_away)
     wait(2s)
     expect says_not_saved(program) and leave(program, :quit) == 1
     expect read_file("site/plan.json") == example_file() + " "
@@ -929,25 +903,18 @@ test "a folder that comes back with another plan.json keeps it" {
   })
 }
 
-type Outage = folder_away | unreadable | disk_full | failing_after(Third)
+// A save makes so few syncs that it would never meet a later failure.
+type Outage = Trouble where not it.changes_file() and it is not :failing_after(3..)
 
 // Adds an anchor during each outage, which lasts for one try at saving it.
 fn check_saves_resume(outages: [Outage]) {
   scene(() => {
     program = start_example()
     for outage in outages {
-      match outage {
-        :folder_away => take_folder_away()
-        :unreadable => main_host().edit_disk((edit disk) => disk.denied = ["site/plan.json"])
-        :disk_full => set_disk_fault(:full, optional: true)
-        :failing_after(syncs) => set_disk_fault(:error_after(syncs), optional: true)
-      }
-
+      cause(outage, optional: true)
       program.type_text("a")
       wait(save_interval + 10ms)
-      set_disk_fault(:ok)
-      main_host().edit_disk((edit disk) => disk.denied = [])
-      if outage is :folder_away { bring_folder_back() }
+      mend(outage)
     }
 
     wait(1s)
@@ -981,32 +948,14 @@ test "closing the terminal while saves fail keeps the plan under the lowest free
   })
 }
 
-table Obstacle | leaves_folder_writable: Bool {
-  replaced     | true
-  unreadable   | true
-  folder       | true
-  disk_full    | false
-  folder_away  | false
-}
-
 // Ends a session in which nothing can be saved. `taken` has the numbers of earlier unsaved plans.
-fn check_plan_is_kept(obstacle: Obstacle, ending: OrderlyEnding, taken: [Int]) {
+fn check_plan_is_kept(trouble: Trouble, ending: OrderlyEnding, taken: [Int]) {
   scene(() => {
     for number in taken { write_file("site/unsaved-{number}.json", "mine") }
     program = start_example()
-    if obstacle is :replaced { write_file("site/plan.json", "theirs") }
-    if obstacle is :folder {
-      remove_file("site/plan.json")
-      write_file("site/plan.json/in-the-way", "")
-    }
-
     var wanted = folder_contents()
-    if obstacle is :unreadable {
-      main_host().edit_disk((edit disk) => disk.denied = ["site/plan.json"])
-    }
-
-    if obstacle is :disk_full { set_disk_fault(:full) }
-    if obstacle is :folder_away { take_folder_away() }
+    cause(trouble)
+    if trouble.changes_file() { wanted = folder_contents() }
     press(program, add_a7)
     expect leave(program, ending) == ending.failure_code
 
@@ -1014,23 +963,23 @@ fn check_plan_is_kept(obstacle: Obstacle, ending: OrderlyEnding, taken: [Int]) {
     expect words.contains(mine) and words.contains("can't save the plan")
     var number = 1
     while taken.has(number) { number += 1 }
-    if obstacle.leaves_folder_writable { wanted["unsaved-{number}.json"] = mine }
-    expect words.contains("kept as unsaved-{number}.json") == obstacle.leaves_folder_writable
+    is_folder_writable = trouble is not :disk_full | :folder_away
+    if is_folder_writable { wanted["unsaved-{number}.json"] = mine }
+    expect words.contains("kept as unsaved-{number}.json") == is_folder_writable
 
-    set_disk_fault(:ok)
-    main_host().edit_disk((edit disk) => disk.denied = [])
-    if obstacle is :folder_away { bring_folder_back() }
+    if not trouble.changes_file() { mend(trouble) }
     power_loss()
     expect folder_contents() == wanted
   })
 }
 
 test "however it ends, a plan that can't be saved is kept in its folder if that can be written" {
-  check_plan_is_kept(each(Obstacle.all), each(orderly_endings), [])
+  trouble = each(Trouble.replaced, :denied, :folder_in_its_place, :disk_full, :folder_away)
+  check_plan_is_kept(trouble, each(orderly_endings), [])
 }
 
-test "an unsaved plan takes the lowest free number, and changes no other" (taken: List<Third>) {
-  check_plan_is_kept(:replaced, :quit, taken.map(i => i + 1))
+test "an unsaved plan takes the lowest free number, and changes no other" (taken: List<Few>) {
+  check_plan_is_kept(:replaced, :quit, taken.map(number => Int(number)))
 }
 
 test "a signal during a save doesn't lose the plan" {
@@ -1038,7 +987,7 @@ test "a signal during a save doesn't lose the plan" {
   file = each("plan.json", "unsaved-1.json")
   scene(() => {
     program = start_example()
-    if file != "plan.json" { write_file("site/plan.json", "theirs") }
+    if file != "plan.json" { cause(:replaced) }
     set_disk_fault(:slow(100ms))
     program.type_text("{add_a7}{keys}")
     wait(if keys == "" { save_interval + 50ms } else { 50ms })
@@ -1143,7 +1092,7 @@ fn nudge(program: HostProcess, how: Nudge) {
 fn check_stall_loses_nothing(nudges: [Nudge], is_save_blocked: Bool, signal: SignalEnding) {
   scene_with_stalls(() => {
     program = start_example()
-    if is_save_blocked { write_file("site/plan.json", "theirs") }
+    if is_save_blocked { cause(:replaced) }
     write_file("site/unsaved-1.json", "mine")
     var wanted = folder_contents()
     file = if is_save_blocked { "unsaved-2.json" } else { "plan.json" }
@@ -1185,7 +1134,7 @@ test "once a stall is over, the screen is right and quitting is as usual" (
 ) {
   scene_with_stalls(() => {
     program = start_example()
-    write_file("site/plan.json", "theirs")
+    cause(:replaced)
     press(program, add_a7)
     Line.set_room(room)
     for how in nudges.first_items(8) {
@@ -1207,11 +1156,11 @@ test "the last save goes by the folder as it is when a stalled quit ends" {
   (is_signaled, is_replaced) = (each(false, true), each(false, true))
   scene_with_stalls(() => {
     program = start_example()
-    if not is_replaced { take_folder_away() }
+    if not is_replaced { cause(:folder_away) }
     press(program, add_a7)
     Line.set_room(0)
     press(program, "q")
-    if is_replaced { write_file("site/plan.json", "theirs") } else { bring_folder_back() }
+    if is_replaced { cause(:replaced) } else { mend(:folder_away) }
     Line.set_room(none)
     if is_signaled { ask_to_end(program, :sigterm) }
 
