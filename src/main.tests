@@ -7,11 +7,15 @@ import ./endings {
   Ending, KeyEnding, OrderlyEnding, SignalEnding, ask_to_end, leave, orderly_endings,
   signal_endings,
 }
+import ./exports { Table }
 import ./keyboard { add_a7, down, escape, left, select_a1, select_a2 }
 import ./samples { Few, add_anchor, looped }
 import ./scenes {
   example_file, example_with_a7, folder_contents, last_words, plan_on_disk, press, reopen,
   says_not_saved, scene, screen_of, shows, start_example, start_on, start_showing,
+}
+import ./table_files {
+  file_name, has_only_tables_of, plan_tables, read_table, read_tables, tables_of, warns_after,
 }
 import ./troubles { Trouble, cause, mend }
 
@@ -88,16 +92,14 @@ test "each export is of the plan as it stands, and replaces the last" {
       == "cable,voyage,lifts,lift_first,check_first,laid,lift_now,check_now\n"
         + "A2,2027,1,A1,,no,,\nA3,2028,1,A1,,no,,\nA1,2028,0,,,no,,\n"
 
-    survey = Survey.of(plan_on_disk())
-    expect read_file("site/waypoints.csv") == exports.waypoints(survey)
-    expect read_file("site/crossings.csv") == exports.crossings(survey)
+    expect read_tables() == tables_of(plan_on_disk(), plan_tables)
   })
 }
 
 test "it says so if any one of the tables can't be written" {
-  name = each("waypoints", "crossings", "recovery")
+  table = each(plan_tables)
   scene(() => {
-    cause(:folder_in_its_place, "{name}.csv")
+    cause(:folder_in_its_place, file_name(table))
     program = start_showing("0 anchors,")
     program.type_text("w")
     expect shows(program, "The export is incomplete")
@@ -118,25 +120,13 @@ test "an export that fails midway doesn't leave an old recovery list beside new 
   })
 }
 
-fn tables_of(plan: Plan) -> List<Text?> {
-  survey = Survey.of(plan)
-  [exports.waypoints(survey), exports.crossings(survey), exports.recovery(survey)]
-}
-
-// Whether each table that's in the folder is that of this plan.
-fn has_only_tables_of(plan: Plan) -> Bool {
-  (found, wanted) = (read_tables(), tables_of(plan))
-  [0, 1, 2].all(i => found[i] is none or found[i] == wanted[i])
-    and (read_voyage() is none or read_voyage() == voyage_of(plan))
-}
-
 test "whatever fails during an export, the tables that are left are all of one plan" {
   key = each("w", "W")
   scene(() => {
     program = start_on(samples.chain())
     press(program, "wW\t\t\t\t\t>[")
     edited = plan_on_disk()
-    expect voyage_of(edited) != voyage_of(samples.chain())
+    expect tables_of(edited, [:voyage]) != tables_of(samples.chain(), [:voyage])
     simulate(() => press(program, key))
     expect has_only_tables_of(samples.chain()) or has_only_tables_of(edited)
     power_loss()
@@ -323,15 +313,11 @@ test "what a run of failed saves has left isn't taken for another program's file
   })
 }
 
-const table_names: List<Text> = ["waypoints", "crossings", "recovery"]
-
-fn read_tables() -> List<Text?> { table_names.map(name => read_file("site/{name}.csv")) }
-
 test "w is refused during a move, which goes on" {
   scene(() => {
     program = start_example()
     press(program, "{select_a1}]m{left}w")
-    expect read_tables().all(rows => rows is none)
+    expect read_tables().is_empty()
     expect shows(program, "Put it down first") and shows(program, "Esc put back")
     press(program, "{left}\rw")
     expect read_file("site/waypoints.csv") is some(rows) and rows.contains(",anchor,70,40,")
@@ -392,8 +378,7 @@ test "whatever is pressed in a move, and however it's cut short, the files don't
     if ending is some(how) { ask_to_end(program, how) } else { press(program, escape) }
     wait(1s)
     expect plan_on_disk() == edited
-    expect has_only_tables_of(samples.looped()) and read_tables().all(rows => rows is not none)
-    expect read_voyage() is none
+    expect read_tables() == tables_of(samples.looped(), plan_tables)
   })
 }
 
@@ -405,12 +390,6 @@ test "a plan that can't be saved is printed without a move that's half made" {
     expect program.wait_for_exit(1s) == 1
     expect program.terminal_output().contains(`"east_cm": 0`)
   })
-}
-
-// Returns whether the top line calls the tables out of date, after these keys.
-fn warns_after(program: HostProcess, keys: Str) -> Bool {
-  press(program, keys)
-  screen_of(program).lines()[0].contains("exports out of date")
 }
 
 test "the top line says when the tables are of another plan, even after reopening" {
@@ -444,9 +423,8 @@ type Action =
   | export_voyage_to_full_disk
   | sail
   | reopen
-  | reopen_without(Third)
-  | reopen_with_edited(Third)
-  | reopen_with_edited_voyage
+  | reopen_without(Table)
+  | reopen_with_edited(Table)
 
 test "in any session, the top line says whether the tables are the plan's" (actions: List<Action>) {
   scene(() => {
@@ -471,34 +449,29 @@ test "in any session, the top line says whether the tables are the plan's" (acti
         }
         :sail => program.type_text("s")
         :reopen => program = reopen(program)
-        :reopen_without(i) => {
-          remove_file("site/{table_names[i]}.csv")
+        :reopen_without(table) => {
+          cause(:removed, file_name(table))
           program = reopen(program)
         }
-        :reopen_with_edited(i) => {
-          file = "site/{table_names[i]}.csv"
-          write_file(file, (read_file(file) else "").replace("2028", "2029"))
-          program = reopen(program)
-        }
-        :reopen_with_edited_voyage => {
-          write_file("site/voyage.csv", "{read_voyage() else ""}\n")
+        :reopen_with_edited(table) => {
+          rows = read_table(table) else ""
+          edited = if table is :voyage { "{rows}\n" } else { rows.replace("2028", "2029") }
+          write_file("site/{file_name(table)}", edited)
           program = reopen(program)
         }
       }
 
       warns = warns_after(program, "")
-      (plan, found) = (plan_on_disk(), read_tables())
-      is_export = action is :export or (action is :export_voyage and voyage_of(plan) is not none)
-      is_reopening =
-        action is :reopen | :reopen_without(_) | :reopen_with_edited(_) | :reopen_with_edited_voyage
+      (plan, found) = (plan_on_disk(), read_tables(plan_tables))
+      is_export = action is :export or (action is :export_voyage and tables_of(plan).has(:voyage))
+      is_reopening = action is :reopen | :reopen_without(_) | :reopen_with_edited(_)
       if is_export or is_reopening { compared = copy plan }
       if is_export { expect has_only_tables_of(plan) }
 
-      has_none_of_three = found.all(rows => rows is none)
-      if has_none_of_three and read_voyage() is none {
+      if read_tables().is_empty() {
         expect not warns
       } else if not has_only_tables_of(plan)
-          or (not has_none_of_three and found != tables_of(plan)) {
+          or (not found.is_empty() and found != tables_of(plan, plan_tables)) {
         expect warns
       } else if plan == compared {
         expect not warns
@@ -517,8 +490,8 @@ test "whatever fails during an export, tables that aren't the plan's are out of 
     mend(:failing_after(operations))
     for keys in ["", "u", "U"] {
       expect warns_after(program, keys)
-        or read_tables().all(rows => rows is none)
-        or read_tables() == tables_of(plan_on_disk())
+        or read_tables().is_empty()
+        or read_tables() == tables_of(plan_on_disk(), plan_tables)
     }
   })
 }
@@ -542,7 +515,8 @@ test "a table that's missing, changed, unreadable or of the old kind is out of d
   scene(() => {
     program = start_example()
     press(program, "wq")
-    [_, some(crossings), some(recovery)] = read_tables() else panic("they were exported")
+    crossings = read_table(:crossings) else panic("it was exported")
+    recovery = read_table(:recovery) else panic("it was exported")
     match damage {
       0 => remove_file("site/crossings.csv")
       1 => write_file("site/crossings.csv", crossings.replace("A6", "A5"))
@@ -584,7 +558,7 @@ test "the tables are out of date after a box is deleted and placed again" {
   scene(() => {
     program = start_on(built)
     expect warns_after(program, "w\tdj")
-    expect plan_on_disk() == built and read_tables() != tables_of(plan_on_disk())
+    expect plan_on_disk() == built and read_tables() != tables_of(plan_on_disk(), plan_tables)
   })
 }
 
@@ -620,11 +594,11 @@ test "quitting after a failed export saves the plan, prints the reason and exits
   })
 }
 
-type Third = Int where 0 <= it <= 2
+type PlanTable = Table where it is not :voyage
 type ExportTrouble = Trouble where it is :denied | :disk_full
 
 // One press of w.
-type Attempt = works | refused_in_move | meets(ExportTrouble, Third)
+type Attempt = works | refused_in_move | meets(ExportTrouble, PlanTable)
 
 test "the end reports the last export and the last save, whichever failed" (
   attempts: List<Attempt>,
@@ -639,8 +613,8 @@ test "the end reports the last export and the last save, whichever failed" (
       match attempt {
         :works => reasons = []
         :refused_in_move => program.type_text("m")
-        :meets(trouble, i) => {
-          file = "{table_names[i]}.csv"
+        :meets(trouble, table) => {
+          file = file_name(table)
           cause(trouble, file)
           reasons = [
             if trouble is :denied { "{file}\": access is denied" } else { "the disk is full" },
@@ -649,7 +623,7 @@ test "the end reports the last export and the last save, whichever failed" (
       }
 
       press(program, "w\r")
-      if attempt is :meets(trouble, i) { mend(trouble, "{table_names[i]}.csv") }
+      if attempt is :meets(trouble, table) { mend(trouble, file_name(table)) }
     }
 
     if is_save_blocked {
@@ -711,26 +685,21 @@ test "cables are recovered uppermost first, and laid again on the next voyage" {
   })
 }
 
-fn read_voyage() -> Text? { read_file("site/voyage.csv") }
-
-fn voyage_of(plan: Plan) -> Text? {
-  exports.voyage(Survey.of(plan)) catch _ { none }
-}
-
 test "W exports the next voyage whatever is selected, and isn't a step for undo" {
   scene(() => {
     program = start_example()
     expect not warns_after(program, "\x1b[ZW") and shows(program, "Anchor A6")
     expect shows(program, "Exported the voyage of 2027 to voyage.csv.")
-    expect read_voyage() == voyage_of(samples.example()) and read_voyage()?.lines().size == 244
-    expect read_tables().all(rows => rows is none)
+    expect read_tables() == tables_of(samples.example(), [:voyage])
+    expect read_table(:voyage)?.lines().size == 244
     press(program, "u")
     expect shows(program, "nothing to undo") and plan_on_disk() == samples.example()
 
     // A5 has a problem.
     press(program, "sW")
     expect shows(program, "Exported the voyage of 2028 to voyage.csv.")
-    expect read_voyage() == voyage_of(plan_on_disk()) and read_voyage()?.lines().size == 148
+    expect read_tables() == tables_of(plan_on_disk(), [:voyage])
+    expect read_table(:voyage)?.lines().size == 148
   })
 }
 
@@ -739,12 +708,12 @@ test "W is refused if nothing is planned, until a cable is recovered" {
     var program = start_example()
     press(program, "sssW")
     expect shows(program, "Nothing is planned, so there's no voyage to export.")
-    expect read_voyage() is none and read_tables().all(rows => rows is none)
+    expect read_tables().is_empty()
     expect leave(program, :quit) == 0
 
     program = start_showing("6 anchors,")
     press(program, "g230\t-110\r\rrg210\t60\r\rrW")
-    expect shows(program, "voyage of 2030") and read_voyage()?.lines().size == 172
+    expect shows(program, "voyage of 2030") and read_table(:voyage)?.lines().size == 172
   })
 }
 
@@ -752,7 +721,7 @@ test "W writes nothing during a move, or in a form or a list" {
   keys = each("{select_a1}m{left}", "g", "v", "p", "i", "?")
   scene(() => {
     press(start_example(), "{keys}W")
-    expect read_voyage() is none
+    expect read_table(:voyage) is none
   })
 }
 
@@ -764,7 +733,7 @@ test "a ship's table that can't be written is a failed export, until one succeed
     cause(:denied, "voyage.csv")
     press(program, "W")
     expect shows(program, "The export is incomplete")
-    expect read_tables() == tables_of(samples.example())
+    expect read_tables() == tables_of(samples.example(), plan_tables)
 
     mend(:denied, "voyage.csv")
     program.type_text("{keys}q")
@@ -779,19 +748,18 @@ test "an export keeps the other key's tables if they're this plan's, and else re
     for keys in ["wW", "w"] {
       expect not warns_after(program, keys) and not screen_of(program).contains("Removed")
       expect read_tables() == tables_of(plan_on_disk())
-      expect read_voyage() == voyage_of(plan_on_disk())
     }
 
     expect warns_after(program, "s") and not warns_after(program, "w")
-    expect read_voyage() is none and shows(program, "Removed as out of date: voyage.csv.")
+    expect read_table(:voyage) is none and shows(program, "Removed as out of date: voyage.csv.")
 
     expect warns_after(program, "s") and not warns_after(program, "W")
-    expect read_tables().all(rows => rows is none)
+    expect read_tables().keys() == [:voyage]
     expect shows(program, "Removed as out of date:") and shows(program, "recovery.csv.")
 
     // Nothing is planned now, so there's no ship's table to compare the old one with.
-    expect warns_after(program, "sW") and read_voyage() is not none
-    expect not warns_after(reopen(program), "w") and read_voyage() is none
+    expect warns_after(program, "sW") and read_table(:voyage) is not none
+    expect not warns_after(reopen(program), "w") and read_table(:voyage) is none
   })
 }
 
@@ -810,8 +778,8 @@ test "W leaves what there is of this plan's other tables, which still aren't com
     program = start_example()
     press(program, "w")
     remove_file("site/crossings.csv")
-    before = read_tables()
-    expect warns_after(program, "W") and read_tables() == before
+    before = read_tables(plan_tables)
+    expect warns_after(program, "W") and read_tables(plan_tables) == before
   })
 }
 
