@@ -26,7 +26,7 @@ Options is cli.Cli { folder as "FOLDER" }
 
 // How long the program has to finish after a signal such as SIGTERM.
 const time_to_stop = 5s
-const save_interval = 250ms
+pub const save_interval = 250ms
 
 // **A file that can't be read is never overwritten.**
 claim before folder.save(_, _, _) { folder.open returned _ }
