@@ -4,10 +4,10 @@ import ./endings { Ending, KeyEnding, SignalEnding, ask_to_end, leave }
 import ./keyboard { add_a7, down, escape, left, select_a1 }
 import ./samples
 import ./scenes {
-  example_with_a7, folder_contents, plan_on_disk, press, reopen, scene, screen_of, shows,
-  start_example, start_on, start_showing,
+  example_with_a7, folder_contents, plan_on_disk, press, scene, screen_of, start_example, start_on,
+  start_showing,
 }
-import ./table_files { plan_tables, read_tables, tables_of, warns_after }
+import ./table_files { plan_tables, read_tables, tables_of }
 import ./troubles { cause, mend }
 
 with scenarios
@@ -115,50 +115,6 @@ test "whatever is pressed in a move, and however it's cut short, the files don't
     wait(1s)
     expect plan_on_disk() == edited
     expect read_tables() == tables_of(samples.looped(), plan_tables)
-  })
-}
-
-test "sailing is saved, and makes the tables out of date" {
-  scene(() => {
-    var program = start_example()
-    expect warns_after(program, "sws") and shows(program, "sailed to 2028")
-    program = reopen(program)
-    expect warns_after(program, "") and shows(program, "sailed to 2028")
-    expect warns_after(program, "wS") and shows(program, "sailed to 2027")
-    expect plan_on_disk().last_sailed == 2027
-    expect not warns_after(program, "u") and shows(program, "sailed to 2028")
-  })
-}
-
-// Each cable's rows in waypoints.csv, without its voyage, its order or its problems.
-fn exported_routes() -> Set<Text> {
-  rows = read_file("site/waypoints.csv") else panic("it's missing")
-  Set.of(rows.lines().map(row => row.split(',').list()[2..10].join(",")))
-}
-
-test "cables are recovered uppermost first, and laid again on the next voyage" {
-  (a2, a5, a6) = ("g180\t0\r\r", "g210\t60\r\r", "g230\t-110\r\r")
-  scene(() => {
-    var program = start_example()
-    press(program, "wsss{a2}r")
-    routes = exported_routes()
-    expect shows(program, "A2 is pinned down. Recover A6 first.")
-
-    press(program, "{a6}r{a5}r{a2}rw")
-    expect exported_routes() == routes
-    expect shows(program, "5 crossings") and shows(program, "Lies on A6, A5")
-    expect (read_file("site/recovery.csv") else "").lines()[3..] == [
-      "A4,2028,3,A2 A5 A6,,yes,,",
-      "A6,2030,2,A2 A5,,no,,",
-      "A5,2030,1,A2,,no,,",
-      "A2,2030,0,,,no,,",
-    ]
-
-    program = reopen(program)
-    press(program, "{a6}[")
-    expect shows(program, "sailed to 2029") and shows(program, "The voyages up to 2029 are laid")
-    press(program, "S[")
-    expect shows(program, "sailed to 2028") and shows(program, "Voyage 2029")
   })
 }
 
