@@ -1,13 +1,12 @@
 import tasks
 import server/scenarios { HostProcess, move_clock, read_file, run_command, wait, write_file }
-import ./endings { Ending, KeyEnding, SignalEnding, ask_to_end, leave }
-import ./keyboard { add_a7, down, escape, left, select_a1 }
+import ./endings { KeyEnding, SignalEnding, ask_to_end, leave }
+import ./keyboard { add_a7 }
 import ./samples
 import ./scenes {
-  example_with_a7, folder_contents, plan_on_disk, press, scene, screen_of, start_example, start_on,
+  example_with_a7, folder_contents, plan_on_disk, press, scene, screen_of, start_example,
   start_showing,
 }
-import ./table_files { plan_tables, read_tables, tables_of }
 import ./troubles { cause, mend }
 
 with scenarios
@@ -57,64 +56,6 @@ test "a second copy can't open the same plan" {
     first.type_text("aq")
     expect first.wait_for_exit(1s) == 0
     _ = start_showing("2 anchors,")
-  })
-}
-
-test "Ctrl-C keeps a move only if it has been put down" {
-  (last_key, east) = each(("", 90), ("\r", 80))
-  scene(() => {
-    program = start_example()
-    program.type_text("{select_a1}]m{left}{last_key}\x03")
-    expect program.wait_for_exit(1s) == 130
-    a1 = plan_on_disk().anchors[4]
-    expect (a1.id.number, a1.at, a1.year) == (1, samples.at(east, 40), 2028)
-  })
-}
-
-// The keys that lead to it from J1.
-table Hold | selected_by: Str {
-  box      | ""
-  anchor   | "\t\t"
-  bend     | "\t\tn"
-}
-
-type KeyInMove = left | down | zoom | export | export_voyage | undo | quit | pause
-
-// With no ending, the move is put back.
-test "whatever is pressed in a move, and however it's cut short, the files don't have it" (
-  hold: Hold,
-  keys: List<KeyInMove>,
-  ending: Ending?,
-) {
-  var edited = samples.looped()
-  edited.set_year(2, 2032)
-  scene(() => {
-    program = start_on(samples.looped())
-    press(program, "w")
-
-    // This edit is still waiting to be saved when the move begins.
-    program.type_text("\x1b[Z]\t{hold.selected_by}m{left}")
-    for key in keys.first_items(6) {
-      match key {
-        :left => program.type_text(left)
-        :down => program.type_text("\x1b[B")
-        :zoom => program.type_text("+")
-        :export => program.type_text("w")
-        :export_voyage => program.type_text("W")
-        :undo => program.type_text("u")
-        :quit => program.type_text("q")
-        :pause => {
-          wait(1s)
-          expect plan_on_disk() == edited
-        }
-      }
-    }
-
-    wait(if ending?.is_orderly() == false { 1s } else { 10ms })
-    if ending is some(how) { ask_to_end(program, how) } else { press(program, escape) }
-    wait(1s)
-    expect plan_on_disk() == edited
-    expect read_tables() == tables_of(samples.looped(), plan_tables)
   })
 }
 

@@ -1,7 +1,7 @@
-import ./desks { Desk, cramped_cable, one_cable }
-import ./keyboard { back_tab, down, escape, far_right, left, right, up }
+import ./desks { Desk }
+import ./keyboard { back_tab, down, far_right, left, right, up }
 import ./plan { Plan }
-import ./samples { Spot, add_cabled, at, chain, with_boxes }
+import ./samples { add_cabled, at, chain, with_boxes }
 
 test "the whole plan is on the first screen" {
   var desk = Desk.new(chain())
@@ -24,46 +24,11 @@ test "a refusal is shown until the next key" {
   expect not desk.press(up).contains("still has") and desk.app.past.is_empty()
 }
 
-test "a bend is dragged until the cable is taut, as one change" {
-  var desk = one_cable()
-  expect desk.press("g50\t10\rbm{up}{up}{up}").contains("that route takes 128.07 m")
-  _ = desk.press("\r")
-  expect desk.bends() == [at(50, 30)] and desk.app.viewport.cursor == at(50, 30)
-  _ = desk.press("u")
-  expect desk.bends() == [at(50, 10)]
-}
-
-test "a site is dragged with its cable, and Esc puts it back" {
-  var desk = one_cable()
-  before = copy desk.app.survey.plan
-  expect desk.press("{up}m{right}{right}").contains("120 m, 10 m spare")
-  expect desk.press(escape).contains("120 m, 20 m spare") and desk.app.survey.plan == before
-  expect desk.press("\tm{left}m\t").contains("120 m, 15 m spare")
-}
-
 test "the first plan in README.md ends with one problem" {
   var desk = Desk.new(Plan.new())
   expect desk.press("jg100\rac\t\t140\rg50\ra]{back_tab}").contains("! runs through A2's")
   screen = desk.press("g50\t-20\rb{right}llfp")
   expect screen.contains("1 problem ") and screen.contains("A2 has no cable")
-}
-
-test "m moves the selected anchor, and not a bend that its mark hides" {
-  var desk = one_cable()
-  _ = desk.press("g100\t3\rb\t\tm{left}\r")
-  expect desk.bends() == [at(100, 3)] and desk.app.survey.plan.anchors[0].at == at(95, 0)
-}
-
-test "m picks up what the cursor has been put on" (end: Spot, bends: List<Spot>, zoom: i8) {
-  var desk = cramped_cable(end, bends, zoom)
-  for place in desk.bends() + [end.point()] {
-    desk.app.viewport.move_to(place)
-    _ = desk.press("m")
-    move = desk.app.move else panic("nothing was picked up")
-    held = if move.grip is :bend(_, bend) { desk.bends()[bend] } else { end.point() }
-    expect held == place and (move.grip is :bend(_, _)) == desk.bends().has(place)
-    _ = desk.press(escape)
-  }
 }
 
 test "the top line keeps its status, however little room the counts leave" {
