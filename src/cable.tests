@@ -1,5 +1,5 @@
 import ./loops { Side }
-import ./samples { at }
+import ./helpers/samples { at }
 
 test "a cable can be pulled taut, and no further" {
   expect Cable.lay(at(0, 0), at(30, 40), 5000, Course {}).spare() == 0

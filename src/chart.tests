@@ -1,5 +1,5 @@
 import ./plan { AnchorId }
-import ./samples { add_cabled, at, chain, with_boxes }
+import ./helpers/samples { add_cabled, at, chain, with_boxes }
 
 fn drawn(survey: Survey, viewport: Viewport, selected: SiteId? = none) -> List<Text> {
   var frame = Frame.new((viewport.columns, viewport.rows))

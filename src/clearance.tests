@@ -1,5 +1,5 @@
 import ./geometry { max_distance }
-import ./samples { at }
+import ./helpers/samples { at }
 
 fn step(from: Point, to: Point) -> Segment { Segment { from, to } }
 

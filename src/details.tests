@@ -1,6 +1,6 @@
-import ./desks { Desk }
-import ./keyboard { back_tab, escape, up }
-import ./samples { at, chain }
+import ./helpers/desks { Desk }
+import ./helpers/keyboard { back_tab, escape, up }
+import ./helpers/samples { at, chain }
 
 test "Tab goes round the sites, and shows each cable's recovery list" {
   var desk = Desk.new(chain())

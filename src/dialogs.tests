@@ -1,8 +1,8 @@
-import ./desks { Desk }
 import ./geometry
-import ./keyboard { back_tab, down, up }
 import ./plan { Plan }
-import ./samples { add_cabled, at, box_at, chain, names, with_boxes }
+import ./helpers/desks { Desk }
+import ./helpers/keyboard { back_tab, down, up }
+import ./helpers/samples { add_cabled, at, box_at, chain, names, with_boxes }
 
 test "the laying order is listed, and can be changed there" {
   var desk = Desk.new(chain())

@@ -1,8 +1,8 @@
-import ./choices { changes }
-import ./desks { Desk }
-import ./keyboard { back_tab, far_right, left, right, select_a1 }
 import ./plan { Plan }
-import ./samples { at, chain, looped }
+import ./helpers/choices { changes }
+import ./helpers/desks { Desk }
+import ./helpers/keyboard { back_tab, far_right, left, right, select_a1 }
+import ./helpers/samples { at, chain, looped }
 
 test "sites are placed at the cursor, and a new anchor joins the selected one's voyage" {
   var desk = Desk.new(Plan.new())

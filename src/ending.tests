@@ -3,18 +3,18 @@
 import server/scenarios {
   power_loss, read_file, remove_file, set_disk_fault, start_command, wait, write_file,
 }
-import ./endings { OrderlyEnding, ask_to_end, leave, orderly_endings, signal_endings }
 import ./exports { Table }
-import ./keyboard { add_a7, left, select_a1, select_a2 }
 import ./main { save_interval }
-import ./samples { Few }
 import ./saved
-import ./scenes {
+import ./helpers/endings { OrderlyEnding, ask_to_end, leave, orderly_endings, signal_endings }
+import ./helpers/keyboard { add_a7, left, select_a1, select_a2 }
+import ./helpers/samples { Few }
+import ./helpers/scenes {
   example_file, example_with_a7, folder_contents, last_words, plan_on_disk, press, scene, shows,
   start_example, start_showing,
 }
-import ./table_files { file_name }
-import ./troubles { Trouble, cause, mend }
+import ./helpers/table_files { file_name }
+import ./helpers/troubles { Trouble, cause, mend }
 
 with scenarios
 

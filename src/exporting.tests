@@ -1,17 +1,17 @@
 // What w and W do to the folder. What the tables say is in exports.tests, and the top line's
 // warning is in out_of_date.tests.
 import server/scenarios { power_loss, read_file, remove_file }
-import ./endings { leave }
-import ./keyboard { left, select_a1 }
-import ./samples
-import ./scenes {
+import ./helpers/endings { leave }
+import ./helpers/keyboard { left, select_a1 }
+import ./helpers/samples
+import ./helpers/scenes {
   last_words, plan_on_disk, press, reopen, scene, screen_of, shows, start_example, start_on,
   start_showing,
 }
-import ./table_files {
+import ./helpers/table_files {
   file_name, has_only_tables_of, plan_tables, read_table, read_tables, tables_of, warns_after,
 }
-import ./troubles { cause, mend }
+import ./helpers/troubles { cause, mend }
 
 with scenarios
 

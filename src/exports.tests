@@ -1,7 +1,7 @@
 import ./cable { Course, segments }
 import ./geometry { Segment }
 import ./loops { Loops }
-import ./samples {
+import ./helpers/samples {
   Few, Sketch, add_anchor, add_cabled, add_measured, at, chain, looped, plug, sailed, side_by_side,
   with_boxes,
 }

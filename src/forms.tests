@@ -1,6 +1,6 @@
-import ./desks { Desk }
-import ./keyboard { back_tab, escape, select_a1 }
-import ./samples { chain, looped }
+import ./helpers/desks { Desk }
+import ./helpers/keyboard { back_tab, escape, select_a1 }
+import ./helpers/samples { chain, looped }
 
 test "a form moves the cursor to an exact position" {
   var desk = Desk.new(Plan.new())

@@ -1,8 +1,8 @@
 // Starting the program.
 import server/scenarios { move_clock, read_file, run_command, write_file }
-import ./samples
-import ./scenes { plan_on_disk, press, scene, start_showing }
-import ./troubles { cause, mend }
+import ./helpers/samples
+import ./helpers/scenes { plan_on_disk, press, scene, start_showing }
+import ./helpers/troubles { cause, mend }
 
 with scenarios
 

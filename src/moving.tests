@@ -1,10 +1,10 @@
 import server/scenarios { wait }
-import ./desks { cramped_cable, one_cable }
-import ./endings { Ending, ask_to_end }
-import ./keyboard { down, escape, left, right, select_a1, up }
-import ./samples { Spot, at }
-import ./scenes { plan_on_disk, press, scene, start_example, start_on }
-import ./table_files { plan_tables, read_tables, tables_of }
+import ./helpers/desks { cramped_cable, one_cable }
+import ./helpers/endings { Ending, ask_to_end }
+import ./helpers/keyboard { down, escape, left, right, select_a1, up }
+import ./helpers/samples { Spot, at }
+import ./helpers/scenes { plan_on_disk, press, scene, start_example, start_on }
+import ./helpers/table_files { plan_tables, read_tables, tables_of }
 
 test "a site is dragged with its cable, and Esc puts it back" {
   var desk = one_cable()

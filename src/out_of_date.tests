@@ -1,17 +1,17 @@
 // When the top line says `exports out of date`.
 import server/scenarios { main_host, remove_file, write_file }
 import ./exports { Table }
-import ./keyboard { left, select_a1, select_a2 }
 import ./plan { Plan }
-import ./samples { add_anchor }
 import ./saved
-import ./scenes {
+import ./helpers/keyboard { left, select_a1, select_a2 }
+import ./helpers/samples { add_anchor }
+import ./helpers/scenes {
   plan_on_disk, press, reopen, scene, shows, start_example, start_on, start_showing,
 }
-import ./table_files {
+import ./helpers/table_files {
   file_name, has_only_tables_of, plan_tables, read_table, read_tables, tables_of, warns_after,
 }
-import ./troubles { cause, mend }
+import ./helpers/troubles { cause, mend }
 
 with scenarios
 

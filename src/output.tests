@@ -1,11 +1,13 @@
 // The program on a terminal that stops taking output.
 import server/scenarios { HostProcess, wait, write_file }
-import ./endings { KeyEnding, SignalEnding, ask_to_end, leave }
-import ./keyboard { add_a7 }
 import ./main
 import ./saved
-import ./scenes { example_with_a7, folder_contents, plan_on_disk, press, screen_of, start_example }
-import ./troubles { cause, mend }
+import ./helpers/endings { KeyEnding, SignalEnding, ask_to_end, leave }
+import ./helpers/keyboard { add_a7 }
+import ./helpers/scenes {
+  example_with_a7, folder_contents, plan_on_disk, press, screen_of, start_example,
+}
+import ./helpers/troubles { cause, mend }
 
 with scenarios
 

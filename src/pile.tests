@@ -1,7 +1,7 @@
 import random
 import ./cable
 import ./loops
-import ./samples { add_anchor, add_cabled, at, with_boxes }
+import ./helpers/samples { add_anchor, add_cabled, at, with_boxes }
 
 fn crossings(built: Plan) -> List<Text> {
   var found = List<Text>()

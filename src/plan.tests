@@ -1,4 +1,4 @@
-import ./samples { add_anchor, at, box_at, names, plug, through, with_boxes }
+import ./helpers/samples { add_anchor, at, box_at, names, plug, through, with_boxes }
 
 const j1 = BoxId { number: 1 }
 const a1 = AnchorId { number: 1 }

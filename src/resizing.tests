@@ -1,7 +1,7 @@
 // What happens when the window changes size.
-import ./desks { Desk }
-import ./keyboard { all_keys, down, left, select_a1 }
-import ./samples { at, chain, with_boxes }
+import ./helpers/desks { Desk }
+import ./helpers/keyboard { all_keys, down, left, select_a1 }
+import ./helpers/samples { at, chain, with_boxes }
 
 test "a screen of any size can be drawn" (columns: u8, rows: u8) {
   var desk = Desk.not_yet_drawn(chain(), (Int(columns), Int(rows)))

@@ -1,7 +1,7 @@
-import ./choices { changes }
-import ./desks { Desk, cramped_cable, one_cable }
-import ./keyboard { back_tab, escape, left, right, up }
-import ./samples { Spot, at, looped, plug }
+import ./helpers/choices { changes }
+import ./helpers/desks { Desk, cramped_cable, one_cable }
+import ./helpers/keyboard { back_tab, escape, left, right, up }
+import ./helpers/samples { Spot, at, looped, plug }
 
 test "a cable is bent around a landing area, and loops use up the rest" {
   var desk = one_cable()

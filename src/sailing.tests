@@ -1,15 +1,15 @@
 // Marking a voyage as sailed, what that stops the engineer from changing, and recovering cables.
 import server/scenarios { read_file }
-import ./choices { changes }
-import ./desks { Desk, one_cable }
 import ./exports
 import ./geometry { Point }
-import ./keyboard { all_keys, back_tab, left, select_a1 }
 import ./plan { Anchor, Plan }
-import ./samples { add_cabled, at, looped, with_boxes }
-import ./scenes { plan_on_disk, press, reopen, scene, shows, start_example }
 import ./survey { Survey }
-import ./table_files { warns_after }
+import ./helpers/choices { changes }
+import ./helpers/desks { Desk, one_cable }
+import ./helpers/keyboard { all_keys, back_tab, left, select_a1 }
+import ./helpers/samples { add_cabled, at, looped, with_boxes }
+import ./helpers/scenes { plan_on_disk, press, reopen, scene, shows, start_example }
+import ./helpers/table_files { warns_after }
 
 fn sailed_example() -> Plan { samples.sailed(samples.example()) }
 

@@ -1,6 +1,6 @@
 import ./loops { Loops }
 import ./plan { Refusal }
-import ./samples { Few, add_anchor, at, box_at, plug, with_boxes }
+import ./helpers/samples { Few, add_anchor, at, box_at, plug, with_boxes }
 
 // This is written out, so that a change to the format shows up here.
 const example = `

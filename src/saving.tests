@@ -1,15 +1,15 @@
 // Saving while the engineer works. The save at the end is in ending.tests.
 import server/scenarios { power_loss, read_file, remove_file, wait, write_file }
-import ./endings { leave }
-import ./keyboard { add_a7 }
 import ./main { save_interval }
-import ./samples { looped }
 import ./saved
-import ./scenes {
+import ./helpers/endings { leave }
+import ./helpers/keyboard { add_a7 }
+import ./helpers/samples { looped }
+import ./helpers/scenes {
   example_file, example_with_a7, folder_contents, plan_on_disk, press, says_not_saved, scene, shows,
   start_example, start_on, start_showing,
 }
-import ./troubles { Trouble, cause, mend }
+import ./helpers/troubles { Trouble, cause, mend }
 
 with scenarios
 

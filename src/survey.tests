@@ -1,6 +1,6 @@
 import ./cable { Course }
 import ./loops { Loops }
-import ./samples {
+import ./helpers/samples {
   Sketch, add_anchor, add_cabled, add_measured, at, dipping, plug, side_by_side, through,
   with_boxes,
 }

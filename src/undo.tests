@@ -1,10 +1,10 @@
 // Undo and redo, and which keys make a step for them.
 import ./app { App }
-import ./choices { changes }
-import ./desks { Desk }
-import ./keyboard { all_keys, back_tab, escape, select_a1 }
 import ./plan { Plan }
-import ./samples { chain, looped, names }
+import ./helpers/choices { changes }
+import ./helpers/desks { Desk }
+import ./helpers/keyboard { all_keys, back_tab, escape, select_a1 }
+import ./helpers/samples { chain, looped, names }
 
 test "changes are undone and redone, until another is made" {
   var desk = Desk.new(chain())

@@ -1,7 +1,7 @@
-import ./desks { Desk }
-import ./keyboard { back_tab, down, far_right, left, right, up }
 import ./plan { Plan }
-import ./samples { add_cabled, at, chain, with_boxes }
+import ./helpers/desks { Desk }
+import ./helpers/keyboard { back_tab, down, far_right, left, right, up }
+import ./helpers/samples { add_cabled, at, chain, with_boxes }
 
 test "the whole plan is on the first screen" {
   var desk = Desk.new(chain())

@@ -1,4 +1,4 @@
-import ./samples { at }
+import ./helpers/samples { at }
 
 // A cell is 5 m by 10 m.
 fn screen() -> Viewport {

@@ -1,11 +1,11 @@
 // Helpers for the tests that run the view with no terminal and no files.
 import extra/term_ui as ui
-import ./app { App }
-import ./geometry { Point }
-import ./plan { Plan }
+import ../app { App }
+import ../geometry { Point }
+import ../plan { Plan }
+import ../sites
+import ../view
 import ./samples { Spot, add_cabled, at, with_boxes }
-import ./sites
-import ./view
 
 pub data Desk { app: App, session: ui.Session }
 

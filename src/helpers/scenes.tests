@@ -4,11 +4,11 @@ import extra/tui
 import server/scenarios {
   HostProcess, becomes_true, main_host, read_file, start_command, wait, write_file,
 }
+import ../main
+import ../plan { Plan }
+import ../saved
 import ./endings { leave }
-import ./main
-import ./plan { Plan }
 import ./samples
-import ./saved
 
 pub fn scene(steps: fn()) { scenarios.run(main.main, autostart: false, steps) }
 

@@ -1,9 +1,9 @@
 // Helpers that compare the tables in the plan's folder with those of a plan.
 import server/scenarios { HostProcess, read_file }
-import ./exports { Table }
-import ./plan { Plan }
+import ../exports { Table }
+import ../plan { Plan }
+import ../survey { Survey }
 import ./scenes { press, screen_of }
-import ./survey { Survey }
 
 // The tables that w writes. This list and `tables_of` are kept apart from the code that they check.
 pub const plan_tables: List<Table> = [:waypoints, :crossings, :recovery]

@@ -1,7 +1,7 @@
 // A helper that says what an edit has changed, of all that the engineer chooses.
-import ./geometry { Point }
-import ./metres
-import ./plan { Anchor, Link, Plan }
+import ../geometry { Point }
+import ../metres
+import ../plan { Anchor, Link, Plan }
 import ./samples { names }
 
 // The choices that are new or different, and then the subject of each that has gone.

@@ -1,8 +1,8 @@
 // Helpers that build plans for the tests. Their distances are in metres.
-import ./cable { Course }
-import ./geometry { Point, metre }
-import ./loops { Loops, Side }
-import ./plan { AnchorId, BoxId, JunctionBox, Number, Plan, Plug, Year }
+import ../cable { Course }
+import ../geometry { Point, metre }
+import ../loops { Loops, Side }
+import ../plan { AnchorId, BoxId, JunctionBox, Number, Plan, Plug, Year }
 
 pub fn at(east: Int, north: Int) -> Point { Point { east: east * metre, north: north * metre } }
 
