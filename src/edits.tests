@@ -20,6 +20,15 @@ test "changing the laying order changes which cable is on top" {
   expect desk.press("[[").contains("2. A2 (2027) directly")
 }
 
+test "[ and ] keep a year to four digits" {
+  var desk = Desk.new(samples.example())
+  _ = desk.select("A6")
+  expect desk.press("e\t\t\t9999\r]").contains("A year has four digits.")
+  expect desk.press("e\t\t\t1000\r[").contains("A year has four digits.")
+  _ = desk.press("u")
+  expect changes(samples.example(), desk.app.survey.plan) == "A6 year 9999"
+}
+
 test "an edit changes what it should and nothing else, as one step for undo" {
   (typed, expected) = each(
     ("\tm{left}{left}\r", "J1 at -20,0"),

@@ -71,6 +71,14 @@ test "a form that's canceled or refused changes nothing" {
   expect desk.app.survey.plan == looped() and desk.app.past.is_empty()
 }
 
+test "a form stays open if a distance has three decimal places" {
+  var desk = Desk.new(samples.example())
+  expect desk.press("{select_a1}e\t\t1.234\r")
+    .contains("Give the landing radius in metres, with at most two decimal places.")
+  expect desk.app.mode is :filling_in(_)
+  expect desk.press(escape).contains("Landing radius 10 m")
+}
+
 test "a form that's accepted as it's offered changes nothing" {
   var desk = Desk.new(looped())
   _ = desk.press(each("\te\r", "{select_a1}e\r", "{select_a1}c\r", "{select_a1}m\r"))

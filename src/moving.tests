@@ -1,7 +1,8 @@
 import server/scenarios { wait }
-import ./helpers/desks { cramped_cable, one_cable }
+import ./helpers/choices { changes }
+import ./helpers/desks { Desk, cramped_cable, one_cable }
 import ./helpers/endings { Ending, ask_to_end }
-import ./helpers/keyboard { down, escape, left, right, select_a1, up }
+import ./helpers/keyboard { down, escape, far_left, left, right, select_a1, up }
 import ./helpers/samples { Spot, at }
 import ./helpers/scenes { plan_on_disk, press, scene, start_example, start_on }
 import ./helpers/table_files { plan_tables, read_tables, tables_of }
@@ -21,6 +22,21 @@ test "a bend is dragged until the cable is taut, as one change" {
   expect desk.bends() == [at(50, 30)] and desk.app.viewport.cursor == at(50, 30)
   _ = desk.press("u")
   expect desk.bends() == [at(50, 10)]
+}
+
+test "Shift and an arrow drag a site five cells" {
+  var desk = Desk.new(samples.example())
+  expect desk.press(select_a1).contains("│E 90  N 40")
+  _ = desk.press("m{far_left}\r")
+  expect changes(samples.example(), desk.app.settled().plan) == "A1 at 40,40"
+}
+
+test "zooming in a move makes its steps finer, and undo leaves the zoom alone" {
+  var desk = Desk.new(samples.example())
+  _ = desk.press("{select_a1}m{left}={left}m")
+  expect changes(samples.example(), desk.app.settled().plan) == "A1 at 75,40"
+  expect desk.press("u").contains("Seabed, 5 m to a column")
+  expect desk.app.survey.plan == samples.example()
 }
 
 test "m moves the selected anchor, and not a bend that its mark hides" {

@@ -1,7 +1,10 @@
+import server/scenarios { read_file }
 import ./helpers/choices { changes }
 import ./helpers/desks { Desk, cramped_cable, one_cable }
+import ./helpers/endings { leave }
 import ./helpers/keyboard { back_tab, escape, left, right, up }
 import ./helpers/samples { Spot, at, looped, plug }
+import ./helpers/scenes { example_file, press, scene, shows, start_example }
 
 test "a cable is bent around a landing area, and loops use up the rest" {
   var desk = one_cable()
@@ -21,6 +24,16 @@ test "a bend is refused if the cable can't reach it" {
   expect desk.press("g50\t34\rb")
     .contains("A1's cable is 120 m long, and that route takes 120.93 m.")
   expect desk.bends().is_empty()
+}
+
+test "a bend is refused where there already is one" with scenarios {
+  scene(() => {
+    program = start_example()
+    press(program, "{back_tab}{back_tab}nb")
+    expect shows(program, "Anchor A5")
+    expect shows(program, "Move the cursor to where the bend should be.")
+    expect leave(program, :quit) == 0 and read_file("site/plan.json") == example_file()
+  })
 }
 
 test "a bend near one end of a leg leaves its loop on the route" {

@@ -1,7 +1,10 @@
+import server/scenarios { read_file }
 import ./plan { Plan }
 import ./helpers/desks { Desk }
+import ./helpers/endings { leave }
 import ./helpers/keyboard { back_tab, down, far_right, left, right, up }
 import ./helpers/samples { add_cabled, at, chain, with_boxes }
+import ./helpers/scenes { example_file, press, scene, shows, start_example }
 
 test "the whole plan is on the first screen" {
   var desk = Desk.new(chain())
@@ -15,6 +18,18 @@ test "arrows move the cursor by a cell at each zoom" {
   expect desk.press("{right}{up}{far_right}").contains("E 30  N 10")
   expect desk.press("-{left}{down}").contains("E 20  N 0")
   expect desk.press("+++{left}").contains("E 18  N 0")
+}
+
+test "=, - and 0 change the zoom, and not the plan" with scenarios {
+  scene(() => {
+    program = start_example()
+    for (typed, scale) in [("", 10), ("=", 5), ("---", 20), ("0", 10)] {
+      press(program, typed)
+      expect shows(program, "Seabed, {scale} m to a column")
+    }
+
+    expect leave(program, :quit) == 0 and read_file("site/plan.json") == example_file()
+  })
 }
 
 test "a refusal is shown until the next key" {

@@ -166,6 +166,20 @@ def check_link_to_file():
     assert (folder / "plan.json").is_symlink() and anchors_in(folder / "real.json") == 1
 
 
+def check_names_that_are_taken():
+    folder = new_folder(EXAMPLE)
+    (folder / "unsaved-1.json").mkdir()
+    (folder / "unsaved-2.json").symlink_to("missing.json")
+    with Window(folder) as window:
+        block_saves(window, folder)
+        window.press("g300\raq", until="kept as unsaved-3.json")
+        assert window.exit_code() == 1
+    assert sorted(os.listdir(folder)) == ["plan.json"] + [f"unsaved-{n}.json" for n in [1, 2, 3]]
+    assert os.listdir(folder / "unsaved-1.json") == []
+    assert os.readlink(folder / "unsaved-2.json") == "missing.json"
+    assert anchors_in(folder / "unsaved-3.json") == 7
+
+
 def block_saves(window, folder):
     window.press("", until="6 anchors")
     (folder / "plan.json").write_text(EXAMPLE + " ")
@@ -286,6 +300,7 @@ check_plan_is_kept(terminate_with_output_stopped)
 check_pipe_at_start()
 check_pipe_while_open()
 check_link_to_file()
+check_names_that_are_taken()
 check_side_by_side(
     *[(check_stalled_key, key, number) for key in ["q", CTRL_C] for number in SIGNALS],
     *[(check_stalled_key, key, signal.SIGTERM) for key in [CTRL_L, CTRL_Z]],
