@@ -7,20 +7,17 @@ argument is the number of boxes. The default makes a telescope of 240 strings.
 It also checks that the time for an edit grows with the number of waypoints, and not its square.
 """
 import csv
-import fcntl
 import itertools
 import json
 import math
 import os
-import pty
 import random
 import re
 import resource
-import struct
-import subprocess
 import sys
-import termios
 import time
+
+from terminals import Window
 
 SOCKETS = 12
 SPACING = 9000  # centimetres between anchors
@@ -61,21 +58,9 @@ def make_plan(box_count):
 
 def run(keys):
     """Returns all that the program drew."""
-    keyboard, terminal = pty.openpty()
-    fcntl.ioctl(terminal, termios.TIOCSWINSZ, struct.pack("4H", 50, 200, 0, 0))
-    program = subprocess.Popen([os.environ["PROGRAM"], "site"], stdin=terminal, stdout=terminal)
-    os.close(terminal)
-
-    screen = b""
-    while b"Nothing selected" not in screen:
-        screen += os.read(keyboard, 65536)
-    os.write(keyboard, keys)
-    try:
-        while output := os.read(keyboard, 65536):
-            screen += output
-    except OSError:
-        pass  # On Linux, this is how a read says that the program has closed the terminal.
-    assert program.wait() == 0
+    with Window("site", columns=200, rows=50) as window:
+        screen = window.press("", until="Nothing selected") + window.press_to_end(keys)
+        assert window.exit_code() == 0, screen[-2000:]
     return screen
 
 
@@ -170,10 +155,10 @@ def check_voyage(year):
 
 def check_sailing():
     """Sails three voyages, and compares the lists for now with those of the laid cables alone."""
-    run(b"wWq")
+    run("wWq")
     check_voyage(2027)
     before = read_table("waypoints")
-    run(b"sss\te1\r\x15\rvqwWq")  # J1 is laid, so its new position is refused and then erased.
+    run("sss\te1\r\x15\rvqwWq")  # J1 is laid, so its new position is refused and then erased.
     check_voyage(2030)
     with open("site/plan.json") as file:
         plan = json.load(file)
@@ -193,7 +178,7 @@ def check_sailing():
     laid = [anchor for anchor in plan["anchors"] if anchor["year"] <= 2029]
     with open("site/plan.json", "w") as file:
         json.dump({"boxes": plan["boxes"], "anchors": laid}, file)
-    run(b"wq")
+    run("wq")
     alone = read_table("recovery")
     assert now == {row["cable"]: (row["lift_first"], row["check_first"]) for row in alone}
 
@@ -218,7 +203,7 @@ def time_to_edit(routes, loops):
         json.dump({"boxes": boxes, "anchors": anchors}, file)
 
     before = resource.getrusage(resource.RUSAGE_CHILDREN).ru_utime
-    run(b"\x1b[Z" + b"]" * 10 + b"q")
+    run("\x1b[Z" + "]" * 10 + "q")
     return resource.getrusage(resource.RUSAGE_CHILDREN).ru_utime - before
 
 
@@ -235,7 +220,7 @@ with open("site/plan.json", "w") as file:
 
 # Select A1, move it to a last voyage, drag it, open each list, export and quit.
 started = time.monotonic()
-run(b"g90\t0\r\re\t\t\t2040\r+++m\x1b[D\rvqpqiq0wq")
+run("g90\t0\r\re\t\t\t2040\r+++m\x1b[D\rvqpqiq0wq")
 print(f"The program ran for {time.monotonic() - started:.1f} s.")
 
 with open("site/plan.json") as file:
@@ -245,10 +230,10 @@ assert (last["number"], last["year"]) == (1, 2040) and last["at"]["east_cm"] < S
 check_exports(saved)
 
 # The tables are known again at the next start. A named pipe in place of one doesn't hold that up.
-assert b"exports out of date" not in run(b"q")
+assert "exports out of date" not in run("q")
 os.remove("site/waypoints.csv")
 os.mkfifo("site/waypoints.csv")
-assert b"exports out of date" in run(b"q")
+assert "exports out of date" in run("q")
 for table in ["waypoints", "crossings", "recovery"]:
     os.remove(f"site/{table}.csv")
 
