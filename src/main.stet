@@ -8,7 +8,8 @@ import system
 import terminal
 import time
 import extra/term_ui as ui
-import ./app { App, Notice }
+import ./app { App }
+import ./exporting
 import ./exports { Export }
 import ./folder
 import ./output
@@ -16,7 +17,6 @@ import ./pile
 import ./plan { Plan, Year }
 import ./saved
 import ./view
-import ./survey { Survey }
 
 // Plans a telescope's anchors and cables. FOLDER holds the plan and its exports, and is created if
 // it's missing.
@@ -112,70 +112,6 @@ fn State.save_at_end(edit self, path: Path) {
   }
 }
 
-fn State.export(edit self, path: Path, kind: Export) {
-  // **Exporting never changes the plan, and is never a step for undo.**
-  claim identical(@app.survey, old @app.survey) and @app.has_history_of(old @app)
-  claim identical(@app.move, old @app.move) and @app.revision == old @app.revision
-
-  // Only a move, or W with nothing planned, stops it. That doesn't count as an export.
-  spec plan = old @app.survey.plan
-  spec is_refused = old @app.move is not none
-    or (kind is :next_voyage and every anchor in plan.anchors { plan.has_sailed(anchor.year) })
-  claim if is_refused {
-    folder.export never called and @export_error == old @export_error
-  } else {
-    folder.export called
-  }
-
-  claim before folder.export(_, survey, written) {
-    identical(survey.plan, plan) and written == kind
-  }
-
-  if @app.move is not none {
-    return @app.warn("put it down first with Enter, or put it back with Esc")
-  }
-
-  if kind is :next_voyage and @app.survey.plan.first_planned_year() is none {
-    return @app.warn("nothing is planned, so there's no voyage to export")
-  }
-
-  others = folder.export(path, @app.survey.value, kind) catch e {
-    // It may have failed before it touched the old tables, or after it wrote all of the new ones.
-    var candidates: List<Frozen<Survey>> = [@app.survey]
-    if @app.exported is :tables_of(earlier) { candidates.push(earlier) }
-    @app.exported = folder.find_tables(path, candidates)
-
-    message = "the export is incomplete: {e}"
-    @export_error = message
-    return @app.warn(message)
-  }
-
-  @app.exported = if others is :incomplete { :other } else { :tables_of(@app.survey) }
-  @export_error = none
-  @app.notice = export_notice(@app.survey.value, kind, removed_others: others is :stale)
-}
-
-fn export_notice(survey: Survey, kind: Export, removed_others: Bool) -> Notice {
-  problems = survey.problems.size
-  is_warning = kind is :whole_plan and problems > 0
-  var text = match kind {
-    :next_voyage => {
-      year = survey.plan.first_planned_year() else panic("a voyage was exported")
-      "exported the voyage of {year} to voyage.csv"
-    }
-    _ if is_warning =>
-      "exported, but the plan still has {problems.with_noun("problem", "problems")}"
-    :whole_plan => "exported waypoints.csv, crossings.csv and recovery.csv"
-  }
-
-  if removed_others {
-    removed = kind.other.tables().map(table => "{table.name}.csv").join(", ")
-    text.add(". Removed as out of date: {removed}")
-  }
-
-  Notice { text, is_warning, wraps: true }
-}
-
 // Work goes on after a save fails, and the save is tried again.
 fn show(edit state: State, path: Path) {
   claim if state.app.move is not none { folder.export never called }
@@ -187,7 +123,8 @@ fn show(edit state: State, path: Path) {
   view.show(edit state.app)
   (wants_plan, wants_voyage) = (ui.is_pressed(:char('w')), ui.is_pressed(:char('W')))
   if wants_plan or wants_voyage {
-    state.export(path, if wants_plan { :whole_plan } else { :next_voyage })
+    kind = if wants_plan { Export.whole_plan } else { :next_voyage }
+    exporting.export(edit state.app, path, kind, edit state.export_error)
   }
 
   if not state.is_saved() and ui.every("save", save_interval) {
