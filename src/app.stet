@@ -47,8 +47,8 @@ pub type App {
   pub selected: SiteId? = none,
   pub mode: Mode = :browsing,
   pub notice: Notice? = none,
-  // Why the last save failed, until one succeeds.
-  pub save_error: Text? = none,
+  // Why the latest autosave failed. The screen shows this until a save succeeds.
+  pub autosave_error: Text? = none,
   pub exported: Exported = :nothing,
 }
   // The revision goes up whenever the settled plan changes, which is how main knows to save it.

@@ -1,11 +1,11 @@
-// The last save, unsaved plans, exit codes and what is printed at the end. Ending on a stalled
+// The final save, unsaved plans, exit codes and what is printed at the end. Ending on a stalled
 // terminal is in output.tests.
 import server/scenarios {
   power_loss, read_file, remove_file, set_disk_fault, start_command, wait, write_file,
 }
 import ./exports { Table }
-import ./main { save_interval }
 import ./saved
+import ./saving { save_interval }
 import ./helpers/endings { OrderlyEnding, ask_to_end, leave, orderly_endings, signal_endings }
 import ./helpers/keyboard { add_a7, left, select_a1, select_a2 }
 import ./helpers/samples { Few }

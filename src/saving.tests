@@ -1,7 +1,5 @@
-// Saving while the engineer works. The save at the end is in ending.tests.
+// Autosaves. The final save is in ending.tests.
 import server/scenarios { power_loss, read_file, remove_file, wait, write_file }
-import ./main { save_interval }
-import ./saved
 import ./helpers/endings { leave }
 import ./helpers/keyboard { add_a7 }
 import ./helpers/samples { looped }

@@ -34,7 +34,10 @@ pub fn show(edit app: App) {
     ui.panel(details.title(app), width: :fixed(side_width), () => details.show(app))
   })
 
-  if app.save_error is some(reason) { ui.label("Not saved: {reason}", style: chart.problem_style) }
+  if app.autosave_error is some(reason) {
+    ui.label("Not saved: {reason}", style: chart.problem_style)
+  }
+
   status_line(app)
   ui.label(keys.hint(app), style: dialogs.hint_style)
   match app.mode {

@@ -4,8 +4,8 @@ import server/scenarios { HostProcess, power_loss }
 
 pub type Means = key(Str) | signal(unix.SignalKind) | closed_input | power_cut
 
-// `failure_code` is the exit code if the last save or the last export has failed. An ending with no
-// exit code leaves the program no time to save.
+// `failure_code` is the exit code if the final save or the last export has failed. An ending with
+// no exit code leaves the program no time to save.
 pub table Ending  | means: Means   | exit_code: Int? | failure_code: Int? {
   quit            | :key("q")      | 0               | 1
   ctrl_c          | :key("\x03")   | 130             | 1
