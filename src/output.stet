@@ -2,35 +2,26 @@
 //
 // An ordinary write would then block the whole program, which couldn't act on a signal and save the
 // plan. So what the terminal hasn't taken goes in a backlog, and any wait for it ends at a signal.
-import screen_io { ScreenIo }
 import tasks
-import unix
 
 const changed = tasks.Notify.new()
 
-pub shared port Backlog = Unsent { bytes, add, remove_first, toggle_off_screen }
+pub shared port Backlog = Unsent { bytes, add, remove_first }
 
-// Nothing is added from when Ctrl-Z leaves the screen until it stops the program.
-pub type Unsent { waiting: List<u8> = [], is_off_screen: Bool = false }
+pub type Unsent { waiting: List<u8> = [] }
 
 pub fn Unsent.new() -> Unsent { Unsent {} }
 
 fn Unsent.bytes(self) -> List<u8> { @waiting }
 
 fn Unsent.add(edit self, data: [u8]) {
-  if not @is_off_screen { @waiting.extend(data) }
+  @waiting.extend(data)
   changed.wake_all()
 }
 
 fn Unsent.remove_first(edit self, count: Size) {
   @waiting.remove_range(0, count)
   changed.wake_all()
-}
-
-// Returns whether it's now off the screen.
-fn Unsent.toggle_off_screen(edit self) -> Bool {
-  @is_off_screen = not @is_off_screen
-  @is_off_screen
 }
 
 // Sends the backlog while `work` runs. Whatever is left is then written, which may block for good.
@@ -69,32 +60,5 @@ pub NeverBlocking is Stdout {
     :torn(written) = outcome else return outcome
     Backlog.add(data[written..])
     :done
-  }
-}
-
-// At Ctrl-Z the library leaves the screen and stops the program in one call, with no wait between
-// the two in which to send the backlog. So it's called twice: to leave the screen, and then to
-// stop.
-pub data SuspendTwice {}
-
-pub SuspendTwice is ScreenIo {
-  forward size, palette, is_full_screen, hold, release, draw, write, read, wait_for_resize
-
-  fn suspend(self) -> ScreenIo.suspend {
-    _ = ScreenIo.suspend()
-    if wait_until_sent() { ScreenIo.suspend() } else { :canceled }
-  }
-}
-
-// Refuses the first of those two stops, and drops what's written between them, which would go back
-// to the screen and leave it again.
-pub data StopSecondTime {}
-
-pub StopSecondTime is Terminal {
-  forward is_terminal, size, set_exit_sequence, redirect_output, restore_output
-
-  fn set_input_mode(self, mode: unix.InputMode) -> Terminal.set_input_mode {
-    if mode is :stopped and Backlog.toggle_off_screen() { return :failed(:busy) }
-    Terminal.set_input_mode(mode)
   }
 }

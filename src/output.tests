@@ -1,68 +1,16 @@
 // The program on a terminal that stops taking output.
 import server/scenarios { HostProcess, wait, write_file }
-import ./main
 import ./saved
 import ./helpers/endings { KeyEnding, SignalEnding, ask_to_end, leave }
 import ./helpers/keyboard { add_a7 }
 import ./helpers/scenes {
   example_with_a7, folder_contents, plan_on_disk, press, screen_of, start_example,
 }
+import ./helpers/stalls { Flow, Line, scene_with_stalls }
 import ./helpers/troubles { cause, mend }
 
 with scenarios
-
-// How many more bytes the terminal will take, or none while it takes them all.
-shared port Line = Flow { set_room, pass }
-
-type Flow { room: Size? = none }
-
-fn Flow.set_room(edit self, room: Size?) { @room = room }
-
-// Returns how many of the bytes get through.
-fn Flow.pass(edit self, count: Size) -> Size {
-  room = @room else return count
-  passed = min(count, room)
-  @room = room - passed
-  passed
-}
-
-type StallingTerminal {}
-
-StallingTerminal is Stdout {
-  forward flush
-
-  // A real write would block the whole program until it was killed.
-  fn write(self, data: [u8]) {
-    if Line.pass(data.size) < data.size { tasks.quit(137) }
-    Stdout.write(data)
-  }
-
-  fn write_unbuffered(self, data: [u8], more_ms: Int) -> Stdout.write_unbuffered {
-    var written = 0
-    send_slowly(data, edit written)
-    if written == 0 and not data.is_empty() { return :canceled }
-    if more_ms > 0 {
-      tasks.uncanceled(Duration.from_ms(more_ms), () => send_slowly(data, edit written))
-    }
-
-    if written == data.size { :done } else { :torn(written) }
-  }
-}
-
-fn send_slowly(data: [u8], edit written: Int) {
-  while not tasks.is_canceled() {
-    count = Line.pass(data.size - written)
-    Stdout.write(data[written..written + count])
-    written += count
-    if written == data.size or tasks.sleep(100ms) is not :woke { return }
-  }
-}
-
 with Line = Flow {}
-
-fn scene_with_stalls(steps: fn()) {
-  scenarios.run(() => with Stdout = StallingTerminal {} { main.main() }, autostart: false, steps)
-}
 
 type Room = Int where 0 <= it <= 2000
 type ControlKey = u8 where it < 32
@@ -207,27 +155,5 @@ test "a write that a signal cuts short is finished if the terminal comes back" {
     }
 
     expect outputs[0] == outputs[1]
-  })
-}
-
-// A simulated program that stops itself goes on again a second later.
-test "Ctrl-Z leaves the screen once and then stops, however long a stall holds that up" {
-  (room, stall) = each((0, 0s), (0, 5s), (20, 5s))
-  scene_with_stalls(() => {
-    program = start_example()
-    for round in 1..=2 {
-      Line.set_room(room)
-      program.type_text("\x1a")
-      wait(stall)
-      Line.set_room(none)
-      wait(500ms)
-      output = program.terminal_output()
-      expect output.ends_with("\x1b[?1049l")
-      expect (output.count("\x1b[?1049h"), output.count("\x1b[?1049l")) == (round, round)
-
-      wait(1s)
-      press(program, "a")
-      expect plan_on_disk().anchors.size == 6 + round
-    }
   })
 }

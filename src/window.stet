@@ -8,6 +8,7 @@ import ./exports { Export }
 import ./folder
 import ./output
 import ./saving { PlanFile, save_interval }
+import ./suspending
 import ./view
 
 // How long the program has to finish after a signal such as SIGTERM.
@@ -48,9 +49,11 @@ fn guard_against_stalls(edit state: State, path: Path, screen: terminal.Screen) 
     uses Stdout.write_unbuffered, Stdout.implement, Terminal, Terminal.set_input_mode,
       Terminal.implement, ScreenIo.implement, output.Backlog, Stdin, Signals.received, Clock, Timer,
       Log, Random, files, settings, tasks {
-  with Stdout = output.NeverBlocking {}, Terminal = output.StopSecondTime {} {
-    with ScreenIo = screen.io(), ScreenIo = output.SuspendTwice {} {
-      handle_keys_then_save(edit state, path)
+  with Stdout = output.NeverBlocking {}, suspending.Progress = suspending.Suspension.new() {
+    with Stdout = suspending.DropBetweenStops {}, Terminal = suspending.RefuseFirstStop {} {
+      with ScreenIo = screen.io(), ScreenIo = suspending.CallTwice {} {
+        handle_keys_then_save(edit state, path)
+      }
     }
   }
 }
