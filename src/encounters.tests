@@ -1,3 +1,7 @@
+import ./cable
+import ./loops
+import ./helpers/samples { add_anchor, add_cabled, at, crowded_plan, with_boxes }
+
 import ./helpers/samples { add_anchor, add_cabled, at, with_boxes }
 import ./cable
 import ./loops

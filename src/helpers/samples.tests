@@ -1,4 +1,5 @@
 // Helpers that build plans for the tests. Their distances are in metres.
+import random
 import ../cable { Course }
 import ../geometry { Point, metre }
 import ../loops { Loops, Side }
@@ -166,5 +167,22 @@ pub fn Sketch.sailed_to(self, year: Year) -> Plan {
   }
 
   built.sail_to(year)
+  built
+}
+
+// Four cables from two boxes, in a strip that's 30 m by 6 m. Some have loops.
+pub fn crowded_plan(seed: u32) -> Plan {
+  var rng = random.new(seed)
+  points = List.filled_by(10, _ => Point { east: rng.below(3000), north: rng.below(600) })
+  var built = with_boxes(points[..2])
+  for i, ends in points[2..].chunks(2) {
+    (box, turn) = (rng.below(2), add_anchor(edit built, ends[1]))
+    var course = through(ends[..rng.below(2)])
+    course.loops[0].count = rng.below(2)
+    legs = cable.segments(course.corners(points[box], ends[1]))
+    length = legs.sum(leg => geometry.distance(leg.from, leg.to)) + 1 + rng.below(100)
+    built.connect(turn, plug(box + 1, i + 1), length, course)
+  }
+
   built
 }

@@ -1,6 +1,4 @@
-import random
-import ./cable
-import ./helpers/samples { add_anchor, add_cabled, at, with_boxes }
+import ./helpers/samples { add_cabled, at, crowded_plan, with_boxes }
 
 test "a recovery list follows a chain, uppermost first" {
   var built = with_boxes([at(0, 0), at(20, -20), at(0, 40), at(60, 20), at(0, -90)])
@@ -15,9 +13,6 @@ test "a recovery list follows a chain, uppermost first" {
   expect pile.recovery_list(2) == [4]
   expect pile.recovery_list(each(3, 4)).is_empty()
 }
-
-type Small = Int where 0 <= it <= 5
-data Laying { box: Small, bend: (Small, Small), end: (Small, Small), voyage: Small }
 
 // Starts with one cable, and adds any that lies on one that's already there until none does.
 fn pinned_by_search(pile: Pile, turn: Size) -> Set<Size> {
@@ -34,6 +29,9 @@ fn pinned_by_search(pile: Pile, turn: Size) -> Set<Size> {
   found
 }
 
+type Small = Int where 0 <= it <= 5
+data Laying { box: Small, bend: (Small, Small), end: (Small, Small), voyage: Small }
+
 test "recovery lists agree with a plain search" (layings: List<Laying>) {
   var built = with_boxes(List.filled_by(6, i => at(i, i % 2 * 5)))
   for Laying { box, bend, end, voyage } in layings.first_items(12) {
@@ -46,23 +44,6 @@ test "recovery lists agree with a plain search" (layings: List<Laying>) {
     expect list == pinned_by_search(pile, turn).keys().sorted().reversed()
     expect list.all(upper => built.anchors[upper].year >= anchor.year)
   }
-}
-
-// Four cables from two boxes, in a strip that's 30 m by 6 m. Some have loops.
-fn crowded_plan(seed: u32) -> Plan {
-  var rng = random.new(seed)
-  points = List.filled_by(10, _ => Point { east: rng.below(3000), north: rng.below(600) })
-  var built = with_boxes(points[..2])
-  for i, ends in points[2..].chunks(2) {
-    (box, turn) = (rng.below(2), add_anchor(edit built, ends[1]))
-    var course = samples.through(ends[..rng.below(2)])
-    course.loops[0].count = rng.below(2)
-    legs = cable.segments(course.corners(points[box], ends[1]))
-    length = legs.sum(leg => geometry.distance(leg.from, leg.to)) + 1 + rng.below(100)
-    built.connect(turn, samples.plug(box + 1, i + 1), length, course)
-  }
-
-  built
 }
 
 test "check lists agree with a plain search" (seed: u32) {
