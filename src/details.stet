@@ -108,12 +108,12 @@ table Outlook | lift: Str                                 | check: Str {
 }
 
 fn show_recovery(survey: Survey, turn: Size) {
+  whole = survey.pile.obstacles(turn)
   if not survey.plan.is_laid(turn) {
-    if survey.pile.lifts_straight_out(turn) { return heading("Can be lifted straight out") }
-    return show_obstacles(survey, turn, survey.pile.obstacles(turn), :planned)
+    if whole.is_empty() { heading("Can be lifted straight out") }
+    return show_obstacles(survey, turn, whole, :planned)
   }
 
-  whole = survey.pile.obstacles(turn)
   now = whole.now(survey.plan)
   if now.is_empty() { heading("Free to lift now") }
   show_obstacles(survey, turn, now, :today)

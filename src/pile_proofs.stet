@@ -38,12 +38,29 @@ pub proof fn nothing_is_overlooked(plan: Plan, pile: Pile, turn: Size, pulled: S
   }
 }
 
+// There's nothing to lift or to check exactly when no later cable crosses this one or nearly misses
+// it.
+pub proof fn no_obstacles_means_clear(pile: Pile, turn: Size) {
+  require turn < pile.beneath.size
+
+  claim pile.obstacles(turn).is_empty() == every later in turn + 1..pile.beneath.size {
+    not pile.lies_on(later, turn) and not pile.passes_near(later, turn)
+  }
+
+  (to_lift, to_check) = (pile.recovery_list(turn), pile.check_list(turn))
+  if not to_lift.is_empty() { a_pinned_cable_is_lain_on(pile, to_lift[0], turn) }
+  prove if not to_check.is_empty() { pile.needs_checking(to_check[0], turn) }
+}
+
 // **A cable lifts straight out only if no later one crosses it or nearly misses it.**
 pub proof fn nothing_is_in_the_way(plan: Plan, pile: Pile, turn: Size, later: Size) {
-  require pile.describes(plan), turn < later < plan.anchors.size, pile.lifts_straight_out(turn)
+  require pile.describes(plan), turn < later < plan.anchors.size
+  require pile.obstacles(turn).is_empty()
 
   claim not cables_meet(plan.anchors[later], plan.anchors[turn])
   claim not cables_nearly_miss(plan.anchors[later], plan.anchors[turn])
+
+  no_obstacles_means_clear(pile, turn)
 }
 
 // **No planned cable is ever beneath a laid one.**

@@ -95,20 +95,6 @@ pub fn Pile.obstacles(self, turn: Size) -> Obstacles {
 
 pub fn Obstacles.is_empty(self) -> Bool { @lift.is_empty() and @check.is_empty() }
 
-// Whether there's nothing to lift or to check before recovering this cable.
-pub fn Pile.lifts_straight_out(self, turn: Size) -> Bool {
-  require turn < @beneath.size
-
-  claim result == every later in turn + 1..@beneath.size {
-    not @lies_on(later, turn) and not @passes_near(later, turn)
-  }
-
-  (to_lift, to_check) = (@recovery_list(turn), @check_list(turn))
-  proof if not to_lift.is_empty() { a_pinned_cable_is_lain_on(self, to_lift[0], turn) }
-  prove if not to_check.is_empty() { @needs_checking(to_check[0], turn) }
-  to_lift.is_empty() and to_check.is_empty()
-}
-
 // Returns the *lift-now* and *check-now* lists, which are as if only the laid cables existed. Those
 // all come before the planned ones, so none of them is in a list because of a planned cable.
 pub fn Obstacles.now(self, plan: Plan) -> Obstacles {
