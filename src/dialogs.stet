@@ -36,16 +36,19 @@ pub fn show_form(edit app: App, take form: Form) {
 
 fn is_closed() -> Bool { ui.is_pressed(:escape) or ui.is_pressed(:char('q')) }
 
-const voyage_columns = [
-  ui.TableColumn { title: "State", width: :fixed(7) },
-  ui.TableColumn { title: "Voyage", width: :fixed(6) },
-  ui.TableColumn { title: "No.", width: :fixed(4) },
-  ui.TableColumn { title: "Anchor", width: :fixed(7) },
-  ui.TableColumn { title: "Socket", width: :fixed(8) },
-  ui.TableColumn { title: "Cable", width: :fixed(9) },
-  ui.TableColumn { title: "Check", width: :fixed(5) },
-  ui.TableColumn { title: "Lift first" },
-]
+table VoyageColumn | title: Str   | width: ui.Length {
+  state            | "State"      | :fixed(7)
+  voyage           | "Voyage"     | :fixed(6)
+  place            | "No."        | :fixed(4)
+  anchor           | "Anchor"     | :fixed(7)
+  socket           | "Socket"     | :fixed(8)
+  length           | "Cable"      | :fixed(9)
+  check            | "Check"      | :fixed(5)
+  lift_first       | "Lift first" | :fill
+}
+
+const voyage_columns =
+  VoyageColumn.all.map(column => ui.TableColumn { title: column.title, width: column.width })
 
 // The table's selection is the chart's, so the keys that reorder anchors work here too.
 pub fn show_voyages(edit app: App) {
@@ -58,7 +61,7 @@ pub fn show_voyages(edit app: App) {
       app.selected_turn() else 0,
       (turn, column) => {
         style = chart.voyage_style(app.survey.plan.anchors[turn].year)
-        ui.label(voyage_cell(app.survey.value, turn, column), style: style)
+        ui.label(voyage_cell(app.survey.value, turn, VoyageColumn.all[column]), style: style)
       },
     )
 
@@ -76,18 +79,18 @@ pub fn show_voyages(edit app: App) {
   })
 }
 
-fn voyage_cell(survey: Survey, turn: Size, column: Size) -> Text {
+fn voyage_cell(survey: Survey, turn: Size, column: VoyageColumn) -> Text {
   anchor = survey.plan.anchors[turn]
   match (column, anchor.link) {
-    (0, _) => details.state(survey.plan.is_laid(turn))
-    (1, _) => "{anchor.year}"
-    (2, _) => "{survey.plan.place_in_voyage(turn)}"
-    (3, _) => "{anchor.id}"
+    (:state, _) => details.state(survey.plan.is_laid(turn))
+    (:voyage, _) => "{anchor.year}"
+    (:place, _) => "{survey.plan.place_in_voyage(turn)}"
+    (:anchor, _) => "{anchor.id}"
     (_, none) => ""
-    (4, some(link)) => "{link.plug.box}/{link.plug.socket}"
-    (5, some(link)) => "{metres.text(link.cable.length)} m"
-    (6, _) => if survey.pile.check_list(turn).is_empty() { "" } else { "yes" }
-    else => survey.plan.names(survey.pile.recovery_list(turn)).join(" ")
+    (:socket, some(link)) => "{link.plug.box}/{link.plug.socket}"
+    (:length, some(link)) => "{metres.text(link.cable.length)} m"
+    (:check, _) => if survey.pile.check_list(turn).is_empty() { "" } else { "yes" }
+    (:lift_first, _) => survey.plan.names(survey.pile.recovery_list(turn)).join(" ")
   }
 }
 

@@ -56,10 +56,21 @@ fn table_with(header: [Text]) -> csv.Writer {
 
 fn position(point: Point) -> List<Text> { [metres.text(point.east), metres.text(point.north)] }
 
-const waypoint_columns: List<Text> = [
-  "voyage", "order", "cable", "box", "socket", "waypoint", "kind", "east_m", "north_m",
-  "paid_out_m", "problems",
-]
+// The columns of waypoints.csv, in order, each by its heading.
+type WaypointColumn =
+  | voyage
+  | order
+  | cable
+  | box
+  | socket
+  | waypoint
+  | kind
+  | east_m
+  | north_m
+  | paid_out_m
+  | problems
+
+const waypoint_columns: List<Text> = WaypointColumn.all.map(column => "{column.name}")
 
 // Every point of every route, from the box to the anchor.
 pub fn waypoints(survey: Survey) -> Text {
@@ -118,12 +129,15 @@ spec fn points_of(anchor: Anchor) -> [Point] {
 // Whether the row has the voyage, cable, number and position of this one of the anchor's waypoints.
 spec fn is_row_of(row: [Text], anchor: Anchor, i: Int) -> Bool {
   0 <= i < points_of(anchor).size
-    and row.size >= 9
-    and row[0] == "{anchor.year}"
-    and row[2] == "{anchor.id}"
-    and row[5] == "{i + 1}"
-    and row[7] == metres.text(points_of(anchor)[i].east)
-    and row[8] == metres.text(points_of(anchor)[i].north)
+    and has_cell(row, :voyage, "{anchor.year}")
+    and has_cell(row, :cable, "{anchor.id}")
+    and has_cell(row, :waypoint, "{i + 1}")
+    and has_cell(row, :east_m, metres.text(points_of(anchor)[i].east))
+    and has_cell(row, :north_m, metres.text(points_of(anchor)[i].north))
+}
+
+spec fn has_cell(row: [Text], column: WaypointColumn, text: Text) -> Bool {
+  Int(column) < row.size and row[Int(column)] == text
 }
 
 // Whether the rows are all the waypoints of those of the anchors that are of this year, in order.
