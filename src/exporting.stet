@@ -34,7 +34,7 @@ pub fn export(edit app: App, path: Path, kind: Export, edit error: Text?) {
     return app.warn("nothing is planned, so there's no voyage to export")
   }
 
-  others = folder.export(path, app.survey.value, kind) catch e {
+  counterpart = folder.export(path, app.survey.value, kind) catch e {
     // It may have failed before it touched the old tables, or after it wrote all of the new ones.
     var candidates: List<Frozen<Survey>> = [app.survey]
     if app.exported is :tables_of(earlier) { candidates.push(earlier) }
@@ -45,12 +45,13 @@ pub fn export(edit app: App, path: Path, kind: Export, edit error: Text?) {
     return app.warn(message)
   }
 
-  app.exported = if others is :incomplete { :other } else { :tables_of(app.survey) }
+  app.exported = if counterpart is :incomplete { :out_of_date } else { :tables_of(app.survey) }
   error = none
-  app.notice = export_notice(app.survey.value, kind, removed_others: others is :stale)
+  app.notice =
+    export_notice(app.survey.value, kind, removed_counterpart: counterpart is :out_of_date)
 }
 
-fn export_notice(survey: Survey, kind: Export, removed_others: Bool) -> Notice {
+fn export_notice(survey: Survey, kind: Export, removed_counterpart: Bool) -> Notice {
   problems = survey.problems.size
   is_warning = kind is :whole_plan and problems > 0
   var text = match kind {
@@ -63,8 +64,8 @@ fn export_notice(survey: Survey, kind: Export, removed_others: Bool) -> Notice {
     :whole_plan => "exported waypoints.csv, crossings.csv and recovery.csv"
   }
 
-  if removed_others {
-    removed = kind.other.tables().map(table => "{table.name}.csv").join(", ")
+  if removed_counterpart {
+    removed = kind.counterpart.tables().map(table => "{table.name}.csv").join(", ")
     text.add(". Removed as out of date: {removed}")
   }
 

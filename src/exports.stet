@@ -8,8 +8,8 @@ import ./survey { Survey }
 
 pub type Table = voyage | waypoints | crossings | recovery
 
-// The tables that one key writes.
-pub table Export | other: Export {
+// The tables that one key writes. Its counterpart is the other key's export.
+pub table Export | counterpart: Export {
   whole_plan     | :next_voyage
   next_voyage    | :whole_plan
 }
@@ -31,8 +31,8 @@ pub fn Table.rows(self, survey: Survey) -> Text {
 }
 
 // What a folder is known to have: no table at all, one or both exports of one plan, or anything
-// else.
-pub type Exported = nothing | tables_of(Frozen<Survey>) | other
+// else, which is out of date whatever the plan.
+pub type Exported = nothing | tables_of(Frozen<Survey>) | out_of_date
 
 // This compares plans, since writing a large plan's tables after each edit would be slow.
 pub fn Exported.is_out_of_date(self, plan: Plan) -> Bool {
@@ -44,7 +44,7 @@ pub fn Exported.is_out_of_date(self, plan: Plan) -> Bool {
     :nothing => false
     // `==` ignores the order of the boxes, and waypoints.csv lists problems in that order.
     :tables_of(survey) => survey.plan != plan or survey.plan.boxes.keys() != plan.boxes.keys()
-    :other => true
+    :out_of_date => true
   }
 }
 

@@ -145,17 +145,17 @@ pub fn has_plan(folder: Path, plan: Plan) -> Bool {
 
 // What a folder has of one export's tables: none, all or just some of a plan's, or one that isn't
 // that plan's.
-pub type Found = nothing | complete | incomplete | stale
+pub type Found = nothing | complete | incomplete | out_of_date
 
 // The old tables all go first, so that one can't be taken for a new one if this stops midway. The
-// other export's go with them if they're stale. Returns what was found of those.
+// counterpart's go with them if they're out of date. Returns what was found of those.
 pub fn export(folder: Path, survey: Survey, kind: Export) -> Found {
   tables = kind.tables().map(table => (file_of(folder, table), table.rows(survey)))
-  others = look_for(folder, survey, kind.other)
-  old_tables: [Table] = if others is :stale { Table.all } else { kind.tables() }
+  counterpart = look_for(folder, survey, kind.counterpart)
+  old_tables: [Table] = if counterpart is :out_of_date { Table.all } else { kind.tables() }
   for table in old_tables { io.remove(file_of(folder, table)) }
   for (file, rows) in tables { io.save(file, rows) }
-  others
+  counterpart
 }
 
 fn file_of(folder: Path, table: Table) -> Path { "{folder}/{table.name}.csv" }
@@ -171,7 +171,7 @@ pub fn find_tables(folder: Path, candidates: [Frozen<Survey>]) -> Exported {
     }
   }
 
-  :other
+  :out_of_date
 }
 
 fn look_for(folder: Path, survey: Survey, kind: Export) -> Found {
@@ -179,8 +179,8 @@ fn look_for(folder: Path, survey: Survey, kind: Export) -> Found {
   if present.is_empty() { return :nothing }
   for table in present {
     // With nothing planned, any voyage.csv is of another plan.
-    rows = table.rows(survey) catch _ { return :stale }
-    if not holds(file_of(folder, table), rows) { return :stale }
+    rows = table.rows(survey) catch _ { return :out_of_date }
+    if not holds(file_of(folder, table), rows) { return :out_of_date }
   }
 
   if present == kind.tables() { :complete } else { :incomplete }

@@ -51,7 +51,7 @@ test "the top line keeps its status, however little room the counts leave" {
   for box in 1..=50 { add_cabled(edit built, box, [at(box, 5)], 2027 + box) }
 
   var desk = Desk.new(samples.sailed(built))
-  desk.app.exported = :other
+  desk.app.exported = :out_of_date
   for columns in 70..100 {
     desk.session = ui.Session.new((columns, 24))
     line = copy desk.screen().lines()[0]
