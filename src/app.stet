@@ -13,8 +13,25 @@ pub data Notice { text: Text, is_warning: Bool, wraps: Bool = false }
 // What a form is for. The plan can't change while one is open, so an anchor is known by its turn.
 pub type Purpose = go_to | box(BoxId) | anchor(turn: Size) | cable(turn: Size)
 
-// `typed` has room for the longest form.
-pub data Form { purpose: Purpose, typed: [Text; 4] = ["", "", "", ""] }
+pub table Field | label: Str {
+  east          | "East (m)"
+  north         | "North (m)"
+  radius        | "Landing radius (m)"
+  sockets       | "Sockets"
+  voyage        | "Voyage"
+  box           | "Box"
+  socket        | "Socket"
+  length        | "Length (m)"
+}
+
+// A text for each field, whether or not the form has that field.
+pub type Answers { texts: [Text; Field.all.size] = [""; Field.all.size] }
+
+pub fn Answers.new() -> Answers { Answers {} }
+
+pub fn Answers.to(self, field: Field) -> edit Text { @texts[Int(field)] }
+
+pub data Form { purpose: Purpose, typed: Answers = Answers() }
 
 // What moves with the cursor.
 pub type Grip = box(BoxId) | anchor(turn: Size) | bend(turn: Size, bend: Size)

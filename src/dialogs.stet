@@ -4,7 +4,7 @@ import extra/tui { Style }
 import ./app { App, Form }
 import ./chart
 import ./details
-import ./forms
+import ./forms { Question }
 import ./keys
 import ./metres
 import ./survey { Survey }
@@ -14,10 +14,10 @@ pub const hint_style = Style { dim: true }
 pub fn show_form(edit app: App, take form: Form) {
   var is_submitted = false, is_canceled = false
   ui.dialog("form", forms.title(app.survey.plan, form.purpose), width: :fixed(44), () => {
-    for i, field in forms.fields(app, form) {
+    for Question { field, offer } in forms.questions(app, form) {
       ui.row(() => {
         ui.label(field.label, width: :fixed(20))
-        if ui.text_input(field.label, edit form.typed[i], placeholder: field.offer) {
+        if ui.text_input(field.label, edit form.typed.to(field), placeholder: offer) {
           is_submitted = true
         }
       })

@@ -1,12 +1,12 @@
 // The forms in which numbers are typed. A field that's left blank takes the value that it offers.
-import ./app { App, Form, Purpose }
+import ./app { Answers, App, Field, Form, Purpose }
 import ./cable { Course }
 import ./edits { Mistake }
 import ./geometry { Distance, Point, distance, max_distance, metre }
 import ./metres
 import ./plan { Anchor, BoxId, JunctionBox, Number, Plan, Plug, Refusal, Year }
 
-pub data Field { label: Text, offer: Text }
+pub data Question { field: Field, offer: Text }
 
 // A new cable is offered a tenth more than the straight distance, rounded up to this.
 const length_step = 10 * metre
@@ -31,35 +31,36 @@ pub fn title(plan: Plan, purpose: Purpose) -> Text {
   }
 }
 
-pub fn fields(app: App, form: Form) -> List<Field> {
+pub fn questions(app: App, form: Form) -> List<Question> {
   plan = app.survey.plan
   match form.purpose {
-    :go_to => position_fields(app.viewport.cursor)
+    :go_to => position_questions(app.viewport.cursor)
     :box(id) => {
       box = plan.boxes.get(id) else panic("the plan can't change under a form")
-      site_fields(box.at, box.radius) + [Field { label: "Sockets", offer: "{box.sockets}" }]
+      site_questions(box.at, box.radius) + [Question { field: :sockets, offer: "{box.sockets}" }]
     }
     :anchor(turn) => {
       anchor = plan.anchors[turn]
-      site_fields(anchor.at, anchor.radius) + [Field { label: "Voyage", offer: "{anchor.year}" }]
+      site_questions(anchor.at, anchor.radius)
+        + [Question { field: :voyage, offer: "{anchor.year}" }]
     }
-    :cable(turn) => cable_fields(plan, plan.anchors[turn], form.typed[0])
+    :cable(turn) => cable_questions(plan, plan.anchors[turn], form.typed.to(:box))
   }
 }
 
-fn position_fields(at: Point) -> List<Field> {
+fn position_questions(at: Point) -> List<Question> {
   [
-    Field { label: "East (m)", offer: metres.text(at.east) },
-    Field { label: "North (m)", offer: metres.text(at.north) },
+    Question { field: :east, offer: metres.text(at.east) },
+    Question { field: :north, offer: metres.text(at.north) },
   ]
 }
 
-fn site_fields(at: Point, radius: Distance) -> List<Field> {
-  position_fields(at) + [Field { label: "Landing radius (m)", offer: metres.text(radius) }]
+fn site_questions(at: Point, radius: Distance) -> List<Question> {
+  position_questions(at) + [Question { field: :radius, offer: metres.text(radius) }]
 }
 
 // The socket and the length that are offered follow the box that has been typed.
-fn cable_fields(plan: Plan, anchor: Anchor, typed_box: Str) -> List<Field> {
+fn cable_questions(plan: Plan, anchor: Anchor, typed_box: Str) -> List<Question> {
   current = anchor.link?.plug
   usual_box = current?.box else nearest_box_with_room(plan, anchor.at)
   box = if typed_box.is_blank() { usual_box } else { read_box(typed_box.trim()) }
@@ -73,9 +74,9 @@ fn cable_fields(plan: Plan, anchor: Anchor, typed_box: Str) -> List<Field> {
 
   length = anchor.link?.cable.length else ample_length(plan, box, anchor.at)
   [
-    Field { label: "Box", offer: usual_box.map(id => "{id}") else "" },
-    Field { label: "Socket", offer: plug.map(free => "{free.socket}") else "" },
-    Field { label: "Length (m)", offer: length.map(metres.text) else "" },
+    Question { field: :box, offer: usual_box.map(id => "{id}") else "" },
+    Question { field: :socket, offer: plug.map(free => "{free.socket}") else "" },
+    Question { field: :length, offer: length.map(metres.text) else "" },
   ]
 }
 
@@ -94,9 +95,10 @@ pub fn submit(edit app: App, form: Form) {
   claim app.follows(old app)
   claim if fails { identical(app, old app) }
 
-  var answers = List<Text>()
-  for i, field in fields(app, form) {
-    answers.push(if form.typed[i].is_blank() { field.offer } else { form.typed[i].trim() })
+  var answers = Answers()
+  for Question { field, offer } in questions(app, form) {
+    typed = form.typed.to(field)
+    answers.to(field) = if typed.is_blank() { offer } else { typed.trim() }
   }
 
   match form.purpose {
@@ -109,30 +111,31 @@ pub fn submit(edit app: App, form: Form) {
   app.mode = :browsing
 }
 
-fn submit_box(edit app: App, id: BoxId, answers: [Text]) {
+fn submit_box(edit app: App, id: BoxId, answers: Answers) {
   claim if fails { identical(app, old app) }
   claim app.survey.plan.has_other_boxes_of(old app.survey.plan, id)
   claim app.survey.plan.has_anchors_of(old app.survey.plan)
 
   box = JunctionBox {
     at: read_point(answers),
-    radius: read_distance(answers[2], "the landing radius"),
-    sockets: read_number(answers[3]) else fail Mistake { text: "a box has 1 or more sockets" },
+    radius: read_distance(answers.to(:radius), "the landing radius"),
+    sockets: read_number(answers.to(:sockets))
+      else fail Mistake { text: "a box has 1 or more sockets" },
   }
 
   app.change((edit plan) => plan.set_box(id, box))
   app.viewport.move_to(box.at)
 }
 
-fn submit_anchor(edit app: App, turn: Size, answers: [Text]) {
+fn submit_anchor(edit app: App, turn: Size, answers: Answers) {
   require turn < app.survey.plan.anchors.size
 
   claim if fails { identical(app, old app) }
   claim app.survey.plan.changes_only_site(old app.survey.plan, turn)
 
   at = read_point(answers)
-  radius = read_distance(answers[2], "the landing radius")
-  year = read_year(answers[3]) else fail Mistake { text: "a year has four digits" }
+  radius = read_distance(answers.to(:radius), "the landing radius")
+  year = read_year(answers.to(:voyage)) else fail Mistake { text: "a year has four digits" }
   app.change((edit plan) => {
     plan.move_anchor(turn, at)
     plan.set_landing_radius(turn, radius)
@@ -142,7 +145,7 @@ fn submit_anchor(edit app: App, turn: Size, answers: [Text]) {
   app.viewport.move_to(at)
 }
 
-fn submit_cable(edit app: App, turn: Size, answers: [Text]) {
+fn submit_cable(edit app: App, turn: Size, answers: Answers) {
   require turn < app.survey.plan.anchors.size
 
   spec was = (old app).survey.plan.anchors[turn]
@@ -155,12 +158,13 @@ fn submit_cable(edit app: App, turn: Size, answers: [Text]) {
     app.survey.plan.anchors[turn].link?.cable.course == link.cable.course
   }
 
-  box = read_box(answers[0])
+  box = read_box(answers.to(:box))
     else fail Mistake { text: "name a box that has a free socket, such as J1" }
   if not app.survey.plan.boxes.has(box) { fail Refusal.no_such_box(box) }
-  if answers[1].is_empty() { fail Mistake { text: "{box} has no free socket" } }
-  socket = read_number(answers[1]) else fail Mistake { text: "sockets are numbered from 1" }
-  length = read_distance(answers[2], "the length")
+  if answers.to(:socket).is_empty() { fail Mistake { text: "{box} has no free socket" } }
+  socket = read_number(answers.to(:socket))
+    else fail Mistake { text: "sockets are numbered from 1" }
+  length = read_distance(answers.to(:length), "the length")
   course = copy (app.survey.plan.anchors[turn].link?.cable.course else Course {})
   app.change((edit plan) => plan.connect(turn, Plug { box, socket }, length, course))
 }
@@ -172,8 +176,9 @@ fn read_box(typed: Str) -> BoxId? {
   BoxId { number: try read_number(typed.upper_ascii().trim_prefix("J")) }
 }
 
-fn read_point(answers: [Text]) -> Point {
-  if metres.read(answers[0]) is some(east) and metres.read(answers[1]) is some(north) {
+fn read_point(answers: Answers) -> Point {
+  if metres.read(answers.to(:east)) is some(east)
+      and metres.read(answers.to(:north)) is some(north) {
     return Point.of(east, north) else fail Mistake { text: "the chart ends {farthest} from 0" }
   }
 
