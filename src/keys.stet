@@ -1,10 +1,11 @@
-// What each key does on the chart. Main handles w and W, because they write files.
+// What each key does on the chart. src/window.stet handles w and W, because they write files.
 import extra/term_ui as ui
 import extra/tui { Key }
 import ./app { App, Move }
 import ./edits
 import ./forms
 import ./geometry { Point }
+import ./moving
 import ./routing
 import ./viewport { Viewport }
 
@@ -73,12 +74,12 @@ pub fn handle_move(edit app: App, move: Move) {
   claim app.follows(old app)
 
   if arrow_target(app.viewport) is some(point) {
-    routing.drag(edit app, move.grip, point) catch e { app.warn("{e}") }
+    moving.drag(edit app, move.grip, point) catch e { app.warn("{e}") }
   }
 
   zoom(edit app.viewport)
   if ui.is_pressed(:enter) or is_typed('m') { app.put_down() }
-  if ui.is_pressed(:escape) { routing.cancel_move(edit app, move) }
+  if ui.is_pressed(:escape) { moving.cancel_move(edit app, move) }
 }
 
 // If an arrow key has been pressed, returns where it leads.
@@ -118,6 +119,7 @@ fn change_sites(edit app: App) {
   if is_typed('j') { edits.add_box(edit app) }
   if is_typed('a') { edits.add_anchor(edit app) }
   if is_typed('e') { forms.open_for_site(edit app) }
+  if is_typed('m') { moving.begin_move(edit app) }
   if is_typed('c') { forms.open(edit app, :cable(edits.selected_turn(app))) }
   if is_typed('C') { edits.remove_cable(edit app) }
   if is_typed('d') { edits.remove_site(edit app) }
@@ -140,7 +142,6 @@ fn change_route(edit app: App) {
   if is_typed('b') { routing.add_bend(edit app) }
   if is_typed('n') { routing.visit_next_bend(edit app) }
   if is_typed('x') { routing.remove_bend(edit app) }
-  if is_typed('m') { routing.begin_move(edit app) }
   if is_typed('l') { routing.add_loop(edit app) }
   if is_typed('L') { routing.remove_loop(edit app) }
   if is_typed('f') { routing.flip_loops(edit app) }

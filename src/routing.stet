@@ -1,14 +1,13 @@
-// The commands that shape the selected cable's route, and that move a bend or a site with the
-// cursor.
-import ./app { App, Grip, Move }
+// The commands that shape the selected cable's route, with bends and loops.
+import ./app { App }
 import ./cable { Course, segments }
 import ./edits { Mistake }
-import ./geometry { Point, Segment, distance, metre }
+import ./geometry { Segment, distance, metre }
 import ./loops { Loops, max_loops, min_loop_width, room_on }
-import ./plan { Anchor, JunctionBox, Link, Plan, Refusal }
+import ./plan { Link, Plan }
 
 // Returns the selected anchor's turn and its cable.
-fn selected_link(app: App) -> (Size, Link) {
+pub fn selected_link(app: App) -> (Size, Link) {
   turn = edits.selected_turn(app)
   anchor = app.survey.plan.anchors[turn]
   (turn, anchor.link else fail Mistake { text: "{anchor.id} has no cable. Press c to give it one" })
@@ -20,10 +19,12 @@ fn planned_link(app: App) -> (Size, Link) {
   selected_link(app)
 }
 
-spec fn course_at(plan: Plan, turn: Size) -> Course? { plan.anchors.get(turn)?.link?.cable.course }
+pub spec fn course_at(plan: Plan, turn: Size) -> Course? {
+  plan.anchors.get(turn)?.link?.cable.course
+}
 
 // Whether the only change is that the cable with this turn has been given this course.
-spec fn is_rerouted(before: Plan, after: Plan, turn: Size, course: Course) -> Bool {
+pub spec fn is_rerouted(before: Plan, after: Plan, turn: Size, course: Course) -> Bool {
   before.anchors.get(turn) is some(was)
     and was.link is some(link)
     and after.differs_only_at(before, turn)
@@ -38,7 +39,7 @@ spec fn selected_courses(before: App, after: App) -> (Course, Course)? {
   if is_rerouted(before.survey.plan, after.survey.plan, turn, now) { (was, now) } else { none }
 }
 
-fn reroute(edit plan: Plan, turn: Size, course: Course) {
+pub fn reroute(edit plan: Plan, turn: Size, course: Course) {
   claim if fails { identical(plan, old plan) } else { is_rerouted(old plan, plan, turn, course) }
 
   Link { plug, cable } = plan.anchors[turn].link else panic("only a cable is rerouted")
@@ -77,7 +78,7 @@ pub fn add_bend(edit app: App) {
 }
 
 // Returns the position of the selected cable's bend that's under the cursor.
-fn bend_under_cursor(app: App) -> Size? {
+pub fn bend_under_cursor(app: App) -> Size? {
   bends = (try app.survey.plan.anchors[try app.selected_turn()].link).cable.course.bends
   under = bends.filter(bend => app.viewport.is_under_cursor(bend))
   bends.find(try under.min_by(bend => distance(bend, app.viewport.cursor)))
@@ -169,78 +170,4 @@ pub fn flip_loops(edit app: App) {
   }
 
   change_loops(edit app, (asked, _) => Loops { ..asked, side: asked.side.opposite })
-}
-
-// Picks up the bend that's under the cursor, or else the selected site. The site's mark hides any
-// bend in its cell, so there the cursor has to be exactly on the bend, as n leaves it.
-pub fn begin_move(edit app: App) {
-  claim identical(app.survey, old app.survey) and app.has_history_of(old app)
-  claim if succeeds {
-    app.move is not none and identical(app.settled(), (old app).settled())
-  }
-
-  var grip: Grip = match edits.selected_site(app) {
-    :box(id) if app.survey.plan.is_box_laid(id) => fail Refusal.box_laid(id)
-    :box(id) => :box(id)
-    :anchor(_) => :anchor(edits.planned_turn(app))
-  }
-
-  var at = (app.selected_site() else panic("a selected site exists")).at
-  if bend_under_cursor(app) is some(bend) {
-    (turn, link) = selected_link(app)
-    place = link.cable.course.bends[bend]
-    if place == app.viewport.cursor or not app.viewport.is_under_cursor(at) {
-      (grip, at) = (:bend(turn, bend), place)
-    }
-  }
-
-  app.viewport.move_to(at)
-  app.pick_up(grip, at)
-}
-
-// If a cable won't reach, this fails and the cursor stays where it is.
-pub fn drag(edit app: App, grip: Grip, to: Point) {
-  claim if fails { identical(app, old app) }
-  claim app.has_history_of(old app) and identical(app.move, old app.move)
-  claim if succeeds { moves_only(old app.survey.plan, app.survey.plan, grip, to) }
-
-  app.preview((edit plan) => match grip {
-    :box(id) =>
-      plan.set_box(id, JunctionBox { ..plan.boxes.get(id) else panic("it's held"), at: to })
-    :anchor(turn) => plan.move_anchor(turn, to)
-    :bend(turn, bend) => {
-      var course = copy (plan.anchors[turn].link else panic("it's held")).cable.course
-      course.bends[bend] = to
-      reroute(edit plan, turn, course)
-    }
-  })
-
-  app.viewport.move_to(to)
-}
-
-// Whether what's held is now at `to`, and all else that the engineer chose is as it was.
-spec fn moves_only(before: Plan, after: Plan, grip: Grip, to: Point) -> Bool {
-  match grip {
-    :box(id) => before.boxes.get(id) is some(was)
-      and after.boxes.get(id) == JunctionBox { ..was, at: to }
-      and after.has_other_boxes_of(before, id)
-      and after.has_anchors_of(before)
-    :anchor(turn) => before.anchors.get(turn) is some(was)
-      and after.differs_only_at(before, turn)
-      and after.anchors[turn].has_site_of(Anchor { ..was, at: to })
-      and after.anchors[turn].has_cable_of(was)
-    :bend(turn, bend) => course_at(before, turn) is some(was)
-      and course_at(after, turn) is some(now)
-      and is_rerouted(before, after, turn, now)
-      and bend < was.bends.size
-      and now.bends == was.bends.with_item_at(bend, to)
-      and now.loops == was.loops
-  }
-}
-
-pub fn cancel_move(edit app: App, move: Move) {
-  claim identical(app.survey, (old app).settled()) and app.has_history_of(old app)
-
-  app.put_back()
-  app.viewport.move_to(move.from)
 }

@@ -65,7 +65,7 @@ test "n gets past a bend that has been moved onto another" {
 }
 
 test "n goes to every bend, from wherever it starts" (start: Spot, bends: List<Spot>, zoom: i8) {
-  var desk = cramped_cable(start, bends, zoom), visited = List<Point>()
+  var desk = cramped_cable(start, bends, zoom), visited = List<geometry.Point>()
   for _ in desk.bends() {
     _ = desk.press("n")
     visited.push(desk.app.viewport.cursor)
