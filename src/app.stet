@@ -68,7 +68,7 @@ pub type App {
   pub autosave_error: Text? = none,
   pub exported: Exported = :nothing,
 }
-  // The revision goes up whenever the settled plan changes, which is how main knows to save it.
+  // The revision goes up whenever the settled plan changes, which is how saving notices an edit.
   claim every method {
     @revision > old @revision
       or (@revision == old @revision

@@ -62,6 +62,9 @@ fn guard_against_stalls(edit state: State, path: Path, screen: terminal.Screen) 
 // once, and closing the screen waits for a terminal that may have stopped.
 fn handle_keys_then_save(edit state: State, path: Path) -> ui.Ending {
   claim after ui.run returned _ { PlanFile.make_final_save called }
+  claim if succeeds {
+    any PlanFile.make_final_save(_, _, given) returned _ { identical(given, state.app) }
+  }
 
   options = ui.Options { uses_mouse: false, uses_alt: false }
   ending = ui.run(edit state, options, (edit draft, edit provider) => with ui.View = edit provider {
