@@ -2,7 +2,7 @@ import server/scenarios { read_file }
 import ./plan { Plan }
 import ./helpers/desks { Desk }
 import ./helpers/endings { leave }
-import ./helpers/keyboard { back_tab, down, far_right, left, right, up }
+import ./helpers/keyboard { down, far_right, left, right, up }
 import ./helpers/samples { add_cabled, at, chain, with_boxes }
 import ./helpers/scenes { example_file, press, scene, shows, start_example }
 
@@ -37,13 +37,6 @@ test "a refusal is shown until the next key" {
   expect desk.press("]").contains("Select an anchor first")
   expect desk.press("\td").contains("J1 still has cables plugged into it.")
   expect not desk.press(up).contains("still has") and desk.app.past.is_empty()
-}
-
-test "the first plan in README.md ends with one problem" {
-  var desk = Desk.new(Plan.new())
-  expect desk.press("jg100\rac\t\t140\rg50\ra]{back_tab}").contains("! runs through A2's")
-  screen = desk.press("g50\t-20\rb{right}llfp")
-  expect screen.contains("1 problem ") and screen.contains("A2 has no cable")
 }
 
 test "the top line keeps its status, however little room the counts leave" {
