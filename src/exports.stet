@@ -173,6 +173,7 @@ fn voyage_rows(survey: Survey) -> List<List<Text>> {
   year = plan.first_planned_year() else fail Refusal.nothing_planned
   var rows = List<List<Text>>(), mentioned = Set<BoxId>()
   for turn, anchor in plan.anchors {
+    // The claim holds for the anchors so far.
     invariant are_rows_of(rows, plan.anchors[..turn], year)
 
     if anchor.year != year { continue }
